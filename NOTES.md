@@ -1,0 +1,18 @@
+# Notes
+
+## Open questions about the spec
+SPEC.md leaves these open. Each says what the package does until the owner decides otherwise.
+
+- **What is a document?** JSON text. A schema is built in Stet code.
+- **Is a value of another kind than its schema expects an error?** No. A schema only says which differences don't matter, so a null or a string where a set was declared is compared exactly.
+- **Does an unordered list drop its repeats?** The user chooses: a set drops them, and a bag keeps them.
+- **What if two groups of aliases share a spelling?** The schema is refused. Joining the groups would be just as consistent, but a "$" in both the USD and the CAD group would then make those two currencies equal.
+- **Does ignoring case make "ß" equal to "ss"?** No. It's Unicode's simple case folding, so "Maße" and "Masse" stay different words.
+
+## Rules that must always hold
+1. Two documents that differ only in ways that my schema says don't matter get the same key.
+2. Two documents that differ in any other way never get the same key.
+3. The canonical document means the same as the one that I passed in.
+4. Normalizing a canonical document changes nothing.
+5. If two keys of a map become identical and hold different values, I'm told, and neither value is silently dropped. If their values mean the same, there's no conflict.
+6. No document crashes my program. One that can't be read faithfully is refused.
