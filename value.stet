@@ -1,0 +1,88 @@
+// A JSON value, and how it's read and written.
+
+import json
+
+// Unlike a json.Tree, an object here can repeat a name, so that the repeat can be merged or
+// reported like any other pair of names that mean the same.
+pub type Value =
+  | null
+  | bool(Bool)
+  | number(json.Number)
+  | text(Text)
+  | list(List<Value>)
+  | object(List<Member>)
+
+pub data Member { name: Text, value: Value }
+
+pub fn parse(source: [u8], max_depth: Int) -> Value fails json.Error {
+  parsed = json.parse_with(source, json.Options { max_depth, allow_duplicates: true })
+
+  // The parser reads every such half as U+FFFD, which would give different strings the same key.
+  if json.has_lone_surrogate(source) {
+    fail json.Error { path: "", reason: "has half a surrogate pair in a string" }
+  }
+
+  from_node(parsed.root())
+}
+
+fn from_node(node: json.Node) -> Value {
+  match node.value() {
+    :null => :null
+    :bool(flag) => :bool(flag)
+    :number(digits) => :number(json.Number.of(digits) else panic("the parser checked this number"))
+    :text(text) => :text(text)
+    :list(items) => :list(items.map(item => from_node(item)))
+    :object(members) =>
+      :object(members.map(member => Member { name: member.name, value: from_node(member.value) }))
+    :missing | :raw => panic("the whole document was parsed")
+  }
+}
+
+// Returns the value as JSON with no whitespace.
+pub fn Value.json(self) -> Text {
+  var out = ""
+  @write(edit out)
+  out
+}
+
+fn Value.write(self, edit out: Text) {
+  match self {
+    :null => out.add("null")
+    :bool(flag) => out.add(if flag { "true" } else { "false" })
+    :number(number) => out.add(number.source)
+    :text(text) => json.quote_into(edit out, text)
+    :list(items) => {
+      out.push('[')
+      for index, item in items {
+        if index > 0 { out.push(',') }
+        item.write(edit out)
+      }
+
+      out.push(']')
+    }
+    :object(members) => {
+      out.push('{')
+      for index, member in members {
+        if index > 0 { out.push(',') }
+        json.quote_into(edit out, member.name)
+        out.push(':')
+        member.value.write(edit out)
+      }
+
+      out.push('}')
+    }
+  }
+}
+
+// Returns the value as std's Tree. No object in it may repeat a name.
+pub fn Value.tree(self) -> json.Tree {
+  match self {
+    :null => :null
+    :bool(flag) => :bool(flag)
+    :number(number) => :number(number)
+    :text(text) => :text(text)
+    :list(items) => :list(items.map(item => item.tree()))
+    :object(members) =>
+      json.from_members(members.map(member => (member.name[..], member.value.tree())))
+  }
+}

@@ -1,0 +1,40 @@
+fn rewritten(source: Str) -> Text { parse(source, 100).json() }
+
+test rewritten {
+  ` [ null , true , false ] `      => "[null,true,false]"
+  `[[], {}, ""]`                   => `[[],{},""]`
+  `{"b": 1.50, "a": -0, "b": 1E5}` => `{"b":1.50,"a":-0,"b":1E5}`
+  `"\u00e9\/\ud83d\ude00"`         => `"é/😀"`
+  `{"\"\n\u0000": "\\"}`           => `{"\"\n\u0000":"\\"}`
+  "9007199254740993"               => "9007199254740993"
+}
+
+test "any JSON is read and written as std does it" (sample: json.Sample) {
+  tree = sample.tree()
+  value = parse(tree.json(), 100)
+  expect value.json() == tree.json()
+  expect value.tree() == tree
+}
+
+test "text that isn't JSON is refused" {
+  expect parse(each("", "[1,", "01", "1 2", `{"a"}`, "NaN"), 100) fails json.Error {
+    cause: :not_json,
+    ..,
+  }
+
+  expect parse([0x22, 0xff, 0x22], 100) fails json.Error { cause: :not_json, .. }
+}
+
+test "half a surrogate pair is refused, in a string or a name" {
+  expect parse(each(`"\ud83d"`, `["\ude00"]`, `{"\ud83d": 1}`), 100) fails json.Error {
+    cause: :invalid,
+    ..,
+  }
+
+  expect rewritten(`"\\ud83d"`) == `"\\ud83d"`
+}
+
+test "nesting is read up to the limit and no further" {
+  expect parse(`[{"a": [1]}]`, 3) succeeds
+  expect parse(`[{"a": [[]]}]`, 3) fails json.Error { cause: :too_deep, .. }
+}
