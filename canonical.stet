@@ -4,12 +4,15 @@ pub module
 
 import json
 import ./normal
+import ./schema as schemas
 import ./value
 
+pub type Schema = schemas.Schema
+pub type RepeatedField = schemas.RepeatedField
 pub type Conflict = normal.Conflict
 
 // A document in its standard form. `key` is that document as compact JSON, and is the same for two
-// documents exactly when they mean the same.
+// documents exactly when their schema says that they mean the same.
 pub data Canonical { document: json.Tree, key: Text }
 
 // How many lists and objects may be inside one another. std's parser reads no deeper than this.
@@ -20,7 +23,8 @@ pub type Depth = Int where 0 <= it <= 10_000
 // It fails with a Conflict if two names in one object mean the same and their values don't. It
 // fails with a json.Error if `source` isn't JSON, has half a surrogate pair, or is nested deeper
 // than `max_depth`.
-pub fn normalize(source: [u8], max_depth: Depth = 100) -> Canonical fails json.Error | Conflict {
-  standard = normal.normalize(value.parse(source, max_depth))
+pub fn normalize(schema: Schema, source: [u8], max_depth: Depth = 100) -> Canonical
+    fails json.Error | Conflict {
+  standard = normal.normalize(schema, value.parse(source, max_depth))
   Canonical { document: standard.tree(), key: standard.json() }
 }

@@ -1,7 +1,7 @@
-fn key(source: Str) -> Text { normalize(source).key }
+fn key(source: Str, schema: Schema = Schema.exact()) -> Text { normalize(schema, source).key }
 
 test "spacing, escapes and the order of members never matter" {
-  result = normalize(`{ "b": {"y": 1, "x": "\u0041"}, "a": [2, 1] }`)
+  result = normalize(Schema.exact(), `{ "b": {"y": 1, "x": "\u0041"}, "a": [2, 1] }`)
   expect result.key == `{"a":[2,1],"b":{"x":"A","y":1}}`
   expect result.document.json() == result.key
   expect result.document.at("b").at("x").as_text() == "A"
@@ -47,5 +47,63 @@ fn nested(levels: Size) -> Text { "[".repeat(levels) + "]".repeat(levels) }
 test "a document may be 100 levels deep, unless the caller allows more" {
   expect key(nested(100)) == nested(100)
   expect key(nested(101)) fails json.Error { cause: :too_deep, .. }
-  expect normalize(nested(101), max_depth: 101).key == nested(101)
+  expect normalize(Schema.exact(), nested(101), max_depth: 101).key == nested(101)
+}
+
+test "a list keeps its order, a bag its repeats, and a set neither" {
+  source = `["b", 2, "a", "b", null, 10]`
+  expect key(source, Schema.list(Schema.exact())) == `["b",2,"a","b",null,10]`
+  expect key(source, Schema.bag(Schema.exact())) == `["a","b","b",10,2,null]`
+  expect key(source, Schema.set(Schema.exact())) == `["a","b",10,2,null]`
+  expect key("[]", Schema.set(Schema.exact())) == "[]"
+}
+
+test "a declaration covers its own place, and not those inside it" {
+  expect key("[[2,1], [1,2], [2,1]]", Schema.set(Schema.exact())) == "[[1,2],[2,1]]"
+  expect key("[[4,3], [2,1]]", Schema.list(Schema.set(Schema.exact()))) == "[[3,4],[1,2]]"
+}
+
+test "a set drops the repeats that only show once its items are normalized" {
+  expect key("[[2,1], [3], [1,2,1]]", Schema.set(Schema.set(Schema.exact()))) == "[[1,2],[3]]"
+
+  event = Schema.record([("at", Schema.ignored())])
+  expect key(`[{"id":1,"at":5}, {"at":6,"id":1}, {"id":1}]`, Schema.set(event)) == `[{"id":1}]`
+}
+
+test "a field that isn't declared matters, unless the record says otherwise" {
+  fields = [("tags"[..], Schema.set(Schema.exact()))]
+  source = `{"tags": [2,1], "steps": [2,1]}`
+  expect key(source, Schema.record(fields)) == `{"steps":[2,1],"tags":[1,2]}`
+  expect key(source, Schema.record(fields, others: Schema.ignored())) == `{"tags":[1,2]}`
+}
+
+test "nothing in an ignored field can conflict" {
+  schema = Schema.record([("trace", Schema.ignored())])
+  expect key(`{"trace": 1, "trace": {"a": 1, "a": 2}}`, schema) == `{}`
+}
+
+test "an ignored value that isn't a member becomes null" {
+  expect key(`{"a": 1}`, Schema.ignored()) == "null"
+  expect key("[1, [2]]", Schema.list(Schema.ignored())) == "[null,null]"
+}
+
+test "a value of another kind than its schema's is compared exactly" {
+  source = each("null", `"b"`, `{"a":[2,1]}`)
+  expect key(source, Schema.set(Schema.set(Schema.exact()))) == source
+  expect key(`[{"a":1}]`, Schema.record([("a", Schema.ignored())])) == `[{"a":1}]`
+}
+
+test "a conflict in a set is reported where the item was written" {
+  expect key(`[9, 9, {"a": 1, "a": 2}]`, Schema.set(Schema.exact())) fails Conflict {
+    path: "/2",
+    ..,
+  }
+}
+
+test "a record can't declare a field twice" {
+  expect Schema.record([("a", Schema.exact()), ("a", Schema.ignored())]) fails RepeatedField {
+    name: "a",
+  }
+
+  expect "{RepeatedField { name: "a" }}" == `the field "a" is declared twice`
 }

@@ -1,6 +1,7 @@
 // Puts a value in its standard form, from the inside out.
 
 import json
+import ./schema { ListKind, Schema }
 import ./value { Member, Value }
 
 // Two names in one object mean the same, but their values don't.
@@ -22,27 +23,38 @@ fn Conflict.under(take self, step: Str) -> Conflict {
   Conflict { ..self, path }
 }
 
-pub fn normalize(value: Value) -> Value fails Conflict {
+pub fn normalize(schema: Schema, value: Value) -> Value fails Conflict {
+  if schema.is_ignored() { return :null }
   match value {
     :null | :bool(_) | :number(_) | :text(_) => value
-    :list(items) => :list(normalize_items(items))
-    :object(members) => :object(merge(normalize_members(members)))
+    :list(items) => :list(arrange(schema.list_kind(), normalize_items(schema.items(), items)))
+    :object(members) => :object(merge(normalize_members(schema, members)))
   }
 }
 
-fn normalize_items(items: [Value]) -> List<Value> fails Conflict {
+fn normalize_items(schema: Schema, items: [Value]) -> List<Value> fails Conflict {
   var normalized = List<Value>()
   for index, item in items {
-    normalized.push(normalize(item) catch conflict { fail conflict.under("{index}") })
+    normalized.push(normalize(schema, item) catch conflict { fail conflict.under("{index}") })
   }
 
   normalized
 }
 
-fn normalize_members(members: [Member]) -> List<Member> fails Conflict {
+// The items are already in their standard forms, so those that mean the same are now equal.
+fn arrange(kind: ListKind, take items: List<Value>) -> List<Value> {
+  if kind is :sequence { return items }
+  items.sort_by(item => item.json())
+  if kind is :set { items.dedup() }
+  items
+}
+
+fn normalize_members(schema: Schema, members: [Member]) -> List<Member> fails Conflict {
   var normalized = List<Member>()
   for member in members {
-    inner = normalize(member.value) catch conflict { fail conflict.under(member.name) }
+    field = schema.field(member.name)
+    if field.is_ignored() { continue }
+    inner = normalize(field, member.value) catch conflict { fail conflict.under(member.name) }
     normalized.push(Member { name: member.name, value: inner })
   }
 
