@@ -5,9 +5,12 @@ pub module
 import json
 import ./normal
 import ./schema as schemas
+import ./spelling
 import ./value
 
 pub type Schema = schemas.Schema
+pub type Spelling = spelling.Spelling
+pub type AmbiguousAlias = spelling.AmbiguousAlias
 pub type RepeatedField = schemas.RepeatedField
 pub type Conflict = normal.Conflict
 

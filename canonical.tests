@@ -107,3 +107,54 @@ test "a record can't declare a field twice" {
 
   expect "{RepeatedField { name: "a" }}" == `the field "a" is declared twice`
 }
+
+const any_case = Spelling(ignore_case: true)
+
+test "a set is sorted by the standard spellings, and drops the repeats that they reveal" {
+  colors = Schema.text(Spelling(ignore_case: true, aliases: [["cyan", "aqua"], ["gray", "grey"]]))
+  source = `["GREY", "Aqua", "blue", "gray", "Cyan"]`
+  expect key(source, Schema.set(colors)) == `["blue","cyan","gray"]`
+  expect key(source, Schema.bag(colors)) == `["blue","cyan","cyan","gray","gray"]`
+}
+
+test "a map's keys and its values each have their own spelling" {
+  source = `{"B": "X", "a": "Y"}`
+  expect key(source, Schema.map(any_case, Schema.exact())) == `{"a":"Y","b":"X"}`
+  expect key(source, Schema.map(Spelling.exact(), Schema.text(any_case))) == `{"B":"x","a":"y"}`
+}
+
+test "keys that become identical are merged only if their values mean the same" {
+  stock =
+    Schema.map(Spelling(ignore_case: true, aliases: [["gray", "grey"]]), Schema.set(Schema.exact()))
+  expect key(`{"Grey": [1, 2], "red": [], "gray": [2, 1, 2]}`, stock) == `{"gray":[1,2],"red":[]}`
+  expect key(`{"Grey": [1, 2], "red": [], "gray": [1]}`, stock) fails Conflict {
+    path: "",
+    first: "Grey",
+    second: "gray",
+  }
+}
+
+test "a conflict's path has the names as they were written" {
+  schema = Schema.map(any_case, Schema.map(any_case, Schema.exact()))
+  expect key(`{"Outer": {"X": 1, "x": 2}}`, schema) fails Conflict {
+    path: "/Outer",
+    first: "X",
+    second: "x",
+  }
+}
+
+test "a record finds its fields under any of their spellings" {
+  headers = Schema.record(
+    [("Date", Schema.ignored()), ("Referer", Schema.text(any_case))],
+    names: Spelling(ignore_case: true, aliases: [["referrer", "referer"]]),
+  )
+  expect key(`{"DATE": 1, "date": 2, "REFERRER": "A", "Host": "B"}`, headers)
+    == `{"host":"B","referrer":"a"}`
+}
+
+test "a record can't declare two fields whose names mean the same" {
+  expect Schema.record(
+    [("id", Schema.exact()), ("ID", Schema.ignored())],
+    names: any_case,
+  ) fails RepeatedField { name: "ID" }
+}

@@ -26,7 +26,8 @@ fn Conflict.under(take self, step: Str) -> Conflict {
 pub fn normalize(schema: Schema, value: Value) -> Value fails Conflict {
   if schema.is_ignored() { return :null }
   match value {
-    :null | :bool(_) | :number(_) | :text(_) => value
+    :null | :bool(_) | :number(_) => value
+    :text(text) => :text(schema.spelling().standard(text))
     :list(items) => :list(arrange(schema.list_kind(), normalize_items(schema.items(), items)))
     :object(members) => :object(merge(normalize_members(schema, members)))
   }
@@ -49,31 +50,37 @@ fn arrange(kind: ListKind, take items: List<Value>) -> List<Value> {
   items
 }
 
-fn normalize_members(schema: Schema, members: [Member]) -> List<Member> fails Conflict {
-  var normalized = List<Member>()
+// A member in its standard form, and the name that it was written with.
+type Renamed { member: Member, written: Str }
+
+fn normalize_members(schema: Schema, members: [Member]) -> List<Renamed> fails Conflict {
+  from members
+
+  var normalized = List<Renamed>()
   for member in members {
-    field = schema.field(member.name)
+    name = schema.names().standard(member.name)
+    field = schema.field(name)
     if field.is_ignored() { continue }
-    inner = normalize(field, member.value) catch conflict { fail conflict.under(member.name) }
-    normalized.push(Member { name: member.name, value: inner })
+    value = normalize(field, member.value) catch conflict { fail conflict.under(member.name) }
+    normalized.push(Renamed { member: Member { name, value }, written: member.name })
   }
 
   normalized
 }
 
 // Sorts the members by name, and keeps one for each name.
-fn merge(take members: List<Member>) -> List<Member> fails Conflict {
-  members.sort_by(member => member.name[..])
-  var merged = List<Member>()
-  for member in take members {
-    if merged.last() is some(last) and last.name == member.name {
-      if last.value != member.value {
-        fail Conflict { path: "", first: last.name, second: member.name }
-      }
-    } else {
-      merged.push(member)
+fn merge(take entries: List<Renamed>) -> List<Member> fails Conflict {
+  entries.sort_by(entry => entry.member.name[..])
+  for index in 1..entries.size {
+    earlier = entries[index - 1]
+    later = entries[index]
+    if earlier.member.name == later.member.name and earlier.member.value != later.member.value {
+      fail Conflict { path: "", first: earlier.written, second: later.written }
     }
   }
 
-  merged
+  var members = List<Member>()
+  for entry in take entries { members.push(entry.member) }
+  members.dedup()
+  members
 }

@@ -4,16 +4,18 @@
 // where a set was declared, is compared exactly.
 
 import json
+import ./spelling { Spelling }
 
 pub type Schema { rule: Rule }
 
-type Rule = exact | ignored | list(ListKind, Schema) | object(Box<ObjectRule>)
+type Rule = exact | ignored | text(Spelling) | list(ListKind, Schema) | object(Box<ObjectRule>)
 
 pub type ListKind = sequence | bag | set
 
-type ObjectRule { fields: Map<Text, Schema>, others: Schema }
+// The keys of `fields` are in the standard spelling of `names`.
+type ObjectRule { names: Spelling, fields: Map<Text, Schema>, others: Schema }
 
-// A record declares the same field twice, so it isn't clear which of its schemas applies.
+// A record declares two fields whose names mean the same, so it isn't clear which schema applies.
 pub data RepeatedField { name: Text }
 
 pub RepeatedField is Shown {
@@ -21,12 +23,16 @@ pub RepeatedField is Shown {
 }
 
 const exact_schema = Schema { rule: :exact }
+const exact_spelling = Spelling.exact()
 
 // Every difference matters, apart from spacing, escapes and the order of an object's members.
 pub fn Schema.exact() -> Schema { Schema { rule: :exact } }
 
 // Nothing here matters. A member of an object is left out, and any other value becomes null.
 pub fn Schema.ignored() -> Schema { Schema { rule: :ignored } }
+
+// A string that may be spelled in several ways.
+pub fn Schema.text(take spelling: Spelling) -> Schema { Schema { rule: :text(spelling) } }
 
 // A list whose order and repeats matter.
 pub fn Schema.list(take items: Schema) -> Schema { Schema { rule: :list(:sequence, items) } }
@@ -37,21 +43,35 @@ pub fn Schema.bag(take items: Schema) -> Schema { Schema { rule: :list(:bag, ite
 // A list whose order and repeats don't matter.
 pub fn Schema.set(take items: Schema) -> Schema { Schema { rule: :list(:set, items) } }
 
-// An object with a schema for each of `fields`. Any other member follows `others`.
-pub fn Schema.record(fields: [(Str, Schema)], take others: Schema = Schema.exact()) -> Schema
-    fails RepeatedField {
+// An object with a schema for each of `fields`. Any other member follows `others`. A member
+// belongs to a field if `names` says that their names mean the same.
+pub fn Schema.record(
+  fields: [(Str, Schema)],
+  take others: Schema = Schema.exact(),
+  take names: Spelling = Spelling.exact(),
+) -> Schema fails RepeatedField {
   var by_name = Map<Text, Schema>()
   for (name, schema) in fields {
-    if by_name.has(name) { fail RepeatedField { name } }
-    by_name[name] = schema
+    standard = names.standard(name)
+    if by_name.has(standard) { fail RepeatedField { name } }
+    by_name[standard] = schema
   }
 
-  Schema { rule: :object(Box.of(ObjectRule { fields: by_name, others })) }
+  Schema { rule: :object(Box.of(ObjectRule { names, fields: by_name, others })) }
+}
+
+// An object whose keys may be spelled in several ways, and whose values all follow one schema.
+pub fn Schema.map(take keys: Spelling, take values: Schema) -> Schema {
+  Schema { rule: :object(Box.of(ObjectRule { names: keys, fields: Map(), others: values })) }
 }
 
 // The rest says what a schema asks of each kind of value.
 
 internal fn Schema.is_ignored(self) -> Bool { @rule is :ignored }
+
+internal fn Schema.spelling(self) -> read Spelling {
+  if @rule is :text(spelling) { spelling } else { exact_spelling }
+}
 
 internal fn Schema.list_kind(self) -> ListKind {
   if @rule is :list(kind, _) { kind } else { :sequence }
@@ -61,6 +81,11 @@ internal fn Schema.items(self) -> read Schema {
   if @rule is :list(_, items) { items } else { exact_schema }
 }
 
+internal fn Schema.names(self) -> read Spelling {
+  if @rule is :object(object) { object.names } else { exact_spelling }
+}
+
+// `name` has to be in its standard spelling.
 internal fn Schema.field(self, name: Str) -> read Schema {
   from self
 
