@@ -158,3 +158,18 @@ test "a record can't declare two fields whose names mean the same" {
     names: any_case,
   ) fails RepeatedField { name: "ID" }
 }
+
+test "numbers that are declared as such are compared by their exact value" {
+  source = `[1.50, 15e-1, 1.5000000000000000001, -0, 0.0, "1.50"]`
+  expect key(source, Schema.set(Schema.number())) == `["1.50",0,1.5,1.5000000000000000001]`
+}
+
+test "a decimal in a string or a key can lose its trailing zeros" {
+  prices = Spelling(aliases: [["free", "0.0"]], ignore_trailing_zeros: true)
+  expect key(`["19.90", "19.9", "190", "0.000", 19.90]`, Schema.set(Schema.text(prices)))
+    == `["19.9","190","free",19.90]`
+
+  offers = Schema.map(prices, Schema.number())
+  expect key(`{"2.50": 3, "2.5": 3.0}`, offers) == `{"2.5":3}`
+  expect key(`{"2.50": 3, "2.5": 4}`, offers) fails Conflict { first: "2.50", second: "2.5", .. }
+}

@@ -1,6 +1,7 @@
 // Puts a value in its standard form, from the inside out.
 
 import json
+import ./decimal
 import ./schema { ListKind, Schema }
 import ./value { Member, Value }
 
@@ -26,11 +27,17 @@ fn Conflict.under(take self, step: Str) -> Conflict {
 pub fn normalize(schema: Schema, value: Value) -> Value fails Conflict {
   if schema.is_ignored() { return :null }
   match value {
-    :null | :bool(_) | :number(_) => value
+    :null | :bool(_) => value
+    :number(number) => :number(normalize_number(schema, number))
     :text(text) => :text(schema.spelling().standard(text))
     :list(items) => :list(arrange(schema.list_kind(), normalize_items(schema.items(), items)))
     :object(members) => :object(merge(normalize_members(schema, members)))
   }
+}
+
+fn normalize_number(schema: Schema, number: json.Number) -> json.Number {
+  if not schema.compares_by_value() { return number }
+  decimal.by_value(number) else panic("std's json normalizes any number to a number")
 }
 
 fn normalize_items(schema: Schema, items: [Value]) -> List<Value> fails Conflict {

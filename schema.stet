@@ -8,7 +8,13 @@ import ./spelling { Spelling }
 
 pub type Schema { rule: Rule }
 
-type Rule = exact | ignored | text(Spelling) | list(ListKind, Schema) | object(Box<ObjectRule>)
+type Rule =
+  | exact
+  | ignored
+  | number
+  | text(Spelling)
+  | list(ListKind, Schema)
+  | object(Box<ObjectRule>)
 
 pub type ListKind = sequence | bag | set
 
@@ -30,6 +36,9 @@ pub fn Schema.exact() -> Schema { Schema { rule: :exact } }
 
 // Nothing here matters. A member of an object is left out, and any other value becomes null.
 pub fn Schema.ignored() -> Schema { Schema { rule: :ignored } }
+
+// A number whose exact value is all that matters, so 1.5, 1.50 and 15e-1 are the same.
+pub fn Schema.number() -> Schema { Schema { rule: :number } }
 
 // A string that may be spelled in several ways.
 pub fn Schema.text(take spelling: Spelling) -> Schema { Schema { rule: :text(spelling) } }
@@ -68,6 +77,8 @@ pub fn Schema.map(take keys: Spelling, take values: Schema) -> Schema {
 // The rest says what a schema asks of each kind of value.
 
 internal fn Schema.is_ignored(self) -> Bool { @rule is :ignored }
+
+internal fn Schema.compares_by_value(self) -> Bool { @rule is :number }
 
 internal fn Schema.spelling(self) -> read Spelling {
   if @rule is :text(spelling) { spelling } else { exact_spelling }

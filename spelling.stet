@@ -2,13 +2,14 @@
 
 import json
 import unicode
+import ./decimal
 
 // `standards` has an entry for each alias. Its key is the folded alias, and its value is the first
 // spelling of the alias's group, as that was declared.
 pub type Spelling { folding: Folding, standards: Map<Text, Text> }
 
 // The differences that are ignored by rule, and not by a list of aliases.
-type Folding { ignores_case: Bool }
+type Folding { ignores_case: Bool = false, ignores_trailing_zeros: Bool = false }
 
 // A spelling is in two groups of aliases, whose first spellings are `first` and `second`. Joining
 // the groups would make two things equal that the user listed apart, such as USD and CAD by "$".
@@ -21,15 +22,17 @@ pub AmbiguousAlias is Shown {
 }
 
 // Every difference matters.
-pub fn Spelling.exact() -> Spelling {
-  Spelling { folding: Folding { ignores_case: false }, standards: Map() }
-}
+pub fn Spelling.exact() -> Spelling { Spelling { folding: Folding {}, standards: Map() } }
 
 // Each list in `aliases` is a group of spellings that mean the same, and its first is the one that
-// a canonical document uses. If case is ignored, it's ignored in the aliases too.
-pub fn Spelling.new(ignore_case: Bool = false, aliases: [List<Text>] = []) -> Spelling
-    fails AmbiguousAlias {
-  folding = Folding { ignores_case: ignore_case }
+// a canonical document uses. `ignore_trailing_zeros` is for a decimal that's written as text, such
+// as "19.90". Whatever is ignored is ignored in the aliases too.
+pub fn Spelling.new(
+  ignore_case: Bool = false,
+  aliases: [List<Text>] = [],
+  ignore_trailing_zeros: Bool = false,
+) -> Spelling fails AmbiguousAlias {
+  folding = Folding { ignores_case: ignore_case, ignores_trailing_zeros: ignore_trailing_zeros }
   var standards = Map<Text, Text>()
   for group in aliases {
     standard = group.first() else continue
@@ -52,5 +55,6 @@ pub fn Spelling.standard(self, text: Str) -> Text {
 }
 
 fn Folding.fold(self, text: Str) -> Text {
-  if @ignores_case { unicode.fold_simple(text) } else { text }
+  cased: Text = if @ignores_case { unicode.fold_simple(text) } else { text }
+  if @ignores_trailing_zeros { decimal.without_trailing_zeros(cased) } else { cased }
 }
