@@ -25,6 +25,7 @@ pub fn parse(source: [u8], max_depth: Int) -> Value fails json.Error {
   from_node(parsed.root())
 }
 
+// allow(may-not-terminate): each call is for a node inside this one, and the parser limited their depth.
 fn from_node(node: json.Node) -> Value {
   match node.value() {
     :null => :null

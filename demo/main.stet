@@ -1,0 +1,45 @@
+// Spots the orders that were already placed, however they're written.
+
+import canonical { Schema, Spelling }
+
+const requests: List<Text> = [
+  `{"request_id": 1, "currency": "USD", "total": 19.90, "colors": ["grey", "Red"]}`,
+  `{"colors": ["red", "GRAY", "grey"], "total": 19.9, "currency": "$", "request_id": 2}`,
+  `{"request_id": 3, "currency": "usd", "total": 199, "colors": ["grey", "Red"]}`,
+  `{"request_id": 4, "sizes": {"M": 2, "medium": 2.0, "L": 1}}`,
+  `{"request_id": 5, "sizes": {"M": 2, "medium": 3}}`,
+  `{"request_id": 6, "total": }`,
+]
+
+fn order_schema() -> Schema {
+  currency = Spelling(ignore_case: true, aliases: [["USD", "$"], ["EUR", "€"]])
+  color = Spelling(ignore_case: true, aliases: [["gray", "grey"]])
+  size = Spelling(ignore_case: true, aliases: [["S", "small"], ["M", "medium"], ["L", "large"]])
+
+  Schema.record([
+    ("request_id", Schema.ignored()),
+    ("currency", Schema.text(currency)),
+    ("total", Schema.number()),
+    ("colors", Schema.set(Schema.text(color))),
+    ("sizes", Schema.map(size, Schema.number())),
+  ])
+}
+
+fn main() {
+  schema = order_schema()
+  var first_with_key = Map<Text, Int>()
+  for index, request in requests {
+    number = index + 1
+    order = canonical.normalize(schema, request) catch problem {
+      Console.print("{number} is refused: {problem}")
+      continue
+    }
+
+    if first_with_key.get(order.key) is some(first) {
+      Console.print("{number} repeats {first}")
+    } else {
+      Console.print("{number} is new: {order.key}")
+      first_with_key[order.key] = number
+    }
+  }
+}

@@ -1,0 +1,59 @@
+// Runs wide and deep documents through a real build, where a slow step or a full stack would show.
+
+import canonical { Conflict, Schema, Spelling }
+
+const any_case = Spelling(ignore_case: true)
+const width = 200_000
+const deepest = 10_000
+
+fn check(is_right: Bool, what: Str) {
+  if not is_right { panic("wrong result for {what}") }
+}
+
+fn wide_set() {
+  line = Schema.record([
+    ("at", Schema.ignored()),
+    ("sku", Schema.text(any_case)),
+    ("price", Schema.number()),
+  ])
+  schema = Schema.set(line)
+  once = List.filled_by(width, item => "\{\"sku\":\"a{item}\",\"price\":{item}.5}")
+  twice = List.filled_by(2 * width, at => {
+    item = at * 7_919 % width
+    "\{\"at\":{at},\"price\":{item}.50,\"sku\":\"A{item}\"}"
+  })
+
+  result = canonical.normalize(schema, "[{twice.join(",")}]")
+  check(result.document is :list(items) and items.size == width, "a wide set")
+  check(result.key == canonical.normalize(schema, "[{once.join(",")}]").key, "a wide set's key")
+}
+
+fn wide_map() {
+  members = List.filled_by(width, at => "\"KEY{at}\":{at},\"key{at}\":{at}")
+  result = canonical.normalize(Schema.map(any_case, Schema.exact()), "\{{members.join(",")}}")
+  check(result.document is :object(fields) and fields.names.size == width, "a wide map")
+}
+
+fn deep_documents() {
+  for (open, close) in [("[", "]"), (`{"a":`, "}")] {
+    inner = open.repeat(deepest - 1) + "1" + close.repeat(deepest - 1)
+    result = canonical.normalize(Schema.set(Schema.exact()), "[{inner},{inner}]", deepest)
+    check(result.key == "[{inner}]", "a deep document")
+  }
+}
+
+fn deep_conflict() {
+  source = "[".repeat(deepest - 1) + `{"a":1,"a":2}` + "]".repeat(deepest - 1)
+  _ = canonical.normalize(Schema.exact(), source, deepest) catch Conflict(conflict) {
+    return check(conflict.path == "/0".repeat(deepest - 1), "a deep conflict's path")
+  }
+
+  check(false, "a deep conflict")
+}
+
+fn main() {
+  wide_set()
+  wide_map()
+  deep_documents()
+  deep_conflict()
+}
