@@ -1,5 +1,7 @@
 // A JSON value, and how it's read and written.
 
+part proofs/value
+
 import json
 
 // Unlike a json.Tree, an object here can repeat a name, so that the repeat can be merged or
@@ -39,14 +41,48 @@ fn from_node(node: json.Node) -> Value {
   }
 }
 
+pub spec fn Value.json_text(self) -> [u8] {
+  match self {
+    :null => "null".bytes
+    :bool(flag) => if flag { "true".bytes } else { "false".bytes }
+    :number(number) => number.source.bytes
+    :text(text) => json.quoted(text)
+    :list(items) => "[" + items_text(items, 0)
+    :object(members) => "\{" + members_text(members, 0)
+  }
+}
+
+// The text of a list from the item `at` to its closing bracket.
+spec fn items_text(items: [Value], at: Int) -> [u8] {
+  if not 0 <= at < items.size { return "]".bytes }
+  comma_before(at) + items[at].json_text() + items_text(items, at + 1)
+}
+
+spec fn members_text(members: [Member], at: Int) -> [u8] {
+  if not 0 <= at < members.size { return "}".bytes }
+  comma_before(at)
+    + json.quoted(members[at].name)
+    + ":"
+    + members[at].value.json_text()
+    + members_text(members, at + 1)
+}
+
+spec fn comma_before(at: Int) -> [u8] {
+  if at > 0 { ",".bytes } else { [] }
+}
+
 // Returns the value as JSON with no whitespace.
 pub fn Value.json(self) -> Text {
+  claim result == @json_text()
+
   var out = ""
   @write(edit out)
   out
 }
 
 fn Value.write(self, edit out: Text) {
+  claim out == old out + @json_text()
+
   match self {
     :null => out.add("null")
     :bool(flag) => out.add(if flag { "true" } else { "false" })
@@ -55,6 +91,8 @@ fn Value.write(self, edit out: Text) {
     :list(items) => {
       out.push('[')
       for index, item in items {
+        invariant out + items_text(items, index) == old out + @json_text()
+
         if index > 0 { out.push(',') }
         item.write(edit out)
       }
@@ -64,6 +102,8 @@ fn Value.write(self, edit out: Text) {
     :object(members) => {
       out.push('{')
       for index, member in members {
+        invariant out + members_text(members, index) == old out + @json_text()
+
         if index > 0 { out.push(',') }
         json.quote_into(edit out, member.name)
         out.push(':')
