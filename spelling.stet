@@ -7,6 +7,8 @@ import ./decimal
 // `standards` has an entry for each alias. Its key is the folded alias, and its value is the first
 // spelling of the alias's group, as that was declared.
 pub type Spelling { folding: Folding, standards: Map<Text, Text> }
+  // A group's first spelling is in that group.
+  claim every _, standard in @standards { @group_of(standard) == standard }
 
 // The differences that are ignored by rule, and not by a list of aliases.
 type Folding { ignores_case: Bool = false, ignores_trailing_zeros: Bool = false }
@@ -32,17 +34,44 @@ pub fn Spelling.new(
   aliases: [List<Text>] = [],
   ignore_trailing_zeros: Bool = false,
 ) -> Spelling fails AmbiguousAlias {
+  spec rules = Folding { ignores_case: ignore_case, ignores_trailing_zeros: ignore_trailing_zeros }
+
+  claim succeeds == rules.keeps_apart(aliases)
+  claim if succeeds {
+    every a: Text, b: Text {
+      result.is_same_word(a, b)
+        == (rules.folded(a) == rules.folded(b) or any group in aliases {
+          rules.has(group, rules.folded(a)) and rules.has(group, rules.folded(b))
+        })
+    }
+  }
+
   folding = Folding { ignores_case: ignore_case, ignores_trailing_zeros: ignore_trailing_zeros }
   var standards = Map<Text, Text>()
-  for group in aliases {
+  for done, group in aliases {
+    invariant folding.keeps_apart(aliases[..done])
+      and folding.is_table_of(aliases[..done], standards)
+
     standard = group.first() else continue
-    for alias in group {
+    for at, alias in group {
+      invariant every i in 0..at { look_up(standards, folding.folded(group[i])) is none }
+
       if standards.get(folding.fold(alias)) is some(earlier) {
         fail AmbiguousAlias { alias, first: earlier, second: standard }
       }
     }
 
-    for alias in group { standards[folding.fold(alias)] = standard }
+    spec earlier = standards
+    for at, alias in group {
+      invariant every key, first in earlier { standards.get(key) == first }
+      invariant every key, first in standards {
+        earlier.get(key) == first or (first == standard and folding.has(group, key))
+      }
+
+      invariant every i in 0..at { look_up(standards, folding.folded(group[i])) == standard }
+
+      standards[folding.fold(alias)] = standard
+    }
   }
 
   Spelling { folding, standards }
@@ -50,11 +79,74 @@ pub fn Spelling.new(
 
 // Returns the one way that a canonical document writes `text`.
 pub fn Spelling.standard(self, text: Str) -> Text {
+  claim @is_standard(result) and @is_same_word(text, result)
+
   folded = @folding.fold(text)
   if @standards.get(folded) is some(standard) { standard } else { folded }
 }
 
 fn Folding.fold(self, text: Str) -> Text {
+  claim result == @folded(text) and @folded(result) == result
+
   cased: Text = if @ignores_case { unicode.fold_simple(text) } else { text }
+  proof decimal.trimming_settles(cased)
+  proof digits_have_no_case(decimal.trimmed(cased))
   if @ignores_trailing_zeros { decimal.without_trailing_zeros(cased) } else { cased }
+}
+
+spec fn Folding.folded(self, text: [u8]) -> [u8] {
+  cased = if @ignores_case { unicode.folded(text) } else { text }
+  if @ignores_trailing_zeros { decimal.trimmed(cased) } else { cased }
+}
+
+// The first spelling of the group that `text` is in, if it's in one.
+spec fn Spelling.group_of(self, text: [u8]) -> Text? { look_up(@standards, @folding.folded(text)) }
+
+// This is `get`, for a key that only a proof has.
+spec fn look_up(standards: Map<Text, Text>, wanted: [u8]) -> Text? {
+  opaque
+
+  claim every key, standard in standards {
+    if key == wanted { result == standard }
+  }
+
+  claim result is none or any key, _ in standards { key == wanted }
+
+  standards.entry_list().first_where(entry => entry.key == wanted)?.value
+}
+
+// Two texts are the same word if they fold alike, or are in one group of aliases.
+pub spec fn Spelling.is_same_word(self, a: [u8], b: [u8]) -> Bool {
+  @folding.folded(a) == @folding.folded(b)
+    or (@group_of(a) is not none and @group_of(a) == @group_of(b))
+}
+
+pub spec fn Spelling.is_standard(self, text: [u8]) -> Bool {
+  if @group_of(text) is some(standard) { text == standard } else { text == @folding.folded(text) }
+}
+
+proof fn digits_have_no_case(text: [u8]) {
+  claim if every byte in text { byte <= '9' } { unicode.folded(text) == text }
+}
+
+spec fn Folding.has(self, group: [Text], key: [u8]) -> Bool {
+  any alias in group { @folded(alias) == key }
+}
+
+// No two groups share a spelling.
+spec fn Folding.keeps_apart(self, groups: [List<Text>]) -> Bool {
+  every j in 0..groups.size {
+    every i in 0..j {
+      every alias in groups[j] { not @has(groups[i], @folded(alias)) }
+    }
+  }
+}
+
+spec fn Folding.is_table_of(self, groups: [List<Text>], standards: Map<Text, Text>) -> Bool {
+  (every group in groups {
+    every alias in group { look_up(standards, @folded(alias)) == group.first() }
+  })
+    and every key, _ in standards {
+      any group in groups { @has(group, key) }
+    }
 }
