@@ -29,7 +29,7 @@ pub fn normalize(schema: Schema, value: Value) -> Value fails Conflict {
   match value {
     :null | :bool(_) => value
     :number(number) => :number(normalize_number(schema, number))
-    :text(text) => :text(schema.spelling().standard(text))
+    :text(text) => :text(schema.standard_text(text))
     :list(items) => :list(arrange(schema.list_kind(), normalize_items(schema.items(), items)))
     :object(members) => :object(merge(normalize_members(schema, members)))
   }
@@ -65,7 +65,7 @@ fn normalize_members(schema: Schema, members: [Member]) -> List<Renamed> fails C
 
   var normalized = List<Renamed>()
   for member in members {
-    name = schema.names().standard(member.name)
+    name = schema.standard_name(member.name)
     field = schema.field(name)
     if field.is_ignored() { continue }
     value = normalize(field, member.value) catch conflict { fail conflict.under(member.name) }

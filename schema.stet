@@ -18,8 +18,8 @@ type Rule =
 
 pub type ListKind = sequence | bag | set
 
-// The keys of `fields` are in the standard spelling of `names`.
 type ObjectRule { names: Spelling, fields: Map<Text, Schema>, others: Schema }
+  claim every name, _ in @fields { @names.is_standard(name) }
 
 // A record declares two fields whose names mean the same, so it isn't clear which schema applies.
 pub data RepeatedField { name: Text }
@@ -29,7 +29,6 @@ pub RepeatedField is Shown {
 }
 
 const exact_schema = Schema { rule: :exact }
-const exact_spelling = Spelling.exact()
 
 // Every difference matters, apart from spacing, escapes and the order of an object's members.
 pub fn Schema.exact() -> Schema { Schema { rule: :exact } }
@@ -80,8 +79,10 @@ internal fn Schema.is_ignored(self) -> Bool { @rule is :ignored }
 
 internal fn Schema.compares_by_value(self) -> Bool { @rule is :number }
 
-internal fn Schema.spelling(self) -> read Spelling {
-  if @rule is :text(spelling) { spelling } else { exact_spelling }
+internal fn Schema.standard_text(self, text: Str) -> Text {
+  claim @is_standard_text(result) and @is_same_text(text, result)
+
+  if @rule is :text(spelling) { spelling.standard(text) } else { text }
 }
 
 internal fn Schema.list_kind(self) -> ListKind {
@@ -92,13 +93,44 @@ internal fn Schema.items(self) -> read Schema {
   if @rule is :list(_, items) { items } else { exact_schema }
 }
 
-internal fn Schema.names(self) -> read Spelling {
-  if @rule is :object(object) { object.names } else { exact_spelling }
+internal fn Schema.standard_name(self, name: Str) -> Text {
+  claim @is_standard_name(result) and @is_same_name(name, result)
+
+  if @rule is :object(object) { object.names.standard(name) } else { name }
 }
 
-// `name` has to be in its standard spelling.
 internal fn Schema.field(self, name: Str) -> read Schema {
   from self
+  proved require @is_standard_name(name)
+  claim identical(result, @of_member(name))
 
   if @rule is :object(object) { object.fields.get(name) else object.others } else { exact_schema }
+}
+
+internal spec fn Schema.is_same_text(self, a: [u8], b: [u8]) -> Bool {
+  if @rule is :text(spelling) { spelling.is_same_word(a, b) } else { a == b }
+}
+
+internal spec fn Schema.is_standard_text(self, text: [u8]) -> Bool {
+  if @rule is :text(spelling) { spelling.is_standard(text) } else { true }
+}
+
+internal spec fn Schema.is_same_name(self, a: [u8], b: [u8]) -> Bool {
+  if @rule is :object(object) { object.names.is_same_word(a, b) } else { a == b }
+}
+
+internal spec fn Schema.is_standard_name(self, name: [u8]) -> Bool {
+  if @rule is :object(object) { object.names.is_standard(name) } else { true }
+}
+
+// The schema of the field whose name is the same word as `name`, or else that of the other members.
+internal spec fn Schema.of_member(self, name: [u8]) -> Schema {
+  :object(object) = @rule else return exact_schema
+  declared =
+    object.fields.entry_list().first_where(entry => object.names.is_same_word(entry.key, name))
+  if declared is some(entry) { entry.value } else { object.others }
+}
+
+internal proof fn same_word_same_field(schema: Schema, a: [u8], b: [u8]) {
+  claim if schema.is_same_name(a, b) { identical(schema.of_member(a), schema.of_member(b)) }
 }

@@ -41,6 +41,24 @@ fn from_node(node: json.Node) -> Value {
   }
 }
 
+// How many lists and objects the value has, which is what the proofs' recursions count down.
+pub spec fn Value.weight(self) -> Int {
+  claim result >= 0
+  claim if self is :list(items) {
+    every item in items { item.weight() < result }
+  }
+
+  claim if self is :object(members) {
+    every member in members { member.value.weight() < result }
+  }
+
+  match self {
+    :null | :bool(_) | :number(_) | :text(_) => 0
+    :list(items) => 1 + items.sum(item => item.weight())
+    :object(members) => 1 + members.sum(member => member.value.weight())
+  }
+}
+
 pub spec fn Value.json_text(self) -> [u8] {
   match self {
     :null => "null".bytes

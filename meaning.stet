@@ -1,0 +1,63 @@
+// What a schema's declarations mean. These definitions never run. They're what the normalizer is
+// proved against, so they compare values directly, without rewriting or sorting them.
+
+part proofs/equivalence
+
+import ./decimal
+import ./schema as schemas { Schema }
+import ./value { Member, Value }
+
+pub spec fn means_same(schema: Schema, a: Value, b: Value) -> Bool {
+  decreases (max(a.weight(), b.weight()), 0)
+
+  if schema.is_ignored() { return true }
+  if a is :number(x) and b is :number(y) and schema.compares_by_value() {
+    return decimal.by_value(x) == decimal.by_value(y)
+  }
+
+  if a is :text(x) and b is :text(y) { return schema.is_same_text(x, y) }
+  if a is :list(xs) and b is :list(ys) {
+    item = schema.items()
+    return match schema.list_kind() {
+      :sequence => xs.size == ys.size
+        and every at in 0..xs.size { means_same(item, xs[at], ys[at]) }
+      :bag => every z in xs + ys { occurrences(item, z, xs) == occurrences(item, z, ys) }
+      :set => (every x in xs {
+        any y in ys { means_same(item, x, y) }
+      })
+        and every y in ys {
+          any x in xs { means_same(item, y, x) }
+        }
+    }
+  }
+
+  if a is :object(xs) and b is :object(ys) {
+    return (every x in xs { is_among(schema, x, ys) }) and every y in ys { is_among(schema, y, xs) }
+  }
+
+  a == b
+}
+
+spec fn total_weight(items: [Value]) -> Int {
+  claim every item in items { item.weight() <= result }
+
+  items.sum(item => item.weight())
+}
+
+// How many of `items` mean the same as `value`.
+pub spec fn occurrences(schema: Schema, value: Value, items: [Value]) -> Int {
+  decreases (max(value.weight(), total_weight(items)), items.size + 1)
+
+  last = items.last() else return 0
+  occurrences(schema, value, items[..items.size - 1]) + Int(means_same(schema, value, last))
+}
+
+// True if `member` is ignored, or one of `members` means the same. `schema` is their object's.
+pub spec fn is_among(schema: Schema, member: Member, members: [Member]) -> Bool {
+  decreases (max(member.value.weight(), members.sum(other => other.value.weight())), 1)
+
+  field = schema.of_member(member.name)
+  field.is_ignored() or any other in members {
+    schema.is_same_name(member.name, other.name) and means_same(field, member.value, other.value)
+  }
+}

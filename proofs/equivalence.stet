@@ -1,0 +1,129 @@
+// Meaning the same is an equivalence: it's reflexive, symmetric and transitive.
+
+part of meaning
+
+pub proof fn occurrences_are_a_count(schema: Schema, value: Value, items: [Value]) {
+  about occurrences(schema, value, items)
+  claim occurrences(schema, value, items) == items.count(item => means_same(schema, value, item))
+}
+
+pub proof fn reflexive(schema: Schema, a: Value) {
+  claim means_same(schema, a, a)
+
+  if a is :list(items) {
+    prove every item in items { means_same(schema.items(), item, item) } by {
+      reflexive(schema.items(), item)
+    }
+  }
+
+  if a is :object(members) {
+    prove every member in members { is_among(schema, member, members) } by {
+      reflexive(schema.of_member(member.name), member.value)
+    }
+  }
+}
+
+pub proof fn symmetric(schema: Schema, a: Value, b: Value) {
+  decreases a.weight()
+  claim means_same(schema, a, b) == means_same(schema, b, a)
+
+  if a is :list(xs) and b is :list(ys) and xs.size == ys.size {
+    prove every at in 0..xs.size {
+      means_same(schema.items(), xs[at], ys[at]) == means_same(schema.items(), ys[at], xs[at])
+    } by {
+      symmetric(schema.items(), xs[at], ys[at])
+    }
+  }
+}
+
+pub proof fn transitive(schema: Schema, a: Value, b: Value, c: Value) {
+  decreases (max(a.weight(), max(b.weight(), c.weight())), 0)
+  claim if means_same(schema, a, b) and means_same(schema, b, c) { means_same(schema, a, c) }
+
+  if schema.is_ignored() or not means_same(schema, a, b) or not means_same(schema, b, c) { return }
+  if a is :list(xs) and b is :list(ys) and c is :list(zs) {
+    item = schema.items()
+    match schema.list_kind() {
+      :sequence => prove every at in 0..xs.size { means_same(item, xs[at], zs[at]) } by {
+        transitive(item, xs[at], ys[at], zs[at])
+      }
+      :bag => prove every w in xs + zs { occurrences(item, w, xs) == occurrences(item, w, zs) } by {
+        bags_agree_on(item, w, xs, ys)
+        bags_agree_on(item, w, ys, zs)
+      }
+      :set => {
+        prove every x in xs {
+          any z in zs { means_same(item, x, z) }
+        } by {
+          found_through(item, x, ys, zs)
+        }
+
+        prove every z in zs {
+          any x in xs { means_same(item, z, x) }
+        } by {
+          found_through(item, z, ys, xs)
+        }
+      }
+    }
+  }
+
+  if a is :object(xs) and b is :object(ys) and c is :object(zs) {
+    prove every x in xs { is_among(schema, x, zs) } by { among_through(schema, x, ys, zs) }
+    prove every z in zs { is_among(schema, z, xs) } by { among_through(schema, z, ys, xs) }
+  }
+}
+
+spec fn heaviest(value: Value, xs: [Value], ys: [Value]) -> Int {
+  max(value.weight(), max(total_weight(xs), total_weight(ys)))
+}
+
+proof fn found_through(schema: Schema, x: Value, ys: [Value], zs: [Value]) {
+  decreases (heaviest(x, ys, zs), 1)
+  require any y in ys { means_same(schema, x, y) }
+  require every y in ys {
+    any z in zs { means_same(schema, y, z) }
+  }
+
+  claim any z in zs { means_same(schema, x, z) }
+
+  y = ys.first_where(y => means_same(schema, x, y)) else return
+  z = zs.first_where(z => means_same(schema, y, z)) else return
+  transitive(schema, x, y, z)
+}
+
+// Two bags that agree on how often their own items occur agree on any other value too.
+proof fn bags_agree_on(schema: Schema, value: Value, xs: [Value], ys: [Value]) {
+  decreases (heaviest(value, xs, ys), 1)
+  require every z in xs + ys { occurrences(schema, z, xs) == occurrences(schema, z, ys) }
+  claim occurrences(schema, value, xs) == occurrences(schema, value, ys)
+
+  twin = (xs + ys).first_where(z => means_same(schema, value, z)) else return
+  symmetric(schema, value, twin)
+  prove every z in xs + ys { means_same(schema, value, z) == means_same(schema, twin, z) } by {
+    transitive(schema, value, twin, z)
+    transitive(schema, twin, value, z)
+  }
+
+  prove occurrences(schema, value, xs) == occurrences(schema, twin, xs)
+  prove occurrences(schema, value, ys) == occurrences(schema, twin, ys)
+}
+
+proof fn among_through(schema: Schema, x: Member, ys: [Member], zs: [Member]) {
+  decreases (
+    max(x.value.weight(), max(ys.sum(y => y.value.weight()), zs.sum(z => z.value.weight()))),
+    1,
+  )
+  require is_among(schema, x, ys), every y in ys { is_among(schema, y, zs) }
+  claim is_among(schema, x, zs)
+
+  field = schema.of_member(x.name)
+  if field.is_ignored() { return }
+  y = ys.first_where(
+    y => schema.is_same_name(x.name, y.name) and means_same(field, x.value, y.value)
+  ) else return
+  schemas.same_word_same_field(schema, x.name, y.name)
+  z = zs.first_where(
+    z => schema.is_same_name(y.name, z.name) and means_same(field, y.value, z.value)
+  ) else return
+  transitive(field, x.value, y.value, z.value)
+}
