@@ -61,3 +61,25 @@ pub spec fn is_among(schema: Schema, member: Member, members: [Member]) -> Bool 
     schema.is_same_name(member.name, other.name) and means_same(field, member.value, other.value)
   }
 }
+
+// True if some object that isn't ignored has two members whose names mean the same and whose values
+// don't.
+pub spec fn has_conflict(schema: Schema, value: Value) -> Bool {
+  decreases value.weight()
+
+  not schema.is_ignored() and match value {
+    :null | :bool(_) | :number(_) | :text(_) => false
+    :list(items) => any item in items { has_conflict(schema.items(), item) }
+    :object(members) => names_clash(schema, members)
+      or any member in members { has_conflict(schema.of_member(member.name), member.value) }
+  }
+}
+
+pub spec fn names_clash(schema: Schema, members: [Member]) -> Bool {
+  any a in members {
+    any b in members {
+      schema.is_same_name(a.name, b.name)
+        and not means_same(schema.of_member(a.name), a.value, b.value)
+    }
+  }
+}

@@ -1,0 +1,48 @@
+// What a value in its standard form looks like. Like those in meaning.stet, these definitions never
+// run.
+
+part proofs/uniqueness
+
+import ./decimal
+import ./meaning { has_conflict, means_same, occurrences }
+import ./schema as schemas { ListKind, Schema }
+import ./value as values { Member, Value }
+
+pub spec fn is_canonical(schema: Schema, value: Value) -> Bool {
+  decreases (value.weight(), 0)
+
+  if schema.is_ignored() { return value is :null }
+  match value {
+    :null | :bool(_) => true
+    :number(number) => not schema.compares_by_value() or decimal.by_value(number) == number
+    :text(text) => schema.is_standard_text(text)
+    :list(items) => is_arranged(schema.list_kind(), items)
+      and every item in items { is_canonical(schema.items(), item) }
+    :object(members) => names_ascend(members)
+      and every member in members { is_canonical_member(schema, member) }
+  }
+}
+
+// `schema` is that of the member's object.
+pub spec fn is_canonical_member(schema: Schema, member: Member) -> Bool {
+  decreases (member.value.weight(), 1)
+
+  field = schema.of_member(member.name)
+  schema.is_standard_name(member.name)
+    and not field.is_ignored()
+    and is_canonical(field, member.value)
+}
+
+pub spec fn is_arranged(kind: ListKind, items: [Value]) -> Bool {
+  match kind {
+    :sequence => true
+    :bag => items.sorted((a, b) => sorts_before(a, b))
+    :set => items.strictly_sorted((a, b) => sorts_before(a, b))
+  }
+}
+
+pub spec fn sorts_before(a: Value, b: Value) -> Bool { a.json_text().less(b.json_text()) }
+
+pub spec fn names_ascend(members: [Member]) -> Bool {
+  members.strictly_sorted((a, b) => a.name < b.name)
+}

@@ -1,0 +1,101 @@
+// Each meaning has only one standard form, and that form has no conflict.
+
+part of form
+
+pub proof fn is_unique(schema: Schema, a: Value, b: Value) {
+  decreases max(a.weight(), b.weight())
+  require is_canonical(schema, a), is_canonical(schema, b)
+  claim means_same(schema, a, b) == (a == b)
+
+  meaning.reflexive(schema, a)
+  if schema.is_ignored() or not means_same(schema, a, b) { return }
+  if a is :list(xs) and b is :list(ys) {
+    item = schema.items()
+    prove every x in xs + ys {
+      every y in xs + ys { means_same(item, x, y) == (x == y) }
+    } by {
+      is_unique(item, x, y)
+    }
+
+    match schema.list_kind() {
+      :sequence => prove xs == ys
+      :bag => {
+        prove every z in xs + ys { xs.count_of(z) == ys.count_of(z) } by {
+          counted_exactly(item, z, xs)
+          counted_exactly(item, z, ys)
+        }
+
+        sorted_bags_agree(xs, ys)
+      }
+      :set => same_members_sorted(xs, ys, (x, y) => sorts_before(x, y))
+    }
+  }
+
+  if a is :object(xs) and b is :object(ys) {
+    prove every x in xs { ys.has(x) } by {
+      prove every y in ys {
+        if schema.is_same_name(x.name, y.name)
+            and means_same(schema.of_member(x.name), x.value, y.value) {
+          x == y
+        }
+      } by {
+        prove x.name == y.name
+        is_unique(schema.of_member(x.name), x.value, y.value)
+      }
+    }
+
+    prove every y in ys { xs.has(y) } by {
+      prove every x in xs {
+        if schema.is_same_name(y.name, x.name)
+            and means_same(schema.of_member(y.name), y.value, x.value) {
+          x == y
+        }
+      } by {
+        prove x.name == y.name
+        is_unique(schema.of_member(y.name), y.value, x.value)
+      }
+    }
+
+    same_members_sorted(xs, ys, (x, y) => x.name < y.name)
+  }
+}
+
+proof fn counted_exactly(schema: Schema, value: Value, items: [Value]) {
+  require every item in items { means_same(schema, value, item) == (value == item) }
+  claim occurrences(schema, value, items) == items.count_of(value)
+}
+
+proof fn sorted_bags_agree(xs: [Value], ys: [Value]) {
+  require is_arranged(:bag, xs), is_arranged(:bag, ys), is_permutation(xs, ys)
+  claim xs == ys
+
+  prove every at in 1..ys.size { sorts_before(ys[at - 1], ys[at]) or ys[at - 1] == ys[at] } by {
+    values.text_tells_values_apart(ys[at - 1], ys[at])
+  }
+
+  permutation_sorted(xs, ys, (x, y) => sorts_before(x, y))
+}
+
+pub proof fn has_no_conflict(schema: Schema, value: Value) {
+  decreases value.weight()
+  require is_canonical(schema, value)
+  claim not has_conflict(schema, value)
+
+  if value is :list(items) {
+    prove every item in items { not has_conflict(schema.items(), item) } by {
+      has_no_conflict(schema.items(), item)
+    }
+  }
+
+  if value is :object(members) {
+    prove every member in members {
+      field = schema.of_member(member.name)
+      not has_conflict(field, member.value) and means_same(field, member.value, member.value)
+    } by {
+      has_no_conflict(schema.of_member(member.name), member.value)
+      meaning.reflexive(schema.of_member(member.name), member.value)
+    }
+
+    prove not meaning.names_clash(schema, members)
+  }
+}
