@@ -3,6 +3,8 @@
 pub module
 
 import json
+import ./form
+import ./meaning
 import ./normal
 import ./schema as schemas
 import ./spelling
@@ -28,6 +30,17 @@ pub type Depth = Int where 0 <= it <= 10_000
 // than `max_depth`.
 pub fn normalize(schema: Schema, source: [u8], max_depth: Depth = 100) -> Canonical
     fails json.Error | Conflict {
+  claim if value.parse(source, max_depth) returns document {
+    fails == meaning.has_conflict(schema, document)
+      and if succeeds {
+        any keyed: value.Value {
+          form.is_canonical(schema, keyed)
+            and meaning.means_same(schema, document, keyed)
+            and result.key == keyed.json_text()
+        }
+      }
+  }
+
   standard = normal.normalize(schema, value.parse(source, max_depth))
   Canonical { document: standard.tree(), key: standard.json() }
 }

@@ -1,9 +1,13 @@
 // Puts a value in its standard form, from the inside out.
 
+part proofs/normal
+
 import json
 import ./decimal
-import ./schema { ListKind, Schema }
-import ./value { Member, Value }
+import ./form { is_canonical, is_canonical_member }
+import ./meaning { has_conflict, means_same }
+import ./schema as schemas { ListKind, Schema }
+import ./value as values { Member, Value }
 
 // Two names in one object mean the same, but their values don't.
 //
@@ -25,24 +29,55 @@ fn Conflict.under(take self, step: Str) -> Conflict {
 }
 
 pub fn normalize(schema: Schema, value: Value) -> Value fails Conflict {
+  claim fails == has_conflict(schema, value)
+  claim if succeeds {
+    is_canonical(schema, result) and means_same(schema, value, result)
+  }
+
   if schema.is_ignored() { return :null }
   match value {
     :null | :bool(_) => value
     :number(number) => :number(normalize_number(schema, number))
     :text(text) => :text(schema.standard_text(text))
-    :list(items) => :list(arrange(schema.list_kind(), normalize_items(schema.items(), items)))
-    :object(members) => :object(merge(normalize_members(schema, members)))
+    :list(items) => {
+      normalized = normalize_items(schema.items(), items)
+      spec unarranged = normalized
+      arranged = arrange(schema.list_kind(), normalized)
+      proof list_keeps_meaning(schema, items, unarranged, arranged)
+      :list(arranged)
+    }
+    :object(members) => {
+      normalized = normalize_members(schema, members)
+      proof clashes_become_visible(schema, members, normalized)
+      spec unmerged = normalized
+      merged = merge(normalized)
+      proof object_keeps_meaning(schema, members, unmerged, merged)
+      :object(merged)
+    }
   }
 }
 
 fn normalize_number(schema: Schema, number: json.Number) -> json.Number {
   if not schema.compares_by_value() { return number }
-  decimal.by_value(number) else panic("std's json normalizes any number to a number")
+  standard = decimal.by_value(number) else panic("std's json normalizes any number to a number")
+
+  // std has no proof that its spelling is final, and normalizing twice depends on that.
+  if standard != number and decimal.by_value(standard) != standard {
+    panic("std's json leaves a normalized number as it is")
+  }
+
+  standard
 }
 
 fn normalize_items(schema: Schema, items: [Value]) -> List<Value> fails Conflict {
+  claim fails == items.any(item => has_conflict(schema, item))
+  claim if succeeds { are_standard_items(schema, items, result) }
+
   var normalized = List<Value>()
   for index, item in items {
+    invariant are_standard_items(schema, items[..index], normalized)
+    invariant every done in items[..index] { not has_conflict(schema, done) }
+
     normalized.push(normalize(schema, item) catch conflict { fail conflict.under("{index}") })
   }
 
@@ -51,8 +86,11 @@ fn normalize_items(schema: Schema, items: [Value]) -> List<Value> fails Conflict
 
 // The items are already in their standard forms, so those that mean the same are now equal.
 fn arrange(kind: ListKind, take items: List<Value>) -> List<Value> {
+  claim form.is_arranged(kind, result) and has_items_of(kind, old items, result)
+
   if kind is :sequence { return items }
   items.sort_by(item => item.json())
+  proof deduped_bag_is_a_set(items)
   if kind is :set { items.dedup() }
   items
 }
@@ -62,11 +100,19 @@ type Renamed { member: Member, written: Str }
 
 fn normalize_members(schema: Schema, members: [Member]) -> List<Renamed> fails Conflict {
   from members
+  claim fails == members.any(member => has_conflict(schema.of_member(member.name), member.value))
+  claim if succeeds { are_standard_members(schema, members, result) }
 
   var normalized = List<Renamed>()
-  for member in members {
+  for index, member in members {
+    invariant are_standard_members(schema, members[..index], normalized)
+    invariant every done in members[..index] {
+      not has_conflict(schema.of_member(done.name), done.value)
+    }
+
     name = schema.standard_name(member.name)
     field = schema.field(name)
+    proof schemas.same_word_same_field(schema, member.name, name)
     if field.is_ignored() { continue }
     value = normalize(field, member.value) catch conflict { fail conflict.under(member.name) }
     normalized.push(Renamed { member: Member { name, value }, written: member.name })
@@ -77,8 +123,19 @@ fn normalize_members(schema: Schema, members: [Member]) -> List<Renamed> fails C
 
 // Sorts the members by name, and keeps one for each name.
 fn merge(take entries: List<Renamed>) -> List<Member> fails Conflict {
+  claim fails == have_visible_clash(old entries)
+  claim if succeeds {
+    form.names_ascend(result) and has_members_of(old entries, result)
+  }
+
   entries.sort_by(entry => entry.member.name[..])
   for index in 1..entries.size {
+    invariant every j in 0..min(index, entries.size) {
+      every i in 0..j {
+        entries[i].member.name < entries[j].member.name or entries[i].member == entries[j].member
+      }
+    }
+
     earlier = entries[index - 1]
     later = entries[index]
     if earlier.member.name == later.member.name and earlier.member.value != later.member.value {
@@ -87,7 +144,13 @@ fn merge(take entries: List<Renamed>) -> List<Member> fails Conflict {
   }
 
   var members = List<Member>()
-  for entry in take entries { members.push(entry.member) }
+  spec sorted = entries
+  for at, entry in take entries {
+    invariant members.size == at and every i in 0..at { members[i] == sorted[i].member }
+
+    members.push(entry.member)
+  }
+
   members.dedup()
   members
 }

@@ -99,3 +99,17 @@ pub proof fn has_no_conflict(schema: Schema, value: Value) {
     prove not meaning.names_clash(schema, members)
   }
 }
+
+// `x` and `y` are the standard forms of `a` and `b`.
+pub proof fn standard_forms_compare_alike(schema: Schema, a: Value, b: Value, x: Value, y: Value) {
+  require means_same(schema, a, x), is_canonical(schema, x)
+  require means_same(schema, b, y), is_canonical(schema, y)
+  claim means_same(schema, a, b) == (x == y)
+
+  is_unique(schema, x, y)
+  meaning.symmetric(schema, a, x)
+  meaning.symmetric(schema, b, y)
+  meaning.transitive(schema, x, a, b)
+  meaning.transitive(schema, x, b, y)
+  meaning.transitive(schema, a, x, b)
+}

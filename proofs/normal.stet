@@ -1,0 +1,170 @@
+// What each step of normalizing a list or an object gives, and why the steps keep its meaning.
+
+part of normal
+
+spec fn are_standard_items(schema: Schema, items: [Value], normalized: [Value]) -> Bool {
+  normalized.size == items.size and every at in 0..items.size {
+    is_canonical(schema, normalized[at]) and means_same(schema, items[at], normalized[at])
+  }
+}
+
+spec fn has_items_of(kind: ListKind, items: [Value], arranged: [Value]) -> Bool {
+  match kind {
+    :sequence => arranged == items
+    :bag => is_permutation(arranged, items)
+    :set => (every item in items { arranged.has(item) })
+      and every item in arranged { items.has(item) }
+  }
+}
+
+proof fn deduped_bag_is_a_set(items: [Value]) {
+  decreases items.size
+  require form.is_arranged(:bag, items)
+  claim form.is_arranged(:set, items.deduped())
+
+  last = items.last() else return
+  deduped_bag_is_a_set(items[..items.size - 1])
+  if items.size > 1 { values.text_tells_values_apart(items[items.size - 2], last) }
+}
+
+proof fn list_keeps_meaning(
+  schema: Schema,
+  items: List<Value>,
+  normalized: [Value],
+  arranged: List<Value>,
+) {
+  require are_standard_items(schema.items(), items, normalized)
+  require has_items_of(schema.list_kind(), normalized, arranged)
+  claim every item in arranged { is_canonical(schema.items(), item) }
+  claim means_same(schema, :list(items), :list(arranged))
+
+  inner = schema.items()
+  prove every at in 0..items.size { means_same(inner, normalized[at], items[at]) } by {
+    meaning.symmetric(inner, items[at], normalized[at])
+  }
+
+  if schema.list_kind() is :bag {
+    prove every z in items + arranged {
+      meaning.occurrences(inner, z, items) == meaning.occurrences(inner, z, arranged)
+    } by {
+      occurrences_are_kept(inner, z, items, normalized)
+      meaning.occurrences_are_a_count(inner, z, normalized)
+      meaning.occurrences_are_a_count(inner, z, arranged)
+    }
+  }
+}
+
+proof fn occurrences_are_kept(schema: Schema, value: Value, items: [Value], normalized: [Value]) {
+  decreases items.size
+  require are_standard_items(schema, items, normalized)
+  claim meaning.occurrences(schema, value, items) == meaning.occurrences(schema, value, normalized)
+
+  if items.is_empty() { return }
+  last = items.size - 1
+  meaning.symmetric(schema, items[last], normalized[last])
+  meaning.transitive(schema, value, items[last], normalized[last])
+  meaning.transitive(schema, value, normalized[last], items[last])
+  occurrences_are_kept(schema, value, items[..last], normalized[..last])
+}
+
+spec fn became(schema: Schema, member: Member, standard: Member) -> Bool {
+  schema.is_same_name(member.name, standard.name)
+    and means_same(schema.of_member(member.name), member.value, standard.value)
+}
+
+spec fn are_standard_members(schema: Schema, members: [Member], entries: [Renamed]) -> Bool {
+  (every entry in entries {
+    is_canonical_member(schema, entry.member)
+      and any member in members { became(schema, member, entry.member) }
+  })
+    and every member in members {
+      schema.of_member(member.name).is_ignored()
+        or any entry in entries { became(schema, member, entry.member) }
+    }
+}
+
+spec fn have_visible_clash(entries: [Renamed]) -> Bool {
+  any a in entries {
+    any b in entries {
+      a.member.name == b.member.name and a.member.value != b.member.value
+    }
+  }
+}
+
+spec fn has_members_of(entries: [Renamed], merged: [Member]) -> Bool {
+  (every entry in entries { merged.has(entry.member) }) and every member in merged {
+    any entry in entries { entry.member == member }
+  }
+}
+
+proof fn standard_members_compare_alike(
+  schema: Schema,
+  a: Member,
+  b: Member,
+  x: Member,
+  y: Member,
+) {
+  require became(schema, a, x), is_canonical_member(schema, x)
+  require became(schema, b, y), is_canonical_member(schema, y)
+  claim schema.is_same_name(a.name, b.name) == (x.name == y.name)
+  claim if x.name == y.name {
+    means_same(schema.of_member(a.name), a.value, b.value) == (x.value == y.value)
+  }
+
+  if x.name != y.name { return }
+  schemas.same_word_same_field(schema, a.name, x.name)
+  schemas.same_word_same_field(schema, b.name, y.name)
+  form.standard_forms_compare_alike(schema.of_member(a.name), a.value, b.value, x.value, y.value)
+}
+
+proof fn clashes_become_visible(schema: Schema, members: [Member], entries: [Renamed]) {
+  require are_standard_members(schema, members, entries)
+  claim meaning.names_clash(schema, members) == have_visible_clash(entries)
+
+  prove every x in entries {
+    every y in entries {
+      if x.member.name == y.member.name and x.member.value != y.member.value {
+        meaning.names_clash(schema, members)
+      }
+    }
+  } by {
+    if members.first_where(a => became(schema, a, x.member)) is some(a)
+        and members.first_where(b => became(schema, b, y.member)) is some(b) {
+      standard_members_compare_alike(schema, a, b, x.member, y.member)
+    }
+  }
+
+  prove every a in members {
+    every b in members {
+      if schema.is_same_name(a.name, b.name)
+          and not means_same(schema.of_member(a.name), a.value, b.value) {
+        have_visible_clash(entries)
+      }
+    }
+  } by {
+    schemas.same_word_same_field(schema, a.name, b.name)
+    if entries.first_where(x => became(schema, a, x.member)) is some(x)
+        and entries.first_where(y => became(schema, b, y.member)) is some(y) {
+      standard_members_compare_alike(schema, a, b, x.member, y.member)
+    }
+  }
+}
+
+proof fn object_keeps_meaning(
+  schema: Schema,
+  members: List<Member>,
+  entries: [Renamed],
+  merged: List<Member>,
+) {
+  require are_standard_members(schema, members, entries), has_members_of(entries, merged)
+  claim every member in merged { is_canonical_member(schema, member) }
+  claim means_same(schema, :object(members), :object(merged))
+
+  prove every member in members { meaning.is_among(schema, member, merged) }
+  prove every standard in merged { meaning.is_among(schema, standard, members) } by {
+    if members.first_where(member => became(schema, member, standard)) is some(member) {
+      schemas.same_word_same_field(schema, member.name, standard.name)
+      meaning.symmetric(schema.of_member(member.name), member.value, standard.value)
+    }
+  }
+}

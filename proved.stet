@@ -1,0 +1,43 @@
+// The laws that compare two calls. Each starts from documents that have been read.
+
+import ./canonical { Depth, Schema }
+import ./form
+import ./meaning { means_same }
+import ./normal
+import ./value as values { Value }
+
+// Two documents get the same key exactly when the declared equivalences make them equal.
+pub fn keys_match_by_meaning(schema: Schema, a: [u8], b: [u8], depth: Depth) -> ProofOnly<Bool> {
+  claim if succeeds { result }
+
+  x = values.parse(a, depth)
+  y = values.parse(b, depth)
+  prove every p: Value {
+    every q: Value {
+      if form.is_canonical(schema, p)
+          and means_same(schema, x, p)
+          and form.is_canonical(schema, q)
+          and means_same(schema, y, q) {
+        (p.json_text() == q.json_text()) == means_same(schema, x, y)
+      }
+    }
+  } by {
+    form.standard_forms_compare_alike(schema, x, y, p, q)
+    values.text_tells_values_apart(p, q)
+  }
+
+  first = canonical.normalize(schema, a, depth)
+  second = canonical.normalize(schema, b, depth)
+  proof_only((first.key == second.key) == means_same(schema, x, y))
+}
+
+// Normalizing twice changes nothing more, and the second time finds no conflict.
+pub fn normalizing_twice_changes_nothing(schema: Schema, document: Value) -> Bool {
+  claim succeeds and result
+
+  once = normal.normalize(schema, document) catch _ { return true }
+  proof form.has_no_conflict(schema, once)
+  twice = normal.normalize(schema, once)
+  proof form.is_unique(schema, once, twice)
+  twice == once
+}
