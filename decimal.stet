@@ -65,3 +65,12 @@ pub proof fn trimming_settles(text: [u8]) {
   claim trimmed(trimmed(text)) == trimmed(text)
   claim trimmed(text) == text or every byte in trimmed(text) { byte <= '9' }
 }
+
+// The harm would be an amount that changes, as from "100.0" to "1". So nothing before a point is
+// ever dropped, nor is any digit but 0.
+pub proof fn trimming_keeps_the_amount(text: [u8]) {
+  claim trimmed(text).is_prefix_of(text)
+  claim every at in trimmed(text).size..text.size {
+    text[at] is '0' | '.' and text[..at + 1].has('.')
+  }
+}

@@ -41,3 +41,23 @@ pub fn normalizing_twice_changes_nothing(schema: Schema, document: Value) -> Boo
   proof form.is_unique(schema, once, twice)
   twice == once
 }
+
+// The harm would be a request that's thrown away as a repeat of a different one. So whatever else a
+// schema declares, a value that it doesn't ignore is never taken for one of another kind, true is
+// never taken for false, and a list with something in it is never taken for an empty one.
+pub proof fn plain_differences_always_matter(schema: Schema, a: Value, b: Value) {
+  require not schema.is_ignored(), means_same(schema, a, b)
+  claim match a {
+    :null | :bool(_) => b == a
+    :number(_) => b is :number(_)
+    :text(_) => b is :text(_)
+    :list(xs) => b is :list(ys) and xs.is_empty() == ys.is_empty()
+    :object(_) => b is :object(_)
+  }
+
+  if a is :list(xs) and b is :list(ys) and (xs + ys).first() is some(item) {
+    meaning.reflexive(schema.items(), item)
+    meaning.occurrences_are_a_count(schema.items(), item, xs)
+    meaning.occurrences_are_a_count(schema.items(), item, ys)
+  }
+}

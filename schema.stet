@@ -58,8 +58,34 @@ pub fn Schema.record(
   take others: Schema = Schema.exact(),
   take names: Spelling = Spelling.exact(),
 ) -> Schema fails RepeatedField {
+  claim fails == any j in 0..fields.size {
+    any i in 0..j { (old names).is_same_word(fields[i].0, fields[j].0) }
+  }
+
+  claim if succeeds {
+    every field in fields { identical(result.of_member(field.0), field.1) }
+  }
+
+  claim if succeeds {
+    every name: Text {
+      identical(result.of_member(name), old others)
+        or any field in fields { (old names).is_same_word(field.0, name) }
+    }
+  }
+
   var by_name = Map<Text, Schema>()
-  for (name, schema) in fields {
+  for done, (name, schema) in fields {
+    invariant every j in 0..done {
+      every i in 0..j { not names.is_same_word(fields[i].0, fields[j].0) }
+    }
+
+    invariant by_name.size == done and every i in 0..done {
+      entry = by_name.entry_list()[i]
+      names.is_standard(entry.key)
+        and names.is_same_word(fields[i].0, entry.key)
+        and identical(entry.value, fields[i].1)
+    }
+
     standard = names.standard(name)
     if by_name.has(standard) { fail RepeatedField { name } }
     by_name[standard] = schema
