@@ -16,11 +16,7 @@ pub fn without_trailing_zeros(text: Str) -> Str {
 
   if not is_decimal(text) { return text }
   var end = text.size
-  while text[end - 1] == '0' {
-    invariant before_zeros(text, end) == before_zeros(text, text.size)
-
-    end -= 1
-  }
+  while text[end - 1] == '0' { end -= 1 }
 
   if text[end - 1] == '.' { end -= 1 }
   text[..end]

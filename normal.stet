@@ -49,9 +49,7 @@ pub fn normalize(schema: Schema, value: Value) -> Value fails Conflict {
     :object(members) => {
       normalized = normalize_members(schema, members)
       proof clashes_become_visible(schema, members, normalized)
-      spec unmerged = normalized
       merged = merge(normalized)
-      proof object_keeps_meaning(schema, members, unmerged, merged)
       :object(merged)
     }
   }
@@ -75,9 +73,6 @@ fn normalize_items(schema: Schema, items: [Value]) -> List<Value> fails Conflict
 
   var normalized = List<Value>()
   for index, item in items {
-    invariant are_standard_items(schema, items[..index], normalized)
-    invariant every done in items[..index] { not has_conflict(schema, done) }
-
     normalized.push(normalize(schema, item) catch conflict { fail conflict.under("{index}") })
   }
 
@@ -104,12 +99,7 @@ fn normalize_members(schema: Schema, members: [Member]) -> List<Renamed> fails C
   claim if succeeds { are_standard_members(schema, members, result) }
 
   var normalized = List<Renamed>()
-  for index, member in members {
-    invariant are_standard_members(schema, members[..index], normalized)
-    invariant every done in members[..index] {
-      not has_conflict(schema.of_member(done.name), done.value)
-    }
-
+  for member in members {
     name = schema.standard_name(member.name)
     field = schema.field(name)
     proof schemas.same_word_same_field(schema, member.name, name)

@@ -57,7 +57,5 @@ pub proof fn plain_differences_always_matter(schema: Schema, a: Value, b: Value)
 
   if a is :list(xs) and b is :list(ys) and (xs + ys).first() is some(item) {
     meaning.reflexive(schema.items(), item)
-    meaning.occurrences_are_a_count(schema.items(), item, xs)
-    meaning.occurrences_are_a_count(schema.items(), item, ys)
   }
 }

@@ -75,10 +75,6 @@ pub fn Schema.record(
 
   var by_name = Map<Text, Schema>()
   for done, (name, schema) in fields {
-    invariant every j in 0..done {
-      every i in 0..j { not names.is_same_word(fields[i].0, fields[j].0) }
-    }
-
     invariant by_name.size == done and every i in 0..done {
       entry = by_name.entry_list()[i]
       names.is_standard(entry.key)

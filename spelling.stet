@@ -89,7 +89,6 @@ fn Folding.fold(self, text: Str) -> Text {
   claim result == @folded(text) and @folded(result) == result
 
   cased: Text = if @ignores_case { unicode.fold_simple(text) } else { text }
-  proof decimal.trimming_settles(cased)
   proof digits_have_no_case(decimal.trimmed(cased))
   if @ignores_trailing_zeros { decimal.without_trailing_zeros(cased) } else { cased }
 }

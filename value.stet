@@ -109,6 +109,7 @@ fn Value.write(self, edit out: Text) {
     :list(items) => {
       out.push('[')
       for index, item in items {
+        // What's been written and what's left make up the whole text, here and for an object.
         invariant out + items_text(items, index) == old out + @json_text()
 
         if index > 0 { out.push(',') }

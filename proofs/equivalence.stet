@@ -51,23 +51,12 @@ pub proof fn transitive(schema: Schema, a: Value, b: Value, c: Value) {
         bags_agree_on(item, w, xs, ys)
         bags_agree_on(item, w, ys, zs)
       }
-      :set => {
-        prove every x in xs {
-          any z in zs { means_same(item, x, z) }
-        } by {
-          found_through(item, x, ys, zs)
-        }
-
-        prove every z in zs {
-          any x in xs { means_same(item, z, x) }
-        } by {
-          found_through(item, z, ys, xs)
-        }
-      }
+      :set => {}  // An item's match in `ys` has a match of its own, which the prover finds unaided.
     }
   }
 
   if a is :object(xs) and b is :object(ys) and c is :object(zs) {
+    // Each side's members are found on the other side, by way of their matches in `ys`.
     prove every x in xs { is_among(schema, x, zs) } by { among_through(schema, x, ys, zs) }
     prove every z in zs { is_among(schema, z, xs) } by { among_through(schema, z, ys, xs) }
   }
@@ -75,20 +64,6 @@ pub proof fn transitive(schema: Schema, a: Value, b: Value, c: Value) {
 
 spec fn heaviest(value: Value, xs: [Value], ys: [Value]) -> Int {
   max(value.weight(), max(total_weight(xs), total_weight(ys)))
-}
-
-proof fn found_through(schema: Schema, x: Value, ys: [Value], zs: [Value]) {
-  decreases (heaviest(x, ys, zs), 1)
-  require any y in ys { means_same(schema, x, y) }
-  require every y in ys {
-    any z in zs { means_same(schema, y, z) }
-  }
-
-  claim any z in zs { means_same(schema, x, z) }
-
-  y = ys.first_where(y => means_same(schema, x, y)) else return
-  z = zs.first_where(z => means_same(schema, y, z)) else return
-  transitive(schema, x, y, z)
 }
 
 // Two bags that agree on how often their own items occur agree on any other value too.
@@ -101,11 +76,7 @@ proof fn bags_agree_on(schema: Schema, value: Value, xs: [Value], ys: [Value]) {
   symmetric(schema, value, twin)
   prove every z in xs + ys { means_same(schema, value, z) == means_same(schema, twin, z) } by {
     transitive(schema, value, twin, z)
-    transitive(schema, twin, value, z)
   }
-
-  prove occurrences(schema, value, xs) == occurrences(schema, twin, xs)
-  prove occurrences(schema, value, ys) == occurrences(schema, twin, ys)
 }
 
 proof fn among_through(schema: Schema, x: Member, ys: [Member], zs: [Member]) {

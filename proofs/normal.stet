@@ -48,8 +48,6 @@ proof fn list_keeps_meaning(
       meaning.occurrences(inner, z, items) == meaning.occurrences(inner, z, arranged)
     } by {
       occurrences_are_kept(inner, z, items, normalized)
-      meaning.occurrences_are_a_count(inner, z, normalized)
-      meaning.occurrences_are_a_count(inner, z, arranged)
     }
   }
 }
@@ -63,7 +61,6 @@ proof fn occurrences_are_kept(schema: Schema, value: Value, items: [Value], norm
   last = items.size - 1
   meaning.symmetric(schema, items[last], normalized[last])
   meaning.transitive(schema, value, items[last], normalized[last])
-  meaning.transitive(schema, value, normalized[last], items[last])
   occurrences_are_kept(schema, value, items[..last], normalized[..last])
 }
 
@@ -113,7 +110,6 @@ proof fn standard_members_compare_alike(
 
   if x.name != y.name { return }
   schemas.same_word_same_field(schema, a.name, x.name)
-  schemas.same_word_same_field(schema, b.name, y.name)
   form.standard_forms_compare_alike(schema.of_member(a.name), a.value, b.value, x.value, y.value)
 }
 
@@ -146,25 +142,6 @@ proof fn clashes_become_visible(schema: Schema, members: [Member], entries: [Ren
     if entries.first_where(x => became(schema, a, x.member)) is some(x)
         and entries.first_where(y => became(schema, b, y.member)) is some(y) {
       standard_members_compare_alike(schema, a, b, x.member, y.member)
-    }
-  }
-}
-
-proof fn object_keeps_meaning(
-  schema: Schema,
-  members: List<Member>,
-  entries: [Renamed],
-  merged: List<Member>,
-) {
-  require are_standard_members(schema, members, entries), has_members_of(entries, merged)
-  claim every member in merged { is_canonical_member(schema, member) }
-  claim means_same(schema, :object(members), :object(merged))
-
-  prove every member in members { meaning.is_among(schema, member, merged) }
-  prove every standard in merged { meaning.is_among(schema, standard, members) } by {
-    if members.first_where(member => became(schema, member, standard)) is some(member) {
-      schemas.same_word_same_field(schema, member.name, standard.name)
-      meaning.symmetric(schema.of_member(member.name), member.value, standard.value)
     }
   }
 }

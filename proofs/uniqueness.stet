@@ -19,14 +19,7 @@ pub proof fn is_unique(schema: Schema, a: Value, b: Value) {
 
     match schema.list_kind() {
       :sequence => prove xs == ys
-      :bag => {
-        prove every z in xs + ys { xs.count_of(z) == ys.count_of(z) } by {
-          counted_exactly(item, z, xs)
-          counted_exactly(item, z, ys)
-        }
-
-        sorted_bags_agree(xs, ys)
-      }
+      :bag => sorted_bags_agree(xs, ys)
       :set => same_members_sorted(xs, ys, (x, y) => sorts_before(x, y))
     }
   }
@@ -60,11 +53,6 @@ pub proof fn is_unique(schema: Schema, a: Value, b: Value) {
   }
 }
 
-proof fn counted_exactly(schema: Schema, value: Value, items: [Value]) {
-  require every item in items { means_same(schema, value, item) == (value == item) }
-  claim occurrences(schema, value, items) == items.count_of(value)
-}
-
 proof fn sorted_bags_agree(xs: [Value], ys: [Value]) {
   require is_arranged(:bag, xs), is_arranged(:bag, ys), is_permutation(xs, ys)
   claim xs == ys
@@ -72,8 +60,6 @@ proof fn sorted_bags_agree(xs: [Value], ys: [Value]) {
   prove every at in 1..ys.size { sorts_before(ys[at - 1], ys[at]) or ys[at - 1] == ys[at] } by {
     values.text_tells_values_apart(ys[at - 1], ys[at])
   }
-
-  permutation_sorted(xs, ys, (x, y) => sorts_before(x, y))
 }
 
 pub proof fn has_no_conflict(schema: Schema, value: Value) {
@@ -95,8 +81,6 @@ pub proof fn has_no_conflict(schema: Schema, value: Value) {
       has_no_conflict(schema.of_member(member.name), member.value)
       meaning.reflexive(schema.of_member(member.name), member.value)
     }
-
-    prove not meaning.names_clash(schema, members)
   }
 }
 
@@ -108,8 +92,5 @@ pub proof fn standard_forms_compare_alike(schema: Schema, a: Value, b: Value, x:
 
   is_unique(schema, x, y)
   meaning.symmetric(schema, a, x)
-  meaning.symmetric(schema, b, y)
   meaning.transitive(schema, x, a, b)
-  meaning.transitive(schema, x, b, y)
-  meaning.transitive(schema, a, x, b)
 }

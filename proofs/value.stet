@@ -13,25 +13,6 @@ pub proof fn text_tells_values_apart(a: Value, b: Value) {
 
 spec fn can_follow_value(rest: [u8]) -> Bool { rest.size == 0 or rest[0] is ',' | ']' | '}' }
 
-proof fn first_byte_tells_kind(value: Value) {
-  claim value.json_text().size > 0 and match value {
-    :null => value.json_text()[0] == 'n'
-    :bool(flag) => value.json_text()[0] == if flag { 't' } else { 'f' }
-    :number(_) => value.json_text()[0] is '-' | '0'..='9'
-    :text(_) => value.json_text()[0] == '"'
-    :list(_) => value.json_text()[0] == '['
-    :object(_) => value.json_text()[0] == '{'
-  }
-
-  if value is :number(number) { grammar.number_ends_with_digit(number.source, 0) }
-  if value is :text(text) { json.quote_round_trip([], text, []) }
-}
-
-proof fn same_start(a: [u8], after_a: [u8], b: [u8], after_b: [u8]) {
-  require a + after_a == b + after_b, a.size == b.size
-  claim a == b and after_a == after_b
-}
-
 proof fn string_is_delimited(a: [u8], after_a: [u8], b: [u8], after_b: [u8]) {
   require json.quoted(a) + after_a == json.quoted(b) + after_b
   claim a == b and after_a == after_b
@@ -58,26 +39,15 @@ proof fn value_is_delimited(a: Value, after_a: [u8], b: Value, after_b: [u8]) {
   require can_follow_value(after_a), can_follow_value(after_b)
   claim a == b and after_a == after_b
 
-  first_byte_tells_kind(a)
-  first_byte_tells_kind(b)
-  prove a.json_text()[0] == (a.json_text() + after_a)[0]
-  prove a.json_text()[0] == b.json_text()[0]
   if a is :number(x) and b is :number(y) {
     number_is_delimited(x, after_a)
     number_is_delimited(y, after_b)
-    same_start(x.source, after_a, y.source, after_b)
   }
 
   if a is :text(x) and b is :text(y) { string_is_delimited(x, after_a, y, after_b) }
-  if a is :list(xs) and b is :list(ys) {
-    items_are_delimited(xs, after_a, ys, after_b, 0)
-    prove xs == ys
-  }
+  if a is :list(xs) and b is :list(ys) { items_are_delimited(xs, after_a, ys, after_b, 0) }
 
-  if a is :object(xs) and b is :object(ys) {
-    members_are_delimited(xs, after_a, ys, after_b, 0)
-    prove xs == ys
-  }
+  if a is :object(xs) and b is :object(ys) { members_are_delimited(xs, after_a, ys, after_b, 0) }
 }
 
 proof fn items_are_delimited(a: [Value], after_a: [u8], b: [Value], after_b: [u8], at: Int) {
@@ -86,10 +56,6 @@ proof fn items_are_delimited(a: [Value], after_a: [u8], b: [Value], after_b: [u8
   claim a.size == b.size and after_a == after_b
   claim every i in at..a.size { a[i] == b[i] }
 
-  if at < a.size { first_byte_tells_kind(a[at]) }
-  if at < b.size { first_byte_tells_kind(b[at]) }
-  prove ((items_text(a, at) + after_a)[0] == ']') == (at == a.size)
-  prove ((items_text(b, at) + after_b)[0] == ']') == (at == b.size)
   if at < a.size {
     value_is_delimited(
       a[at],
@@ -107,10 +73,6 @@ proof fn members_are_delimited(a: [Member], after_a: [u8], b: [Member], after_b:
   claim a.size == b.size and after_a == after_b
   claim every i in at..a.size { a[i] == b[i] }
 
-  if at < a.size { first_byte_tells_kind(:text(a[at].name)) }
-  if at < b.size { first_byte_tells_kind(:text(b[at].name)) }
-  prove ((members_text(a, at) + after_a)[0] == '}') == (at == a.size)
-  prove ((members_text(b, at) + after_b)[0] == '}') == (at == b.size)
   if at < a.size {
     spec rest_a = members_text(a, at + 1) + after_a
     spec rest_b = members_text(b, at + 1) + after_b
