@@ -16,3 +16,13 @@ SPEC.md leaves these open. Each says what the package does until the owner decid
 4. Normalizing a canonical document changes nothing.
 5. If two keys of a map become identical and hold different values, I'm told, and neither value is silently dropped. If their values mean the same, there's no conflict.
 6. No document crashes my program. One that can't be read faithfully is refused.
+
+## Other rules
+- A name that's repeated letter for letter in the JSON text is treated like any two keys that mean the same: it's merged, or it's a conflict.
+- If a document has several conflicts, one is reported. Those inside an object's values come before the object's own.
+- Half a surrogate pair is refused even in an ignored field, and ignored fields count toward the depth.
+- A byte-order mark at the start of the text is skipped.
+- Where case is ignored, a string or a field's name that has no alias is written in its folded form, which is nearly always lower case.
+- `Schema.number()` lays a number out as JavaScript does, so 1000000000000000000000 becomes 1e+21 and 0.0000001 becomes 1e-7.
+- A number never equals a string, so 1.5 and "1.5" differ under any schema that doesn't ignore them. In strings only trailing zeros can be ignored, so "-0", "00" and "0" differ.
+- An empty group of aliases is allowed, and has no effect.
