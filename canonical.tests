@@ -173,3 +173,15 @@ test "a decimal in a string or a key can lose its trailing zeros" {
   expect key(`{"2.50": 3, "2.5": 3.0}`, offers) == `{"2.5":3}`
   expect key(`{"2.50": 3, "2.5": 4}`, offers) fails Conflict { first: "2.50", second: "2.5", .. }
 }
+
+test "a byte-order mark is skipped" { expect key("\u{feff}[1]") == "[1]" }
+
+test "a conflict inside a value is reported before its object's own" {
+  expect key(`{"a": 1, "a": 2, "b": {"x": 1, "x": 2}}`) fails Conflict { path: "/b", .. }
+}
+
+test "an ignored field still has to be readable" {
+  schema = Schema.record([("note", Schema.ignored())])
+  expect key(`{"note": "\ud83d"}`, schema) fails json.Error { cause: :invalid, .. }
+  expect key("\{\"note\": {nested(100)}}", schema) fails json.Error { cause: :too_deep, .. }
+}

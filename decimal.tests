@@ -28,6 +28,7 @@ test respelled {
   "9007199254740993.0"               => "9007199254740993"
   "0.100000000000000000000000000010" => "0.10000000000000000000000000001"
   "1000000000000000000000"           => "1e+21"
+  "0.0000001"                        => "1e-7"
   "10e99999999999999999999"          => "1e+100000000000000000000"
   "0.1e-99999999999999999999"        => "1e-100000000000000000000"
   "0e99999999999999999999"           => "0"
