@@ -22,13 +22,37 @@ pub Conflict is Shown {
   }
 }
 
-// Returns the conflict as the list or object that holds it under `step` sees it.
-fn Conflict.under(take self, step: Str) -> Conflict {
-  path = "/{step.replace("~", "~0").replace("/", "~1")}{@path}"
-  Conflict { ..self, path }
+// A Conflict on its way out of the document. `steps` has the name or the index that it passed at
+// each level, innermost first. Writing the path at each level instead would copy it once for each.
+type Clash { steps: List<Text>, first: Text, second: Text }
+
+// Returns the clash as the list or object that holds it under `step` sees it.
+fn Clash.under(take self, take step: Text) -> Clash {
+  var outer = self
+  outer.steps.push(step)
+  outer
 }
 
-pub fn normalize(schema: Schema, value: Value) -> Value fails Conflict {
+fn Clash.conflict(take self) -> Conflict {
+  var path = ""
+  for step in reverse @steps {
+    path.push('/')
+    path.add(step.replace("~", "~0").replace("/", "~1"))
+  }
+
+  Conflict { path, first: @first, second: @second }
+}
+
+pub fn normalize(schema: Schema, document: Value) -> Value fails Conflict {
+  claim fails == has_conflict(schema, document)
+  claim if succeeds {
+    is_canonical(schema, result) and means_same(schema, document, result)
+  }
+
+  normalize_value(schema, document) catch clash { fail clash.conflict() }
+}
+
+fn normalize_value(schema: Schema, value: Value) -> Value fails Clash {
   claim fails == has_conflict(schema, value)
   claim if succeeds {
     is_canonical(schema, result) and means_same(schema, value, result)
@@ -67,13 +91,13 @@ fn normalize_number(schema: Schema, number: json.Number) -> json.Number {
   standard
 }
 
-fn normalize_items(schema: Schema, items: [Value]) -> List<Value> fails Conflict {
+fn normalize_items(schema: Schema, items: [Value]) -> List<Value> fails Clash {
   claim fails == items.any(item => has_conflict(schema, item))
   claim if succeeds { are_standard_items(schema, items, result) }
 
   var normalized = List<Value>()
   for index, item in items {
-    normalized.push(normalize(schema, item) catch conflict { fail conflict.under("{index}") })
+    normalized.push(normalize_value(schema, item) catch clash { fail clash.under("{index}") })
   }
 
   normalized
@@ -93,7 +117,7 @@ fn arrange(kind: ListKind, take items: List<Value>) -> List<Value> {
 // A member in its standard form, and the name that it was written with.
 type Renamed { member: Member, written: Str }
 
-fn normalize_members(schema: Schema, members: [Member]) -> List<Renamed> fails Conflict {
+fn normalize_members(schema: Schema, members: [Member]) -> List<Renamed> fails Clash {
   from members
   claim fails == members.any(member => has_conflict(schema.of_member(member.name), member.value))
   claim if succeeds { are_standard_members(schema, members, result) }
@@ -104,7 +128,7 @@ fn normalize_members(schema: Schema, members: [Member]) -> List<Renamed> fails C
     field = schema.field(name)
     proof schemas.same_word_same_field(schema, member.name, name)
     if field.is_ignored() { continue }
-    value = normalize(field, member.value) catch conflict { fail conflict.under(member.name) }
+    value = normalize_value(field, member.value) catch clash { fail clash.under(member.name) }
     normalized.push(Renamed { member: Member { name, value }, written: member.name })
   }
 
@@ -112,7 +136,7 @@ fn normalize_members(schema: Schema, members: [Member]) -> List<Renamed> fails C
 }
 
 // Sorts the members by name, and keeps one for each name.
-fn merge(take entries: List<Renamed>) -> List<Member> fails Conflict {
+fn merge(take entries: List<Renamed>) -> List<Member> fails Clash {
   claim fails == have_visible_clash(old entries)
   claim if succeeds {
     form.names_ascend(result) and has_members_of(old entries, result)
@@ -129,7 +153,7 @@ fn merge(take entries: List<Renamed>) -> List<Member> fails Conflict {
     earlier = entries[index - 1]
     later = entries[index]
     if earlier.member.name == later.member.name and earlier.member.value != later.member.value {
-      fail Conflict { path: "", first: earlier.written, second: later.written }
+      fail Clash { steps: [], first: earlier.written, second: later.written }
     }
   }
 

@@ -42,13 +42,27 @@ fn deep_documents() {
   }
 }
 
-fn deep_conflict() {
-  source = "[".repeat(deepest - 1) + `{"a":1,"a":2}` + "]".repeat(deepest - 1)
+fn conflict_path(source: Str) -> Text? {
   _ = canonical.normalize(Schema.exact(), source, deepest) catch Conflict(conflict) {
-    return check(conflict.path == "/0".repeat(deepest - 1), "a deep conflict's path")
+    return conflict.path
   }
 
-  check(false, "a deep conflict")
+  none
+}
+
+fn deep_conflict() {
+  source = "[".repeat(deepest - 1) + `{"a":1,"a":2}` + "]".repeat(deepest - 1)
+  check(conflict_path(source) == "/0".repeat(deepest - 1), "a deep conflict's path")
+}
+
+// This takes a few hundredths of a second. Copying the path at each level takes over ten seconds.
+fn conflict_under_long_names() {
+  name = "n".repeat(1_000)
+  source = "\{\"{name}\":".repeat(deepest - 1) + `{"x":1,"x":2}` + "}".repeat(deepest - 1)
+  start = Clock.monotonic()
+  path = conflict_path(source)
+  if Clock.monotonic() - start > 3s { panic("a conflict with a long path was slow to report") }
+  check(path == "/{name}".repeat(deepest - 1), "a long path")
 }
 
 fn main() {
@@ -56,4 +70,5 @@ fn main() {
   wide_map()
   deep_documents()
   deep_conflict()
+  conflict_under_long_names()
 }
