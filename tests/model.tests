@@ -1,7 +1,7 @@
 // Compares the package with a model that never normalizes anything. It decides whether two
 // documents mean the same by trying every pair of items, straight from the declarations.
 
-import canonical { Conflict, Schema, Spelling }
+import canonical { AmbiguousAlias, Conflict, RepeatedField, Schema, Spelling }
 import json
 import random { Rng }
 
@@ -13,7 +13,7 @@ type Doc =
   | list(List<Doc>)
   | object(List<(Text, Doc)>)
 
-data Words { any_case: Bool = false, has_aliases: Bool = false, any_zeros: Bool = false }
+data Words { any_case: Bool = false, groups: List<List<Text>> = [], any_zeros: Bool = false }
 
 type Declared =
   | exact
@@ -24,23 +24,72 @@ type Declared =
   | bag(Declared)
   | set(Declared)
   | map(Words, Declared)
-  | record(names: Words, field: Declared, others: Declared)
+  | record(names: Words, fields: List<(Text, Declared)>, others: Declared)
 
-// There are few of these, so that they often meet.
-const words: List<Text> = ["é", "É", "b", "B", "c", "1.5", "1.50", "15", `b","c`]
-const numbers: List<Text> = ["1", "1.0", "10", "1e1", "0", "-0"]
-const alias_group: List<Text> = ["B", "c", "1.50"]
-const field_name = "B"
+// There are few of these, so that they often meet. "~1" is how a path writes "/".
+const words: List<Text> = [
+  "é",
+  "É",
+  "b",
+  "B",
+  "c",
+  "1.5",
+  "1.50",
+  "15",
+  `b","c`,
+  "",
+  "/",
+  "~1",
+  "b/~",
+  "B/~",
+]
+
+// Each row has one value. Neighboring rows are alike once they're rounded to a float, or lose a
+// sign, a zero or an exponent.
+const numbers: List<List<Text>> = [
+  ["0", "-0", "0.00e7"],
+  ["1e-400", "0.010E-398"],
+  ["-1", "-1.0"],
+  ["1", "1.0", "100e-2"],
+  ["1.0000000000000000000001", "10000000000000000000001e-22"],
+  ["10", "1e1", "0.1E+02"],
+  ["9007199254740992", "9.007199254740992e15"],
+  ["9007199254740993", "9007199254740993.00"],
+  ["1e400", "10e399"],
+  ["1e99999999999999999999", "0.1e100000000000000000000"],
+  ["1e100000000000000000000", "10e99999999999999999999"],
+]
+
+// Returns the number's row. A canonical document may have a spelling that isn't listed, so std
+// finds the row for that.
+fn value_of(number: Str) -> Int {
+  numbers.find_where(row => row.any(other => other == number))
+    else numbers.find_where(row => json.normalize(row[0]) == number)
+    else panic("{number} isn't the value of any number that was drawn")
+}
 
 fn is_respelling(rules: Words, a: Str, b: Str) -> Bool {
   pair = [a, b].sorted().join(" ")
-  a == b or (rules.any_case and pair is "É é" | "B b") or (rules.any_zeros and pair == "1.5 1.50")
+  a == b
+    or (rules.any_case and pair is "É é" | "B b" | "B/~ b/~")
+    or (rules.any_zeros and pair == "1.5 1.50")
+}
+
+fn is_in_group(rules: Words, word: Str, group: [Text]) -> Bool {
+  group.any(alias => is_respelling(rules, word, alias))
 }
 
 fn is_same_word(rules: Words, a: Str, b: Str) -> Bool {
   is_respelling(rules, a, b)
-    or (rules.has_aliases
-      and [a, b].all(word => alias_group.any(alias => is_respelling(rules, word, alias))))
+    or rules.groups.any(group => is_in_group(rules, a, group) and is_in_group(rules, b, group))
+}
+
+fn can_add_group(rules: Words, group: [Text]) -> Bool {
+  not rules.groups.any(earlier => group.any(alias => is_in_group(rules, alias, earlier)))
+}
+
+fn can_add_field(names: Words, fields: [(Text, Declared)], name: Str) -> Bool {
+  not fields.any(field => is_same_word(names, field.0, name))
 }
 
 fn name_rules(declared: Declared) -> Words {
@@ -50,11 +99,8 @@ fn name_rules(declared: Declared) -> Words {
 fn of_member(declared: Declared, name: Str) -> Declared {
   match declared {
     :map(_, values) => values
-    :record(names, field, others) => if is_same_word(names, name, field_name) {
-      field
-    } else {
-      others
-    }
+    :record(names, fields, others) =>
+      fields.first_where(field => is_same_word(names, name, field.0))?.1 else others
     else => :exact
   }
 }
@@ -66,7 +112,7 @@ fn of_item(declared: Declared) -> Declared {
 fn is_same(declared: Declared, a: Doc, b: Doc) -> Bool {
   match (declared, a, b) {
     (:ignored, _, _) => true
-    (:number, :number(x), :number(y)) => x.to_float() == y.to_float()
+    (:number, :number(x), :number(y)) => value_of(x) == value_of(y)
     (:text(rules), :text(x), :text(y)) => is_same_word(rules, x, y)
     (:set(item), :list(xs), :list(ys)) =>
       (xs + ys).all(z => xs.any(x => is_same(item, x, z)) and ys.any(y => is_same(item, y, z)))
@@ -100,6 +146,19 @@ fn has_members(declared: Declared, members: [(Text, Doc)], wanted: [(Text, Doc)]
   })
 }
 
+fn path_step(name: Str) -> Text {
+  var step = "/"
+  for letter in name.chars {
+    step.add(match letter {
+      '~' => "~0"
+      '/' => "~1"
+      else => "{letter}"
+    })
+  }
+
+  step
+}
+
 // Lists every conflict that could be reported.
 fn conflicts(declared: Declared, doc: Doc, path: Str) -> List<Conflict> {
   var found = List<Conflict>()
@@ -111,7 +170,7 @@ fn conflicts(declared: Declared, doc: Doc, path: Str) -> List<Conflict> {
   if doc is :object(members) {
     for at, (first, value) in members {
       field = of_member(declared, first)
-      found += conflicts(field, value, "{path}/{first}")
+      found += conflicts(field, value, path + path_step(first))
       for (second, other) in members[at + 1..] {
         if is_same_word(name_rules(declared), first, second) and not is_same(field, value, other) {
           found.push(Conflict { path, first, second })
@@ -125,9 +184,7 @@ fn conflicts(declared: Declared, doc: Doc, path: Str) -> List<Conflict> {
 
 // From the model's types to the package's, and back.
 
-fn Words.spelling(self) -> Spelling {
-  Spelling(@any_case, if @has_aliases { [alias_group] } else { [] }, @any_zeros)
-}
+fn Words.spelling(self) -> Spelling { Spelling(@any_case, @groups, @any_zeros) }
 
 fn Declared.schema(self) -> Schema {
   match self {
@@ -139,8 +196,11 @@ fn Declared.schema(self) -> Schema {
     :bag(items) => Schema.bag(items.schema())
     :set(items) => Schema.set(items.schema())
     :map(keys, values) => Schema.map(keys.spelling(), values.schema())
-    :record(names, field, others) =>
-      Schema.record([(field_name, field.schema())], others.schema(), names.spelling())
+    :record(names, fields, others) => Schema.record(
+      fields.map(field => (field.0[..], field.1.schema())),
+      others.schema(),
+      names.spelling(),
+    )
   }
 }
 
@@ -174,8 +234,28 @@ fn from_tree(tree: json.Tree) -> Doc {
 
 fn pick(edit rng: Rng, choices: [Text]) -> Text { choices[rng.below(choices.size)] }
 
+fn draw_group(edit rng: Rng) -> List<Text> {
+  List.filled_by(rng.below(4), _ => pick(edit rng, words))
+}
+
 fn draw_words(edit rng: Rng) -> Words {
-  Words { any_case: rng.below(3) > 0, has_aliases: rng.below(2) > 0, any_zeros: rng.below(2) > 0 }
+  var rules = Words { any_case: rng.below(3) > 0, any_zeros: rng.below(2) > 0 }
+  for _ in 0..rng.below(6) {
+    group = draw_group(edit rng)
+    if can_add_group(rules, group) { rules.groups.push(group) }
+  }
+
+  rules
+}
+
+fn draw_fields(edit rng: Rng, names: Words, depth: Int) -> List<(Text, Declared)> {
+  var fields = List<(Text, Declared)>()
+  for _ in 0..rng.below(7) {
+    name = pick(edit rng, words)
+    if can_add_field(names, fields, name) { fields.push((name, draw_schema(edit rng, depth))) }
+  }
+
+  fields
 }
 
 fn draw_schema(edit rng: Rng, depth: Int) -> Declared {
@@ -188,11 +268,11 @@ fn draw_schema(edit rng: Rng, depth: Int) -> Declared {
     7 | 8 => :bag(draw_schema(edit rng, depth - 1))
     9..=11 => :set(draw_schema(edit rng, depth - 1))
     12 | 13 => :map(draw_words(edit rng), draw_schema(edit rng, depth - 1))
-    else => :record(
-      draw_words(edit rng),
-      draw_schema(edit rng, depth - 1),
-      draw_schema(edit rng, depth - 1),
-    )
+    else => {
+      names = draw_words(edit rng)
+      fields = draw_fields(edit rng, names, depth - 1)
+      :record(names, fields, draw_schema(edit rng, depth - 1))
+    }
   }
 }
 
@@ -206,15 +286,31 @@ fn draw_doc(edit rng: Rng, declared: Declared) -> Doc {
   match shape {
     :exact => :null
     :ignored => :bool(rng.below(2) == 0)
-    :number => :number(pick(edit rng, numbers))
+    :number => :number(pick(edit rng, numbers[rng.below(numbers.size)]))
     :text(_) => :text(pick(edit rng, words))
     :list(_) | :bag(_) | :set(_) =>
       :list(List.filled_by(rng.below(4), _ => draw_doc(edit rng, of_item(declared))))
-    :map(_, _) | :record(_, _, _) => :object(List.filled_by(rng.below(4), _ => {
-      name = pick(edit rng, words)
-      (name, draw_doc(edit rng, of_member(declared, name)))
-    }))
+    :map(_, _) | :record(_, _, _) => :object(draw_members(edit rng, declared))
   }
+}
+
+// A name is sometimes one that's declared or was just used, so that fields and conflicts are met.
+fn draw_members(edit rng: Rng, declared: Declared) -> List<(Text, Doc)> {
+  var known = if declared is :record(_, fields, _) { fields.map(field => field.0) } else { [] }
+  var members = List<(Text, Doc)>()
+  for _ in 0..rng.below(4) {
+    word = if known.is_empty() or rng.below(5) > 0 {
+      pick(edit rng, words)
+    } else {
+      pick(edit rng, known)
+    }
+
+    name = respell(edit rng, name_rules(declared), word)
+    known.push(name)
+    members.push((name, draw_doc(edit rng, of_member(declared, name))))
+  }
+
+  members
 }
 
 // Usually picks a word that means the same.
@@ -236,8 +332,10 @@ fn near_copy(edit rng: Rng, declared: Declared, doc: Doc) -> Doc {
   if declared is :ignored or rng.below(20) == 0 { return draw_doc(edit rng, declared) }
   match doc {
     :null | :bool(_) => doc
-    :number(digits) =>
-      :number(pick(edit rng, numbers.filter(other => other.to_float() == digits.to_float())))
+    :number(digits) => {
+      row = (value_of(digits) + Int(rng.below(5) == 0)) % numbers.size
+      :number(pick(edit rng, numbers[row]))
+    }
     :text(word) =>
       :text(respell(edit rng, if declared is :text(rules) { rules } else { Words {} }, word))
     :list(items) =>
@@ -287,4 +385,46 @@ test "the drawn pairs often have each outcome" {
   var rng = random.new(1)
   outcomes = List.filled_by(2_000, _ => compare_a_pair(edit rng))
   for outcome in Outcome.all { expect outcomes.count(each => each == outcome) >= 200 }
+}
+
+test "a group of aliases is refused exactly when it overlaps another" (seed: u32) {
+  var rng = random.new(seed)
+  rules = draw_words(edit rng)
+  group = draw_group(edit rng)
+  var more = copy rules
+  more.groups.insert(rng.below(rules.groups.size + 1), group)
+  if can_add_group(rules, group) {
+    expect more.spelling() succeeds
+  } else {
+    expect more.spelling() fails AmbiguousAlias { .. }
+  }
+}
+
+test "a field is refused exactly when another's name means the same" (seed: u32) {
+  var rng = random.new(seed)
+  names = draw_words(edit rng)
+  fields = draw_fields(edit rng, names, 0)
+  name = pick(edit rng, words)
+  var more = copy fields
+  more.insert(rng.below(fields.size + 1), (name, :exact))
+  record = Declared.record(names, more, :exact)
+  if can_add_field(names, fields, name) {
+    expect record.schema() succeeds
+  } else {
+    expect record.schema() fails RepeatedField { .. }
+  }
+}
+
+test "the drawn cases often have several groups, several fields and escapes in a path" {
+  var rng = random.new(1)
+  var with_groups = 0, with_fields = 0, with_escapes = 0
+  for _ in 0..2_000 {
+    declared = draw_schema(edit rng, 3)
+    doc = near_copy(edit rng, declared, draw_doc(edit rng, declared))
+    with_groups += Int(name_rules(declared).groups.count(group => group.size > 1) > 1)
+    with_fields += Int(declared is :record(_, fields, _) and fields.size > 1)
+    with_escapes += Int(conflicts(declared, doc, "").any(conflict => conflict.path.has('~')))
+  }
+
+  expect with_groups >= 50 and with_fields >= 50 and with_escapes >= 20
 }
