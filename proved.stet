@@ -1,6 +1,7 @@
 // The laws that compare two calls. Each starts from documents that have been read.
 
 import ./canonical { Depth, Schema }
+import ./declared
 import ./form
 import ./meaning { means_same }
 import ./normal

@@ -31,25 +31,60 @@ pub RepeatedField is Shown {
 const exact_schema = Schema { rule: :exact }
 
 // Every difference matters, apart from spacing, escapes and the order of an object's members.
-pub fn Schema.exact() -> Schema { Schema { rule: :exact } }
+pub fn Schema.exact() -> Schema {
+  claim result.declares_only(:nothing) and identical(result, exact_schema)
+
+  Schema { rule: :exact }
+}
 
 // Nothing here matters. A member of an object is left out, and any other value becomes null.
-pub fn Schema.ignored() -> Schema { Schema { rule: :ignored } }
+pub fn Schema.ignored() -> Schema {
+  claim result.is_ignored()
+
+  Schema { rule: :ignored }
+}
 
 // A number whose exact value is all that matters, so 1.5, 1.50 and 15e-1 are the same.
-pub fn Schema.number() -> Schema { Schema { rule: :number } }
+pub fn Schema.number() -> Schema {
+  claim result.declares_only(:numbers) and result.compares_by_value()
+
+  Schema { rule: :number }
+}
 
 // A string that may be spelled in several ways.
-pub fn Schema.text(take spelling: Spelling) -> Schema { Schema { rule: :text(spelling) } }
+pub fn Schema.text(take spelling: Spelling) -> Schema {
+  claim result.declares_only(:texts)
+  claim every a: Text, b: Text {
+    result.is_same_text(a, b) == (old spelling).is_same_word(a, b)
+  }
+
+  claim every text: Text {
+    result.is_standard_text(text) == (old spelling).is_standard(text)
+  }
+
+  Schema { rule: :text(spelling) }
+}
 
 // A list whose order and repeats matter.
-pub fn Schema.list(take items: Schema) -> Schema { Schema { rule: :list(:sequence, items) } }
+pub fn Schema.list(take items: Schema) -> Schema {
+  claim result.declares_list(:sequence, old items)
+
+  Schema { rule: :list(:sequence, items) }
+}
 
 // A list whose order doesn't matter, but whose repeats do.
-pub fn Schema.bag(take items: Schema) -> Schema { Schema { rule: :list(:bag, items) } }
+pub fn Schema.bag(take items: Schema) -> Schema {
+  claim result.declares_list(:bag, old items)
+
+  Schema { rule: :list(:bag, items) }
+}
 
 // A list whose order and repeats don't matter.
-pub fn Schema.set(take items: Schema) -> Schema { Schema { rule: :list(:set, items) } }
+pub fn Schema.set(take items: Schema) -> Schema {
+  claim result.declares_list(:set, old items)
+
+  Schema { rule: :list(:set, items) }
+}
 
 // An object with a schema for each of `fields`. Any other member follows `others`. A member
 // belongs to a field if `names` says that their names mean the same.
@@ -62,6 +97,7 @@ pub fn Schema.record(
     any i in 0..j { (old names).is_same_word(fields[i].0, fields[j].0) }
   }
 
+  claim if succeeds { result.declares_object(old names) }
   claim if succeeds {
     every field in fields { identical(result.of_member(field.0), field.1) }
   }
@@ -92,6 +128,9 @@ pub fn Schema.record(
 
 // An object whose keys may be spelled in several ways, and whose values all follow one schema.
 pub fn Schema.map(take keys: Spelling, take values: Schema) -> Schema {
+  claim result.declares_object(old keys)
+  claim every name: Text { identical(result.of_member(name), old values) }
+
   Schema { rule: :object(Box.of(ObjectRule { names: keys, fields: Map(), others: values })) }
 }
 
@@ -151,6 +190,29 @@ internal spec fn Schema.of_member(self, name: [u8]) -> Schema {
   declared =
     object.fields.entry_list().first_where(entry => object.names.is_same_word(entry.key, name))
   if declared is some(entry) { entry.value } else { object.others }
+}
+
+spec type Subject = nothing | numbers | texts | lists | objects
+
+// Any value that isn't of the kind `subject` is compared exactly, with all that's inside it.
+spec fn Schema.declares_only(self, subject: Subject) -> Bool {
+  not @is_ignored()
+    and (subject is :numbers or not @compares_by_value())
+    and (subject is :texts or every a: Text, b: Text { @is_same_text(a, b) == (a == b) })
+    and (subject is :lists or (@list_kind() is :sequence and identical(@items(), exact_schema)))
+    and (subject is :objects or every a: Text, b: Text {
+      @is_same_name(a, b) == (a == b) and identical(@of_member(a), exact_schema)
+    })
+}
+
+spec fn Schema.declares_list(self, kind: ListKind, items: Schema) -> Bool {
+  @declares_only(:lists) and @list_kind() == kind and identical(@items(), items)
+}
+
+spec fn Schema.declares_object(self, names: Spelling) -> Bool {
+  @declares_only(:objects)
+    and (every a: Text, b: Text { @is_same_name(a, b) == names.is_same_word(a, b) })
+    and every name: Text { @is_standard_name(name) == names.is_standard(name) }
 }
 
 internal proof fn same_word_same_field(schema: Schema, a: [u8], b: [u8]) {

@@ -24,7 +24,11 @@ pub AmbiguousAlias is Shown {
 }
 
 // Every difference matters.
-pub fn Spelling.exact() -> Spelling { Spelling { folding: Folding {}, standards: Map() } }
+pub fn Spelling.exact() -> Spelling {
+  claim every a: Text, b: Text { result.is_same_word(a, b) == (a == b) }
+
+  Spelling { folding: Folding {}, standards: Map() }
+}
 
 // Each list in `aliases` is a group of spellings that mean the same, and its first is the one that
 // a canonical document uses. `ignore_trailing_zeros` is for a decimal that's written as text, such
@@ -44,6 +48,10 @@ pub fn Spelling.new(
           rules.has(group, rules.folded(a)) and rules.has(group, rules.folded(b))
         })
     }
+  }
+
+  claim if succeeds {
+    every group in aliases { group.is_empty() or result.is_standard(group[0]) }
   }
 
   folding = Folding { ignores_case: ignore_case, ignores_trailing_zeros: ignore_trailing_zeros }

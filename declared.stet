@@ -1,0 +1,90 @@
+// What each row of the README's table of schemas means, starting from the function that a user
+// calls. proved.stet then shows that keys match exactly when `means_same` is true.
+
+import ./canonical { Schema, Spelling }
+import ./meaning { means_same }
+import ./value { Value }
+
+pub proof fn ignored_hides_every_difference(a: Value, b: Value) {
+  claim means_same(Schema.ignored(), a, b) and not meaning.has_conflict(Schema.ignored(), a)
+}
+
+pub proof fn exact_hides_only_the_order_of_members(a: Value, b: Value) {
+  spec exact = Schema.exact()
+
+  claim means_same(exact, a, b)
+    == if a is :list(xs) and b is :list(ys) {
+      xs.size == ys.size and every at in 0..xs.size { means_same(exact, xs[at], ys[at]) }
+    } else if a is :object(xs) and b is :object(ys) {
+      (every x in xs {
+        any y in ys { x.name == y.name and means_same(exact, x.value, y.value) }
+      })
+        and every y in ys {
+          any x in xs { y.name == x.name and means_same(exact, y.value, x.value) }
+        }
+    } else {
+      a == b
+    }
+}
+
+pub proof fn text_hides_spelling(spelling: Spelling, a: Value, b: Value) {
+  claim means_same(Schema.text(spelling), a, b)
+    == if a is :text(x) and b is :text(y) {
+      spelling.is_same_word(x, y)
+    } else {
+      means_same(Schema.exact(), a, b)
+    }
+}
+
+pub proof fn list_compares_in_order(item: Schema, a: Value, b: Value) {
+  claim means_same(Schema.list(item), a, b)
+    == if a is :list(xs) and b is :list(ys) {
+      xs.size == ys.size and every at in 0..xs.size { means_same(item, xs[at], ys[at]) }
+    } else {
+      means_same(Schema.exact(), a, b)
+    }
+}
+
+pub proof fn bag_hides_order(item: Schema, a: Value, b: Value) {
+  claim means_same(Schema.bag(item), a, b)
+    == if a is :list(xs) and b is :list(ys) {
+      every z in xs + ys {
+        xs.count(x => means_same(item, z, x)) == ys.count(y => means_same(item, z, y))
+      }
+    } else {
+      means_same(Schema.exact(), a, b)
+    }
+}
+
+pub proof fn set_hides_order_and_repeats(item: Schema, a: Value, b: Value) {
+  claim means_same(Schema.set(item), a, b)
+    == if a is :list(xs) and b is :list(ys) {
+      (every x in xs {
+        any y in ys { means_same(item, x, y) }
+      })
+        and every y in ys {
+          any x in xs { means_same(item, y, x) }
+        }
+    } else {
+      means_same(Schema.exact(), a, b)
+    }
+}
+
+pub proof fn map_hides_the_spelling_of_keys(keys: Spelling, values: Schema, a: Value, b: Value) {
+  claim means_same(Schema.map(keys, values), a, b)
+    == if a is :object(xs) and b is :object(ys) {
+      values.is_ignored()
+        or ((every x in xs {
+          any y in ys {
+            keys.is_same_word(x.name, y.name) and means_same(values, x.value, y.value)
+          }
+        })
+          and every y in ys {
+            any x in xs {
+              keys.is_same_word(y.name, x.name) and means_same(values, y.value, x.value)
+            }
+          })
+    } else {
+      means_same(Schema.exact(), a, b)
+    }
+}
