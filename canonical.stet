@@ -43,6 +43,10 @@ pub fn normalize(schema: Schema, source: [u8], max_depth: Depth = 100) -> Canoni
       }
   }
 
+  claim if value.parse(source, max_depth) returns document and fails Conflict(conflict) {
+    meaning.is_conflict_at(schema, document, conflict.path, conflict.first, conflict.second)
+  }
+
   standard = normal.normalize(schema, value.parse(source, max_depth))
   Canonical { document: standard.tree(), key: standard.json() }
 }

@@ -4,6 +4,7 @@
 part proofs/equivalence
 
 import ./decimal
+import ./pointer
 import ./schema as schemas { Schema }
 import ./value { Member, Value }
 
@@ -80,6 +81,49 @@ pub spec fn names_clash(schema: Schema, members: [Member]) -> Bool {
     any b in members {
       schema.is_same_name(a.name, b.name)
         and not means_same(schema.of_member(a.name), a.value, b.value)
+    }
+  }
+}
+
+// True if the JSON Pointer `path` leads to an object that isn't ignored, and that has members named
+// `first` and `second` whose names mean the same and whose values don't.
+pub spec fn is_conflict_at(
+  schema: Schema,
+  value: Value,
+  path: [u8],
+  first: [u8],
+  second: [u8],
+) -> Bool {
+  decreases value.weight()
+
+  not schema.is_ignored() and match value {
+    :null | :bool(_) | :number(_) | :text(_) => false
+    :list(items) => any at in 0..items.size {
+      step = pointer.to_item(at)
+      step.is_prefix_of(path)
+        and is_conflict_at(schema.items(), items[at], path[step.size..], first, second)
+    }
+    :object(members) => (path.is_empty() and are_clashing(schema, members, first, second))
+      or any member in members {
+        step = pointer.to_member(member.name)
+        step.is_prefix_of(path)
+          and is_conflict_at(
+            schema.of_member(member.name),
+            member.value,
+            path[step.size..],
+            first,
+            second,
+          )
+      }
+  }
+}
+
+pub spec fn are_clashing(schema: Schema, members: [Member], first: [u8], second: [u8]) -> Bool {
+  schema.is_same_name(first, second) and any a in members {
+    any b in members {
+      a.name == first
+        and b.name == second
+        and not means_same(schema.of_member(first), a.value, b.value)
     }
   }
 }

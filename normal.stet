@@ -6,6 +6,7 @@ import json
 import ./decimal
 import ./form { is_canonical, is_canonical_member }
 import ./meaning { has_conflict, means_same }
+import ./pointer
 import ./schema as schemas { ListKind, Schema }
 import ./value as values { Member, Value }
 
@@ -28,32 +29,32 @@ type Clash { steps: List<Text>, first: Text, second: Text }
 
 // Returns the clash as the list or object that holds it under `step` sees it.
 fn Clash.under(take self, take step: Text) -> Clash {
+  claim pointer.of_steps(result.steps) == pointer.to_member(old step) + pointer.of_steps(old @steps)
+  claim result.first == old @first and result.second == old @second
+
   var outer = self
   outer.steps.push(step)
   outer
 }
 
-fn Clash.conflict(take self) -> Conflict {
-  var path = ""
-  for step in reverse @steps {
-    path.push('/')
-    path.add(step.replace("~", "~0").replace("/", "~1"))
-  }
-
-  Conflict { path, first: @first, second: @second }
-}
-
 pub fn normalize(schema: Schema, document: Value) -> Value fails Conflict {
   claim fails == has_conflict(schema, document)
+  claim if fails conflict {
+    meaning.is_conflict_at(schema, document, conflict.path, conflict.first, conflict.second)
+  }
+
   claim if succeeds {
     is_canonical(schema, result) and means_same(schema, document, result)
   }
 
-  normalize_value(schema, document) catch clash { fail clash.conflict() }
+  normalize_value(schema, document) catch clash {
+    fail Conflict { path: pointer.write(clash.steps), first: clash.first, second: clash.second }
+  }
 }
 
 fn normalize_value(schema: Schema, value: Value) -> Value fails Clash {
   claim fails == has_conflict(schema, value)
+  claim if fails clash { clash.is_in(schema, value) }
   claim if succeeds {
     is_canonical(schema, result) and means_same(schema, value, result)
   }
@@ -73,7 +74,12 @@ fn normalize_value(schema: Schema, value: Value) -> Value fails Clash {
     :object(members) => {
       normalized = normalize_members(schema, members)
       proof clashes_become_visible(schema, members, normalized)
-      merged = merge(normalized)
+      spec entries = normalized
+      merged = merge(normalized) catch clash {
+        proof visible_clash_was_written(schema, members, entries, clash)
+        fail clash
+      }
+
       :object(merged)
     }
   }
@@ -93,11 +99,15 @@ fn normalize_number(schema: Schema, number: json.Number) -> json.Number {
 
 fn normalize_items(schema: Schema, items: [Value]) -> List<Value> fails Clash {
   claim fails == items.any(item => has_conflict(schema, item))
+  claim if fails clash { clash.is_in_an_item(schema, items) }
   claim if succeeds { are_standard_items(schema, items, result) }
 
   var normalized = List<Value>()
   for index, item in items {
-    normalized.push(normalize_value(schema, item) catch clash { fail clash.under("{index}") })
+    normalized.push(normalize_value(schema, item) catch clash {
+      proof pointer.index_needs_no_escape(index)
+      fail clash.under("{index}")
+    })
   }
 
   normalized
@@ -120,6 +130,7 @@ type Renamed { member: Member, written: Str }
 fn normalize_members(schema: Schema, members: [Member]) -> List<Renamed> fails Clash {
   from members
   claim fails == members.any(member => has_conflict(schema.of_member(member.name), member.value))
+  claim if fails clash { clash.is_in_a_member(schema, members) }
   claim if succeeds { are_standard_members(schema, members, result) }
 
   var normalized = List<Renamed>()
@@ -138,6 +149,7 @@ fn normalize_members(schema: Schema, members: [Member]) -> List<Renamed> fails C
 // Sorts the members by name, and keeps one for each name.
 fn merge(take entries: List<Renamed>) -> List<Member> fails Clash {
   claim fails == have_visible_clash(old entries)
+  claim if fails clash { clash.is_between(old entries) }
   claim if succeeds {
     form.names_ascend(result) and has_members_of(old entries, result)
   }

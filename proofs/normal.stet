@@ -71,8 +71,9 @@ spec fn became(schema: Schema, member: Member, standard: Member) -> Bool {
 
 spec fn are_standard_members(schema: Schema, members: [Member], entries: [Renamed]) -> Bool {
   (every entry in entries {
-    is_canonical_member(schema, entry.member)
-      and any member in members { became(schema, member, entry.member) }
+    is_canonical_member(schema, entry.member) and any member in members {
+      member.name == entry.written and became(schema, member, entry.member)
+    }
   })
     and every member in members {
       schema.of_member(member.name).is_ignored()
@@ -141,6 +142,63 @@ proof fn clashes_become_visible(schema: Schema, members: [Member], entries: [Ren
     schemas.same_word_same_field(schema, a.name, b.name)
     if entries.first_where(x => became(schema, a, x.member)) is some(x)
         and entries.first_where(y => became(schema, b, y.member)) is some(y) {
+      standard_members_compare_alike(schema, a, b, x.member, y.member)
+    }
+  }
+}
+
+spec fn Clash.is_in(self, schema: Schema, value: Value) -> Bool {
+  meaning.is_conflict_at(schema, value, pointer.of_steps(@steps), @first, @second)
+}
+
+spec fn Clash.is_under(self, step: [u8], schema: Schema, value: Value) -> Bool {
+  path = pointer.of_steps(@steps)
+  step.is_prefix_of(path)
+    and meaning.is_conflict_at(schema, value, path[step.size..], @first, @second)
+}
+
+spec fn Clash.is_in_an_item(self, schema: Schema, items: [Value]) -> Bool {
+  any at in 0..items.size { @is_under(pointer.to_item(at), schema, items[at]) }
+}
+
+spec fn Clash.is_in_a_member(self, schema: Schema, members: [Member]) -> Bool {
+  any member in members {
+    @is_under(pointer.to_member(member.name), schema.of_member(member.name), member.value)
+  }
+}
+
+spec fn Clash.is_of(self, x: Renamed, y: Renamed) -> Bool {
+  x.written == @first
+    and y.written == @second
+    and x.member.name == y.member.name
+    and x.member.value != y.member.value
+}
+
+spec fn Clash.is_between(self, entries: [Renamed]) -> Bool {
+  @steps.is_empty() and any x in entries {
+    any y in entries { @is_of(x, y) }
+  }
+}
+
+proof fn visible_clash_was_written(
+  schema: Schema,
+  members: [Member],
+  entries: [Renamed],
+  clash: Clash,
+) {
+  require are_standard_members(schema, members, entries), clash.is_between(entries)
+  claim meaning.are_clashing(schema, members, clash.first, clash.second)
+
+  prove every x in entries {
+    every y in entries {
+      if clash.is_of(x, y) {
+        meaning.are_clashing(schema, members, clash.first, clash.second)
+      }
+    }
+  } by {
+    if members.first_where(a => a.name == x.written and became(schema, a, x.member)) is some(a)
+        and members.first_where(b => b.name == y.written and became(schema, b, y.member))
+          is some(b) {
       standard_members_compare_alike(schema, a, b, x.member, y.member)
     }
   }
