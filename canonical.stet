@@ -39,6 +39,7 @@ pub fn normalize(schema: Schema, source: [u8], max_depth: Depth = 100) -> Canoni
           form.is_canonical(schema, keyed)
             and meaning.means_same(schema, document, keyed)
             and result.key == keyed.json_text()
+            and keyed.is_held_by(result.document)
         }
       }
   }
@@ -47,6 +48,11 @@ pub fn normalize(schema: Schema, source: [u8], max_depth: Depth = 100) -> Canoni
     meaning.is_conflict_at(schema, document, conflict.path, conflict.first, conflict.second)
   }
 
+  claim if succeeds { result.key == result.document.json_text() }
+
   standard = normal.normalize(schema, value.parse(source, max_depth))
-  Canonical { document: standard.tree(), key: standard.json() }
+  tree = standard.tree()
+  proof form.has_distinct_names(schema, standard)
+  proof value.tree_is_written_alike(standard, tree)
+  Canonical { document: tree, key: standard.json() }
 }

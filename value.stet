@@ -1,6 +1,6 @@
 // A JSON value, and how it's read and written.
 
-part proofs/value
+part proofs/tree, proofs/value
 
 import json
 
@@ -134,8 +134,38 @@ fn Value.write(self, edit out: Text) {
   }
 }
 
-// Returns the value as std's Tree. No object in it may repeat a name.
+pub spec fn Value.has_distinct_names(self) -> Bool {
+  match self {
+    :null | :bool(_) | :number(_) | :text(_) => true
+    :list(items) => every item in items { item.has_distinct_names() }
+    :object(members) => (every j in 0..members.size {
+      every i in 0..j { members[i].name != members[j].name }
+    }) and every member in members { member.value.has_distinct_names() }
+  }
+}
+
+// True if `tree` has just this value's contents, in the same order.
+pub spec fn Value.is_held_by(self, tree: json.Tree) -> Bool {
+  match self {
+    :null => tree is :null
+    :bool(flag) => tree == :bool(flag)
+    :number(number) => tree == :number(number)
+    :text(text) => tree == :text(text)
+    :list(items) => tree is :list(trees)
+      and trees.size == items.size
+      and every at in 0..items.size { items[at].is_held_by(trees[at]) }
+    :object(members) => tree is :object(fields)
+      and fields.names.size == members.size
+      and every at in 0..members.size {
+        fields.names[at] == members[at].name and members[at].value.is_held_by(fields.values[at])
+      }
+  }
+}
+
+// Returns the value as std's Tree, which can't repeat a name.
 pub fn Value.tree(self) -> json.Tree {
+  claim if @has_distinct_names() { @is_held_by(result) }
+
   match self {
     :null => :null
     :bool(flag) => :bool(flag)

@@ -1,4 +1,4 @@
-// Each meaning has only one standard form, and that form has no conflict.
+// Each meaning has only one standard form, and that form has no conflict or repeated name.
 
 part of form
 
@@ -80,6 +80,24 @@ pub proof fn has_no_conflict(schema: Schema, value: Value) {
     } by {
       has_no_conflict(schema.of_member(member.name), member.value)
       meaning.reflexive(schema.of_member(member.name), member.value)
+    }
+  }
+}
+
+pub proof fn has_distinct_names(schema: Schema, value: Value) {
+  decreases value.weight()
+  require is_canonical(schema, value)
+  claim value.has_distinct_names()
+
+  if value is :list(items) {
+    prove every item in items { item.has_distinct_names() } by {
+      has_distinct_names(schema.items(), item)
+    }
+  }
+
+  if value is :object(members) {
+    prove every member in members { member.value.has_distinct_names() } by {
+      has_distinct_names(schema.of_member(member.name), member.value)
     }
   }
 }
