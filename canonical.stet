@@ -8,6 +8,7 @@ import json
 import ./form
 import ./meaning
 import ./normal
+import ./reading
 import ./schema as schemas
 import ./spelling
 import ./value
@@ -22,8 +23,8 @@ pub type Conflict = normal.Conflict
 // documents exactly when their schema says that they mean the same.
 pub data Canonical { document: json.Tree, key: Text }
 
-// How many lists and objects may be inside one another. std's parser reads no deeper than this.
-pub type Depth = Int where 0 <= it <= 10_000
+// How many lists and objects may be inside one another, up to 10,000.
+pub type Depth = reading.Depth
 
 // Returns the standard form of the JSON text `source`.
 //
@@ -32,7 +33,7 @@ pub type Depth = Int where 0 <= it <= 10_000
 // than `max_depth`.
 pub fn normalize(schema: Schema, source: [u8], max_depth: Depth = 100) -> Canonical
     fails json.Error | Conflict {
-  claim if value.parse(source, max_depth) returns document {
+  claim if reading.parse(source, max_depth) returns document {
     fails == meaning.has_conflict(schema, document)
       and if succeeds {
         any keyed: value.Value {
@@ -44,13 +45,13 @@ pub fn normalize(schema: Schema, source: [u8], max_depth: Depth = 100) -> Canoni
       }
   }
 
-  claim if value.parse(source, max_depth) returns document and fails Conflict(conflict) {
+  claim if reading.parse(source, max_depth) returns document and fails Conflict(conflict) {
     meaning.is_conflict_at(schema, document, conflict.path, conflict.first, conflict.second)
   }
 
   claim if succeeds { result.key == result.document.json_text() }
 
-  standard = normal.normalize(schema, value.parse(source, max_depth))
+  standard = normal.normalize(schema, reading.parse(source, max_depth))
   tree = standard.tree()
   proof form.has_distinct_names(schema, standard)
   proof value.tree_is_written_alike(standard, tree)

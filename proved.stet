@@ -5,14 +5,15 @@ import ./declared
 import ./form
 import ./meaning { means_same }
 import ./normal
+import ./reading
 import ./value as values { Value }
 
 // Two documents get the same key exactly when the declared equivalences make them equal.
 pub fn keys_match_by_meaning(schema: Schema, a: [u8], b: [u8], depth: Depth) -> ProofOnly<Bool> {
   claim if succeeds { result }
 
-  x = values.parse(a, depth)
-  y = values.parse(b, depth)
+  x = reading.parse(a, depth)
+  y = reading.parse(b, depth)
   prove every p: Value {
     every q: Value {
       if form.is_canonical(schema, p)

@@ -1,4 +1,4 @@
-// A JSON value, and how it's read and written.
+// A JSON value, and how it's written.
 
 part proofs/tree, proofs/value
 
@@ -16,28 +16,13 @@ pub type Value =
 
 pub data Member { name: Text, value: Value }
 
-pub fn parse(source: [u8], max_depth: Int) -> Value fails json.Error {
-  parsed = json.parse_with(source, json.Options { max_depth, allow_duplicates: true })
-
-  // The parser reads every such half as U+FFFD, which would give different strings the same key.
-  if json.has_lone_surrogate(source) {
-    fail json.Error { path: "", reason: "has half a surrogate pair in a string" }
-  }
-
-  from_node(parsed.root())
-}
-
-// allow(may-not-terminate): each call is for a node inside this one, and the parser limited their depth.
-fn from_node(node: json.Node) -> Value {
-  match node.value() {
-    :null => :null
-    :bool(flag) => :bool(flag)
-    :number(digits) => :number(json.Number.of(digits) else panic("the parser checked this number"))
-    :text(text) => :text(text)
-    :list(items) => :list(items.map(item => from_node(item)))
-    :object(members) =>
-      :object(members.map(member => Member { name: member.name, value: from_node(member.value) }))
-    :missing | :raw => panic("the whole document was parsed")
+// True if no more than `levels` lists and objects are inside one another.
+pub spec fn Value.is_within(self, levels: Int) -> Bool {
+  match self {
+    :null | :bool(_) | :number(_) | :text(_) => true
+    :list(items) => levels > 0 and every item in items { item.is_within(levels - 1) }
+    :object(members) => levels > 0
+      and every member in members { member.value.is_within(levels - 1) }
   }
 }
 

@@ -1,6 +1,7 @@
 // Runs wide and deep documents through a real build, where a slow step or a full stack would show.
 
 import canonical { Conflict, Schema, Spelling }
+import json
 
 const any_case = Spelling(ignore_case: true)
 const width = 200_000
@@ -42,6 +43,21 @@ fn deep_documents() {
   }
 }
 
+fn is_too_deep(source: Str) -> Bool {
+  _ = canonical.normalize(Schema.exact(), source, deepest) catch json.Error(error) {
+    return error.cause is :too_deep
+  }
+
+  false
+}
+
+fn too_deep_documents() {
+  for levels in [deepest + 1, 1_000_000] {
+    check(is_too_deep("[".repeat(levels) + "]".repeat(levels)), "too many lists")
+    check(is_too_deep(`{"a":`.repeat(levels) + "1" + "}".repeat(levels)), "too many objects")
+  }
+}
+
 fn conflict_path(source: Str) -> Text? {
   _ = canonical.normalize(Schema.exact(), source, deepest) catch Conflict(conflict) {
     return conflict.path
@@ -69,6 +85,7 @@ fn main() {
   wide_set()
   wide_map()
   deep_documents()
+  too_deep_documents()
   deep_conflict()
   conflict_under_long_names()
 }

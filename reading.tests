@@ -38,3 +38,23 @@ test "nesting is read up to the limit and no further" {
   expect parse(`[{"a": [1]}]`, 3) succeeds
   expect parse(`[{"a": [[]]}]`, 3) fails json.Error { cause: :too_deep, .. }
 }
+
+test "a list or an object past the limit is refused, even if it's empty" {
+  source = each("[]", `{}`, "[1]", `{"a":1}`)
+  expect parse(source, 0) fails json.Error { cause: :too_deep, .. }
+  expect parse("[0,{source}]", 1) fails json.Error { cause: :too_deep, .. }
+  expect parse("\{\"a\":{source}}", 1) fails json.Error { cause: :too_deep, .. }
+  expect parse("\{\"a\":{source}}", 2) succeeds
+}
+
+test "the refusal names the limit" {
+  expect parse("1", 0) succeeds
+  problem = {
+    _ = parse("[[[]]]", 2)
+    ""
+  } catch error {
+    "{error}"
+  }
+
+  expect problem == "is nested too deeply: the limit is 2 levels"
+}
