@@ -29,31 +29,48 @@ pub type Depth = reading.Depth
 // Returns the standard form of the JSON text `source`.
 //
 // It fails with a Conflict if two names in one object mean the same and their values don't. It
-// fails with a json.Error if `source` isn't JSON, has half a surrogate pair, or is nested deeper
-// than `max_depth`.
+// fails with a json.Error if `source` isn't JSON, has half a surrogate pair or is nested deeper
+// than `max_depth`, or if it or its key is over 1 GiB.
 pub fn normalize(schema: Schema, source: [u8], max_depth: Depth = 100) -> Canonical
     fails json.Error | Conflict {
   claim if reading.parse(source, max_depth) returns document {
-    fails == meaning.has_conflict(schema, document)
-      and if succeeds {
-        any keyed: value.Value {
-          form.is_canonical(schema, keyed)
-            and meaning.means_same(schema, document, keyed)
-            and result.key == keyed.json_text()
-            and keyed.is_held_by(result.document)
-        }
+    if meaning.has_conflict(schema, document) {
+      fails Conflict(conflict)
+        and meaning.is_conflict_at(schema, document, conflict.path, conflict.first, conflict.second)
+    } else {
+      any keyed: value.Value {
+        form.is_canonical(schema, keyed)
+          and meaning.means_same(schema, document, keyed)
+          and if keyed.json_text().size > json.max_size {
+            fails json.Error(error) and error.cause is :too_large
+          } else {
+            succeeds
+              and result.key == keyed.json_text()
+              and result.document == keyed.tree()
+              and keyed.is_held_by(result.document)
+          }
       }
-  }
-
-  claim if reading.parse(source, max_depth) returns document and fails Conflict(conflict) {
-    meaning.is_conflict_at(schema, document, conflict.path, conflict.first, conflict.second)
+    }
   }
 
   claim if succeeds { result.key == result.document.json_text() }
+  claim if reading.parse(source, max_depth) fails _ { fails json.Error(_) }
 
   standard = normal.normalize(schema, reading.parse(source, max_depth))
+  key = standard.json()
+
+  // Aliases and numbers can make a key longer than its document, and one that's too long to read
+  // couldn't be normalized again.
+  if key.size > json.max_size {
+    fail json.Error {
+      path: "",
+      reason: "is too large: its key would be over 1 GiB",
+      cause: :too_large,
+    }
+  }
+
   tree = standard.tree()
   proof form.has_distinct_names(schema, standard)
   proof value.tree_is_written_alike(standard, tree)
-  Canonical { document: tree, key: standard.json() }
+  Canonical { document: tree, key }
 }

@@ -1,4 +1,4 @@
-// The laws that compare two calls. Each starts from documents that have been read.
+// The laws that compare two calls.
 
 import ./canonical { Depth, Schema }
 import ./declared
@@ -33,8 +33,41 @@ pub fn keys_match_by_meaning(schema: Schema, a: [u8], b: [u8], depth: Depth) -> 
   proof_only((first.key == second.key) == means_same(schema, x, y))
 }
 
-// Normalizing twice changes nothing more, and the second time finds no conflict.
-pub fn normalizing_twice_changes_nothing(schema: Schema, document: Value) -> Bool {
+// Normalizing twice changes nothing more. The key and the document's text are both accepted, and
+// give the same key and document again.
+pub fn normalizing_twice_changes_nothing(schema: Schema, source: [u8], depth: Depth) -> Bool {
+  claim succeeds and result
+
+  original = reading.parse(source, depth) catch _ { return true }
+  once = canonical.normalize(schema, source, depth) catch _ { return true }
+  standard = normal.normalize(schema, original)
+  prove every keyed: Value {
+    if form.is_canonical(schema, keyed)
+        and (means_same(schema, original, keyed) or means_same(schema, standard, keyed)) {
+      keyed == standard
+    }
+  } by {
+    form.standard_forms_compare_alike(schema, original, original, keyed, standard)
+    meaning.reflexive(schema, original)
+    form.is_unique(schema, standard, keyed)
+  }
+
+  prove once.key == standard.json_text()
+  proof values.text_reads_back(standard)
+  proof form.is_no_deeper(schema, original, standard, depth)
+  proof form.has_no_conflict(schema, standard)
+
+  again = reading.parse(once.key, depth)
+  prove again == standard
+  text = once.document.json()
+  prove text == once.key
+  from_key = canonical.normalize(schema, once.key, depth)
+  from_document = canonical.normalize(schema, text, depth)
+  from_key == once and from_document == once
+}
+
+// The same holds for a value of any size or depth.
+pub fn normalizing_a_value_twice_changes_nothing(schema: Schema, document: Value) -> Bool {
   claim succeeds and result
 
   once = normal.normalize(schema, document) catch _ { return true }

@@ -112,3 +112,36 @@ pub proof fn standard_forms_compare_alike(schema: Schema, a: Value, b: Value, x:
   meaning.symmetric(schema, a, x)
   meaning.transitive(schema, x, a, b)
 }
+
+pub proof fn is_no_deeper(schema: Schema, original: Value, standard: Value, levels: Int) {
+  decreases standard.weight()
+  require means_same(schema, original, standard), is_canonical(schema, standard)
+  require original.is_within(levels)
+  claim standard.is_within(levels)
+
+  if schema.is_ignored() { return }
+  if original is :list(xs) and standard is :list(ys) {
+    item = schema.items()
+    prove every y in ys { y.is_within(levels - 1) } by {
+      meaning.reflexive(item, y)
+      prove every x in xs { means_same(item, x, y) == means_same(item, y, x) } by {
+        meaning.symmetric(item, x, y)
+      }
+
+      prove any x in xs { means_same(item, x, y) }
+      if xs.first_where(x => means_same(item, x, y)) is some(x) {
+        is_no_deeper(item, x, y, levels - 1)
+      }
+    }
+  }
+
+  if original is :object(xs) and standard is :object(ys) {
+    prove every y in ys { y.value.is_within(levels - 1) } by {
+      field = schema.of_member(y.name)
+      if xs.first_where(x => means_same(field, y.value, x.value)) is some(x) {
+        meaning.symmetric(field, y.value, x.value)
+        is_no_deeper(field, x.value, y.value, levels - 1)
+      }
+    }
+  }
+}

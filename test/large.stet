@@ -81,6 +81,16 @@ fn conflict_under_long_names() {
   check(path == "/{name}".repeat(deepest - 1), "a long path")
 }
 
+// An alias makes this document of 4 KB into a key of over 1 GiB, which couldn't be read back.
+fn oversized_key() {
+  schema = Schema.list(Schema.text(Spelling(aliases: [["a".repeat(1 << 20), "a"]])))
+  _ = canonical.normalize(schema, "[{`"a",`.repeat(1_023)}\"a\"]") catch json.Error(error) {
+    return check(error.cause is :too_large, "an oversized key's cause")
+  }
+
+  check(false, "an oversized key")
+}
+
 fn main() {
   wide_set()
   wide_map()
@@ -88,4 +98,5 @@ fn main() {
   too_deep_documents()
   deep_conflict()
   conflict_under_long_names()
+  oversized_key()
 }
