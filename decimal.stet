@@ -1,13 +1,4 @@
-// Gives a decimal one spelling, whether it's a JSON number or is written in a string. Nothing goes
-// through a float, so no digit is lost.
-
-import json
-
-// Returns the one spelling of the number's exact value. None would be a fault in std's json.
-pub fn by_value(number: json.Number) -> json.Number? {
-  spelled = json.normalize(number.source) catch _ { return none }
-  json.Number.of(spelled)
-}
+// Gives a decimal that's written in a string one spelling.
 
 // Drops the zeros that end a decimal such as "19.90", and its point if no digit is left after it.
 // Any other text is returned as it is, such as "100" or the version "1.2.10".

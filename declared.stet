@@ -1,6 +1,8 @@
 // What each row of the README's table of schemas means, starting from the function that a user
 // calls. proved.stet then shows that keys match exactly when `means_same` is true.
 
+import json
+import ./amount { amount_of }
 import ./canonical { Schema, Spelling }
 import ./meaning { means_same }
 import ./value { Value }
@@ -25,6 +27,25 @@ pub proof fn exact_hides_only_the_order_of_members(a: Value, b: Value) {
     } else {
       a == b
     }
+}
+
+pub proof fn number_hides_how_a_value_is_written(a: Value, b: Value) {
+  claim means_same(Schema.number(), a, b)
+    == if a is :number(x) and b is :number(y) {
+      amount.have_one_value(amount_of(x.source), amount_of(y.source))
+    } else {
+      means_same(Schema.exact(), a, b)
+    }
+}
+
+// The harm would be two ids or amounts that are taken for one, as happens past 2^53 in a float. So
+// whatever the schema, two whole numbers that are written plainly are the same only if their digits
+// are.
+pub proof fn whole_numbers_are_never_rounded(schema: Schema, a: json.Number, b: json.Number) {
+  require not schema.is_ignored(), amount.are_digits(a.source), amount.are_digits(b.source)
+  claim means_same(schema, :number(a), :number(b)) == (a == b)
+
+  amount.whole_numbers_have_one_spelling(a.source, b.source)
 }
 
 pub proof fn text_hides_spelling(spelling: Spelling, a: Value, b: Value) {

@@ -3,7 +3,7 @@
 
 part proofs/uniqueness
 
-import ./decimal
+import ./amount
 import ./meaning { has_conflict, means_same, occurrences }
 import ./schema as schemas { ListKind, Schema }
 import ./value as values { Member, Value }
@@ -14,7 +14,8 @@ pub spec fn is_canonical(schema: Schema, value: Value) -> Bool {
   if schema.is_ignored() { return value is :null }
   match value {
     :null | :bool(_) => true
-    :number(number) => not schema.compares_by_value() or decimal.by_value(number) == number
+    :number(number) =>
+      not schema.compares_by_value() or amount.standard(number.source) == number.source
     :text(text) => schema.is_standard_text(text)
     :list(items) => is_arranged(schema.list_kind(), items)
       and every item in items { is_canonical(schema.items(), item) }

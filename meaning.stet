@@ -3,7 +3,7 @@
 
 part proofs/equivalence
 
-import ./decimal
+import ./amount
 import ./pointer
 import ./schema as schemas { Schema }
 import ./value { Member, Value }
@@ -13,7 +13,7 @@ pub spec fn means_same(schema: Schema, a: Value, b: Value) -> Bool {
 
   if schema.is_ignored() { return true }
   if a is :number(x) and b is :number(y) and schema.compares_by_value() {
-    return decimal.by_value(x) == decimal.by_value(y)
+    return amount.are_equal(x.source, y.source)
   }
 
   if a is :text(x) and b is :text(y) { return schema.is_same_text(x, y) }

@@ -3,9 +3,10 @@
 part proofs/normal
 
 import json
-import ./decimal
+import ./amount
 import ./form { is_canonical, is_canonical_member }
 import ./meaning { has_conflict, means_same }
+import ./number as numbers
 import ./pointer
 import ./schema as schemas { ListKind, Schema }
 import ./value as values { Member, Value }
@@ -86,15 +87,8 @@ fn normalize_value(schema: Schema, value: Value) -> Value fails Clash {
 }
 
 fn normalize_number(schema: Schema, number: json.Number) -> json.Number {
-  if not schema.compares_by_value() { return number }
-  standard = decimal.by_value(number) else panic("std's json normalizes any number to a number")
-
-  // std has no proof that its spelling is final, and normalizing twice depends on that.
-  if standard != number and decimal.by_value(standard) != standard {
-    panic("std's json leaves a normalized number as it is")
-  }
-
-  standard
+  proof amount.standard_is_final(number.source)
+  if schema.compares_by_value() { numbers.by_value(number) } else { number }
 }
 
 fn normalize_items(schema: Schema, items: [Value]) -> List<Value> fails Clash {

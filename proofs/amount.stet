@@ -195,3 +195,16 @@ proof fn spelling_reads_back(amount: Amount) {
     prove whole[..digits.size] == digits
   }
 }
+
+pub proof fn whole_numbers_have_one_spelling(a: [u8], b: [u8]) {
+  require grammar.number_end(a, 0) == a.size, are_digits(a)
+  require grammar.number_end(b, 0) == b.size, are_digits(b)
+  claim are_equal(a, b) == (a == b)
+
+  digits_are_skipped(a, 0, a.size)
+  digits_are_skipped(b, 0, b.size)
+  parts_read_back(a, false, a, [], 0)
+  parts_read_back(b, false, b, [], 0)
+  one_decimal(a)
+  one_decimal(b)
+}

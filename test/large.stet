@@ -35,6 +35,18 @@ fn wide_map() {
   check(result.document is :object(fields) and fields.names.size == width, "a wide map")
 }
 
+fn long_numbers() {
+  zeros = "0".repeat(5_000_000)
+  nines = "9".repeat(5_000_000)
+  for (source, key) in [
+    ("10e{nines}", "1e+1{zeros}"),
+    ("0.1e1{zeros}", "1e+{nines}"),
+    ("0.{zeros}7{zeros}", "7e-5000001"),
+  ] {
+    check(canonical.normalize(Schema.number(), source).key == key, "a long number")
+  }
+}
+
 fn deep_documents() {
   for (open, close) in [("[", "]"), (`{"a":`, "}")] {
     inner = open.repeat(deepest - 1) + "1" + close.repeat(deepest - 1)
@@ -94,6 +106,7 @@ fn oversized_key() {
 fn main() {
   wide_set()
   wide_map()
+  long_numbers()
   deep_documents()
   too_deep_documents()
   deep_conflict()
