@@ -58,3 +58,33 @@ test "the refusal names the limit" {
 
   expect problem == "is nested too deeply: the limit is 2 levels"
 }
+
+// Returns the JSON that was read, or the message that it was refused with.
+fn outcome(read: fn() -> Text fails json.Error) -> Text {
+  read() catch error { "{error.cause}: {error}" }
+}
+
+// No proof says that what's too deep is refused, or with which error.
+test "damaged or deep text is read or refused just as std's parser does it" (
+  sample: json.Sample,
+  place: u16,
+  depth: u8,
+) {
+  var source = json.pretty("[{sample.tree().json()}]").into_bytes()
+  at = place % source.size
+  match each(0..4) {
+    0 => {}
+    1 => _ = source.remove(at)
+    2 => source.insert(at, each('[', '}', ',', '"', '0', 0xff))
+    else => source.truncate(at)
+  }
+
+  max_depth = depth % 5
+  options = json.Options { max_depth, allow_duplicates: true }
+  if json.has_lone_surrogate(source) {
+    expect parse(source, max_depth) fails json.Error { .. }
+  } else {
+    expect outcome(() => parse(source, max_depth).json())
+      == outcome(() => json.parse_with(source, options).root().json())
+  }
+}
