@@ -62,11 +62,7 @@ fn end_of_digits(text: [u8], start: Size) -> Size {
     and every at in start..result { '0' <= text[at] <= '9' }
 
   var end = start
-  while end < text.size and text[end].is_digit() {
-    invariant start <= end and grammar.skip_digits(text, end) == grammar.skip_digits(text, start)
-
-    end += 1
-  }
+  while end < text.size and text[end].is_digit() { end += 1 }
 
   end
 }
@@ -139,7 +135,6 @@ fn add_to_digits(digits: [u8], shift: Shift) -> List<u8> {
 
   var low = copy digits, carry: Int = shift
   for at in reverse 0..digits.size {
-    invariant low.size == digits.size and are_digits(low) and -(1 << 57) <= carry <= 1 << 57
     invariant followed_by(value_of_digits(digits[..at], 10) + carry, low[at..]) == total
 
     column = Int(digits[at] - '0') + carry

@@ -9,6 +9,7 @@ pub fn write(steps: [Text]) -> Text {
 
   var path = ""
   for at, step in reverse steps {
+    // What's been written and what's left make up the whole pointer.
     invariant path + of_steps(steps[..at]) == of_steps(steps)
 
     proof replacing_escapes(step)

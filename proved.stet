@@ -48,11 +48,8 @@ pub fn normalizing_twice_changes_nothing(schema: Schema, source: [u8], depth: De
     }
   } by {
     form.standard_forms_compare_alike(schema, original, original, keyed, standard)
-    meaning.reflexive(schema, original)
-    form.is_unique(schema, standard, keyed)
   }
 
-  prove once.key == standard.json_text()
   proof values.text_reads_back(standard)
   proof form.is_no_deeper(schema, original, standard, depth)
   proof form.has_no_conflict(schema, standard)

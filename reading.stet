@@ -79,16 +79,9 @@ fn from_items(items: json.Items, levels: Depth) -> List<Value>? {
   var rest = items, found = List<Value>()
   found.reserve(items.count())
   while rest.next() is some(item) {
-    invariant every earlier in found { earlier.is_within(levels) }
     invariant if items.is_parsed() { items_are_left(items, found.size, rest) }
     invariant every written: List<Value> {
       if items_hold(items, levels, written) { found.is_prefix_of(written) }
-    }
-
-    prove every written: List<Value> {
-      if items_hold(items, levels, written) {
-        found.size < written.size and node_holds(item, levels, written[found.size])
-      }
     }
 
     found.push(try from_node(item, levels))
@@ -110,18 +103,9 @@ fn from_members(members: json.Members, levels: Depth) -> List<Member>? {
   var rest = members, found = List<Member>()
   found.reserve(members.count())
   while rest.next() is some(member) {
-    invariant every earlier in found { earlier.value.is_within(levels) }
     invariant if members.is_parsed() { members_are_left(members, found.size, rest) }
     invariant every written: List<Member> {
       if members_hold(members, levels, written) { found.is_prefix_of(written) }
-    }
-
-    prove every written: List<Member> {
-      if members_hold(members, levels, written) {
-        found.size < written.size
-          and member.name == written[found.size].name
-          and node_holds(member.value, levels, written[found.size].value)
-      }
     }
 
     found.push(Member { name: member.name, value: try from_node(member.value, levels) })

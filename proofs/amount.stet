@@ -9,8 +9,9 @@ proof fn equal_numbers_are_spelled_alike(a: [u8], b: [u8]) {
   x = amount_of(a)
   y = amount_of(b)
   unit = min(x.exponent, y.exponent)
+
   scaling_changes_nothing(x, unit)
-  scaling_changes_nothing(y, unit)
+  scaling_changes_nothing(y, unit)  // In the same unit, only the coefficients can differ.
   reducing_loses_nothing(x.in_units(unit), y.in_units(unit), unit)
   spelling_reads_back(reduced(x))
   spelling_reads_back(reduced(y))
@@ -34,7 +35,6 @@ proof fn scaling_changes_nothing(amount: Amount, unit: Int) {
 
   if unit == amount.exponent { return }
   scaling_changes_nothing(amount, unit + 1)
-  prove amount.in_units(unit) == 10 * amount.in_units(unit + 1)
 }
 
 proof fn reducing_loses_nothing(a: Int, b: Int, exponent: Int) {
@@ -86,11 +86,8 @@ proof fn reducing_drops_the_zeros(
 
   if end < digits.size {
     reducing_drops_the_zeros(is_negative, digits[..digits.size - 1], first, end, exponent + 1)
-    prove digits[..digits.size - 1][first..end] == digits[first..end]
-    prove value_of_digits(digits, 10) == 10 * value_of_digits(digits[..digits.size - 1], 10)
   } else {
     leading_zeros_add_nothing(digits, first)
-    prove value_of_digits(digits, 10) % 10 != 0
   }
 }
 
@@ -109,8 +106,6 @@ pub proof fn standard_has_the_significant_digits(
 
   reducing_drops_the_zeros(is_negative, digits, first, end, power + 1 + first - digits.size)
   one_decimal(digits[first..end])
-  prove value_of_digits(digits[first..end], 10) > 0
-    and signed_decimal(value_of_digits(digits[first..end], 10)) == digits[first..end]
 }
 
 pub proof fn zero_is_standard(number: [u8]) {
@@ -144,19 +139,12 @@ proof fn parts_read_back(text: [u8], is_negative: Bool, whole: [u8], fraction: [
   mark = start + with_point(whole, fraction).size
   prove (byte_at(text, 0) == '-') == is_negative and text[start..point] == whole
   digits_are_skipped(text, start, point)
-  prove (byte_at(text, point) == '.') == (fraction.size > 0)
-  if fraction.size > 0 {
-    prove text[point + 1..mark] == fraction
-    digits_are_skipped(text, point + 1, mark)
-  }
+  if fraction.size > 0 { digits_are_skipped(text, point + 1, mark) }
 
   if power != 0 {
-    decimal_back(power.abs())
     prove text[mark] == 'e'
       and text[mark + 1] == (if power < 0 { '-' } else { '+' })
       and text[mark + 2..] == signed_decimal(power.abs())
-    prove text[mark + 1..][1..] == signed_decimal(power.abs())
-    prove parsed_int(text[mark + 1..]) == power
     digits_are_skipped(text, mark + 2, text.size)
   }
 }
@@ -166,33 +154,24 @@ proof fn spelling_reads_back(amount: Amount) {
   claim is_number(spelled(amount)) and reduced(amount_of(spelled(amount))) == amount
 
   text = spelled(amount)
-  if amount.coefficient == 0 {
-    parts_read_back(text, false, "0", [], 0)
-    return
-  }
+  if amount.coefficient == 0 { return }
 
   is_negative = amount.coefficient < 0
   digits = signed_decimal(amount.coefficient.abs())
   power = amount.exponent + digits.size - 1
   decimal_back(amount.coefficient.abs())
-  prove are_significant(digits, 0, digits.size)
-  prove signed(is_negative, digits, amount.exponent) == amount
   if power < -6 or power > 20 {
     parts_read_back(text, is_negative, digits[..1], digits[1..], power)
-    prove digits[..1] + digits[1..] == digits
   } else if power < 0 {
     fraction = repeated_byte('0', -power - 1) + digits
     parts_read_back(text, is_negative, "0", fraction, 0)
     leading_zeros_add_nothing("0" + fraction, -power)
-    prove ("0" + fraction)[-power..] == digits
   } else if power < digits.size {
     parts_read_back(text, is_negative, digits[..power + 1], digits[power + 1..], 0)
-    prove digits[..power + 1] + digits[power + 1..] == digits
   } else {
     whole = digits + repeated_byte('0', power + 1 - digits.size)
     parts_read_back(text, is_negative, whole, [], 0)
     reducing_drops_the_zeros(is_negative, whole, 0, digits.size, 0)
-    prove whole[..digits.size] == digits
   }
 }
 

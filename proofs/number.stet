@@ -9,12 +9,7 @@ spec fn is_integer(text: [u8]) -> Bool {
 
 spec fn integer(text: [u8]) -> Int { parsed_int(text) else 0 }
 
-proof fn power_reads_back(power: Int) {
-  claim parsed_int(signed_decimal(power)) == power
-
-  decimal_back(power.abs())
-  if power < 0 { prove signed_decimal(power)[1..] == signed_decimal(-power) }
-}
+proof fn power_reads_back(power: Int) { claim parsed_int(signed_decimal(power)) == power }
 
 // The number that's `high` with `digits` written after it.
 spec fn followed_by(high: Int, digits: [u8]) -> Int {
@@ -32,13 +27,11 @@ proof fn digits_follow(high: [u8], low: [u8]) {
 
   if low.is_empty() { return }
   digits_follow(high + [low[0]], low[1..])
-  prove high + [low[0]] + low[1..] == high + low
 }
 
 proof fn carry_completes_the_sum(carry: Int, low: [u8]) {
   require are_digits(low), followed_by(carry, low) > 0
   claim carry >= 0 and value_of_digits(signed_decimal(carry) + low, 10) == followed_by(carry, low)
 
-  decimal_back(carry)
   digits_follow(signed_decimal(carry), low)
 }

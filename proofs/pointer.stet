@@ -22,8 +22,6 @@ proof fn replacing_swaps(text: [u8], byte: u8, by: [u8]) {
     absent_byte_is_not_swapped(text[..at], byte, by)
     replacing_swaps(text[at + 1..], byte, by)
     prove text == text[..at] + [byte] + text[at + 1..]
-  } else {
-    absent_byte_is_not_swapped(text, byte, by)
   }
 }
 
@@ -38,15 +36,12 @@ proof fn replacing_escapes(name: [u8]) {
   claim "/" + name.replace("~", "~0").replace("/", "~1") == to_member(name)
 
   replacing_swaps(name, '~', "~0")
+
+  // The first call adds no "/" for this to find.
   replacing_swaps(name.replace("~", "~0"), '/', "~1")
   swapping_escapes(name)
 }
 
 pub proof fn index_needs_no_escape(index: Int) {
   claim to_member(signed_decimal(index)) == to_item(index)
-
-  digits = signed_decimal(index)
-  absent_byte_is_not_swapped(digits, '~', "~0")
-  absent_byte_is_not_swapped(digits, '/', "~1")
-  swapping_escapes(digits)
 }

@@ -12,9 +12,6 @@ pub proof fn text_reads_back(value: Value) {
   value_reads_back(text, 0, value, [])
   value_is_tidy(value)
   tidy_text_has_no_surrogate(text, 0)
-  prove json.without_bom(text) == text and json.top_value_offset(text) == 0
-  prove grammar.is_valid(text)
-  prove json.has_valid_characters(text)
 }
 
 proof fn value_reads_back(text: [u8], at: Int, value: Value, after: [u8]) {
@@ -26,7 +23,6 @@ proof fn value_reads_back(text: [u8], at: Int, value: Value, after: [u8]) {
     :null | :bool(_) => {}
     :number(number) => {
       grammar.copied_number_ends_alike(number.source, 0, number.source.size, text, at)
-      prove text[at..text.size - after.size] == number.source.bytes
     }
     :text(string) => string_reads_back(text, at, string, after)
     :list(items) => if items.size > 0 {
@@ -47,7 +43,6 @@ proof fn string_reads_back(text: [u8], at: Int, string: [u8], after: [u8]) {
     and grammar.value_end(text, at) == text.size - after.size
 
   json.quote_round_trip(text[..at], string, after)
-  prove text == text[..at] + json.quoted(string) + after
 }
 
 proof fn starts_with_a_token(value: Value) {
@@ -77,14 +72,9 @@ proof fn items_read_back(
   rest = items_text(items, index + 1) + after
   value_reads_back(text, at, items[index], rest)
   end = text.size - rest.size
-  prove text[end..] == rest
   if index + 1 < items.size {
     starts_with_a_token(items[index + 1])
-    prove text[end] == ','
-      and text[end + 1..] == items[index + 1].json_text() + items_text(items, index + 2) + after
     items_read_back(text, open, end + 1, items, index + 1, after, weight)
-  } else {
-    prove text[end] == ']'
   }
 }
 
@@ -101,9 +91,6 @@ proof fn member_reads_back(text: [u8], at: Int, member: Member, after: [u8]) {
 
   colon = at + json.quoted(member.name).size
   string_reads_back(text, at, member.name, ":" + member.value.json_text() + after)
-  starts_with_a_token(member.value)
-  prove text[colon] == ':' and text[colon + 1..] == member.value.json_text() + after
-  prove json.value_offset_of(text, at) == colon + 1
   value_reads_back(text, colon + 1, member.value, after)
 }
 
@@ -134,13 +121,8 @@ proof fn members_read_back(
   end = text.size - rest.size
   prove text[end..] == rest
   if index + 1 < members.size {
-    prove text[end] == ','
-      and text[end + 1..]
-        == member_text(members[index + 1]) + members_text(members, index + 2) + after
     prove text[end + 1] == '"'
     members_read_back(text, open, end + 1, members, index + 1, after, weight)
-  } else {
-    prove text[end] == '}'
   }
 }
 
@@ -167,7 +149,6 @@ proof fn tidy_texts_join(a: [u8], b: [u8]) {
   if a.is_empty() { return }
   size = if a[0] != '\\' { 1 } else if a.get(1) != 'u' { 2 } else { 4 }
   tidy_texts_join(a[size..], b)
-  prove (a + b)[size..] == a[size..] + b
 }
 
 proof fn tidy_text_has_no_surrogate(text: [u8], at: Int) {
@@ -181,12 +162,8 @@ proof fn tidy_text_has_no_surrogate(text: [u8], at: Int) {
   } else if text[at + 1] != 'u' {
     tidy_text_has_no_surrogate(text, at + 2)
   } else if grammar.hex4_value(text, at + 2) < 0 {
-    prove is_tidy(text[at + 4..])
-    prove is_tidy(text[at + 3..])
     tidy_text_has_no_surrogate(text, at + 2)
   } else {
-    prove is_tidy(text[at + 4..])
-    prove is_tidy(text[at + 5..])
     tidy_text_has_no_surrogate(text, at + 6)
   }
 }
@@ -204,23 +181,11 @@ spec fn escaped(string: [u8]) -> [u8] {
   if quoted.size < 2 { [] } else { quoted[1..quoted.size - 1] }
 }
 
-proof fn escaped_byte_is_tidy(byte: u8) {
-  claim is_tidy(escaped([byte]))
-
-  text = escaped([byte])
-  prove (text == [byte] and byte != '\\')
-    or (text.size == 2 and text[0] == '\\' and text[1] != 'u')
-    or (text.size == 6 and text[..4] == "\\u00" and text[4] != '\\' and text[5] != '\\')
-  prove every each in text { each >= ' ' }
-  if text.size == 6 { plain_text_is_tidy(text[4..]) }
-}
-
 proof fn escaped_string_is_tidy(string: [u8]) {
   decreases string.size
   claim is_tidy(escaped(string))
 
   if string.is_empty() { return }
-  escaped_byte_is_tidy(string[0])
   escaped_string_is_tidy(string[1..])
   prove escaped(string) == escaped([string[0]]) + escaped(string[1..])
   tidy_texts_join(escaped([string[0]]), escaped(string[1..]))
@@ -230,9 +195,7 @@ proof fn string_is_tidy(string: [u8]) {
   claim is_tidy(json.quoted(string))
 
   escaped_string_is_tidy(string)
-  tidy_texts_join("\"", escaped(string))
   tidy_texts_join("\"" + escaped(string), "\"")
-  prove json.quoted(string) == "\"" + escaped(string) + "\""
 }
 
 proof fn number_is_tidy(number: json.Number) {
@@ -249,7 +212,6 @@ proof fn number_is_tidy(number: json.Number) {
 
   grammar.skipped_are_digits(text, whole)
   grammar.skipped_are_digits(text, point + 1)
-  grammar.skipped_are_digits(text, mark + 1)
   grammar.skipped_are_digits(text, mark + 2)
   plain_text_is_tidy(text)
 }
@@ -265,18 +227,14 @@ proof fn value_is_tidy(value: Value) {
     :list(items) => {
       prove every item in items { is_tidy(item.json_text()) } by { value_is_tidy(item) }
       items_are_tidy(items, 0)
-      tidy_texts_join("[", items_text(items, 0))
     }
     :object(members) => {
       prove every member in members { is_tidy(member_text(member)) } by {
-        string_is_tidy(member.name)
         value_is_tidy(member.value)
         tidy_texts_join(json.quoted(member.name), ":")
-        tidy_texts_join(json.quoted(member.name) + ":", member.value.json_text())
       }
 
       members_are_tidy(members, 0)
-      tidy_texts_join("\{", members_text(members, 0))
     }
   }
 }
@@ -289,7 +247,6 @@ proof fn items_are_tidy(items: [Value], at: Int) {
   if not 0 <= at < items.size { return }
   items_are_tidy(items, at + 1)
   tidy_texts_join(comma_before(at), items[at].json_text())
-  tidy_texts_join(comma_before(at) + items[at].json_text(), items_text(items, at + 1))
 }
 
 proof fn members_are_tidy(members: [Member], at: Int) {
@@ -300,5 +257,4 @@ proof fn members_are_tidy(members: [Member], at: Int) {
   if not 0 <= at < members.size { return }
   members_are_tidy(members, at + 1)
   tidy_texts_join(comma_before(at), member_text(members[at]))
-  tidy_texts_join(comma_before(at) + member_text(members[at]), members_text(members, at + 1))
 }

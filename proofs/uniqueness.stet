@@ -139,7 +139,6 @@ pub proof fn is_no_deeper(schema: Schema, original: Value, standard: Value, leve
     prove every y in ys { y.value.is_within(levels - 1) } by {
       field = schema.of_member(y.name)
       if xs.first_where(x => means_same(field, y.value, x.value)) is some(x) {
-        meaning.symmetric(field, y.value, x.value)
         is_no_deeper(field, x.value, y.value, levels - 1)
       }
     }
