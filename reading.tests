@@ -72,10 +72,11 @@ test "damaged or deep text is read or refused just as std's parser does it" (
 ) {
   var source = json.pretty("[{sample.tree().json()}]").into_bytes()
   at = place % source.size
-  match each(0..4) {
+  match each(0..5) {
     0 => {}
     1 => _ = source.remove(at)
     2 => source.insert(at, each('[', '}', ',', '"', '0', 0xff))
+    3 => source = concat([`["\ud83d",`, source[1..]])
     else => source.truncate(at)
   }
 
