@@ -8,6 +8,7 @@ SPEC.md leaves these open. Each says what the package does until the owner decid
 - **Does an unordered list drop its repeats?** The user chooses: a set drops them, and a bag keeps them.
 - **What if two groups of aliases share a spelling?** The schema is refused. Joining the groups would be just as consistent, but a "$" in both the USD and the CAD group would then make those two currencies equal.
 - **Does ignoring case make "ß" equal to "ss"?** No. It's Unicode's simple case folding, so "Maße" and "Masse" stay different words.
+- **What if a key would be too large to read back?** The document is refused. Aliases and numbers can make a key longer than its document, and a key of over 1 GiB couldn't be normalized a second time.
 
 ## Rules that must always hold
 1. Two documents that differ only in ways that my schema says don't matter get the same key.

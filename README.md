@@ -58,25 +58,37 @@ Build a schema once, and use it for every document. Building fails with `Ambiguo
 | It fails with | When |
 |-|-|
 | `Conflict { path, first, second }` | Two keys of one object mean the same, and their values don't. `path` is the object's JSON Pointer, and `first` and `second` are the keys, all as they were written. Nothing that's ignored can conflict. |
-| `json.Error` | The text isn't JSON, is over 1 GiB, has half a surrogate pair, or is more than 100 levels deep. Pass `max_depth:` to allow up to 10,000 levels. |
+| `json.Error` | The text isn't JSON, has half a surrogate pair, or is more than 100 levels deep, or the text or its key is over 1 GiB. Pass `max_depth:` to allow up to 10,000 levels. |
 
 The whole document is held in memory. A set of three million small records (255 MB) took 11 seconds and 15 times its size in memory, and a long list of one-digit numbers took 50 times its size. So limit the size of what strangers send. Normalizing also uses the stack for each level, so keep the default depth in a browser.
 
 ## What's proved
-These hold for every schema, and every document once it's been read. [meaning.stet](meaning.stet) defines "mean the same", without sorting or rewriting any list or object.
+These hold for every schema and every document, in any call that returns. [meaning.stet](meaning.stet) defines "mean the same", without sorting or rewriting any list or object, and [declared.stet](declared.stet) spells it out for the table above.
 
+**Keys and documents**
 - Two documents get the same key exactly when they mean the same.
-- The key is the JSON of a document that means the same as the original.
-- Normalizing that canonical document again changes nothing, and finds no conflict.
-- A conflict is reported exactly when two keys of an object that isn't ignored mean the same and their values don't. Every other document gets a key.
+- `document` means the same as the original, and `key` is its JSON.
+- If you give the key or `document.json()` back to `normalize`, with the same schema and `max_depth`, it's accepted, and you get the same key and document.
 - Unless it's ignored, a value is never taken for one of another kind, true for false, or a list with items for an empty one.
-- A Spelling joins two strings only by the rules that you turned on, or by one group of aliases. It's refused exactly when two groups overlap.
+
+**Conflicts and refusals**
+- JSON that's within the limits is accepted, and read as the value that it stands for. Text that isn't JSON, or has half a surrogate pair, is refused.
+- Once a document is read, a conflict is reported exactly when two keys of an object that isn't ignored mean the same and their values don't. Every other document gets a key, unless that would be over 1 GiB.
+- A Conflict's `path` leads to such an object in the document as it was written, and `first` and `second` are two such keys of it.
+
+**Declarations**
+- Each `Schema` function declares what the table says, and compares a value of any other kind exactly.
+- Under `Schema.number()`, two numbers are the same exactly when their values are equal, however long their digits or exponents are. [amount.stet](amount.stet) defines that in exact arithmetic.
+- A Spelling joins two strings only by the rules that you turned on, or by one group of aliases, and writes a group as its first spelling. It's refused exactly when two groups overlap.
 - A record gives each member the schema that was declared for its name. It's refused exactly when two fields' names mean the same.
 - Dropping trailing zeros removes nothing before the point, and no digit but 0.
 
+The proofs rely on the claims of std's `json`, which include what JSON's grammar is, and of the `unicode` package, which says which letters differ only in case.
+
 ## What's checked or tested
-- The proofs take two numbers to have the same value when std's `json.normalize` spells them alike, and that is only tested. That its spelling is final is checked on every call, and a failure would be a panic.
-- Which letters differ only in case comes from the `unicode` package.
-- Reading JSON text, including a key that's read back, is only tested. So are the refusal of bad input, the `document` tree that's returned beside the key, and the path and names in a Conflict.
-- That each of the other `Schema` functions declares what the table says is only tested.
-- Generated schemas and documents go through the whole package, and are compared with a model that shares none of its code (tests/model.tests). test/large.stet runs 400,000 items, and 10,000 levels.
+- That a document over `max_depth` is refused is only tested, and so is the message of each failure. The cause that's given for unreadable text is compared with std's parser.
+- Which conflict is reported when there are several, and which of its two keys is `first`, are only tested.
+- The values of arguments that you leave out, such as a record's `others`, are only tested.
+- No index or sum can crash the package, which is proved. That std's parser hands it no malformed number and no missing value is checked on every call, and a failure would be a panic.
+- Time, memory and the stack are only tested. test/large.stet runs 400,000 items, 10,000 levels, numbers with millions of digits, a conflict whose path is 10 MB long, and a key that's too large.
+- Generated schemas and documents go through the whole package, and are compared with a model that shares none of its code (tests/model.tests). Generated numbers are compared with std's `json.normalize`.
