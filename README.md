@@ -63,7 +63,7 @@ Build a schema once, and use it for every document. Building fails with `Ambiguo
 The whole document is held in memory. A set of three million small records (255 MB) took 11 seconds and 15 times its size in memory, and a long list of one-digit numbers took 50 times its size. So limit the size of what strangers send. Normalizing also uses the stack for each level, so keep the default depth in a browser.
 
 ## What's proved
-These hold for every schema and every document, in any call that returns. [meaning.stet](meaning.stet) defines "mean the same", without sorting or rewriting any list or object, and [declared.stet](declared.stet) spells it out for the table above.
+These hold for every schema and every document, in any call that returns. [meaning.stet](meaning.stet) defines "mean the same", without sorting or rewriting any list or object, and [declared.stet](declared.stet) spells it out for each row of the table above but the record, whose claims are in [schema.stet](schema.stet).
 
 **Keys and documents**
 - Two documents get the same key exactly when they mean the same.

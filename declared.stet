@@ -1,5 +1,6 @@
 // What each row of the README's table of schemas means, starting from the function that a user
-// calls. proved.stet then shows that keys match exactly when `means_same` is true.
+// calls. proved.stet then shows that keys match exactly when `means_same` is true. A record's row
+// is claimed on `Schema.record` itself.
 
 import json
 import ./amount { amount_of }
