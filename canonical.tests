@@ -123,6 +123,14 @@ test "a map's keys and its values each have their own spelling" {
   expect key(source, Schema.map(Spelling.exact(), Schema.text(any_case))) == `{"B":"x","a":"y"}`
 }
 
+test "a map whose values are ignored still tells its keys apart" {
+  guests = Schema.map(any_case, Schema.ignored())
+  expect key(`{"alice": 1}`, guests) != key(`{"bob": 1}`, guests)
+  expect key(`{"alice": 1}`, guests) != key(`{}`, guests)
+  expect key(`{"Bob": 1, "alice": {"x": 1, "x": 2}, "bob": 2}`, guests)
+    == `{"alice":null,"bob":null}`
+}
+
 test "keys that become identical are merged only if their values mean the same" {
   stock =
     Schema.map(Spelling(ignore_case: true, aliases: [["gray", "grey"]]), Schema.set(Schema.exact()))
