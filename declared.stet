@@ -6,7 +6,7 @@ import json
 import ./amount { amount_of }
 import ./canonical { Schema, Spelling }
 import ./meaning { means_same }
-import ./value { Value }
+import ./value { Member, Value }
 
 pub proof fn ignored_hides_every_difference(a: Value, b: Value) {
   claim means_same(Schema.ignored(), a, b) and not meaning.has_conflict(Schema.ignored(), a)
@@ -95,18 +95,27 @@ pub proof fn set_hides_order_and_repeats(item: Schema, a: Value, b: Value) {
 pub proof fn map_hides_the_spelling_of_keys(keys: Spelling, values: Schema, a: Value, b: Value) {
   claim means_same(Schema.map(keys, values), a, b)
     == if a is :object(xs) and b is :object(ys) {
-      values.is_ignored()
-        or ((every x in xs {
-          any y in ys {
-            keys.is_same_word(x.name, y.name) and means_same(values, x.value, y.value)
+      (every x in xs {
+        any y in ys {
+          keys.is_same_word(x.name, y.name) and means_same(values, x.value, y.value)
+        }
+      })
+        and every y in ys {
+          any x in xs {
+            keys.is_same_word(y.name, x.name) and means_same(values, y.value, x.value)
           }
-        })
-          and every y in ys {
-            any x in xs {
-              keys.is_same_word(y.name, x.name) and means_same(values, y.value, x.value)
-            }
-          })
+        }
     } else {
       means_same(Schema.exact(), a, b)
     }
+}
+
+// The harm would be a request about Bob that's thrown away as a repeat of one about Alice. So
+// whatever a map says of its values, it's never taken for one that lacks any of its keys.
+pub proof fn a_map_never_loses_a_key(keys: Spelling, values: Schema, xs: List<Member>, b: Value) {
+  claim if means_same(Schema.map(keys, values), :object(xs), b) {
+    b is :object(ys) and every x in xs {
+      any y in ys { keys.is_same_word(x.name, y.name) }
+    }
+  }
 }

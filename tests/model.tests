@@ -138,7 +138,7 @@ fn can_pair_off(item: Declared, xs: [Doc], ys: [Doc]) -> Bool {
 fn has_members(declared: Declared, members: [(Text, Doc)], wanted: [(Text, Doc)]) -> Bool {
   wanted.all(((name, value)) => {
     field = of_member(declared, name)
-    field is :ignored
+    (declared is :record(_, _, _) and field is :ignored)
       or members.any(
         member => is_same_word(name_rules(declared), name, member.0)
           and is_same(field, value, member.1)
