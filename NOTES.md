@@ -6,6 +6,7 @@ SPEC.md leaves these open. Each says what the package does until the owner decid
 - **What is a document?** JSON text. A schema is built in Stet code.
 - **Is a value of another kind than its schema expects an error?** No. A schema only says which differences don't matter, so a null or a string where a set was declared is compared exactly.
 - **Does an unordered list drop its repeats?** The user chooses: a set drops them, and a bag keeps them.
+- **Does ignoring a map's values ignore its keys too?** No. Under `Schema.map(keys, Schema.ignored())`, {"alice": 1} and {"bob": 1} differ, and each value becomes null. Leaving the members out would make all such maps equal, which `Schema.record([], others: Schema.ignored())` does for whoever wants it.
 - **What if two groups of aliases share a spelling?** The schema is refused. Joining the groups would be just as consistent, but a "$" in both the USD and the CAD group would then make those two currencies equal.
 - **Does ignoring case make "ß" equal to "ss"?** No. It's Unicode's simple case folding, so "Maße" and "Masse" stay different words.
 - **What if a key would be too large to read back?** The document is refused. Aliases and numbers can make a key longer than its document, and a key of over 1 GiB couldn't be normalized a second time.

@@ -30,7 +30,7 @@ Spacing, string escapes and the order of an object's members never matter. Every
 | Schema | What doesn't matter there |
 |-|-|
 | `Schema.exact()` | Nothing more. Even 1.5 and 1.50 differ. |
-| `Schema.ignored()` | Anything. A member is left out, and any other value becomes null. |
+| `Schema.ignored()` | Anything. A record's field is left out, and any other value becomes null, so a list keeps its length and a map its keys. |
 | `Schema.number()` | How a number is written, so 1.5, 1.50 and 15e-1 are the same, and so are 0 and -0. Nothing is rounded. |
 | `Schema.text(spelling)` | How a string is spelled. |
 | `Schema.list(items)` | What `items` says, in each item. |
@@ -70,6 +70,7 @@ These hold for every schema and every document, in any call that returns. [meani
 - `document` means the same as the original, and `key` is its JSON.
 - If you give the key or `document.json()` back to `normalize`, with the same schema and `max_depth`, it's accepted, and you get the same key and document.
 - Unless it's ignored, a value is never taken for one of another kind, true for false, or a list with items for an empty one.
+- A map is never taken for one that lacks any of its keys, even if its values are ignored.
 
 **Conflicts and refusals**
 - JSON that's within the limits is accepted, and read as the value that it stands for. Text that isn't JSON, or has half a surrogate pair, is refused.

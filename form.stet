@@ -28,10 +28,9 @@ pub spec fn is_canonical(schema: Schema, value: Value) -> Bool {
 pub spec fn is_canonical_member(schema: Schema, member: Member) -> Bool {
   decreases (member.value.weight(), 1)
 
-  field = schema.of_member(member.name)
   schema.is_standard_name(member.name)
-    and not field.is_ignored()
-    and is_canonical(field, member.value)
+    and not schema.leaves_out(member.name)
+    and is_canonical(schema.of_member(member.name), member.value)
 }
 
 pub spec fn is_arranged(kind: ListKind, items: [Value]) -> Bool {

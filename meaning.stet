@@ -53,12 +53,12 @@ pub spec fn occurrences(schema: Schema, value: Value, items: [Value]) -> Int {
   occurrences(schema, value, items[..items.size - 1]) + Int(means_same(schema, value, last))
 }
 
-// True if `member` is ignored, or one of `members` means the same. `schema` is their object's.
+// True if `member` is left out, or one of `members` means the same. `schema` is their object's.
 pub spec fn is_among(schema: Schema, member: Member, members: [Member]) -> Bool {
   decreases (max(member.value.weight(), members.sum(other => other.value.weight())), 1)
 
   field = schema.of_member(member.name)
-  field.is_ignored() or any other in members {
+  schema.leaves_out(member.name) or any other in members {
     schema.is_same_name(member.name, other.name) and means_same(field, member.value, other.value)
   }
 }

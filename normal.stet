@@ -132,7 +132,7 @@ fn normalize_members(schema: Schema, members: [Member]) -> List<Renamed> fails C
     name = schema.standard_name(member.name)
     field = schema.field(name)
     proof schemas.same_word_same_field(schema, member.name, name)
-    if field.is_ignored() { continue }
+    if schema.is_record() and field.is_ignored() { continue }
     value = normalize_value(field, member.value) catch clash { fail clash.under(member.name) }
     normalized.push(Renamed { member: Member { name, value }, written: member.name })
   }

@@ -18,7 +18,9 @@ type Rule =
 
 pub type ListKind = sequence | bag | set
 
-type ObjectRule { names: Spelling, fields: Map<Text, Schema>, others: Schema }
+type ObjectKind = record | map
+
+type ObjectRule { kind: ObjectKind, names: Spelling, fields: Map<Text, Schema>, others: Schema }
   claim every name, _ in @fields { @names.is_standard(name) }
 
 // A record declares two fields whose names mean the same, so it isn't clear which schema applies.
@@ -37,7 +39,7 @@ pub fn Schema.exact() -> Schema {
   Schema { rule: :exact }
 }
 
-// Nothing here matters. A member of an object is left out, and any other value becomes null.
+// Nothing here matters. A record's field is left out, and any other value becomes null.
 pub fn Schema.ignored() -> Schema {
   claim result.is_ignored()
 
@@ -97,7 +99,7 @@ pub fn Schema.record(
     any i in 0..j { (old names).is_same_word(fields[i].0, fields[j].0) }
   }
 
-  claim if succeeds { result.declares_object(old names) }
+  claim if succeeds { result.declares_object(old names) and result.is_record() }
   claim if succeeds {
     every field in fields { identical(result.of_member(field.0), field.1) }
   }
@@ -123,15 +125,18 @@ pub fn Schema.record(
     by_name[standard] = schema
   }
 
-  Schema { rule: :object(Box.of(ObjectRule { names, fields: by_name, others })) }
+  Schema { rule: :object(Box.of(ObjectRule { kind: :record, names, fields: by_name, others })) }
 }
 
 // An object whose keys may be spelled in several ways, and whose values all follow one schema.
+// Which keys it has always matters, even if its values are ignored.
 pub fn Schema.map(take keys: Spelling, take values: Schema) -> Schema {
-  claim result.declares_object(old keys)
+  claim result.declares_object(old keys) and not result.is_record()
   claim every name: Text { identical(result.of_member(name), old values) }
 
-  Schema { rule: :object(Box.of(ObjectRule { names: keys, fields: Map(), others: values })) }
+  Schema {
+    rule: :object(Box.of(ObjectRule { kind: :map, names: keys, fields: Map(), others: values })),
+  }
 }
 
 // The rest says what a schema asks of each kind of value.
@@ -153,6 +158,8 @@ internal fn Schema.list_kind(self) -> ListKind {
 internal fn Schema.items(self) -> read Schema {
   if @rule is :list(_, items) { items } else { exact_schema }
 }
+
+internal fn Schema.is_record(self) -> Bool { @rule is :object(object) and object.kind is :record }
 
 internal fn Schema.standard_name(self, name: Str) -> Text {
   claim @is_standard_name(result) and @is_same_name(name, result)
@@ -190,6 +197,11 @@ internal spec fn Schema.of_member(self, name: [u8]) -> Schema {
   declared =
     object.fields.entry_list().first_where(entry => object.names.is_same_word(entry.key, name))
   if declared is some(entry) { entry.value } else { object.others }
+}
+
+// True if it doesn't matter whether an object has the member `name` at all.
+internal spec fn Schema.leaves_out(self, name: [u8]) -> Bool {
+  @is_record() and @of_member(name).is_ignored()
 }
 
 spec type Subject = nothing | numbers | texts | lists | objects

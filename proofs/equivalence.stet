@@ -88,7 +88,7 @@ proof fn among_through(schema: Schema, x: Member, ys: [Member], zs: [Member]) {
   claim is_among(schema, x, zs)
 
   field = schema.of_member(x.name)
-  if field.is_ignored() { return }
+  if schema.leaves_out(x.name) { return }
   y = ys.first_where(
     y => schema.is_same_name(x.name, y.name) and means_same(field, x.value, y.value)
   ) else return

@@ -76,7 +76,7 @@ spec fn are_standard_members(schema: Schema, members: [Member], entries: [Rename
     }
   })
     and every member in members {
-      schema.of_member(member.name).is_ignored()
+      schema.leaves_out(member.name)
         or any entry in entries { became(schema, member, entry.member) }
     }
 }
