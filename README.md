@@ -74,6 +74,7 @@ These hold for every schema and every document, in any call that returns. [meani
 
 **Conflicts and refusals**
 - JSON that's within the limits is accepted, and read as the value that it stands for. Text that isn't JSON, or has half a surrogate pair, is refused.
+- With any `max_depth` under 10,000, a document that's deeper is refused, and never cut off to fit.
 - Once a document is read, a conflict is reported exactly when two keys of an object that isn't ignored mean the same and their values don't. Every other document gets a key, unless that would be over 1 GiB.
 - A Conflict's `path` leads to such an object in the document as it was written, and `first` and `second` are two such keys of it.
 
@@ -87,7 +88,7 @@ These hold for every schema and every document, in any call that returns. [meani
 The proofs rely on the claims of std's `json`, which include what JSON's grammar is, and of the `unicode` package, which says which letters differ only in case.
 
 ## What's checked or tested
-- That a document over `max_depth` is refused is only tested, and so is the message of each failure. The cause that's given for unreadable text is compared with std's parser.
+- With a `max_depth` of exactly 10,000, where std's claims stop, that a deeper document is refused is only tested. So is the message of each failure. The cause that's given for unreadable text is compared with std's parser.
 - Which conflict is reported when there are several, and which of its two keys is `first`, are only tested.
 - The values of arguments that you leave out, such as a record's `others`, are only tested.
 - No index or sum can crash the package, which is proved. That std's parser hands it no malformed number and no missing value is checked on every call, and a failure would be a panic.

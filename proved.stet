@@ -1,11 +1,13 @@
 // The laws that compare two calls.
 
+import json
 import ./canonical { Depth, Schema }
 import ./declared
 import ./form
 import ./meaning { means_same }
 import ./normal
 import ./reading
+import ./syntax
 import ./value as values { Value }
 
 // Two documents get the same key exactly when the declared equivalences make them equal.
@@ -72,6 +74,24 @@ pub fn normalizing_a_value_twice_changes_nothing(schema: Schema, document: Value
   twice = normal.normalize(schema, once)
   proof form.is_unique(schema, once, twice)
   twice == once
+}
+
+// The harm would be two documents that share a key because they were both cut off at the limit. So
+// one that's too deep gets no key at all.
+pub fn too_deep_is_refused(schema: Schema, source: [u8], document: Value, depth: Depth) {
+  proved require syntax.stands_for(source, document),
+    not document.is_within(depth),
+    depth < reading.deepest
+  claim fails json.Error(_)
+
+  spec text = json.without_bom(source)
+  prove every read: Value {
+    if syntax.stands_for(source, read) { read == document }
+  } by {
+    syntax.is_unambiguous(text, json.top_value_offset(text), read, document)
+  }
+
+  _ = canonical.normalize(schema, source, depth)
 }
 
 // The harm would be a request that's thrown away as a repeat of a different one. So whatever else a

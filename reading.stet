@@ -6,13 +6,18 @@ import json
 import ./syntax
 import ./value as values { Member, Value }
 
-// How many lists and objects may be inside one another. std's parser reads no deeper than this.
-pub type Depth = Int where 0 <= it <= 10_000
+// std's parser reads no deeper than this, and claims nothing about what lies beyond.
+pub const deepest = 10_000
+
+// How many lists and objects may be inside one another.
+pub type Depth = Int where 0 <= it <= deepest
 
 pub fn parse(source: [u8], max_depth: Depth) -> Value fails json.Error {
   claim if succeeds {
     syntax.is_well_formed(source) and result.is_within(max_depth)
   }
+
+  claim if succeeds and max_depth < deepest { syntax.stands_for(source, result) }
 
   claim every value: Value {
     if syntax.is_well_formed(source)
@@ -22,8 +27,9 @@ pub fn parse(source: [u8], max_depth: Depth) -> Value fails json.Error {
     }
   }
 
-  // The levels are counted here and not by the parser, whose count no proof can follow.
-  options = json.Options { max_depth, allow_duplicates: true, keep_deeper_raw: true }
+  // The levels are counted here and not by the parser, whose count no proof can follow. It reads
+  // one level more, so that its claims cover the list or object that's one too deep.
+  options = json.Options { max_depth: max_depth + 1, allow_duplicates: true, keep_deeper_raw: true }
   parsed = json.parse_with(source, options)
   document = from_node(parsed.root(), max_depth) else fail json.Error {
     path: "",
@@ -44,6 +50,10 @@ pub fn parse(source: [u8], max_depth: Depth) -> Value fails json.Error {
 fn from_node(node: json.Node, levels: Depth) -> Value? {
   decreases (levels, 0)
   claim if result is some(value) { value.is_within(levels) }
+  claim if node_reaches_past(node, levels) and result is some(value) {
+    node_holds(node, levels, value)
+  }
+
   claim every value: Value {
     if node_holds(node, levels, value) { result == value }
   }
@@ -72,6 +82,10 @@ fn from_items(items: json.Items, levels: Depth) -> List<Value>? {
     every item in found { item.is_within(levels) }
   }
 
+  claim if items_reach_past(items, levels) and result is some(found) {
+    items_hold(items, levels, found)
+  }
+
   claim every written: List<Value> {
     if items_hold(items, levels, written) { result == written }
   }
@@ -80,6 +94,7 @@ fn from_items(items: json.Items, levels: Depth) -> List<Value>? {
   found.reserve(items.count())
   while rest.next() is some(item) {
     invariant if items.is_parsed() { items_are_left(items, found.size, rest) }
+    invariant if items_reach_past(items, levels) { items_start_with(items, found) }
     invariant every written: List<Value> {
       if items_hold(items, levels, written) { found.is_prefix_of(written) }
     }
@@ -96,6 +111,10 @@ fn from_members(members: json.Members, levels: Depth) -> List<Member>? {
     every member in found { member.value.is_within(levels) }
   }
 
+  claim if members_reach_past(members, levels) and result is some(found) {
+    members_hold(members, levels, found)
+  }
+
   claim every written: List<Member> {
     if members_hold(members, levels, written) { result == written }
   }
@@ -104,6 +123,7 @@ fn from_members(members: json.Members, levels: Depth) -> List<Member>? {
   found.reserve(members.count())
   while rest.next() is some(member) {
     invariant if members.is_parsed() { members_are_left(members, found.size, rest) }
+    invariant if members_reach_past(members, levels) { members_start_with(members, found) }
     invariant every written: List<Member> {
       if members_hold(members, levels, written) { found.is_prefix_of(written) }
     }

@@ -64,7 +64,7 @@ fn outcome(read: fn() -> Text fails json.Error) -> Text {
   read() catch error { "{error.cause}: {error}" }
 }
 
-// No proof says that what's too deep is refused, or with which error.
+// No proof says which error a text is refused with.
 test "damaged or deep text is read or refused just as std's parser does it" (
   sample: json.Sample,
   place: u16,

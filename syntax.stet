@@ -1,5 +1,7 @@
 // Which value a JSON text stands for, in the terms of std's grammar. These definitions never run.
 
+part proofs/syntax
+
 import json
 import json/grammar { byte_at, skip_space }
 import ./value as values { Value }

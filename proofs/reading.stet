@@ -63,7 +63,7 @@ proof fn members_follow_the_grammar(members: json.Members, open: Int, skipped: I
 // The text at `node` is `value`, which fits in the levels that the parser had left there.
 spec fn node_holds(node: json.Node, levels: Int, value: Value) -> Bool {
   node.is_parsed_unless_too_deep()
-    and node.depth_left() == levels
+    and node.depth_left() >= levels
     and syntax.is_written_at(node.document_text(), node.offset(), value)
     and value.is_within(levels)
 }
@@ -71,7 +71,7 @@ spec fn node_holds(node: json.Node, levels: Int, value: Value) -> Bool {
 spec fn items_hold(items: json.Items, levels: Int, written: [Value]) -> Bool {
   offsets = items.remaining_offsets()
   items.is_parsed() and offsets.size == written.size and every at in 0..written.size {
-    items.depth_left() == levels
+    items.depth_left() >= levels
       and syntax.is_written_at(items.document_text(), offsets[at], written[at])
       and written[at].is_within(levels)
   }
@@ -81,10 +81,39 @@ spec fn members_hold(members: json.Members, levels: Int, written: [Member]) -> B
   text = members.document_text()
   offsets = members.remaining_offsets()
   members.is_parsed() and offsets.size == written.size and every at in 0..written.size {
-    members.depth_left() == levels
+    members.depth_left() >= levels
       and json.text_at(text, offsets[at]) == some(written[at].name.bytes)
       and syntax.is_written_at(text, json.value_offset_of(text, offsets[at]), written[at].value)
       and written[at].value.is_within(levels)
+  }
+}
+
+// The parser has read at least one level more than `levels` here.
+spec fn node_reaches_past(node: json.Node, levels: Int) -> Bool {
+  node.is_parsed() and node.depth_left() > levels
+}
+
+spec fn items_reach_past(items: json.Items, levels: Int) -> Bool {
+  items.is_parsed() and (items.remaining_offsets().is_empty() or items.depth_left() > levels)
+}
+
+spec fn members_reach_past(members: json.Members, levels: Int) -> Bool {
+  members.is_parsed() and (members.remaining_offsets().is_empty() or members.depth_left() > levels)
+}
+
+spec fn items_start_with(items: json.Items, found: [Value]) -> Bool {
+  offsets = items.remaining_offsets()
+  found.size <= offsets.size and every at in 0..found.size {
+    syntax.is_written_at(items.document_text(), offsets[at], found[at])
+  }
+}
+
+spec fn members_start_with(members: json.Members, found: [Member]) -> Bool {
+  text = members.document_text()
+  offsets = members.remaining_offsets()
+  found.size <= offsets.size and every at in 0..found.size {
+    json.text_at(text, offsets[at]) == some(found[at].name.bytes)
+      and syntax.is_written_at(text, json.value_offset_of(text, offsets[at]), found[at].value)
   }
 }
 
