@@ -83,6 +83,7 @@ These hold for every schema and every document, in any call that returns. [meani
 - Under `Schema.number()`, two numbers are the same exactly when their values are equal, however long their digits or exponents are. [amount.stet](amount.stet) defines that in exact arithmetic.
 - A Spelling joins two strings only by the rules that you turned on, or by one group of aliases, and writes a group as its first spelling. It's refused exactly when two groups overlap.
 - A record gives each member the schema that was declared for its name. It's refused exactly when two fields' names mean the same.
+- An argument that you leave out of `Spelling` or `Schema.record` hides no difference.
 - Dropping trailing zeros removes nothing before the point, and no digit but 0.
 
 The proofs rely on the claims of std's `json`, which include what JSON's grammar is, and of the `unicode` package, which says which letters differ only in case.
@@ -90,7 +91,7 @@ The proofs rely on the claims of std's `json`, which include what JSON's grammar
 ## What's checked or tested
 - With a `max_depth` of exactly 10,000, where std's claims stop, that a deeper document is refused is only tested. So is the message of each failure. The cause that's given for unreadable text is compared with std's parser.
 - Which conflict is reported when there are several, and which of its two keys is `first`, are only tested.
-- The values of arguments that you leave out, such as a record's `others`, are only tested.
+- That `max_depth` is 100 if you leave it out is only tested.
 - No index or sum can crash the package, which is proved. That std's parser hands it no malformed number and no missing value is checked on every call, and a failure would be a panic.
 - Time, memory and the stack are only tested. test/large.stet runs 400,000 items, 10,000 levels, numbers with millions of digits, a conflict whose path is 10 MB long, and a key that's too large.
 - Generated schemas and documents go through the whole package, and are compared with a model that shares none of its code (tests/model.tests). Generated numbers are compared with std's `json.normalize`.

@@ -77,6 +77,11 @@ test "a field that isn't declared matters, unless the record says otherwise" {
   expect key(source, Schema.record(fields, others: Schema.ignored())) == `{"tags":[1,2]}`
 }
 
+test "a record's names are exact, unless it says otherwise" {
+  schema = Schema.record([("id", Schema.ignored()), ("1.5", Schema.ignored())])
+  expect key(`{"id": 1, "ID": 2, "1.5": 3, "1.50": 4}`, schema) == `{"1.50":4,"ID":2}`
+}
+
 test "nothing in an ignored field can conflict" {
   schema = Schema.record([("trace", Schema.ignored())])
   expect key(`{"trace": 1, "trace": {"a": 1, "a": 2}}`, schema) == `{}`

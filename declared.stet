@@ -119,3 +119,18 @@ pub proof fn a_map_never_loses_a_key(keys: Spelling, values: Schema, xs: List<Me
     }
   }
 }
+
+// The harm would be a difference that's ignored though I never asked for that. So an argument that
+// I leave out hides nothing.
+pub fn a_spelling_is_exact_by_default() -> Spelling {
+  claim succeeds and every a: Text, b: Text { result.is_same_word(a, b) == (a == b) }
+
+  Spelling()
+}
+
+pub fn a_record_is_exact_by_default() -> Schema {
+  claim succeeds
+    and every a: Value, b: Value { means_same(result, a, b) == means_same(Schema.exact(), a, b) }
+
+  Schema.record([])
+}

@@ -11,6 +11,11 @@ test in_any_case {
   "İı"       => "İı"
 }
 
+test "a spelling ignores only what it's asked to" {
+  expect Spelling(ignore_case: true).standard("1.10") == "1.10"
+  expect Spelling(ignore_trailing_zeros: true).standard("Mb") == "Mb"
+}
+
 test "an alias becomes the first spelling of its group" {
   colors = Spelling(aliases: [["gray", "grey", "grey"], [], ["cyan", "aqua"]])
   expect colors.standard(each("gray", "grey")) == "gray"
