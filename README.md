@@ -60,7 +60,7 @@ Build a schema once, and use it for every document. Building fails with `Ambiguo
 | `Conflict { path, first, second }` | Two keys of one object mean the same, and their values don't. `path` is the object's JSON Pointer, and `first` and `second` are the keys, all as they were written. Nothing that's ignored can conflict. |
 | `json.Error` | The text isn't JSON, has half a surrogate pair, or is more than 100 levels deep, or the text or its key is over 1 GiB. Pass `max_depth:` to allow up to 10,000 levels. |
 
-The whole document is held in memory. A set of three million small records (255 MB) took 11 seconds and 15 times its size in memory, and a long list of one-digit numbers took 50 times its size. So limit the size of what strangers send. Normalizing also uses the stack for each level, so keep the default depth in a browser.
+The whole document is held in memory. A set of three million small records (255 MB) took 11 seconds and 15 times its size in memory, and a long set of one-digit numbers took 80 times its size. Each use of an alias also takes a copy of its group's first spelling, before repeats are dropped or the key's size is checked, so with a first spelling of 4,000 bytes, a 1 MB document took 1 GB. Running out of memory ends your program, so limit the size of what strangers send, and put a short spelling first in each group. Normalizing also uses the stack for each level, so keep the default depth in a browser.
 
 ## What's proved
 These hold for every schema and every document, in any call that returns. [meaning.stet](meaning.stet) defines "mean the same", without sorting or rewriting any list or object, and [declared.stet](declared.stet) spells it out for each row of the table above but the record, whose claims are in [schema.stet](schema.stet).

@@ -1,4 +1,4 @@
-// The laws that compare two calls.
+// The laws that hold of whole calls, and of every schema.
 
 import json
 import ./canonical { Depth, Schema }
