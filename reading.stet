@@ -94,7 +94,6 @@ fn from_items(items: json.Items, levels: Depth) -> List<Value>? {
   found.reserve(items.count())
   while rest.next() is some(item) {
     invariant if items.is_parsed() { items_are_left(items, found.size, rest) }
-    invariant if items_reach_past(items, levels) { items_start_with(items, found) }
     invariant every written: List<Value> {
       if items_hold(items, levels, written) { found.is_prefix_of(written) }
     }
@@ -123,7 +122,6 @@ fn from_members(members: json.Members, levels: Depth) -> List<Member>? {
   found.reserve(members.count())
   while rest.next() is some(member) {
     invariant if members.is_parsed() { members_are_left(members, found.size, rest) }
-    invariant if members_reach_past(members, levels) { members_start_with(members, found) }
     invariant every written: List<Member> {
       if members_hold(members, levels, written) { found.is_prefix_of(written) }
     }

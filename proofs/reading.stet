@@ -101,22 +101,6 @@ spec fn members_reach_past(members: json.Members, levels: Int) -> Bool {
   members.is_parsed() and (members.remaining_offsets().is_empty() or members.depth_left() > levels)
 }
 
-spec fn items_start_with(items: json.Items, found: [Value]) -> Bool {
-  offsets = items.remaining_offsets()
-  found.size <= offsets.size and every at in 0..found.size {
-    syntax.is_written_at(items.document_text(), offsets[at], found[at])
-  }
-}
-
-spec fn members_start_with(members: json.Members, found: [Member]) -> Bool {
-  text = members.document_text()
-  offsets = members.remaining_offsets()
-  found.size <= offsets.size and every at in 0..found.size {
-    json.text_at(text, offsets[at]) == some(found[at].name.bytes)
-      and syntax.is_written_at(text, json.value_offset_of(text, offsets[at]), found[at].value)
-  }
-}
-
 // `rest` is what's left of `items` after `done` of them.
 spec fn items_are_left(items: json.Items, done: Int, rest: json.Items) -> Bool {
   offsets = items.remaining_offsets()

@@ -8,14 +8,12 @@ pub proof fn is_unambiguous(text: [u8], at: Int, a: Value, b: Value) {
   claim a == b
 
   if a is :list(xs) and b is :list(ys) {
-    prove xs.size == ys.size
     prove every index in 0..xs.size { xs[index] == ys[index] } by {
       is_unambiguous(text, entry_at(text, at, index), xs[index], ys[index])
     }
   }
 
   if a is :object(xs) and b is :object(ys) {
-    prove xs.size == ys.size
     prove every index in 0..xs.size { xs[index] == ys[index] } by {
       value_at = json.value_offset_of(text, entry_at(text, at, index))
       is_unambiguous(text, value_at, xs[index].value, ys[index].value)
