@@ -26,14 +26,22 @@ pub data Canonical { document: json.Tree, key: Text }
 // How many lists and objects may be inside one another, up to 10,000.
 pub type Depth = reading.Depth
 
+// How many bytes a document may have, up to 1 GiB.
+pub type SizeLimit = Int where 0 <= it <= 1 << 30
+
 // Returns the standard form of the JSON text `source`.
 //
 // It fails with a Conflict if two names in one object mean the same and their values don't. It
-// fails with a json.Error if `source` isn't JSON, has half a surrogate pair or is nested deeper
-// than `max_depth`, or if it or its key is over 1 GiB.
-pub fn normalize(schema: Schema, source: [u8], max_depth: Depth = 100) -> Canonical
-    fails json.Error | Conflict {
-  claim if reading.parse(source, max_depth) returns document {
+// fails with a json.Error if `source` isn't JSON, has half a surrogate pair, is nested deeper than
+// `max_depth` or has more than `max_size` bytes, or if its key is over 1 GiB.
+pub fn normalize(
+  schema: Schema,
+  source: [u8],
+  max_depth: Depth = 100,
+  max_size: SizeLimit = 4 << 20,
+) -> Canonical fails json.Error | Conflict {
+  claim if source.size > max_size { fails json.Error(error) and error.cause is :too_large }
+  claim if source.size <= max_size and reading.parse(source, max_depth) returns document {
     if meaning.has_conflict(schema, document) {
       fails Conflict(conflict)
         and meaning.is_conflict_at(schema, document, conflict.path, conflict.first, conflict.second)
@@ -56,21 +64,23 @@ pub fn normalize(schema: Schema, source: [u8], max_depth: Depth = 100) -> Canoni
   claim if succeeds { result.key == result.document.json_text() }
   claim if reading.parse(source, max_depth) fails _ { fails json.Error(_) }
 
+  if source.size > max_size {
+    fail too_large("its text is over the limit of {max_size} bytes")
+  }
+
   standard = normal.normalize(schema, reading.parse(source, max_depth))
   key = standard.json()
 
   // Aliases and numbers can make a key longer than its document, and one that's too long to read
   // couldn't be normalized again.
-  if key.size > json.max_size {
-    fail json.Error {
-      path: "",
-      reason: "is too large: its key would be over 1 GiB",
-      cause: :too_large,
-    }
-  }
+  if key.size > json.max_size { fail too_large("its key would be over 1 GiB") }
 
   tree = standard.tree()
   proof form.has_distinct_names(schema, standard)
   proof value.tree_is_written_alike(standard, tree)
   Canonical { document: tree, key }
+}
+
+fn too_large(why: LogLine) -> json.Error {
+  json.Error { path: "", reason: "is too large: {why}", cause: :too_large }
 }

@@ -198,3 +198,32 @@ test "an ignored field still has to be readable" {
   expect key(`{"note": "\ud83d"}`, schema) fails json.Error { cause: :invalid, .. }
   expect key("\{\"note\": {nested(100)}}", schema) fails json.Error { cause: :too_deep, .. }
 }
+
+// Returns the document's key, or the message that it's refused with for being too large.
+fn limited(max_size: SizeLimit, source: Str, schema: Schema = Schema.exact()) -> Text {
+  normalize(schema, source, max_size: max_size).key catch json.Error(error) {
+    expect error.cause is :too_large
+    "{error}"
+  }
+}
+
+fn text_is_over(limit: Int) -> Text { "is too large: its text is over the limit of {limit} bytes" }
+
+test "the text may be as large as the limit, and all of it counts" {
+  expect limited(7, "[1,2,3]") == "[1,2,3]"
+  expect limited(7, "[1, 2,3]") == "is too large: its text is over the limit of 7 bytes"
+  expect limited(3, `"é"`) == text_is_over(3)
+  expect limited(3, "\u{feff}1") == text_is_over(3)
+  expect limited(4, "\u{feff}1") == "1"
+  expect limited(0, "1") == text_is_over(0)
+}
+
+test "the limit is 4 MiB, unless the caller gives another" {
+  largest = json.quote("a".repeat(4_194_302))
+  expect key(largest) == largest
+
+  larger = json.quote("a".repeat(4_194_303))
+  expect key(larger) fails json.Error { cause: :too_large, .. }
+  expect limited(4_194_304, larger) == text_is_over(4_194_304)
+  expect normalize(Schema.exact(), larger, 100, 4_194_305).key == larger
+}

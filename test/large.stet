@@ -6,6 +6,7 @@ import json
 const any_case = Spelling(ignore_case: true)
 const width = 200_000
 const deepest = 10_000
+const largest = 1 << 30
 
 fn check(is_right: Bool, what: Str) {
   if not is_right { panic("wrong result for {what}") }
@@ -24,14 +25,18 @@ fn wide_set() {
     "\{\"at\":{at},\"price\":{item}.50,\"sku\":\"A{item}\"}"
   })
 
-  result = canonical.normalize(schema, "[{twice.join(",")}]")
+  result = canonical.normalize(schema, "[{twice.join(",")}]", max_size: largest)
   check(result.document is :list(items) and items.size == width, "a wide set")
-  check(result.key == canonical.normalize(schema, "[{once.join(",")}]").key, "a wide set's key")
+  check(
+    result.key == canonical.normalize(schema, "[{once.join(",")}]", max_size: largest).key,
+    "a wide set's key",
+  )
 }
 
 fn wide_map() {
   members = List.filled_by(width, at => "\"KEY{at}\":{at},\"key{at}\":{at}")
-  result = canonical.normalize(Schema.map(any_case, Schema.exact()), "\{{members.join(",")}}")
+  schema = Schema.map(any_case, Schema.exact())
+  result = canonical.normalize(schema, "\{{members.join(",")}}", max_size: largest)
   check(result.document is :object(fields) and fields.names.size == width, "a wide map")
 }
 
@@ -43,7 +48,10 @@ fn long_numbers() {
     ("0.1e1{zeros}", "1e+{nines}"),
     ("0.{zeros}7{zeros}", "7e-5000001"),
   ] {
-    check(canonical.normalize(Schema.number(), source).key == key, "a long number")
+    check(
+      canonical.normalize(Schema.number(), source, max_size: largest).key == key,
+      "a long number",
+    )
   }
 }
 
@@ -56,7 +64,7 @@ fn deep_documents() {
 }
 
 fn is_too_deep(source: Str) -> Bool {
-  _ = canonical.normalize(Schema.exact(), source, deepest) catch json.Error(error) {
+  _ = canonical.normalize(Schema.exact(), source, deepest, largest) catch json.Error(error) {
     return error.cause is :too_deep
   }
 
@@ -71,7 +79,7 @@ fn too_deep_documents() {
 }
 
 fn conflict_path(source: Str) -> Text? {
-  _ = canonical.normalize(Schema.exact(), source, deepest) catch Conflict(conflict) {
+  _ = canonical.normalize(Schema.exact(), source, deepest, largest) catch Conflict(conflict) {
     return conflict.path
   }
 
