@@ -10,6 +10,7 @@ import ./meaning
 import ./normal
 import ./reading
 import ./schema as schemas
+import ./size
 import ./spelling
 import ./value
 
@@ -59,6 +60,12 @@ pub fn normalize(
           }
       }
     }
+  }
+
+  // The harm would be a document that grows without bound as it's rewritten.
+  claim if succeeds { result.key.size <= max_size }
+  claim if succeeds and reading.parse(source, max_depth) returns document {
+    size.rewritten(schema, document) <= max_size
   }
 
   claim if succeeds { result.key == result.document.json_text() }

@@ -183,12 +183,20 @@ internal spec fn Schema.is_standard_text(self, text: [u8]) -> Bool {
   if @rule is :text(spelling) { spelling.is_standard(text) } else { true }
 }
 
+internal spec fn Schema.rewritten_text(self, text: [u8]) -> [u8] {
+  if @rule is :text(spelling) { spelling.rewritten(text) } else { text }
+}
+
 internal spec fn Schema.is_same_name(self, a: [u8], b: [u8]) -> Bool {
   if @rule is :object(object) { object.names.is_same_word(a, b) } else { a == b }
 }
 
 internal spec fn Schema.is_standard_name(self, name: [u8]) -> Bool {
   if @rule is :object(object) { object.names.is_standard(name) } else { true }
+}
+
+internal spec fn Schema.rewritten_name(self, name: [u8]) -> [u8] {
+  if @rule is :object(object) { object.names.rewritten(name) } else { name }
 }
 
 // The schema of the field whose name is the same word as `name`, or else that of the other members.

@@ -132,6 +132,11 @@ pub spec fn Spelling.is_standard(self, text: [u8]) -> Bool {
   if @group_of(text) is some(standard) { text == standard } else { text == @folding.folded(text) }
 }
 
+// The first spelling of the text's group, or else the text as it's folded.
+pub spec fn Spelling.rewritten(self, text: [u8]) -> [u8] {
+  if @group_of(text) is some(standard) { standard.bytes } else { @folding.folded(text) }
+}
+
 proof fn digits_have_no_case(text: [u8]) {
   claim if every byte in text { byte <= '9' } { unicode.folded(text) == text }
 }

@@ -33,3 +33,55 @@ test "so is a list of 3,000 aliases for a million bytes" {
     ..,
   }
 }
+
+// Each place where a schema can have an alias, with a value that uses the alias "a" there once.
+// `grows` is false if the alias is left out of the key.
+data Place { schema: Schema, value: Text, grows: Bool = true }
+
+fn each_place(spelling: Spelling) -> Place {
+  member = `{"a":null}`
+  match each(0..7) {
+    0 => Place { schema: Schema.text(spelling), value: `"a"` }
+    1 => Place { schema: Schema.map(spelling, Schema.exact()), value: member }
+    2 => Place { schema: Schema.map(spelling, Schema.ignored()), value: member }
+    3 => Place { schema: Schema.record([("a", Schema.exact())], names: spelling), value: member }
+    4 => Place { schema: Schema.record([], names: spelling), value: member }
+    5 => Place {
+      schema: Schema.record([("a", Schema.ignored())], names: spelling),
+      value: member,
+      grows: false,
+    }
+    else => Place {
+      schema: Schema.record([], Schema.ignored(), spelling),
+      value: member,
+      grows: false,
+    }
+  }
+}
+
+// Returns a schema and a document that has the place's value `count` times.
+fn each_holder(place: Place, count: Size) -> (Schema, Text) {
+  items = list_of(count, place.value)
+  members = "\{{List.filled(count, `"k":` + place.value).join(",")}}"
+  match each(0..5) {
+    0 => (Schema.list(place.schema), items)
+    1 => (Schema.bag(place.schema), items)
+    2 => (Schema.set(place.schema), items)
+    3 => (Schema.map(Spelling.exact(), place.schema), members)
+    else => (Schema.record([("k", place.schema)]), members)
+  }
+}
+
+test "no alias, however long and wherever it's used, takes more memory than the limit allows" {
+  limit = 16_000
+
+  // The longest spelling is itself several times the memory, so not even one copy of it fits.
+  (bytes, count) = each((10, 500), (15_000, 1), (15_000, 500), (5_000_000, 1))
+  place = each_place(Spelling(aliases: [["x".repeat(bytes), "a"]]))
+  (schema, source) = each_holder(place, count)
+  if place.grows and source.size + count * (bytes - 1) > limit {
+    expect key_within_memory(schema, source, limit) fails json.Error { cause: :too_large, .. }
+  } else {
+    expect key_within_memory(schema, source, limit) == canonical.normalize(schema, source).key
+  }
+}

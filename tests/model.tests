@@ -42,6 +42,7 @@ const words: List<Text> = [
   "~1",
   "b/~",
   "B/~",
+  "a long word, with\nescapes\u{1}",
 ]
 
 // Each row has one value. Neighboring rows are alike once they're rounded to a float, or lose a
@@ -55,6 +56,7 @@ const numbers: List<List<Text>> = [
   ["10", "1e1", "0.1E+02"],
   ["9007199254740992", "9.007199254740992e15"],
   ["9007199254740993", "9007199254740993.00"],
+  ["1e20", "100000000000000000000"],
   ["1e400", "10e399"],
   ["1e99999999999999999999", "0.1e100000000000000000000"],
   ["1e100000000000000000000", "10e99999999999999999999"],
@@ -180,6 +182,35 @@ fn conflicts(declared: Declared, doc: Doc, path: Str) -> List<Conflict> {
   }
 
   found
+}
+
+fn rewritten_word(rules: Words, word: Str) -> Text {
+  // Of a word's respellings, the folded one is the shortest, and they're otherwise of one size.
+  standard = rules.groups.first_where(group => is_in_group(rules, word, group))?.first()
+    else words.filter(other => is_respelling(rules, word, other)).min_by(other => other.size)
+    else panic("{word} isn't a word that was drawn")
+  json.quote(standard)
+}
+
+// Returns a text of the size that the document's key would have, if no repeat were dropped.
+fn rewritten(declared: Declared, doc: Doc) -> Text {
+  match (declared, doc) {
+    (:ignored, _) => "null"
+    (:number, :number(digits)) => json.normalize(digits)
+    (:text(rules), :text(word)) => rewritten_word(rules, word)
+    (_, :list(items)) => "[{items.map(item => rewritten(of_item(declared), item)).join(",")}]"
+    (_, :object(members)) => {
+      var written = List<Text>()
+      for (name, value) in members {
+        field = of_member(declared, name)
+        if declared is :record(_, _, _) and field is :ignored { continue }
+        written.push("{rewritten_word(name_rules(declared), name)}:{rewritten(field, value)}")
+      }
+
+      "\{{written.join(",")}}"
+    }
+    else => doc.json()
+  }
 }
 
 // From the model's types to the package's, and back.
@@ -427,4 +458,44 @@ test "the drawn cases often have several groups, several fields and escapes in a
   }
 
   expect with_groups >= 50 and with_fields >= 50 and with_escapes >= 20
+}
+
+// Returns the document's key, or the message that it fails with.
+fn answer(schema: Schema, source: Str, max_size: Int) -> Text {
+  canonical.normalize(schema, source, max_size: max_size).key catch failure { "{failure}" }
+}
+
+type Larger = text | rewritten
+
+// Tries a document at the least limit that it's within and at one byte less, and returns which of
+// its two sizes set that limit.
+fn try_the_limit(edit rng: Rng) -> Larger {
+  declared = draw_schema(edit rng, 3)
+  doc = near_copy(edit rng, declared, draw_doc(edit rng, declared))
+  schema = declared.schema()
+  source = json.parse_with(doc.json(), json.Options { allow_duplicates: true }).root().json()
+  least = max(source.size, rewritten(declared, doc).size)
+  larger: Larger = if least == source.size { :text } else { :rewritten }
+
+  unlimited = answer(schema, source, 1 << 30)
+  expect answer(schema, source, least) == unlimited
+
+  refused = answer(schema, source, least - 1)
+  what = if larger is :text { "text" } else { "rewritten size" }
+  refusal = "is too large: its {what} is over the limit of {least - 1} bytes"
+  found = conflicts(declared, doc, "")
+  expect refused == refusal or found.any(conflict => refused == "{conflict}")
+  if found.is_empty() { expect answer(schema, unlimited, least) == unlimited }
+  larger
+}
+
+test "a document is refused exactly when the model finds it over the limit" (seed: u32) {
+  var rng = random.new(seed)
+  for _ in 0..20 { _ = try_the_limit(edit rng) }
+}
+
+test "each of the two sizes is often the larger" {
+  var rng = random.new(1)
+  sizes = List.filled_by(2_000, _ => try_the_limit(edit rng))
+  for larger in Larger.all { expect sizes.count(each => each == larger) >= 200 }
 }

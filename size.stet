@@ -1,0 +1,52 @@
+// How large a document is once it's rewritten. These definitions never run.
+
+import json
+import ./amount
+import ./schema as schemas { Schema }
+import ./value as values { Member, Value }
+
+// The size that the value's key would have, if no repeated item or member were dropped.
+pub spec fn rewritten(schema: Schema, value: Value) -> Int {
+  if schema.is_ignored() { return "null".size }
+  match value {
+    :null | :bool(_) => value.json_text().size
+    :number(number) => if schema.compares_by_value() {
+      amount.standard(number.source).size
+    } else {
+      number.source.size
+    }
+    :text(text) => json.quoted(schema.rewritten_text(text)).size
+    :list(items) => punctuation(items.size) + items.sum(item => rewritten(schema.items(), item))
+    :object(members) => punctuation(members.count(member => not schema.leaves_out(member.name)))
+      + members.sum(member => of_member(schema, member))
+  }
+}
+
+// `schema` is that of the member's object.
+pub spec fn of_member(schema: Schema, member: Member) -> Int {
+  if schema.leaves_out(member.name) { return 0 }
+  json.quoted(schema.rewritten_name(member.name)).size
+    + ":".size
+    + rewritten(schema.of_member(member.name), member.value)
+}
+
+// Two brackets, and a comma between each two entries.
+pub spec fn punctuation(entries: Int) -> Int { 2 + max(entries - 1, 0) }
+
+pub proof fn is_never_negative(schema: Schema, value: Value) {
+  about rewritten(schema, value)
+
+  claim rewritten(schema, value) >= 0
+
+  if value is :list(items) {
+    prove every item in items { rewritten(schema.items(), item) >= 0 } by {
+      is_never_negative(schema.items(), item)
+    }
+  }
+
+  if value is :object(members) {
+    prove every member in members { of_member(schema, member) >= 0 } by {
+      is_never_negative(schema.of_member(member.name), member.value)
+    }
+  }
+}
