@@ -5,6 +5,7 @@ pub module
 must only panic explicitly
 
 import json
+import ./budget { OverBudget }
 import ./form
 import ./meaning
 import ./normal
@@ -27,14 +28,15 @@ pub data Canonical { document: json.Tree, key: Text }
 // How many lists and objects may be inside one another, up to 10,000.
 pub type Depth = reading.Depth
 
-// How many bytes a document may have, up to 1 GiB.
+// How many bytes a document may have, as text and once it's rewritten, up to 1 GiB.
 pub type SizeLimit = Int where 0 <= it <= 1 << 30
 
 // Returns the standard form of the JSON text `source`.
 //
 // It fails with a Conflict if two names in one object mean the same and their values don't. It
-// fails with a json.Error if `source` isn't JSON, has half a surrogate pair, is nested deeper than
-// `max_depth` or has more than `max_size` bytes, or if its key is over 1 GiB.
+// fails with a json.Error if `source` isn't JSON, has half a surrogate pair or is nested deeper
+// than `max_depth`, or if its size or its rewritten size is over `max_size`. The rewritten size is
+// the size that the key would have if no repeats were dropped.
 pub fn normalize(
   schema: Schema,
   source: [u8],
@@ -43,7 +45,14 @@ pub fn normalize(
 ) -> Canonical fails json.Error | Conflict {
   claim if source.size > max_size { fails json.Error(error) and error.cause is :too_large }
   claim if source.size <= max_size and reading.parse(source, max_depth) returns document {
-    if meaning.has_conflict(schema, document) {
+    if size.rewritten(schema, document) > max_size {
+      (fails json.Error(error) and error.cause is :too_large)
+        or (fails Conflict(conflict)
+          and meaning.has_conflict(schema, document)
+          and meaning.is_conflict_at(
+            schema, document, conflict.path, conflict.first, conflict.second,
+          ))
+    } else if meaning.has_conflict(schema, document) {
       fails Conflict(conflict)
         and meaning.is_conflict_at(schema, document, conflict.path, conflict.first, conflict.second)
     } else {
@@ -75,12 +84,20 @@ pub fn normalize(
     fail too_large("its text is over the limit of {max_size} bytes")
   }
 
-  standard = normal.normalize(schema, reading.parse(source, max_depth))
-  key = standard.json()
+  standard = normal.normalize(
+    schema,
+    reading.parse(source, max_depth),
+    max_size,
+  ) catch OverBudget(_) {
+    fail too_large("its rewritten size is over the limit of {max_size} bytes")
+  }
 
-  // Aliases and numbers can make a key longer than its document, and one that's too long to read
-  // couldn't be normalized again.
-  if key.size > json.max_size { fail too_large("its key would be over 1 GiB") }
+  // std's parser stops one byte short of the largest limit, so a key of just that size couldn't be
+  // normalized again.
+  key = standard.json()
+  if key.size > json.max_size {
+    fail too_large("its key would be over the {json.max_size} bytes that can be read back")
+  }
 
   tree = standard.tree()
   proof form.has_distinct_names(schema, standard)

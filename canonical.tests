@@ -227,3 +227,54 @@ test "the limit is 4 MiB, unless the caller gives another" {
   expect limited(4_194_304, larger) == text_is_over(4_194_304)
   expect normalize(Schema.exact(), larger, 100, 4_194_305).key == larger
 }
+
+fn rewritten_is_over(limit: Int) -> Text {
+  "is too large: its rewritten size is over the limit of {limit} bytes"
+}
+
+test "a number counts as it's rewritten" {
+  numbers = Schema.list(Schema.number())
+  expect limited(23, "[1e20]", numbers) == "[100000000000000000000]"
+  expect limited(23, "[100000000000000000000]", numbers) == "[100000000000000000000]"
+  expect limited(22, "[1e20]", numbers)
+    == "is too large: its rewritten size is over the limit of 22 bytes"
+}
+
+const countries = Spelling(aliases: [["United States", "US"]])
+
+test "a set's repeats count, though they're dropped" {
+  schema = Schema.set(Schema.text(countries))
+  expect limited(33, `["US","US"]`, schema) == `["United States"]`
+  expect limited(32, `["US","US"]`, schema) == rewritten_is_over(32)
+}
+
+test "so do an object's" {
+  schema = Schema.map(countries, Schema.exact())
+  expect limited(37, `{"US":1,"US":1}`, schema) == `{"United States":1}`
+  expect limited(36, `{"US":1,"US":1}`, schema) == rewritten_is_over(36)
+}
+
+test "a record's ignored field counts only as text" {
+  schema = Schema.record([("note", Schema.ignored()), ("c", Schema.text(countries))])
+  expect limited(22, `{"note":"US","c":"US"}`, schema) == `{"c":"United States"}`
+  expect limited(21, `{"note":"US","c":"US"}`, schema) == text_is_over(21)
+  expect limited(21, `{"c":"United States"}`, schema) == `{"c":"United States"}`
+}
+
+test "any other ignored value counts as null" {
+  expect limited(11, "[1,2]", Schema.list(Schema.ignored())) == "[null,null]"
+  expect limited(10, "[1,2]", Schema.list(Schema.ignored())) == rewritten_is_over(10)
+}
+
+test "a letter counts as it's folded, which can be longer" {
+  expect limited(5, `"Ⱥ"`, Schema.text(any_case)) == `"ⱥ"`
+  expect limited(4, `"Ⱥ"`, Schema.text(any_case)) == rewritten_is_over(4)
+}
+
+test "an alias counts with its escapes" {
+  spelled = "a{Char(u8(each(0..256)))}"
+  schema = Schema.text(Spelling(aliases: [[spelled, ""]]))
+  quoted = json.quote(spelled)
+  expect limited(quoted.size, `""`, schema) == quoted
+  expect limited(quoted.size - 1, `""`, schema) == rewritten_is_over(quoted.size - 1)
+}

@@ -4,11 +4,13 @@ part proofs/normal
 
 import json
 import ./amount
+import ./budget as budgets { Budget, OverBudget }
 import ./form { is_canonical, is_canonical_member }
 import ./meaning { has_conflict, means_same }
 import ./number as numbers
 import ./pointer
 import ./schema as schemas { ListKind, Schema }
+import ./size
 import ./value as values { Member, Value }
 
 // Two names in one object mean the same, but their values don't.
@@ -38,42 +40,79 @@ fn Clash.under(take self, take step: Text) -> Clash {
   outer
 }
 
-pub fn normalize(schema: Schema, document: Value) -> Value fails Conflict {
-  claim fails == has_conflict(schema, document)
-  claim if fails conflict {
-    meaning.is_conflict_at(schema, document, conflict.path, conflict.first, conflict.second)
+// Fails with OverBudget as soon as the rewritten size passes `max_size`.
+pub fn normalize(schema: Schema, document: Value, max_size: Size) -> Value
+    fails Conflict | OverBudget {
+  claim succeeds
+    == (size.rewritten(schema, document) <= max_size and not has_conflict(schema, document))
+  claim if fails OverBudget(_) { size.rewritten(schema, document) > max_size }
+  claim if fails Conflict(conflict) {
+    has_conflict(schema, document)
+      and meaning.is_conflict_at(schema, document, conflict.path, conflict.first, conflict.second)
   }
 
   claim if succeeds {
     is_canonical(schema, result) and means_same(schema, document, result)
   }
 
-  normalize_value(schema, document) catch clash {
+  claim if succeeds { result.json_text().size <= max_size }
+
+  var budget = Budget { left: max_size }
+  normalize_value(schema, document, edit budget) catch Clash(clash) {
     fail Conflict { path: pointer.write(clash.steps), first: clash.first, second: clash.second }
   }
 }
 
-fn normalize_value(schema: Schema, value: Value) -> Value fails Clash {
-  claim fails == has_conflict(schema, value)
-  claim if fails clash { clash.is_in(schema, value) }
+fn normalize_value(schema: Schema, value: Value, edit budget: Budget) -> Value
+    fails Clash | OverBudget {
+  spec cost = size.rewritten(schema, value)
+
+  claim if fails OverBudget(_) { cost > old budget.left }
+  claim if fails Clash(clash) { has_conflict(schema, value) and clash.is_in(schema, value) }
+  claim if succeeds { not has_conflict(schema, value) }
   claim if succeeds {
     is_canonical(schema, result) and means_same(schema, value, result)
   }
 
-  if schema.is_ignored() { return :null }
+  claim if succeeds { budget.left == old budget.left - cost }
+  claim if succeeds { result.json_text().size <= cost }
+
+  if schema.is_ignored() {
+    budget.spend("null".size)
+    return :null
+  }
+
   match value {
-    :null | :bool(_) => value
-    :number(number) => :number(normalize_number(schema, number))
-    :text(text) => :text(schema.standard_text(text))
+    :null => {
+      budget.spend("null".size)
+      :null
+    }
+    :bool(flag) => {
+      budget.spend(if flag { "true".size } else { "false".size })
+      :bool(flag)
+    }
+    :number(number) => {
+      standard = normalize_number(schema, number)
+      budget.spend(standard.source.size)
+      :number(standard)
+    }
+    :text(text) => {
+      standard = schema.standard_text(text)
+      budget.spend_on_string(standard.text())
+      :text(standard.into_text())
+    }
     :list(items) => {
-      normalized = normalize_items(schema.items(), items)
+      normalized = normalize_items(schema.items(), items, edit budget)
+      budget.spend_on_punctuation(normalized.size)
       spec unarranged = normalized
       arranged = arrange(schema.list_kind(), normalized)
       proof list_keeps_meaning(schema, items, unarranged, arranged)
+      proof values.size_of_a_list(arranged)
       :list(arranged)
     }
     :object(members) => {
-      normalized = normalize_members(schema, members)
+      normalized = normalize_members(schema, members, edit budget)
+      budget.spend_on_punctuation(normalized.size)
       proof clashes_become_visible(schema, members, normalized)
       spec entries = normalized
       merged = merge(normalized) catch clash {
@@ -81,6 +120,8 @@ fn normalize_value(schema: Schema, value: Value) -> Value fails Clash {
         fail clash
       }
 
+      proof object_keeps_meaning(schema, members, entries, merged)
+      proof values.size_of_an_object(merged)
       :object(merged)
     }
   }
@@ -91,14 +132,23 @@ fn normalize_number(schema: Schema, number: json.Number) -> json.Number {
   if schema.compares_by_value() { numbers.by_value(number) } else { number }
 }
 
-fn normalize_items(schema: Schema, items: [Value]) -> List<Value> fails Clash {
-  claim fails == items.any(item => has_conflict(schema, item))
-  claim if fails clash { clash.is_in_an_item(schema, items) }
+fn normalize_items(schema: Schema, items: [Value], edit budget: Budget) -> List<Value>
+    fails Clash | OverBudget {
+  spec cost = items.sum(item => size.rewritten(schema, item))
+
+  claim if fails OverBudget(_) { cost > old budget.left }
+  claim if fails Clash(clash) {
+    items.any(item => has_conflict(schema, item)) and clash.is_in_an_item(schema, items)
+  }
+
+  claim if succeeds { not items.any(item => has_conflict(schema, item)) }
   claim if succeeds { are_standard_items(schema, items, result) }
+  claim if succeeds { budget.left == old budget.left - cost }
+  claim if succeeds { result.sum(item => item.json_text().size) <= cost }
 
   var normalized = List<Value>()
   for index, item in items {
-    normalized.push(normalize_value(schema, item) catch clash {
+    normalized.push(normalize_value(schema, item, edit budget) catch Clash(clash) {
       proof pointer.index_needs_no_escape(index)
       fail clash.under("{index}")
     })
@@ -110,10 +160,13 @@ fn normalize_items(schema: Schema, items: [Value]) -> List<Value> fails Clash {
 // The items are already in their standard forms, so those that mean the same are now equal.
 fn arrange(kind: ListKind, take items: List<Value>) -> List<Value> {
   claim form.is_arranged(kind, result) and has_items_of(kind, old items, result)
+  claim result.size <= old items.size
+  claim result.sum(item => item.json_text().size) <= (old items).sum(item => item.json_text().size)
 
   if kind is :sequence { return items }
   items.sort_by(item => item.json())
   proof deduped_bag_is_a_set(items)
+  proof deduping_adds_nothing(items, item => item.json_text().size)
   if kind is :set { items.dedup() }
   items
 }
@@ -121,20 +174,40 @@ fn arrange(kind: ListKind, take items: List<Value>) -> List<Value> {
 // A member in its standard form, and the name that it was written with.
 type Renamed { member: Member, written: Str }
 
-fn normalize_members(schema: Schema, members: [Member]) -> List<Renamed> fails Clash {
+fn normalize_members(schema: Schema, members: [Member], edit budget: Budget) -> List<Renamed>
+    fails Clash | OverBudget {
   from members
-  claim fails == members.any(member => has_conflict(schema.of_member(member.name), member.value))
-  claim if fails clash { clash.is_in_a_member(schema, members) }
+  spec cost = members.sum(member => size.of_member(schema, member))
+  spec has_inner_conflict =
+    members.any(member => has_conflict(schema.of_member(member.name), member.value))
+
+  claim if fails OverBudget(_) { cost > old budget.left }
+  claim if fails Clash(clash) { has_inner_conflict and clash.is_in_a_member(schema, members) }
+  claim if succeeds { not has_inner_conflict }
   claim if succeeds { are_standard_members(schema, members, result) }
+  claim if succeeds {
+    result.size == members.count(member => not schema.leaves_out(member.name))
+  }
+
+  claim if succeeds { budget.left == old budget.left - cost }
+  claim if succeeds { result.sum(entry => entry.member.json_size()) <= cost }
 
   var normalized = List<Renamed>()
   for member in members {
     name = schema.standard_name(member.name)
-    field = schema.field(name)
-    proof schemas.same_word_same_field(schema, member.name, name)
+    field = schema.field(name.text())
+    proof schemas.same_word_same_field(schema, member.name, name.text())
     if schema.is_record() and field.is_ignored() { continue }
-    value = normalize_value(field, member.value) catch clash { fail clash.under(member.name) }
-    normalized.push(Renamed { member: Member { name, value }, written: member.name })
+    budget.spend_on_string(name.text())
+    budget.spend(":".size)
+    value = normalize_value(field, member.value, edit budget) catch Clash(clash) {
+      fail clash.under(member.name)
+    }
+
+    normalized.push(Renamed {
+      member: Member { name: name.into_text(), value },
+      written: member.name,
+    })
   }
 
   normalized
@@ -146,6 +219,12 @@ fn merge(take entries: List<Renamed>) -> List<Member> fails Clash {
   claim if fails clash { clash.is_between(old entries) }
   claim if succeeds {
     form.names_ascend(result) and has_members_of(old entries, result)
+  }
+
+  claim if succeeds {
+    result.size <= old entries.size
+      and result.sum(member => member.json_size())
+        <= (old entries).sum(entry => entry.member.json_size())
   }
 
   entries.sort_by(entry => entry.member.name[..])
@@ -171,6 +250,9 @@ fn merge(take entries: List<Renamed>) -> List<Member> fails Clash {
     members.push(entry.member)
   }
 
+  prove members == sorted.map(entry => entry.member)
+  prove members.sum(member => member.json_size()) == sorted.sum(entry => entry.member.json_size())
+  proof deduping_adds_nothing(members, member => member.json_size())
   members.dedup()
   members
 }

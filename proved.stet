@@ -1,17 +1,26 @@
 // The laws that hold of whole calls, and of every schema.
 
 import json
-import ./canonical { Depth, Schema }
+import ./canonical { Depth, Schema, SizeLimit }
 import ./declared
 import ./form
 import ./meaning { means_same }
 import ./normal
 import ./reading
+import ./size
 import ./syntax
 import ./value as values { Value }
 
-// Two documents get the same key exactly when the declared equivalences make them equal.
-pub fn keys_match_by_meaning(schema: Schema, a: [u8], b: [u8], depth: Depth) -> ProofOnly<Bool> {
+// Two documents get the same key exactly when the declared equivalences make them equal. Each has
+// its own limit on size, since a limit must never change a key.
+pub fn keys_match_by_meaning(
+  schema: Schema,
+  a: [u8],
+  b: [u8],
+  depth: Depth,
+  a_limit: SizeLimit,
+  b_limit: SizeLimit,
+) -> ProofOnly<Bool> {
   claim if succeeds { result }
 
   x = reading.parse(a, depth)
@@ -30,19 +39,24 @@ pub fn keys_match_by_meaning(schema: Schema, a: [u8], b: [u8], depth: Depth) -> 
     values.text_tells_values_apart(p, q)
   }
 
-  first = canonical.normalize(schema, a, depth)
-  second = canonical.normalize(schema, b, depth)
+  first = canonical.normalize(schema, a, depth, a_limit)
+  second = canonical.normalize(schema, b, depth, b_limit)
   proof_only((first.key == second.key) == means_same(schema, x, y))
 }
 
-// Normalizing twice changes nothing more. The key and the document's text are both accepted, and
-// give the same key and document again.
-pub fn normalizing_twice_changes_nothing(schema: Schema, source: [u8], depth: Depth) -> Bool {
+// Normalizing twice changes nothing more. The key and the document's text are both accepted under
+// the same limits, and give the same key and document again.
+pub fn normalizing_twice_changes_nothing(
+  schema: Schema,
+  source: [u8],
+  depth: Depth,
+  limit: SizeLimit,
+) -> Bool {
   claim succeeds and result
 
   original = reading.parse(source, depth) catch _ { return true }
-  once = canonical.normalize(schema, source, depth) catch _ { return true }
-  standard = normal.normalize(schema, original)
+  once = canonical.normalize(schema, source, depth, limit) catch _ { return true }
+  standard = normal.normalize(schema, original, limit)
   prove every keyed: Value {
     if form.is_canonical(schema, keyed)
         and (means_same(schema, original, keyed) or means_same(schema, standard, keyed)) {
@@ -55,30 +69,42 @@ pub fn normalizing_twice_changes_nothing(schema: Schema, source: [u8], depth: De
   proof values.text_reads_back(standard)
   proof form.is_no_deeper(schema, original, standard, depth)
   proof form.has_no_conflict(schema, standard)
+  proof size.standard_form_keeps_its_size(schema, standard)
 
   again = reading.parse(once.key, depth)
   prove again == standard
   text = once.document.json()
   prove text == once.key
-  from_key = canonical.normalize(schema, once.key, depth)
-  from_document = canonical.normalize(schema, text, depth)
+  from_key = canonical.normalize(schema, once.key, depth, limit)
+  from_document = canonical.normalize(schema, text, depth, limit)
   from_key == once and from_document == once
 }
 
-// The same holds for a value of any size or depth.
-pub fn normalizing_a_value_twice_changes_nothing(schema: Schema, document: Value) -> Bool {
+// The same holds for a value of any depth, under any limit on its size.
+pub fn normalizing_a_value_twice_changes_nothing(
+  schema: Schema,
+  document: Value,
+  limit: Size,
+) -> Bool {
   claim succeeds and result
 
-  once = normal.normalize(schema, document) catch _ { return true }
+  once = normal.normalize(schema, document, limit) catch _ { return true }
   proof form.has_no_conflict(schema, once)
-  twice = normal.normalize(schema, once)
+  proof size.standard_form_keeps_its_size(schema, once)
+  twice = normal.normalize(schema, once, limit)
   proof form.is_unique(schema, once, twice)
   twice == once
 }
 
 // The harm would be two documents that share a key because they were both cut off at the limit. So
 // one that's too deep gets no key at all.
-pub fn too_deep_is_refused(schema: Schema, source: [u8], document: Value, depth: Depth) {
+pub fn too_deep_is_refused(
+  schema: Schema,
+  source: [u8],
+  document: Value,
+  depth: Depth,
+  limit: SizeLimit,
+) {
   proved require syntax.stands_for(source, document),
     not document.is_within(depth),
     depth < reading.deepest
@@ -91,7 +117,7 @@ pub fn too_deep_is_refused(schema: Schema, source: [u8], document: Value, depth:
     syntax.is_unambiguous(text, json.top_value_offset(text), read, document)
   }
 
-  _ = canonical.normalize(schema, source, depth)
+  _ = canonical.normalize(schema, source, depth, limit)
 }
 
 // The harm would be a request that's thrown away as a repeat of a different one. So whatever else a

@@ -4,7 +4,7 @@
 // where a set was declared, is compared exactly.
 
 import json
-import ./spelling { Spelling }
+import ./spelling { Spelling, Word }
 
 pub type Schema { rule: Rule }
 
@@ -145,10 +145,11 @@ internal fn Schema.is_ignored(self) -> Bool { @rule is :ignored }
 
 internal fn Schema.compares_by_value(self) -> Bool { @rule is :number }
 
-internal fn Schema.standard_text(self, text: Str) -> Text {
-  claim @is_standard_text(result) and @is_same_text(text, result)
+internal fn Schema.standard_text(self, text: Str) -> Word {
+  claim result.text() == @rewritten_text(text)
+  claim @is_standard_text(result.text()) and @is_same_text(text, result.text())
 
-  if @rule is :text(spelling) { spelling.standard(text) } else { text }
+  if @rule is :text(spelling) { spelling.word(text) } else { :borrowed(text) }
 }
 
 internal fn Schema.list_kind(self) -> ListKind {
@@ -161,10 +162,11 @@ internal fn Schema.items(self) -> read Schema {
 
 internal fn Schema.is_record(self) -> Bool { @rule is :object(object) and object.kind is :record }
 
-internal fn Schema.standard_name(self, name: Str) -> Text {
-  claim @is_standard_name(result) and @is_same_name(name, result)
+internal fn Schema.standard_name(self, name: Str) -> Word {
+  claim result.text() == @rewritten_name(name)
+  claim @is_standard_name(result.text()) and @is_same_name(name, result.text())
 
-  if @rule is :object(object) { object.names.standard(name) } else { name }
+  if @rule is :object(object) { object.names.word(name) } else { :borrowed(name) }
 }
 
 internal fn Schema.field(self, name: Str) -> read Schema {

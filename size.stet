@@ -1,7 +1,10 @@
 // How large a document is once it's rewritten. These definitions never run.
 
+part proofs/size
+
 import json
 import ./amount
+import ./form { is_canonical }
 import ./schema as schemas { Schema }
 import ./value as values { Member, Value }
 
@@ -32,21 +35,3 @@ pub spec fn of_member(schema: Schema, member: Member) -> Int {
 
 // Two brackets, and a comma between each two entries.
 pub spec fn punctuation(entries: Int) -> Int { 2 + max(entries - 1, 0) }
-
-pub proof fn is_never_negative(schema: Schema, value: Value) {
-  about rewritten(schema, value)
-
-  claim rewritten(schema, value) >= 0
-
-  if value is :list(items) {
-    prove every item in items { rewritten(schema.items(), item) >= 0 } by {
-      is_never_negative(schema.items(), item)
-    }
-  }
-
-  if value is :object(members) {
-    prove every member in members { of_member(schema, member) >= 0 } by {
-      is_never_negative(schema.of_member(member.name), member.value)
-    }
-  }
-}

@@ -89,8 +89,33 @@ pub fn Spelling.new(
 pub fn Spelling.standard(self, text: Str) -> Text {
   claim @is_standard(result) and @is_same_word(text, result)
 
+  @word(text).into_text()
+}
+
+// A text in its standard spelling. A group's first spelling can be far longer than any document, so
+// it's borrowed until there's known to be room for a copy.
+internal type Word = borrowed(Str) | folded(Text)
+
+internal fn Word.text(self) -> Str {
+  match self {
+    :borrowed(text) => text
+    :folded(text) => text
+  }
+}
+
+internal fn Word.into_text(take self) -> Text {
+  match take self {
+    :borrowed(text) => text
+    :folded(text) => text
+  }
+}
+
+internal fn Spelling.word(self, text: Str) -> Word {
+  claim result.text() == @rewritten(text)
+  claim @is_standard(result.text()) and @is_same_word(text, result.text())
+
   folded = @folding.fold(text)
-  if @standards.get(folded) is some(standard) { standard } else { folded }
+  if @standards.get(folded) is some(standard) { :borrowed(standard) } else { :folded(folded) }
 }
 
 fn Folding.fold(self, text: Str) -> Text {

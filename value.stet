@@ -1,6 +1,6 @@
 // A JSON value, and how it's written.
 
-part proofs/round_trip, proofs/tree, proofs/value
+part proofs/length, proofs/round_trip, proofs/tree, proofs/value
 
 import json
 

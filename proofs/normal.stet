@@ -27,6 +27,14 @@ proof fn deduped_bag_is_a_set(items: [Value]) {
   if items.size > 1 { values.text_tells_values_apart(items[items.size - 2], last) }
 }
 
+proof fn deduping_adds_nothing<T: Exact>(items: [T], size_of: fn(T) -> Int) {
+  decreases items.size
+  require every item in items { size_of(item) >= 0 }
+  claim items.deduped().sum(size_of) <= items.sum(size_of)
+
+  if items.size > 0 { deduping_adds_nothing(items[..items.size - 1], size_of) }
+}
+
 proof fn list_keeps_meaning(
   schema: Schema,
   items: List<Value>,
@@ -92,6 +100,24 @@ spec fn have_visible_clash(entries: [Renamed]) -> Bool {
 spec fn has_members_of(entries: [Renamed], merged: [Member]) -> Bool {
   (every entry in entries { merged.has(entry.member) }) and every member in merged {
     any entry in entries { entry.member == member }
+  }
+}
+
+proof fn object_keeps_meaning(
+  schema: Schema,
+  members: List<Member>,
+  entries: [Renamed],
+  merged: List<Member>,
+) {
+  require are_standard_members(schema, members, entries), has_members_of(entries, merged)
+  claim means_same(schema, :object(members), :object(merged))
+
+  prove every member in members { meaning.is_among(schema, member, merged) }
+  prove every standard in merged { meaning.is_among(schema, standard, members) } by {
+    if members.first_where(member => became(schema, member, standard)) is some(member) {
+      schemas.same_word_same_field(schema, member.name, standard.name)
+      meaning.symmetric(schema.of_member(member.name), member.value, standard.value)
+    }
   }
 }
 

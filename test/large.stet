@@ -101,14 +101,26 @@ fn conflict_under_long_names() {
   check(path == "/{name}".repeat(deepest - 1), "a long path")
 }
 
-// An alias makes this document of 4 KB into a key of over 1 GiB, which couldn't be read back.
-fn oversized_key() {
-  schema = Schema.list(Schema.text(Spelling(aliases: [["a".repeat(1 << 20), "a"]])))
-  _ = canonical.normalize(schema, "[{`"a",`.repeat(1_023)}\"a\"]") catch json.Error(error) {
-    return check(error.cause is :too_large, "an oversized key's cause")
+// This document of 1 MB is rewritten to 1 GB, which is within the largest limit.
+fn long_aliases() {
+  spelling = "x".repeat(4_000)
+  schema = Schema.set(Schema.text(Spelling(aliases: [[spelling, "a"]])))
+  result = canonical.normalize(schema, "[{`"a",`.repeat(249_999)}\"a\"]", max_size: largest)
+  check(result.key == "[\"{spelling}\"]", "a set of long aliases")
+}
+
+// An alias makes this document of 1 MB into a key of exactly 1 GiB, which couldn't be read back.
+fn unreadable_key() {
+  schema = Schema.list(Schema.text(Spelling(aliases: [["a".repeat((1 << 20) - 3), "a"]])))
+  source = "[{`"a",`.repeat(1_023)}\"{"b".repeat((1 << 20) - 4)}\"]"
+  _ = canonical.normalize(schema, source, max_size: largest) catch json.Error(error) {
+    return check(
+      error.cause is :too_large and "{error}".contains("read back"),
+      "an unreadable key's error",
+    )
   }
 
-  check(false, "an oversized key")
+  check(false, "an unreadable key")
 }
 
 fn main() {
@@ -119,5 +131,6 @@ fn main() {
   too_deep_documents()
   deep_conflict()
   conflict_under_long_names()
-  oversized_key()
+  long_aliases()
+  unreadable_key()
 }

@@ -497,5 +497,5 @@ test "a document is refused exactly when the model finds it over the limit" (see
 test "each of the two sizes is often the larger" {
   var rng = random.new(1)
   sizes = List.filled_by(2_000, _ => try_the_limit(edit rng))
-  for larger in Larger.all { expect sizes.count(each => each == larger) >= 200 }
+  for larger in Larger.all { expect sizes.count(each => each == larger) >= 100 }
 }

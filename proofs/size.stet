@@ -1,0 +1,46 @@
+// A rewritten size is never negative, and that of a standard form is the size of its own text.
+
+part of size
+
+pub proof fn is_never_negative(schema: Schema, value: Value) {
+  about rewritten(schema, value)
+
+  claim rewritten(schema, value) >= 0
+
+  if value is :list(items) {
+    prove every item in items { rewritten(schema.items(), item) >= 0 } by {
+      is_never_negative(schema.items(), item)
+    }
+  }
+
+  if value is :object(members) {
+    prove every member in members { of_member(schema, member) >= 0 } by {
+      is_never_negative(schema.of_member(member.name), member.value)
+    }
+  }
+}
+
+pub proof fn standard_form_keeps_its_size(schema: Schema, value: Value) {
+  require is_canonical(schema, value)
+  claim rewritten(schema, value) == value.json_text().size
+
+  if schema.is_ignored() { return }
+  if value is :list(items) {
+    prove every item in items { rewritten(schema.items(), item) == item.json_text().size } by {
+      standard_form_keeps_its_size(schema.items(), item)
+    }
+
+    sum_same(items, item => rewritten(schema.items(), item), item => item.json_text().size)
+    values.size_of_a_list(items)
+  }
+
+  if value is :object(members) {
+    prove every member in members { of_member(schema, member) == member.json_size() } by {
+      standard_form_keeps_its_size(schema.of_member(member.name), member.value)
+    }
+
+    sum_same(members, member => of_member(schema, member), member => member.json_size())
+    prove members.count(member => not schema.leaves_out(member.name)) == members.size
+    values.size_of_an_object(members)
+  }
+}
