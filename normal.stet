@@ -147,6 +147,7 @@ fn normalize_items(schema: Schema, items: [Value], edit budget: Budget) -> List<
   claim if succeeds { result.sum(item => item.json_text().size) <= cost }
 
   var normalized = List<Value>()
+  normalized.reserve(items.size)
   for index, item in items {
     normalized.push(normalize_value(schema, item, edit budget) catch Clash(clash) {
       proof pointer.index_needs_no_escape(index)
