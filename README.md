@@ -58,24 +58,37 @@ Build a schema once, and use it for every document. Building fails with `Ambiguo
 | It fails with | When |
 |-|-|
 | `Conflict { path, first, second }` | Two keys of one object mean the same, and their values don't. `path` is the object's JSON Pointer, and `first` and `second` are the keys, all as they were written. Nothing that's ignored can conflict. |
-| `json.Error` | The text isn't JSON, has half a surrogate pair, or is more than 100 levels deep, or the text or its key is over 1 GiB. Pass `max_depth:` to allow up to 10,000 levels. |
+| `json.Error` | The text isn't JSON, has half a surrogate pair, is more than 100 levels deep, or is too large. Pass `max_depth:` to allow up to 10,000 levels. |
 
-The whole document is held in memory. A set of three million small records (255 MB) took 11 seconds and 15 times its size in memory, and a long set of one-digit numbers took 80 times its size. Each use of an alias also takes a copy of its group's first spelling, before repeats are dropped or the key's size is checked, so with a first spelling of 4,000 bytes, a 1 MB document took 1 GB. Running out of memory ends your program, so limit the size of what strangers send, and put a short spelling first in each group. Normalizing also uses the stack for each level, so keep the default depth in a browser.
+### Size and memory
+`max_size:` comes after `max_depth:`, and is in bytes. It's 4 MiB (4,194,304) if you leave it out, and may be from 0 to 1 GiB. A document is refused, with the cause `:too_large`, if either of these is over it, and the message says which:
+
+- The size of its text, as you passed it.
+- Its *rewritten size*, which is the size that its key would have if no repeated item of a set and no repeated member of an object were dropped. So aliases and numbers count as they're rewritten, a record's ignored fields don't count, and any other ignored value counts as null.
+
+A size that equals the limit is accepted, with one exception. std's parser stops a byte short of 1 GiB, so JSON text or a key of exactly 1 GiB is refused.
+
+**Leave each call 100 times `max_size` in memory, which is 400 MiB at the default.** That holds whatever the document and the aliases, and is besides the schema and the text that you pass. The worst that was measured is 84 times, or 336 MiB at the default, for a bag or a set of shuffled one-digit numbers. A list of ordinary records takes about 10 times its size.
+
+- The stack takes up to 1 KB more for each level, which is 100 KB at the default depth and 10 MB at the greatest. Keep the default depth in a browser.
+- If you limit the process's address space, as `ulimit -v` does, add 64 MiB, since the runtime reserves it in large steps.
+- `max_size` doesn't bound the time that's spent on an ignored field's name, which is looked up by its group's first spelling. With a spelling of 1 MB, each such member took 25 microseconds.
 
 ## What's proved
 These hold for every schema and every document, in any call that returns. [meaning.stet](meaning.stet) defines "mean the same", without sorting or rewriting any list or object, and [declared.stet](declared.stet) spells it out for each row of the table above but the record, whose claims are in [schema.stet](schema.stet).
 
 **Keys and documents**
-- Two documents get the same key exactly when they mean the same.
+- Two documents get the same key exactly when they mean the same, whatever `max_size` each was accepted under.
 - `document` means the same as the original, and `key` is its JSON.
-- If you give the key or `document.json()` back to `normalize`, with the same schema and `max_depth`, it's accepted, and you get the same key and document.
+- If you give the key or `document.json()` back to `normalize`, with the same schema and limits, it's accepted, and you get the same key and document.
 - Unless it's ignored, a value is never taken for one of another kind, true for false, or a list with items for an empty one.
 - A map is never taken for one that lacks any of its keys, even if its values are ignored.
 
 **Conflicts and refusals**
 - JSON that's within the limits is accepted, and read as the value that it stands for. Text that isn't JSON, or has half a surrogate pair, is refused.
 - With any `max_depth` under 10,000, a document that's deeper is refused, and never cut off to fit.
-- Once a document is read, a conflict is reported exactly when two keys of an object that isn't ignored mean the same and their values don't. Every other document gets a key, unless that would be over 1 GiB.
+- A text that's over `max_size` is refused as too large. So is a readable document whose rewritten size is over it, unless it has a conflict and that's reported instead. [size.stet](size.stet) defines the rewritten size. No key is longer than `max_size`.
+- For a readable document that's within `max_size`, a conflict is reported exactly when two keys of an object that isn't ignored mean the same and their values don't. Every other such document gets a key, unless that would be a full 1 GiB.
 - A Conflict's `path` leads to such an object in the document as it was written, and `first` and `second` are two such keys of it.
 
 **Declarations**
@@ -89,9 +102,9 @@ These hold for every schema and every document, in any call that returns. [meani
 The proofs rely on the claims of std's `json`, which include what JSON's grammar is, and of the `unicode` package, which says which letters differ only in case.
 
 ## What's checked or tested
-- With a `max_depth` of exactly 10,000, where std's claims stop, that a deeper document is refused is only tested. So is the message of each failure. The cause that's given for unreadable text is compared with std's parser.
-- Which conflict is reported when there are several, and which of its two keys is `first`, are only tested.
-- That `max_depth` is 100 if you leave it out is only tested.
+- With a `max_depth` of exactly 10,000, where std's claims stop, that a deeper document is refused is only tested. So is the message of each failure, including which size it says was over the limit. The cause that's given for unreadable text is compared with std's parser.
+- Which conflict is reported when there are several, and which of its two keys is `first`, are only tested. So is that `max_size` doesn't change which.
+- That `max_depth` is 100 and `max_size` is 4 MiB if you leave them out is only tested.
 - No index or sum can crash the package, which is proved. That std's parser hands it no malformed number and no missing value is checked on every call, and a failure would be a panic.
-- Time, memory and the stack are only tested. test/large.stet runs 400,000 items, 10,000 levels, numbers with millions of digits, a conflict whose path is 10 MB long, and a key that's too large.
+- Time, memory and the stack are only tested, and so is that a refusal comes before the memory is spent. tests/memory.tests tries long aliases in each place under a cap on memory, and test/memory.stet runs the worst documents that are known. test/large.stet runs 400,000 items, 10,000 levels, numbers with millions of digits, a conflict whose path is 10 MB long, and documents that are rewritten to 1 GB.
 - Generated schemas and documents go through the whole package, and are compared with a model that shares none of its code (tests/model.tests). Generated numbers are compared with std's `json.normalize`.
