@@ -54,7 +54,4 @@ proof fn size_of_a_string(text: [u8]) {
 
   if text.is_empty() { return }
   size_of_a_string(text[1..])
-  prove json.quoted(text).size == json.quoted([text[0]]).size + json.quoted(text[1..]).size - 2
-  prove json.quoted([text[0]]).size
-    == 3 + Int(is_escaped(text[0])) + 4 * Int(has_long_escape(text[0]))
 }

@@ -112,7 +112,6 @@ proof fn object_keeps_meaning(
   require are_standard_members(schema, members, entries), has_members_of(entries, merged)
   claim means_same(schema, :object(members), :object(merged))
 
-  prove every member in members { meaning.is_among(schema, member, merged) }
   prove every standard in merged { meaning.is_among(schema, standard, members) } by {
     if members.first_where(member => became(schema, member, standard)) is some(member) {
       schemas.same_word_same_field(schema, member.name, standard.name)

@@ -30,7 +30,6 @@ pub proof fn standard_form_keeps_its_size(schema: Schema, value: Value) {
       standard_form_keeps_its_size(schema.items(), item)
     }
 
-    sum_same(items, item => rewritten(schema.items(), item), item => item.json_text().size)
     values.size_of_a_list(items)
   }
 
@@ -39,7 +38,6 @@ pub proof fn standard_form_keeps_its_size(schema: Schema, value: Value) {
       standard_form_keeps_its_size(schema.of_member(member.name), member.value)
     }
 
-    sum_same(members, member => of_member(schema, member), member => member.json_size())
     prove members.count(member => not schema.leaves_out(member.name)) == members.size
     values.size_of_an_object(members)
   }
