@@ -1,16 +1,18 @@
 # Notes
 
 ## Open questions about the spec
-- **Should `max_size` stop one byte short of 1 GiB?** A size that equals the limit is meant to be accepted, but std's parser reads at most 1 GiB less one byte. So under a limit of exactly 1 GiB, JSON text of exactly that size is refused as too large. So is a document whose key would have exactly that size, since that key couldn't be given back (rule 4).
+None.
 
 ## Rules that must always hold
 1. Two documents that differ only in ways that my schema says don't matter get the same key.
 2. Two documents that differ in any other way never get the same key.
 3. The canonical document means the same as the one that I passed in.
 4. Normalizing a canonical document changes nothing. A key that I give back, with the same schema and limits, is accepted and comes out unchanged.
-5. If two keys of a map become identical and hold different values, I'm told, and neither value is silently dropped. If their values mean the same, there's no conflict.
+5. If two keys of a map become identical and hold different values, I'm told, and neither value is silently dropped. If their values mean the same, or both hold a default, there's no conflict. I'm always told if one holds a default and the other doesn't.
 6. No document crashes my program, if I leave it the memory that README.md gives for my `max_size`. Whatever the document and the aliases, that's a fixed multiple of the limit, besides the schema. A document that can't be read faithfully is refused.
 7. The limit on size only refuses. A document within it gets the key or the conflict that it would get with no limit, and is never cut off to fit.
+8. Taking a member that holds a default out of an accepted document never changes its key. No other member is lost, unless it's ignored or a repeat, and nothing is ever filled in.
+9. Nothing is a default unless I declare it. Declaring none costs no noticeable time, and my program needn't handle a failure that only a default can cause.
 
 ## Other rules
 - A name that's repeated letter for letter in the JSON text is treated like any two keys that mean the same: it's merged, or it's a conflict.
@@ -23,3 +25,8 @@
 - `Schema.number()` lays a number out as JavaScript does, so 1000000000000000000000 becomes 1e+21 and 0.0000001 becomes 1e-7.
 - A number never equals a string, so 1.5 and "1.5" differ under any schema that doesn't ignore them. In strings only trailing zeros can be ignored, so "-0", "00" and "0" differ.
 - An empty group of aliases is allowed, and has no effect.
+- A member holds a default if its value means the same as one of its defaults, under that member's schema. Defaults apply only to the members of the record or map that declares them.
+- A member that holds a default counts toward the rewritten size and the depth as though it were kept, and a conflict inside it is still reported.
+- A default is refused when the schema is built if it would get no key, under the usual limits and the schema of any member that it applies to, or if it's for a map whose values are ignored.
+- A default for all of a record's members has to get a key under `others` too, even if no document has such a member.
+- If a record has several bad defaults, or one and a repeated field, one of those faults is reported.
