@@ -6,6 +6,7 @@ must only panic explicitly
 
 import json
 import ./budget { OverBudget }
+import ./defaults
 import ./form
 import ./meaning
 import ./normal
@@ -19,6 +20,7 @@ pub type Schema = schemas.Schema
 pub type Spelling = spelling.Spelling
 pub type AmbiguousAlias = spelling.AmbiguousAlias
 pub type RepeatedField = schemas.RepeatedField
+pub type BadDefault = defaults.BadDefault
 pub type Conflict = normal.Conflict
 
 // A document in its standard form. `key` is that document as compact JSON, and is the same for two
@@ -31,17 +33,20 @@ pub type Depth = reading.Depth
 // How many bytes a document may have, as text and once it's rewritten, up to 1 GiB.
 pub type SizeLimit = Int where 0 <= it <= 1 << 30
 
+const usual_depth = 100
+const usual_size = 4 << 20
+
 // Returns the standard form of the JSON text `source`.
 //
 // It fails with a Conflict if two names in one object mean the same and their values don't. It
 // fails with a json.Error if `source` isn't JSON, has half a surrogate pair or is nested deeper
 // than `max_depth`, or if its size or its rewritten size is over `max_size`. The rewritten size is
-// the size that the key would have if no repeats were dropped.
+// the size that the key would have if no repeats or defaults were dropped.
 pub fn normalize(
   schema: Schema,
   source: [u8],
-  max_depth: Depth = 100,
-  max_size: SizeLimit = 4 << 20,
+  max_depth: Depth = usual_depth,
+  max_size: SizeLimit = usual_size,
 ) -> Canonical fails json.Error | Conflict {
   claim if source.size > max_size { fails json.Error(error) and error.cause is :too_large }
   claim if source.size <= max_size and reading.parse(source, max_depth) returns document {
@@ -80,17 +85,7 @@ pub fn normalize(
   claim if succeeds { result.key == result.document.json_text() }
   claim if reading.parse(source, max_depth) fails _ { fails json.Error(_) }
 
-  if source.size > max_size {
-    fail too_large("its text is over the limit of {max_size} bytes")
-  }
-
-  standard = normal.normalize(
-    schema,
-    reading.parse(source, max_depth),
-    max_size,
-  ) catch OverBudget(_) {
-    fail too_large("its rewritten size is over the limit of {max_size} bytes")
-  }
+  standard = standard_form(schema, source, max_depth, max_size)
 
   // std's parser stops one byte short of the largest limit, so a key of just that size couldn't be
   // normalized again.
@@ -103,6 +98,22 @@ pub fn normalize(
   proof form.has_distinct_names(schema, standard)
   proof value.tree_is_written_alike(standard, tree)
   Canonical { document: tree, key }
+}
+
+// Reads and normalizes a document, or a default.
+internal fn standard_form(
+  schema: Schema,
+  source: [u8],
+  max_depth: Depth = usual_depth,
+  max_size: SizeLimit = usual_size,
+) -> value.Value fails json.Error | Conflict {
+  if source.size > max_size {
+    fail too_large("its text is over the limit of {max_size} bytes")
+  }
+
+  normal.normalize(schema, reading.parse(source, max_depth), max_size) catch OverBudget(_) {
+    fail too_large("its rewritten size is over the limit of {max_size} bytes")
+  }
 }
 
 fn too_large(why: LogLine) -> json.Error {

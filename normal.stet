@@ -172,8 +172,13 @@ fn arrange(kind: ListKind, take items: List<Value>) -> List<Value> {
   items
 }
 
-// A member in its standard form, and the name that it was written with.
-type Renamed { member: Member, written: Str }
+// A member in its standard form, and the name that it was written with. One that holds a default is
+// kept until it's been compared with the others of its name.
+type Renamed { member: Member, written: Str, holds_default: Bool }
+
+fn Renamed.agrees_with(self, other: Renamed) -> Bool {
+  @holds_default == other.holds_default and (@holds_default or @member.value == other.member.value)
+}
 
 fn normalize_members(schema: Schema, members: [Member], edit budget: Budget) -> List<Renamed>
     fails Clash | OverBudget {
@@ -198,23 +203,25 @@ fn normalize_members(schema: Schema, members: [Member], edit budget: Budget) -> 
     name = schema.standard_name(member.name)
     field = schema.field(name.text())
     proof schemas.same_word_same_field(schema, member.name, name.text())
-    if schema.is_record() and field.is_ignored() { continue }
+    if schema.is_record() and field.schema.is_ignored() { continue }
     budget.spend_on_string(name.text())
     budget.spend(":".size)
-    value = normalize_value(field, member.value, edit budget) catch Clash(clash) {
+    value = normalize_value(field.schema, member.value, edit budget) catch Clash(clash) {
       fail clash.under(member.name)
     }
 
+    holds_default = field.is_default(value)
     normalized.push(Renamed {
       member: Member { name: name.into_text(), value },
       written: member.name,
+      holds_default,
     })
   }
 
   normalized
 }
 
-// Sorts the members by name, and keeps one for each name.
+// Sorts the members by name, and keeps one for each name that doesn't hold a default.
 fn merge(take entries: List<Renamed>) -> List<Member> fails Clash {
   claim fails == have_visible_clash(old entries)
   claim if fails clash { clash.is_between(old entries) }
@@ -238,11 +245,12 @@ fn merge(take entries: List<Renamed>) -> List<Member> fails Clash {
 
     earlier = entries[index - 1]
     later = entries[index]
-    if earlier.member.name == later.member.name and earlier.member.value != later.member.value {
+    if earlier.member.name == later.member.name and not earlier.agrees_with(later) {
       fail Clash { steps: [], first: earlier.written, second: later.written }
     }
   }
 
+  entries.retain(entry => not entry.holds_default)
   var members = List<Member>()
   spec sorted = entries
   for at, entry in take entries {

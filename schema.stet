@@ -4,6 +4,7 @@
 // where a set was declared, is compared exactly.
 
 import json
+import ./defaults { BadDefault, MemberRule }
 import ./spelling { Spelling, Word }
 
 pub type Schema { rule: Rule }
@@ -20,7 +21,12 @@ pub type ListKind = sequence | bag | set
 
 type ObjectKind = record | map
 
-type ObjectRule { kind: ObjectKind, names: Spelling, fields: Map<Text, Schema>, others: Schema }
+type ObjectRule {
+  kind: ObjectKind,
+  names: Spelling,
+  fields: Map<Text, MemberRule>,
+  others: MemberRule,
+}
   claim every name, _ in @fields { @names.is_standard(name) }
 
 // A record declares two fields whose names mean the same, so it isn't clear which schema applies.
@@ -31,6 +37,7 @@ pub RepeatedField is Shown {
 }
 
 const exact_schema = Schema { rule: :exact }
+const exact_member = MemberRule.without_defaults(exact_schema)
 
 // Every difference matters, apart from spacing, escapes and the order of an object's members.
 pub fn Schema.exact() -> Schema {
@@ -111,21 +118,24 @@ pub fn Schema.record(
     }
   }
 
-  var by_name = Map<Text, Schema>()
+  var by_name = Map<Text, MemberRule>()
   for done, (name, schema) in fields {
     invariant by_name.size == done and every i in 0..done {
       entry = by_name.entry_list()[i]
       names.is_standard(entry.key)
         and names.is_same_word(fields[i].0, entry.key)
-        and identical(entry.value, fields[i].1)
+        and identical(entry.value.schema, fields[i].1)
     }
 
     standard = names.standard(name)
     if by_name.has(standard) { fail RepeatedField { name } }
-    by_name[standard] = schema
+    by_name[standard] = MemberRule.without_defaults(schema)
   }
 
-  Schema { rule: :object(Box.of(ObjectRule { kind: :record, names, fields: by_name, others })) }
+  rest = MemberRule.without_defaults(others)
+  Schema {
+    rule: :object(Box.of(ObjectRule { kind: :record, names, fields: by_name, others: rest })),
+  }
 }
 
 // An object whose keys may be spelled in several ways, and whose values all follow one schema.
@@ -134,6 +144,28 @@ pub fn Schema.map(take keys: Spelling, take values: Schema) -> Schema {
   claim result.declares_object(old keys) and not result.is_record()
   claim every name: Text { identical(result.of_member(name), old values) }
 
+  map_of(keys, MemberRule.without_defaults(values))
+}
+
+// A map that leaves out each member whose value means the same as one of `defaults`, which are JSON
+// texts. It's apart from `map` so that a program with no defaults has no failure to handle.
+pub fn Schema.map_with_defaults(
+  take keys: Spelling,
+  take values: Schema,
+  defaults: [Text],
+) -> Schema fails BadDefault {
+  if values.is_ignored() and defaults.first() is some(source) {
+    fail BadDefault {
+      source,
+      field: none,
+      reason: "would leave out every key of a map whose values are ignored",
+    }
+  }
+
+  map_of(keys, MemberRule(values, defaults))
+}
+
+fn map_of(take keys: Spelling, take values: MemberRule) -> Schema {
   Schema {
     rule: :object(Box.of(ObjectRule { kind: :map, names: keys, fields: Map(), others: values })),
   }
@@ -169,12 +201,12 @@ internal fn Schema.standard_name(self, name: Str) -> Word {
   if @rule is :object(object) { object.names.word(name) } else { :borrowed(name) }
 }
 
-internal fn Schema.field(self, name: Str) -> read Schema {
+internal fn Schema.field(self, name: Str) -> read MemberRule {
   from self
   proved require @is_standard_name(name)
-  claim identical(result, @of_member(name))
+  claim identical(result.schema, @of_member(name))
 
-  if @rule is :object(object) { object.fields.get(name) else object.others } else { exact_schema }
+  if @rule is :object(object) { object.fields.get(name) else object.others } else { exact_member }
 }
 
 internal spec fn Schema.is_same_text(self, a: [u8], b: [u8]) -> Bool {
@@ -206,7 +238,7 @@ internal spec fn Schema.of_member(self, name: [u8]) -> Schema {
   :object(object) = @rule else return exact_schema
   declared =
     object.fields.entry_list().first_where(entry => object.names.is_same_word(entry.key, name))
-  if declared is some(entry) { entry.value } else { object.others }
+  if declared is some(entry) { entry.value.schema } else { object.others.schema }
 }
 
 // True if it doesn't matter whether an object has the member `name` at all.

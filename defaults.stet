@@ -1,0 +1,51 @@
+// Defaults are the values that mean the same as leaving a member out.
+
+import json
+import ./canonical
+import ./normal { Conflict }
+import ./schema as schemas { Schema }
+import ./value { Value }
+
+// What an object declares of a member. The defaults are kept in their standard forms.
+pub type MemberRule { pub readonly schema: Schema, pub readonly defaults: List<Value> }
+
+// A default can't be used. `source` is its JSON text, and `reason` says what's wrong with it.
+// `field` is the declared field that it was tried for, and is none for any other member.
+pub data BadDefault { source: Text, field: Text?, reason: Text }
+
+// A default may be at fault for being megabytes long, so a message shows only its start.
+const shown_bytes = 200
+
+pub BadDefault is Shown {
+  fn text(self) -> Text {
+    rest = if @source.size > shown_bytes { "... ({@source.size} bytes)" } else { "" }
+    place = if @field is some(name) { " for the field {json.quote(name)}" } else { "" }
+    "the default `{@source.first_bytes(shown_bytes)}`{rest}{place} {@reason}"
+  }
+}
+
+pub fn MemberRule.without_defaults(take schema: Schema) -> MemberRule {
+  MemberRule { schema, defaults: [] }
+}
+
+// `sources` has the JSON text of each default. `field` is only for the failure.
+pub fn MemberRule.new(take schema: Schema, sources: [Text], field: Str? = none) -> MemberRule
+    fails BadDefault {
+  var defaults = List<Value>()
+  for source in sources {
+    defaults.push(canonical.standard_form(schema, source) catch problem {
+      reason = match problem {
+        json.Error(error) => "{error}"
+        Conflict(conflict) => "has a conflict: {conflict}"
+      }
+
+      fail BadDefault { source, field, reason }
+    })
+  }
+
+  MemberRule { schema, defaults }
+}
+
+// `standard` is in its standard form, so it means the same as a default only if it's equal to one.
+// Nothing is copied, since a default can be far larger than the limit on a document.
+pub fn MemberRule.is_default(self, standard: Value) -> Bool { @defaults.has(standard) }

@@ -1,0 +1,95 @@
+// Declares defaults as a user would, and checks the keys, conflicts and failures that follow.
+
+import canonical { BadDefault, Conflict, Schema, Spelling }
+import json
+
+const any_case = Spelling(ignore_case: true)
+
+fn key(schema: Schema, source: Str) -> Text { canonical.normalize(schema, source).key }
+
+fn map_of(values: Schema, defaults: [Text]) -> Schema {
+  Schema.map_with_defaults(any_case, values, defaults)
+}
+
+fn nested(levels: Size) -> Text { "[".repeat(levels) + "]".repeat(levels) }
+
+test "a map leaves out the members whose values mean the same as a default" {
+  stock = Schema.map_with_defaults(Spelling.exact(), Schema.number(), ["0"])
+  expect key(stock, `{"S":0,"M":2,"L":-0.0,"XL":null}`) == `{"M":2,"XL":null}`
+  expect key(stock, `{"S":0}`) == `{}`
+}
+
+test "a default may be written in any way, and more than once" {
+  schema = map_of(Schema.set(Schema.number()), [" [2.0, 1, 1e0] ", "null", "null"])
+  expect key(schema, `{"a":[1,2],"b":null,"c":[1]}`) == `{"c":[1]}`
+}
+
+test "a default applies only to the object's own members" {
+  source = each("null", "[null]", `{"a":[null]}`, `{"a":{"b":null}}`)
+  expect key(map_of(Schema.exact(), ["null"]), source) == source
+}
+
+test "members of one name agree if all hold a default, and conflict if only some do" {
+  schema = map_of(Schema.number(), ["null", "0"])
+  expect key(schema, `{"a":null,"b":1,"A":0.0,"a":0}`) == `{"b":1}`
+  expect key(schema, `{"a":0,"A":1}`) fails Conflict { path: "", first: "a", second: "A" }
+  expect key(schema, `{"A":1,"a":null}`) fails Conflict { path: "", first: "A", second: "a" }
+  expect key(schema, `{"a":0,"a":null,"A":1}`) fails Conflict { path: "", first: "a", second: "A" }
+}
+
+test "a member that holds a default still counts toward the depth" {
+  schema = map_of(Schema.exact(), [nested(100)])
+  source = "\{\"a\":{nested(100)}}"
+  expect key(schema, source) fails json.Error { cause: :too_deep, .. }
+  expect canonical.normalize(schema, source, max_depth: 101).key == `{}`
+}
+
+// Returns the message that the map's defaults are refused with.
+fn refusal(values: Schema, defaults: [Text]) -> Text? {
+  _ = map_of(values, defaults) catch BadDefault(bad) { return "{bad}" }
+  none
+}
+
+test "a default that would get no key is refused, with the reason" {
+  expect refusal(Schema.exact(), ["1", "[1,]", "2"])
+    == "the default `[1,]` must be JSON, but has a syntax error at byte 3"
+  expect refusal(Schema.exact(), [`"\ud83d"`])
+    == "the default `\"\\ud83d\"` has half a surrogate pair in a string"
+  expect refusal(Schema.exact(), [`[{"a":1,"a":2}]`])
+    == "the default `[\{\"a\":1,\"a\":2}]` has a conflict: "
+      + `the keys "a" and "a" at "/0" mean the same, but hold different values`
+  expect map_of(Schema.exact(), [""]) fails BadDefault { source: "", field: none, .. }
+}
+
+test "a default may be 100 levels deep, and 4 MiB as text and once it's rewritten" {
+  expect refusal(Schema.exact(), [nested(101)])
+    == "the default `{nested(101)[..200]}`... (202 bytes) is nested too deeply: the limit is 100 levels"
+
+  largest = json.quote("a".repeat((4 << 20) - 2))
+  expect refusal(Schema.exact(), [largest]) is none
+  expect refusal(Schema.exact(), [largest + " "]) is some(message)
+    and message.ends_with(
+      "(4194305 bytes) is too large: its text is over the limit of 4194304 bytes"
+    )
+
+  aliased = Schema.list(Schema.text(Spelling(aliases: [["x".repeat((4 << 20) - 4), "a"]])))
+  expect refusal(aliased, [`["a"]`]) is none
+  expect refusal(aliased, [`["a",1]`])
+    == "the default `[\"a\",1]` is too large: its rewritten size is over the limit of 4194304 bytes"
+}
+
+test "a map whose values are ignored can't have a default" {
+  expect refusal(Schema.ignored(), ["null"])
+    == "the default `null` would leave out every key of a map whose values are ignored"
+  expect key(map_of(Schema.ignored(), []), `{"a":1}`) == `{"a":null}`
+}
+
+// This wouldn't build if declaring no defaults could fail with BadDefault.
+fn plain_schema() -> Schema fails canonical.RepeatedField {
+  Schema.record([("a", Schema.map(any_case, Schema.exact()))])
+}
+
+test "nothing is a default unless it's declared" {
+  source = `{"a":{"b":null,"c":0,"d":"","e":[],"f":{},"g":false},"h":null}`
+  expect key(plain_schema(), source) == source
+}
