@@ -118,24 +118,46 @@ pub fn Schema.record(
     }
   }
 
+  rules = fields.map(((name, schema)) => (name, MemberRule.without_defaults(schema)))
+  record_of(rules, MemberRule.without_defaults(others), names)
+}
+
+// A record that leaves out each member whose value means the same as one of its defaults, which are
+// JSON texts. Each of `fields` has a name, a schema and its own defaults. `defaults` applies to
+// every member, whether it's declared or not.
+pub fn Schema.record_with_defaults(
+  fields: [(Str, Schema, List<Text>)],
+  take others: Schema = Schema.exact(),
+  take names: Spelling = Spelling.exact(),
+  defaults: [Text] = [],
+) -> Schema fails BadDefault | RepeatedField {
+  undeclared = MemberRule(others, defaults)
+  var rules = List<(Str, MemberRule)>()
+  for (name, schema, own) in fields { rules.push((name, MemberRule(schema, own + defaults, name))) }
+
+  record_of(rules, undeclared, names)
+}
+
+fn record_of(
+  take fields: List<(Str, MemberRule)>,
+  take others: MemberRule,
+  take names: Spelling,
+) -> Schema fails RepeatedField {
   var by_name = Map<Text, MemberRule>()
-  for done, (name, schema) in fields {
+  for done, (name, rule) in take fields {
     invariant by_name.size == done and every i in 0..done {
       entry = by_name.entry_list()[i]
       names.is_standard(entry.key)
-        and names.is_same_word(fields[i].0, entry.key)
-        and identical(entry.value.schema, fields[i].1)
+        and names.is_same_word((old fields)[i].0, entry.key)
+        and identical(entry.value, (old fields)[i].1)
     }
 
     standard = names.standard(name)
     if by_name.has(standard) { fail RepeatedField { name } }
-    by_name[standard] = MemberRule.without_defaults(schema)
+    by_name[standard] = rule
   }
 
-  rest = MemberRule.without_defaults(others)
-  Schema {
-    rule: :object(Box.of(ObjectRule { kind: :record, names, fields: by_name, others: rest })),
-  }
+  Schema { rule: :object(Box.of(ObjectRule { kind: :record, names, fields: by_name, others })) }
 }
 
 // An object whose keys may be spelled in several ways, and whose values all follow one schema.

@@ -93,3 +93,128 @@ test "nothing is a default unless it's declared" {
   source = `{"a":{"b":null,"c":0,"d":"","e":[],"f":{},"g":false},"h":null}`
   expect key(plain_schema(), source) == source
 }
+
+fn order_with(ship_defaults: List<Text>) -> Schema {
+  Schema.record_with_defaults(
+    [
+      ("qty", Schema.number(), ["1"]),
+      ("currency", Schema.text(Spelling(aliases: [["USD", "$"]])), [`"USD"`]),
+      ("tags", Schema.set(Schema.exact()), ["[]"]),
+      (
+        "ship",
+        Schema.record_with_defaults([("express", Schema.exact(), ["false"])]),
+        ship_defaults,
+      ),
+    ],
+    names: any_case,
+    defaults: ["null"],
+  )
+}
+
+const order = order_with([`{}`])
+
+test "a member that's missing, null or its field's default gives the same key" {
+  source = each(
+    `{"sku":"A"}`,
+    `{"sku":"A","qty":null,"tags":null,"note":null}`,
+    `{"sku":"A","QTY":1.0,"currency":"$","tags":[]}`,
+  )
+  expect key(order, source) == `{"sku":"A"}`
+}
+
+test "any other value is kept, and so is a default in another place" {
+  source = each(
+    `{"qty":0}`,
+    `{"qty":"1"}`,
+    `{"tags":[null]}`,
+    `{"note":{"a":null}}`,
+    `{"ship":{"express":null}}`,
+    "null",
+    `{"currency":1,"note":1}`,
+  )
+  expect key(order, source) == source
+}
+
+test "an inner object that loses its members may then hold a default" {
+  source = each(`{"ship":{"express":false}}`, `{"ship":{}}`)
+  expect key(order, source) == `{}`
+  expect key(order_with([`{ "express": false }`]), source) == `{}`
+  expect key(order_with([]), source) == `{"ship":{}}`
+}
+
+test "a set drops the repeats that only show once defaults are left out" {
+  source = `[{"qty":1},{"qty":2},{},null]`
+  expect key(Schema.set(order), source) == `[null,{"qty":2},{}]`
+  expect key(Schema.bag(order), source) == `[null,{"qty":2},{},{}]`
+}
+
+test "a field's default agrees with the record's, and conflicts with any other value" {
+  expect key(order, `{"qty":null,"QTY":1}`) == `{}`
+  expect key(order, each(`{"qty":1,"QTY":2}`, `{"qty":null,"QTY":2}`)) fails Conflict {
+    path: "",
+    first: "qty",
+    second: "QTY",
+  }
+
+  expect key(order, `{"Ship":{"express":false,"express":true}}`) fails Conflict {
+    path: "/Ship",
+    first: "express",
+    second: "express",
+  }
+}
+
+test "a record's default is compared under each member's own schema" {
+  schema = Schema.record_with_defaults([("a", Schema.number(), [])], defaults: ["0"])
+  expect key(schema, `{"a":0.0,"b":0.0,"c":0}`) == `{"b":0.0}`
+}
+
+test "a member that holds a default counts toward the rewritten size" {
+  country = Schema.text(Spelling(aliases: [["United States", "US"]]))
+  schema = Schema.record_with_defaults([("c", country, [`"US"`])])
+  expect canonical.normalize(schema, `{"c":"US"}`, max_size: 21).key == `{}`
+  expect canonical.normalize(schema, `{"c":"US"}`, max_size: 20) fails json.Error {
+    cause: :too_large,
+    ..,
+  }
+}
+
+test "a bad default is refused with the field that it fails for" {
+  expect Schema.record_with_defaults([("qty", Schema.number(), ["1", `{`])]) fails BadDefault {
+    source: `{`,
+    field: "qty",
+    ..,
+  }
+
+  expect "{BadDefault { source: "x", field: "qty", reason: "must be JSON" }}"
+    == "the default `x` for the field \"qty\" must be JSON"
+}
+
+test "a record's default has to get a key under the schema of every member" {
+  clashing = `{"a":1,"A":2}`
+  caseless = Schema.map(any_case, Schema.exact())
+  expect Schema.record_with_defaults([("id", Schema.exact(), [])], defaults: [clashing]) succeeds
+  expect Schema.record_with_defaults(
+    [("id", Schema.exact(), []), ("sizes", caseless, [])],
+    defaults: [clashing],
+  ) fails BadDefault { field: "sizes", .. }
+  expect Schema.record_with_defaults([], caseless, defaults: [clashing]) fails BadDefault {
+    field: none,
+    ..,
+  }
+}
+
+test "a default for an ignored field has to be readable, and has no effect" {
+  schema = Schema.record_with_defaults([("at", Schema.ignored(), ["1", `{"a":1,"a":2}`])])
+  expect key(schema, each(`{"at":1}`, `{"at":2}`, `{"at":1,"at":2}`)) == `{}`
+  expect Schema.record_with_defaults([("at", Schema.ignored(), [`{`])]) fails BadDefault { .. }
+
+  expect key(Schema.record_with_defaults([], Schema.ignored(), defaults: ["1"]), `{"a":2}`) == `{}`
+  expect Schema.record_with_defaults([], Schema.ignored(), defaults: [`{`]) fails BadDefault { .. }
+}
+
+test "a record with defaults can't declare a field twice either" {
+  expect Schema.record_with_defaults(
+    [("id", Schema.exact(), ["1"]), ("ID", Schema.exact(), [])],
+    names: any_case,
+  ) fails canonical.RepeatedField { name: "ID" }
+}
