@@ -1,7 +1,7 @@
 // Compares the package with a model that never normalizes anything. It decides whether two
 // documents mean the same by trying every pair of items, straight from the declarations.
 
-import canonical { AmbiguousAlias, Conflict, RepeatedField, Schema, Spelling }
+import canonical { AmbiguousAlias, BadDefault, Conflict, RepeatedField, Schema, Spelling }
 import json
 import random { Rng }
 
@@ -23,8 +23,10 @@ type Declared =
   | list(Declared)
   | bag(Declared)
   | set(Declared)
-  | map(Words, Declared)
-  | record(names: Words, fields: List<(Text, Declared)>, others: Declared)
+  | map(keys: Words, values: Declared, defaults: List<Doc>)
+  | record(names: Words, fields: List<Field>, others: Declared, defaults: List<Doc>)
+
+data Field { name: Text, declared: Declared, defaults: List<Doc> = [] }
 
 // There are few of these, so that they often meet. "~1" is how a path writes "/".
 const words: List<Text> = [
@@ -90,21 +92,51 @@ fn can_add_group(rules: Words, group: [Text]) -> Bool {
   not rules.groups.any(earlier => group.any(alias => is_in_group(rules, alias, earlier)))
 }
 
-fn can_add_field(names: Words, fields: [(Text, Declared)], name: Str) -> Bool {
-  not fields.any(field => is_same_word(names, field.0, name))
+fn can_add_field(names: Words, fields: [Field], name: Str) -> Bool {
+  not fields.any(field => is_same_word(names, field.name, name))
 }
 
 fn name_rules(declared: Declared) -> Words {
-  if declared is :map(names, _) | :record(names, _, _) { names } else { Words {} }
+  if declared is :map(names, _, _) | :record(names, _, _, _) { names } else { Words {} }
 }
 
 fn of_member(declared: Declared, name: Str) -> Declared {
   match declared {
-    :map(_, values) => values
-    :record(names, fields, others) =>
-      fields.first_where(field => is_same_word(names, name, field.0))?.1 else others
+    :map(_, values, _) => values
+    :record(names, fields, others, _) =>
+      fields.first_where(field => is_same_word(names, name, field.name))?.declared else others
     else => :exact
   }
+}
+
+fn defaults_of(declared: Declared, name: Str) -> List<Doc> {
+  match declared {
+    :map(_, _, defaults) => defaults
+    :record(names, fields, _, defaults) => defaults
+      + fields
+        .filter(field => is_same_word(names, name, field.name))
+        .flat_map(field => field.defaults)
+    else => []
+  }
+}
+
+fn holds_default(declared: Declared, name: Str, value: Doc) -> Bool {
+  defaults_of(declared, name).any(default => is_same(of_member(declared, name), value, default))
+}
+
+// Every default that's drawn is readable and small, so only a conflict can deny it a key.
+fn has_bad_default(declared: Declared) -> Bool {
+  match declared {
+    :map(_, values, defaults) =>
+      (values is :ignored and not defaults.is_empty()) or not all_get_keys(values, defaults)
+    :record(_, fields, others, defaults) => not all_get_keys(others, defaults)
+      or fields.any(field => not all_get_keys(field.declared, field.defaults + defaults))
+    else => false
+  }
+}
+
+fn all_get_keys(declared: Declared, docs: [Doc]) -> Bool {
+  docs.all(doc => conflicts(declared, doc, "").is_empty())
 }
 
 fn of_item(declared: Declared) -> Declared {
@@ -140,7 +172,8 @@ fn can_pair_off(item: Declared, xs: [Doc], ys: [Doc]) -> Bool {
 fn has_members(declared: Declared, members: [(Text, Doc)], wanted: [(Text, Doc)]) -> Bool {
   wanted.all(((name, value)) => {
     field = of_member(declared, name)
-    (declared is :record(_, _, _) and field is :ignored)
+    (declared is :record(_, _, _, _) and field is :ignored)
+      or holds_default(declared, name, value)
       or members.any(
         member => is_same_word(name_rules(declared), name, member.0)
           and is_same(field, value, member.1)
@@ -174,7 +207,10 @@ fn conflicts(declared: Declared, doc: Doc, path: Str) -> List<Conflict> {
       field = of_member(declared, first)
       found += conflicts(field, value, path + path_step(first))
       for (second, other) in members[at + 1..] {
-        if is_same_word(name_rules(declared), first, second) and not is_same(field, value, other) {
+        if is_same_word(name_rules(declared), first, second)
+            and not is_same(field, value, other)
+            and not (holds_default(declared, first, value)
+              and holds_default(declared, second, other)) {
           found.push(Conflict { path, first, second })
         }
       }
@@ -192,7 +228,8 @@ fn rewritten_word(rules: Words, word: Str) -> Text {
   json.quote(standard)
 }
 
-// Returns a text of the size that the document's key would have, if no repeat were dropped.
+// Returns a text of the size that the document's key would have, if no repeat or default were
+// dropped.
 fn rewritten(declared: Declared, doc: Doc) -> Text {
   match (declared, doc) {
     (:ignored, _) => "null"
@@ -203,7 +240,7 @@ fn rewritten(declared: Declared, doc: Doc) -> Text {
       var written = List<Text>()
       for (name, value) in members {
         field = of_member(declared, name)
-        if declared is :record(_, _, _) and field is :ignored { continue }
+        if declared is :record(_, _, _, _) and field is :ignored { continue }
         written.push("{rewritten_word(name_rules(declared), name)}:{rewritten(field, value)}")
       }
 
@@ -226,14 +263,25 @@ fn Declared.schema(self) -> Schema {
     :list(items) => Schema.list(items.schema())
     :bag(items) => Schema.bag(items.schema())
     :set(items) => Schema.set(items.schema())
-    :map(keys, values) => Schema.map(keys.spelling(), values.schema())
-    :record(names, fields, others) => Schema.record(
-      fields.map(field => (field.0[..], field.1.schema())),
+    :map(keys, values, []) => Schema.map(keys.spelling(), values.schema())
+    :map(keys, values, defaults) =>
+      Schema.map_with_defaults(keys.spelling(), values.schema(), texts_of(defaults))
+    :record(names, fields, others, []) if fields.all(field => field.defaults.is_empty()) =>
+      Schema.record(
+        fields.map(field => (field.name[..], field.declared.schema())),
+        others.schema(),
+        names.spelling(),
+      )
+    :record(names, fields, others, defaults) => Schema.record_with_defaults(
+      fields.map(field => (field.name[..], field.declared.schema(), texts_of(field.defaults))),
       others.schema(),
       names.spelling(),
+      texts_of(defaults),
     )
   }
 }
+
+fn texts_of(docs: [Doc]) -> List<Text> { docs.map(doc => doc.json()) }
 
 fn Doc.json(self) -> Text {
   match self {
@@ -279,11 +327,13 @@ fn draw_words(edit rng: Rng) -> Words {
   rules
 }
 
-fn draw_fields(edit rng: Rng, names: Words, depth: Int) -> List<(Text, Declared)> {
-  var fields = List<(Text, Declared)>()
+fn draw_fields(edit rng: Rng, names: Words, depth: Int) -> List<Field> {
+  var fields = List<Field>()
   for _ in 0..rng.below(7) {
     name = pick(edit rng, words)
-    if can_add_field(names, fields, name) { fields.push((name, draw_schema(edit rng, depth))) }
+    if can_add_field(names, fields, name) {
+      fields.push(Field { name, declared: draw_schema(edit rng, depth) })
+    }
   }
 
   fields
@@ -298,13 +348,66 @@ fn draw_schema(edit rng: Rng, depth: Int) -> Declared {
     5 | 6 => :list(draw_schema(edit rng, depth - 1))
     7 | 8 => :bag(draw_schema(edit rng, depth - 1))
     9..=11 => :set(draw_schema(edit rng, depth - 1))
-    12 | 13 => :map(draw_words(edit rng), draw_schema(edit rng, depth - 1))
+    12 | 13 => :map(draw_words(edit rng), draw_schema(edit rng, depth - 1), [])
     else => {
       names = draw_words(edit rng)
       fields = draw_fields(edit rng, names, depth - 1)
-      :record(names, fields, draw_schema(edit rng, depth - 1))
+      :record(names, fields, draw_schema(edit rng, depth - 1), [])
     }
   }
+}
+
+fn draw_defaults(edit rng: Rng, declared: Declared) -> List<Doc> {
+  List.filled_by(rng.below(3), _ => draw_doc(edit rng, declared))
+}
+
+// Gives defaults to the objects inside `declared`, and then to itself. Only its own may be bad.
+fn with_any_defaults(edit rng: Rng, declared: Declared) -> Declared {
+  match declared {
+    :exact | :ignored | :number | :text(_) => declared
+    :list(items) => :list(with_defaults(edit rng, items))
+    :bag(items) => :bag(with_defaults(edit rng, items))
+    :set(items) => :set(with_defaults(edit rng, items))
+    :map(keys, plain, _) => {
+      values = with_defaults(edit rng, plain)
+      :map(keys, values, draw_defaults(edit rng, values))
+    }
+    :record(names, plain_fields, plain_others, _) => {
+      others = with_defaults(edit rng, plain_others)
+      fields = plain_fields.map(field => {
+        inner = with_defaults(edit rng, field.declared)
+        Field { name: field.name, declared: inner, defaults: draw_defaults(edit rng, inner) }
+      })
+
+      :record(names, fields, others, draw_defaults(edit rng, others))
+    }
+  }
+}
+
+fn with_defaults(edit rng: Rng, declared: Declared) -> Declared {
+  loop {
+    drawn = with_any_defaults(edit rng, declared)
+    if not has_bad_default(drawn) { return drawn }
+  }
+}
+
+// Most schemas have no object near their top, and so no place for a default.
+fn draw_object_schema(edit rng: Rng) -> Declared {
+  loop {
+    drawn = draw_schema(edit rng, 2)
+    if drawn is :map(_, _, _) | :record(_, _, _, _) { return drawn }
+  }
+}
+
+fn draw_schema_with_defaults(edit rng: Rng) -> Declared {
+  object = draw_object_schema(edit rng)
+  holder: Declared = match rng.below(6) {
+    0 => :bag(object)
+    1 => :set(object)
+    else => object
+  }
+
+  with_defaults(edit rng, holder)
 }
 
 fn draw_doc(edit rng: Rng, declared: Declared) -> Doc {
@@ -321,13 +424,18 @@ fn draw_doc(edit rng: Rng, declared: Declared) -> Doc {
     :text(_) => :text(pick(edit rng, words))
     :list(_) | :bag(_) | :set(_) =>
       :list(List.filled_by(rng.below(4), _ => draw_doc(edit rng, of_item(declared))))
-    :map(_, _) | :record(_, _, _) => :object(draw_members(edit rng, declared))
+    :map(_, _, _) | :record(_, _, _, _) => :object(draw_members(edit rng, declared))
   }
 }
 
 // A name is sometimes one that's declared or was just used, so that fields and conflicts are met.
 fn draw_members(edit rng: Rng, declared: Declared) -> List<(Text, Doc)> {
-  var known = if declared is :record(_, fields, _) { fields.map(field => field.0) } else { [] }
+  var known = if declared is :record(_, fields, _, _) {
+    fields.map(field => field.name)
+  } else {
+    []
+  }
+
   var members = List<(Text, Doc)>()
   for _ in 0..rng.below(4) {
     word = if known.is_empty() or rng.below(5) > 0 {
@@ -338,10 +446,20 @@ fn draw_members(edit rng: Rng, declared: Declared) -> List<(Text, Doc)> {
 
     name = respell(edit rng, name_rules(declared), word)
     known.push(name)
-    members.push((name, draw_doc(edit rng, of_member(declared, name))))
+    members.push((name, draw_value(edit rng, declared, name)))
   }
 
   members
+}
+
+// A member's value is often a near copy of one of its defaults.
+fn draw_value(edit rng: Rng, declared: Declared, name: Str) -> Doc {
+  defaults = defaults_of(declared, name)
+  if defaults.is_empty() or rng.below(2) == 0 {
+    return draw_doc(edit rng, of_member(declared, name))
+  }
+
+  near_copy(edit rng, of_member(declared, name), defaults[rng.below(defaults.size)])
 }
 
 // Usually picks a word that means the same.
@@ -374,10 +492,40 @@ fn near_copy(edit rng: Rng, declared: Declared, doc: Doc) -> Doc {
     :object(members) => :object(stir(edit rng, members).map(((name, value)) => {
       (
         respell(edit rng, name_rules(declared), name),
-        near_copy(edit rng, of_member(declared, name), value),
+        if holds_default(declared, name, value) and rng.below(2) == 0 {
+          draw_value(edit rng, declared, name)
+        } else {
+          near_copy(edit rng, of_member(declared, name), value)
+        },
       )
     }))
   }
+}
+
+// Lists each document that's `doc` with one member that holds a default taken out, at any depth.
+fn without_one_default(declared: Declared, doc: Doc) -> List<Doc> {
+  var found = List<Doc>()
+  if doc is :list(items) {
+    for at, item in items {
+      for smaller in without_one_default(of_item(declared), item) {
+        found.push(:list(items[..at] + [smaller] + items[at + 1..]))
+      }
+    }
+  }
+
+  if doc is :object(members) {
+    for at, (name, value) in members {
+      if holds_default(declared, name, value) {
+        found.push(:object(members[..at] + members[at + 1..]))
+      }
+
+      for smaller in without_one_default(of_member(declared, name), value) {
+        found.push(:object(members[..at] + [(name, smaller)] + members[at + 1..]))
+      }
+    }
+  }
+
+  found
 }
 
 // Returns the document's key, or none if it has a conflict.
@@ -392,13 +540,17 @@ fn checked_key(declared: Declared, doc: Doc) -> Text? {
   expect result.key == result.document.json()
   expect is_same(declared, doc, from_tree(result.document))
   expect canonical.normalize(schema, result.key) == result
+  expect without_one_default(declared, from_tree(result.document)).is_empty()
+  for smaller in without_one_default(declared, doc) {
+    expect canonical.normalize(schema, smaller.json()) == result
+  }
+
   result.key
 }
 
 type Outcome = conflict | same_text | same_meaning | different
 
-fn compare_a_pair(edit rng: Rng) -> Outcome {
-  declared = draw_schema(edit rng, 3)
+fn compare_a_pair(edit rng: Rng, declared: Declared) -> Outcome {
   a = draw_doc(edit rng, declared)
   b = near_copy(edit rng, declared, a)
   (some(a_key), some(b_key)) =
@@ -409,12 +561,12 @@ fn compare_a_pair(edit rng: Rng) -> Outcome {
 
 test "keys, conflicts and canonical documents agree with the model" (seed: u32) {
   var rng = random.new(seed)
-  for _ in 0..20 { _ = compare_a_pair(edit rng) }
+  for _ in 0..20 { _ = compare_a_pair(edit rng, draw_schema(edit rng, 3)) }
 }
 
 test "the drawn pairs often have each outcome" {
   var rng = random.new(1)
-  outcomes = List.filled_by(2_000, _ => compare_a_pair(edit rng))
+  outcomes = List.filled_by(2_000, _ => compare_a_pair(edit rng, draw_schema(edit rng, 3)))
   for outcome in Outcome.all { expect outcomes.count(each => each == outcome) >= 200 }
 }
 
@@ -437,8 +589,8 @@ test "a field is refused exactly when another's name means the same" (seed: u32)
   fields = draw_fields(edit rng, names, 0)
   name = pick(edit rng, words)
   var more = copy fields
-  more.insert(rng.below(fields.size + 1), (name, :exact))
-  record = Declared.record(names, more, :exact)
+  more.insert(rng.below(fields.size + 1), Field { name, declared: :exact })
+  record = Declared.record(names, more, :exact, [])
   if can_add_field(names, fields, name) {
     expect record.schema() succeeds
   } else {
@@ -453,7 +605,7 @@ test "the drawn cases often have several groups, several fields and escapes in a
     declared = draw_schema(edit rng, 3)
     doc = near_copy(edit rng, declared, draw_doc(edit rng, declared))
     with_groups += Int(name_rules(declared).groups.count(group => group.size > 1) > 1)
-    with_fields += Int(declared is :record(_, fields, _) and fields.size > 1)
+    with_fields += Int(declared is :record(_, fields, _, _) and fields.size > 1)
     with_escapes += Int(conflicts(declared, doc, "").any(conflict => conflict.path.has('~')))
   }
 
@@ -469,8 +621,7 @@ type Larger = text | rewritten
 
 // Tries a document at the least limit that it's within and at one byte less, and returns which of
 // its two sizes set that limit.
-fn try_the_limit(edit rng: Rng) -> Larger {
-  declared = draw_schema(edit rng, 3)
+fn try_the_limit(edit rng: Rng, declared: Declared) -> Larger {
   doc = near_copy(edit rng, declared, draw_doc(edit rng, declared))
   schema = declared.schema()
   source = json.parse_with(doc.json(), json.Options { allow_duplicates: true }).root().json()
@@ -491,11 +642,53 @@ fn try_the_limit(edit rng: Rng) -> Larger {
 
 test "a document is refused exactly when the model finds it over the limit" (seed: u32) {
   var rng = random.new(seed)
-  for _ in 0..20 { _ = try_the_limit(edit rng) }
+  for _ in 0..20 { _ = try_the_limit(edit rng, draw_schema(edit rng, 3)) }
 }
 
 test "each of the two sizes is often the larger" {
   var rng = random.new(1)
-  sizes = List.filled_by(2_000, _ => try_the_limit(edit rng))
+  sizes = List.filled_by(2_000, _ => try_the_limit(edit rng, draw_schema(edit rng, 3)))
   for larger in Larger.all { expect sizes.count(each => each == larger) >= 100 }
+}
+
+test "keys, conflicts and limits agree with the model when there are defaults" (seed: u32) {
+  var rng = random.new(seed)
+  for _ in 0..20 {
+    declared = draw_schema_with_defaults(edit rng)
+    _ = compare_a_pair(edit rng, declared)
+    _ = try_the_limit(edit rng, declared)
+  }
+}
+
+test "a schema is refused exactly when the model finds a bad default" (seed: u32) {
+  var rng = random.new(seed)
+  declared = with_any_defaults(edit rng, draw_object_schema(edit rng))
+  if has_bad_default(declared) {
+    expect declared.schema() fails BadDefault { .. }
+  } else {
+    expect declared.schema() succeeds
+  }
+}
+
+test "the drawn defaults are often bad, often held, and often meet under one name" {
+  var rng = random.new(1)
+  var bad = 0, held = 0, agreeing = 0, clashing = 0
+  for _ in 0..4_000 {
+    object = draw_object_schema(edit rng)
+    bad += Int(has_bad_default(with_any_defaults(edit rng, object)))
+    declared = with_defaults(edit rng, object)
+    :object(members) = near_copy(edit rng, declared, draw_doc(edit rng, declared)) else continue
+    for at, (first, value) in members {
+      if not holds_default(declared, first, value) { continue }
+      held += 1
+      for (second, other) in members[at + 1..] {
+        if not is_same_word(name_rules(declared), first, second) { continue }
+        is_default = holds_default(declared, second, other)
+        agreeing += Int(is_default and not is_same(of_member(declared, first), value, other))
+        clashing += Int(not is_default)
+      }
+    }
+  }
+
+  expect bad >= 200 and held >= 500 and agreeing >= 10 and clashing >= 50
 }
