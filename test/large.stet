@@ -40,6 +40,13 @@ fn wide_map() {
   check(result.document is :object(fields) and fields.names.size == width, "a wide map")
 }
 
+fn wide_map_of_defaults() {
+  members = List.filled_by(width, at => "\"KEY{at}\":null,\"key{at}\":0.0,\"kept{at}\":1")
+  schema = Schema.map_with_defaults(any_case, Schema.number(), ["0", "null"])
+  result = canonical.normalize(schema, "\{{members.join(",")}}", max_size: largest)
+  check(result.document is :object(fields) and fields.names.size == width, "a map of defaults")
+}
+
 fn long_numbers() {
   zeros = "0".repeat(5_000_000)
   nines = "9".repeat(5_000_000)
@@ -126,6 +133,7 @@ fn unreadable_key() {
 fn main() {
   wide_set()
   wide_map()
+  wide_map_of_defaults()
   long_numbers()
   deep_documents()
   too_deep_documents()

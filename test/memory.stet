@@ -54,6 +54,11 @@ fn main() {
     check(is_accepted(bag, full_list_of(nested)), "deep items")
   }
 
+  // Each of these members is kept until it's been compared with the rest.
+  zeros = Schema.map_with_defaults(Spelling.exact(), Schema.number(), ["0"])
+  check(is_accepted(zeros, "\{{`"":0,`.repeat(limit / 5 - 1)}\"\":0}"), "many defaults")
+  check(is_accepted(Schema.bag(zeros), full_list_of(`{"":0}`)), "objects that end up empty")
+
   check(not is_accepted(Schema.list(Schema.number()), full_list_of("1e20")), "numbers that grow")
   check(not is_accepted(Schema.set(aliased(4_000)), list_of(250_000, `"a"`)), "many aliases")
   check(not is_accepted(Schema.list(aliased(1_000_000)), list_of(3_000, `"a"`)), "long aliases")

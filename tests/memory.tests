@@ -85,3 +85,19 @@ test "no alias, however long and wherever it's used, takes more memory than the 
     expect key_within_memory(schema, source, limit) == canonical.normalize(schema, source).key
   }
 }
+
+test "members that hold a default take no more memory, however large the default is" {
+  limit = 16_000
+  schema = Schema.map_with_defaults(Spelling.exact(), text_spelled_with(10_000), [
+    json.quote("x".repeat(4_000_000)),
+    `"a"`,
+    "null",
+  ])
+  expect key_within_memory(schema, "\{{`"":null,`.repeat(1_900)}\"\":null}", limit) == `{}`
+  expect key_within_memory(schema, `{"":"a"}`, limit) == `{}`
+  expect key_within_memory(
+    schema,
+    "\{{`"":"a",`.repeat(1_900)}\"\":null}",
+    limit,
+  ) fails json.Error { cause: :too_large, .. }
+}
