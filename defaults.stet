@@ -2,12 +2,15 @@
 
 import json
 import ./canonical
+import ./form
+import ./meaning { means_same }
 import ./normal { Conflict }
 import ./schema as schemas { Schema }
 import ./value { Value }
 
 // What an object declares of a member. The defaults are kept in their standard forms.
 pub type MemberRule { pub readonly schema: Schema, pub readonly defaults: List<Value> }
+  claim every default in @defaults { form.is_canonical(@schema, default) }
 
 // A default can't be used. `source` is its JSON text, and `reason` says what's wrong with it.
 // `field` is the declared field that it was tried for, and is none for any other member.
@@ -48,4 +51,15 @@ pub fn MemberRule.new(take schema: Schema, sources: [Text], field: Str? = none) 
 
 // `standard` is in its standard form, so it means the same as a default only if it's equal to one.
 // Nothing is copied, since a default can be far larger than the limit on a document.
-pub fn MemberRule.is_default(self, standard: Value) -> Bool { @defaults.has(standard) }
+pub fn MemberRule.is_default(self, standard: Value) -> Bool {
+  proved require form.is_canonical(@schema, standard)
+  claim result == any default in @defaults { means_same(@schema, standard, default) }
+
+  prove every default in @defaults {
+    means_same(@schema, standard, default) == (standard == default)
+  } by {
+    form.is_unique(@schema, standard, default)
+  }
+
+  @defaults.has(standard)
+}

@@ -19,8 +19,9 @@ pub spec fn is_canonical(schema: Schema, value: Value) -> Bool {
     :text(text) => schema.is_standard_text(text)
     :list(items) => is_arranged(schema.list_kind(), items)
       and every item in items { is_canonical(schema.items(), item) }
-    :object(members) => names_ascend(members)
-      and every member in members { is_canonical_member(schema, member) }
+    :object(members) => names_ascend(members) and every member in members {
+      is_canonical_member(schema, member) and not meaning.holds_default(schema, member)
+    }
   }
 }
 

@@ -9,7 +9,7 @@ import ./schema as schemas { Schema }
 import ./value { Member, Value }
 
 pub spec fn means_same(schema: Schema, a: Value, b: Value) -> Bool {
-  decreases (max(a.weight(), b.weight()), 0)
+  decreases (schema.weight(), max(a.weight(), b.weight()), 0)
 
   if schema.is_ignored() { return true }
   if a is :number(x) and b is :number(y) and schema.compares_by_value() {
@@ -47,24 +47,43 @@ spec fn total_weight(items: [Value]) -> Int {
 
 // How many of `items` mean the same as `value`.
 pub spec fn occurrences(schema: Schema, value: Value, items: [Value]) -> Int {
-  decreases (max(value.weight(), total_weight(items)), items.size + 1)
+  decreases (schema.weight(), max(value.weight(), total_weight(items)), items.size + 1)
 
   last = items.last() else return 0
   occurrences(schema, value, items[..items.size - 1]) + Int(means_same(schema, value, last))
 }
 
+// True if the member's value means the same as one of its defaults. `schema` is its object's.
+pub spec fn holds_default(schema: Schema, member: Member) -> Bool {
+  decreases (schema.weight(), 0, 0)
+
+  any default in schema.rule_of(member.name).defaults {
+    means_same(schema.of_member(member.name), member.value, default)
+  }
+}
+
 // True if `member` is left out, or one of `members` means the same. `schema` is their object's.
 pub spec fn is_among(schema: Schema, member: Member, members: [Member]) -> Bool {
-  decreases (max(member.value.weight(), members.sum(other => other.value.weight())), 1)
+  decreases (
+    schema.weight(),
+    max(member.value.weight(), members.sum(other => other.value.weight())),
+    1,
+  )
 
   field = schema.of_member(member.name)
-  schema.leaves_out(member.name) or any other in members {
+  schema.leaves_out(member.name) or holds_default(schema, member) or any other in members {
     schema.is_same_name(member.name, other.name) and means_same(field, member.value, other.value)
   }
 }
 
-// True if some object that isn't ignored has two members whose names mean the same and whose values
-// don't.
+// True if two members whose names mean the same can be in one object. `schema` is that object's.
+pub spec fn agree(schema: Schema, a: Member, b: Member) -> Bool {
+  means_same(schema.of_member(a.name), a.value, b.value)
+    or (holds_default(schema, a) and holds_default(schema, b))
+}
+
+// True if some object that isn't ignored has two members whose names mean the same, and that don't
+// agree.
 pub spec fn has_conflict(schema: Schema, value: Value) -> Bool {
   decreases value.weight()
 
@@ -79,14 +98,13 @@ pub spec fn has_conflict(schema: Schema, value: Value) -> Bool {
 pub spec fn names_clash(schema: Schema, members: [Member]) -> Bool {
   any a in members {
     any b in members {
-      schema.is_same_name(a.name, b.name)
-        and not means_same(schema.of_member(a.name), a.value, b.value)
+      schema.is_same_name(a.name, b.name) and not agree(schema, a, b)
     }
   }
 }
 
 // True if the JSON Pointer `path` leads to an object that isn't ignored, and that has members named
-// `first` and `second` whose names mean the same and whose values don't.
+// `first` and `second` whose names mean the same, and that don't agree.
 pub spec fn is_conflict_at(
   schema: Schema,
   value: Value,
@@ -121,9 +139,7 @@ pub spec fn is_conflict_at(
 pub spec fn are_clashing(schema: Schema, members: [Member], first: [u8], second: [u8]) -> Bool {
   schema.is_same_name(first, second) and any a in members {
     any b in members {
-      a.name == first
-        and b.name == second
-        and not means_same(schema.of_member(first), a.value, b.value)
+      a.name == first and b.name == second and not agree(schema, a, b)
     }
   }
 }

@@ -239,7 +239,9 @@ fn merge(take entries: List<Renamed>) -> List<Member> fails Clash {
   for index in 1..entries.size {
     invariant every j in 0..min(index, entries.size) {
       every i in 0..j {
-        entries[i].member.name < entries[j].member.name or entries[i].member == entries[j].member
+        entries[i].member.name < entries[j].member.name
+          or (entries[i].member.name == entries[j].member.name
+            and entries[i].agrees_with(entries[j]))
       }
     }
 
@@ -251,6 +253,12 @@ fn merge(take entries: List<Renamed>) -> List<Member> fails Clash {
   }
 
   entries.retain(entry => not entry.holds_default)
+  prove every j in 0..entries.size {
+    every i in 0..j {
+      entries[i].member.name < entries[j].member.name or entries[i].member == entries[j].member
+    }
+  }
+
   var members = List<Member>()
   spec sorted = entries
   for at, entry in take entries {

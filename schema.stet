@@ -21,13 +21,19 @@ pub type ListKind = sequence | bag | set
 
 type ObjectKind = record | map
 
+// `weight` is stored because the prover can't follow a recursion through a Map's values.
 type ObjectRule {
   kind: ObjectKind,
   names: Spelling,
   fields: Map<Text, MemberRule>,
   others: MemberRule,
+  weight: ProofOnly<Weight>,
 }
   claim every name, _ in @fields { @names.is_standard(name) }
+  claim @others.schema.weight() < @weight.objects
+  claim every _, field in @fields { field.schema.weight() < @weight.objects }
+
+spec data Weight { objects: Int }
 
 // A record declares two fields whose names mean the same, so it isn't clear which schema applies.
 pub data RepeatedField { name: Text }
@@ -106,7 +112,10 @@ pub fn Schema.record(
     any i in 0..j { (old names).is_same_word(fields[i].0, fields[j].0) }
   }
 
-  claim if succeeds { result.declares_object(old names) and result.is_record() }
+  claim if succeeds {
+    result.declares_object(old names) and result.is_record() and result.has_no_defaults()
+  }
+
   claim if succeeds {
     every field in fields { identical(result.of_member(field.0), field.1) }
   }
@@ -157,16 +166,16 @@ fn record_of(
     by_name[standard] = rule
   }
 
-  Schema { rule: :object(Box.of(ObjectRule { kind: :record, names, fields: by_name, others })) }
+  object_of(:record, names, by_name, others)
 }
 
 // An object whose keys may be spelled in several ways, and whose values all follow one schema.
 // Which keys it has always matters, even if its values are ignored.
 pub fn Schema.map(take keys: Spelling, take values: Schema) -> Schema {
-  claim result.declares_object(old keys) and not result.is_record()
+  claim result.declares_object(old keys) and not result.is_record() and result.has_no_defaults()
   claim every name: Text { identical(result.of_member(name), old values) }
 
-  map_of(keys, MemberRule.without_defaults(values))
+  object_of(:map, keys, Map(), MemberRule.without_defaults(values))
 }
 
 // A map that leaves out each member whose value means the same as one of `defaults`, which are JSON
@@ -184,12 +193,27 @@ pub fn Schema.map_with_defaults(
     }
   }
 
-  map_of(keys, MemberRule(values, defaults))
+  object_of(:map, keys, Map(), MemberRule(values, defaults))
 }
 
-fn map_of(take keys: Spelling, take values: MemberRule) -> Schema {
+fn object_of(
+  kind: ObjectKind,
+  take names: Spelling,
+  take fields: Map<Text, MemberRule>,
+  take others: MemberRule,
+) -> Schema {
+  proved require every name, _ in fields { names.is_standard(name) }
+
+  spec inner =
+    others.schema.weight() + fields.entry_list().sum(entry => entry.value.schema.weight())
   Schema {
-    rule: :object(Box.of(ObjectRule { kind: :map, names: keys, fields: Map(), others: values })),
+    rule: :object(Box.of(ObjectRule {
+      kind,
+      names,
+      fields,
+      others,
+      weight: proof_only(Weight { objects: inner + 1 }),
+    })),
   }
 }
 
@@ -226,7 +250,7 @@ internal fn Schema.standard_name(self, name: Str) -> Word {
 internal fn Schema.field(self, name: Str) -> read MemberRule {
   from self
   proved require @is_standard_name(name)
-  claim identical(result.schema, @of_member(name))
+  claim identical(result, @rule_of(name))
 
   if @rule is :object(object) { object.fields.get(name) else object.others } else { exact_member }
 }
@@ -255,12 +279,33 @@ internal spec fn Schema.rewritten_name(self, name: [u8]) -> [u8] {
   if @rule is :object(object) { object.names.rewritten(name) } else { name }
 }
 
-// The schema of the field whose name is the same word as `name`, or else that of the other members.
-internal spec fn Schema.of_member(self, name: [u8]) -> Schema {
-  :object(object) = @rule else return exact_schema
+// The rule of the field whose name is the same word as `name`, or else that of the other members.
+internal spec fn Schema.rule_of(self, name: [u8]) -> MemberRule {
+  claim result.schema.weight() <= @weight()
+  claim result.schema.weight() < @weight() or result.defaults.is_empty()
+
+  :object(object) = @rule else return exact_member
   declared =
     object.fields.entry_list().first_where(entry => object.names.is_same_word(entry.key, name))
-  if declared is some(entry) { entry.value.schema } else { object.others.schema }
+  if declared is some(entry) { entry.value } else { object.others }
+}
+
+internal spec fn Schema.of_member(self, name: [u8]) -> Schema { @rule_of(name).schema }
+
+internal spec fn Schema.has_no_defaults(self) -> Bool {
+  every name: Text { @rule_of(name).defaults.is_empty() }
+}
+
+// How many objects the schema has. A default may be larger than the value that it's compared with,
+// so the proofs' recursions count this down first.
+internal spec fn Schema.weight(self) -> Int {
+  claim result >= 0
+
+  match @rule {
+    :exact | :ignored | :number | :text(_) => 0
+    :list(_, items) => items.weight()
+    :object(object) => object.weight.objects
+  }
 }
 
 // True if it doesn't matter whether an object has the member `name` at all.
@@ -279,6 +324,7 @@ spec fn Schema.declares_only(self, subject: Subject) -> Bool {
     and (subject is :objects or every a: Text, b: Text {
       @is_same_name(a, b) == (a == b) and identical(@of_member(a), exact_schema)
     })
+    and (subject is :objects or @has_no_defaults())
 }
 
 spec fn Schema.declares_list(self, kind: ListKind, items: Schema) -> Bool {
@@ -292,5 +338,5 @@ spec fn Schema.declares_object(self, names: Spelling) -> Bool {
 }
 
 internal proof fn same_word_same_field(schema: Schema, a: [u8], b: [u8]) {
-  claim if schema.is_same_name(a, b) { identical(schema.of_member(a), schema.of_member(b)) }
+  claim if schema.is_same_name(a, b) { identical(schema.rule_of(a), schema.rule_of(b)) }
 }

@@ -8,7 +8,8 @@ import ./form { is_canonical }
 import ./schema as schemas { Schema }
 import ./value as values { Member, Value }
 
-// The size that the value's key would have, if no repeated item or member were dropped.
+// The size that the value's key would have, if no repeated item or member were dropped, and nor
+// was a member that holds a default.
 pub spec fn rewritten(schema: Schema, value: Value) -> Int {
   if schema.is_ignored() { return "null".size }
   match value {

@@ -37,7 +37,7 @@ pub proof fn symmetric(schema: Schema, a: Value, b: Value) {
 }
 
 pub proof fn transitive(schema: Schema, a: Value, b: Value, c: Value) {
-  decreases (max(a.weight(), max(b.weight(), c.weight())), 0)
+  decreases (schema.weight(), max(a.weight(), max(b.weight(), c.weight())), 0)
   claim if means_same(schema, a, b) and means_same(schema, b, c) { means_same(schema, a, c) }
 
   if schema.is_ignored() or not means_same(schema, a, b) or not means_same(schema, b, c) { return }
@@ -68,7 +68,7 @@ spec fn heaviest(value: Value, xs: [Value], ys: [Value]) -> Int {
 
 // Two bags that agree on how often their own items occur agree on any other value too.
 proof fn bags_agree_on(schema: Schema, value: Value, xs: [Value], ys: [Value]) {
-  decreases (heaviest(value, xs, ys), 1)
+  decreases (schema.weight(), heaviest(value, xs, ys), 1)
   require every z in xs + ys { occurrences(schema, z, xs) == occurrences(schema, z, ys) }
   claim occurrences(schema, value, xs) == occurrences(schema, value, ys)
 
@@ -81,6 +81,7 @@ proof fn bags_agree_on(schema: Schema, value: Value, xs: [Value], ys: [Value]) {
 
 proof fn among_through(schema: Schema, x: Member, ys: [Member], zs: [Member]) {
   decreases (
+    schema.weight(),
     max(x.value.weight(), max(ys.sum(y => y.value.weight()), zs.sum(z => z.value.weight()))),
     1,
   )
@@ -88,13 +89,38 @@ proof fn among_through(schema: Schema, x: Member, ys: [Member], zs: [Member]) {
   claim is_among(schema, x, zs)
 
   field = schema.of_member(x.name)
-  if schema.leaves_out(x.name) { return }
+  if schema.leaves_out(x.name) or holds_default(schema, x) { return }
   y = ys.first_where(
     y => schema.is_same_name(x.name, y.name) and means_same(field, x.value, y.value)
   ) else return
   schemas.same_word_same_field(schema, x.name, y.name)
+  default_is_passed_on(schema, x, y)
   z = zs.first_where(
     z => schema.is_same_name(y.name, z.name) and means_same(field, y.value, z.value)
   ) else return
   transitive(field, x.value, y.value, z.value)
+}
+
+proof fn default_is_passed_on(schema: Schema, a: Member, b: Member) {
+  decreases (schema.weight(), 0, 0)
+  require schema.is_same_name(a.name, b.name),
+    means_same(schema.of_member(a.name), a.value, b.value)
+  claim if holds_default(schema, b) { holds_default(schema, a) }
+
+  schemas.same_word_same_field(schema, a.name, b.name)
+  field = schema.of_member(a.name)
+  default =
+    schema.rule_of(a.name).defaults.first_where(d => means_same(field, b.value, d)) else return
+  transitive(field, a.value, b.value, default)
+}
+
+pub proof fn same_members_hold_alike(schema: Schema, a: Member, b: Member) {
+  require schema.is_same_name(a.name, b.name),
+    means_same(schema.of_member(a.name), a.value, b.value)
+  claim holds_default(schema, a) == holds_default(schema, b)
+
+  schemas.same_word_same_field(schema, a.name, b.name)
+  symmetric(schema.of_member(a.name), a.value, b.value)
+  default_is_passed_on(schema, a, b)
+  default_is_passed_on(schema, b, a)
 }

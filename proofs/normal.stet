@@ -77,9 +77,14 @@ spec fn became(schema: Schema, member: Member, standard: Member) -> Bool {
     and means_same(schema.of_member(member.name), member.value, standard.value)
 }
 
+spec fn is_standard_entry(schema: Schema, entry: Renamed) -> Bool {
+  is_canonical_member(schema, entry.member)
+    and entry.holds_default == meaning.holds_default(schema, entry.member)
+}
+
 spec fn are_standard_members(schema: Schema, members: [Member], entries: [Renamed]) -> Bool {
   (every entry in entries {
-    is_canonical_member(schema, entry.member) and any member in members {
+    is_standard_entry(schema, entry) and any member in members {
       member.name == entry.written and became(schema, member, entry.member)
     }
   })
@@ -91,16 +96,15 @@ spec fn are_standard_members(schema: Schema, members: [Member], entries: [Rename
 
 spec fn have_visible_clash(entries: [Renamed]) -> Bool {
   any a in entries {
-    any b in entries {
-      a.member.name == b.member.name and a.member.value != b.member.value
-    }
+    any b in entries { a.member.name == b.member.name and not a.agrees_with(b) }
   }
 }
 
 spec fn has_members_of(entries: [Renamed], merged: [Member]) -> Bool {
-  (every entry in entries { merged.has(entry.member) }) and every member in merged {
-    any entry in entries { entry.member == member }
-  }
+  (every entry in entries { entry.holds_default or merged.has(entry.member) })
+    and every member in merged {
+      any entry in entries { entry.member == member and not entry.holds_default }
+    }
 }
 
 proof fn object_keeps_meaning(
@@ -111,6 +115,12 @@ proof fn object_keeps_meaning(
 ) {
   require are_standard_members(schema, members, entries), has_members_of(entries, merged)
   claim means_same(schema, :object(members), :object(merged))
+
+  prove every member in members { meaning.is_among(schema, member, merged) } by {
+    if entries.first_where(entry => became(schema, member, entry.member)) is some(entry) {
+      meaning.same_members_hold_alike(schema, member, entry.member)
+    }
+  }
 
   prove every standard in merged { meaning.is_among(schema, standard, members) } by {
     if members.first_where(member => became(schema, member, standard)) is some(member) {
@@ -124,19 +134,26 @@ proof fn standard_members_compare_alike(
   schema: Schema,
   a: Member,
   b: Member,
-  x: Member,
-  y: Member,
+  x: Renamed,
+  y: Renamed,
 ) {
-  require became(schema, a, x), is_canonical_member(schema, x)
-  require became(schema, b, y), is_canonical_member(schema, y)
-  claim schema.is_same_name(a.name, b.name) == (x.name == y.name)
-  claim if x.name == y.name {
-    means_same(schema.of_member(a.name), a.value, b.value) == (x.value == y.value)
-  }
+  require became(schema, a, x.member), is_standard_entry(schema, x)
+  require became(schema, b, y.member), is_standard_entry(schema, y)
+  claim schema.is_same_name(a.name, b.name) == (x.member.name == y.member.name)
+  claim if x.member.name == y.member.name { meaning.agree(schema, a, b) == x.agrees_with(y) }
 
-  if x.name != y.name { return }
-  schemas.same_word_same_field(schema, a.name, x.name)
-  form.standard_forms_compare_alike(schema.of_member(a.name), a.value, b.value, x.value, y.value)
+  if x.member.name != y.member.name { return }
+  schemas.same_word_same_field(schema, a.name, x.member.name)
+  schemas.same_word_same_field(schema, b.name, y.member.name)
+  meaning.same_members_hold_alike(schema, a, x.member)
+  meaning.same_members_hold_alike(schema, b, y.member)
+  form.standard_forms_compare_alike(
+    schema.of_member(a.name),
+    a.value,
+    b.value,
+    x.member.value,
+    y.member.value,
+  )
 }
 
 proof fn clashes_become_visible(schema: Schema, members: [Member], entries: [Renamed]) {
@@ -145,21 +162,20 @@ proof fn clashes_become_visible(schema: Schema, members: [Member], entries: [Ren
 
   prove every x in entries {
     every y in entries {
-      if x.member.name == y.member.name and x.member.value != y.member.value {
+      if x.member.name == y.member.name and not x.agrees_with(y) {
         meaning.names_clash(schema, members)
       }
     }
   } by {
     if members.first_where(a => became(schema, a, x.member)) is some(a)
         and members.first_where(b => became(schema, b, y.member)) is some(b) {
-      standard_members_compare_alike(schema, a, b, x.member, y.member)
+      standard_members_compare_alike(schema, a, b, x, y)
     }
   }
 
   prove every a in members {
     every b in members {
-      if schema.is_same_name(a.name, b.name)
-          and not means_same(schema.of_member(a.name), a.value, b.value) {
+      if schema.is_same_name(a.name, b.name) and not meaning.agree(schema, a, b) {
         have_visible_clash(entries)
       }
     }
@@ -167,7 +183,7 @@ proof fn clashes_become_visible(schema: Schema, members: [Member], entries: [Ren
     schemas.same_word_same_field(schema, a.name, b.name)
     if entries.first_where(x => became(schema, a, x.member)) is some(x)
         and entries.first_where(y => became(schema, b, y.member)) is some(y) {
-      standard_members_compare_alike(schema, a, b, x.member, y.member)
+      standard_members_compare_alike(schema, a, b, x, y)
     }
   }
 }
@@ -196,7 +212,7 @@ spec fn Clash.is_of(self, x: Renamed, y: Renamed) -> Bool {
   x.written == @first
     and y.written == @second
     and x.member.name == y.member.name
-    and x.member.value != y.member.value
+    and not x.agrees_with(y)
 }
 
 spec fn Clash.is_between(self, entries: [Renamed]) -> Bool {
@@ -224,7 +240,7 @@ proof fn visible_clash_was_written(
     if members.first_where(a => a.name == x.written and became(schema, a, x.member)) is some(a)
         and members.first_where(b => b.name == y.written and became(schema, b, y.member))
           is some(b) {
-      standard_members_compare_alike(schema, a, b, x.member, y.member)
+      standard_members_compare_alike(schema, a, b, x, y)
     }
   }
 }
