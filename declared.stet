@@ -5,7 +5,8 @@
 import json
 import ./amount { amount_of }
 import ./canonical { Schema, Spelling }
-import ./meaning { means_same }
+import ./defaults { matches }
+import ./meaning { holds_default, means_same }
 import ./value { Member, Value }
 
 pub proof fn ignored_hides_every_difference(a: Value, b: Value) {
@@ -120,6 +121,29 @@ pub proof fn a_map_never_loses_a_key(keys: Spelling, values: Schema, xs: List<Me
   }
 }
 
+pub proof fn a_map_has_the_defaults_that_it_was_given(
+  keys: Spelling,
+  values: Schema,
+  defaults: List<Text>,
+  member: Member,
+) {
+  claim if Schema.map_with_defaults(keys, values, defaults) returns schema {
+    holds_default(schema, member)
+      == any source in defaults { matches(values, member.value, source) }
+  }
+}
+
+// Nor does a default cost such a map its keys.
+pub proof fn a_map_of_ignored_values_has_no_defaults(
+  keys: Spelling,
+  defaults: List<Text>,
+  member: Member,
+) {
+  claim if Schema.map_with_defaults(keys, Schema.ignored(), defaults) returns schema {
+    not holds_default(schema, member) and not schema.leaves_out(member.name)
+  }
+}
+
 // The harm would be a difference that's ignored though I never asked for that. So an argument that
 // I leave out hides nothing.
 pub fn a_spelling_is_exact_by_default() -> Spelling {
@@ -133,4 +157,11 @@ pub fn a_record_is_exact_by_default() -> Schema {
     and every a: Value, b: Value { means_same(result, a, b) == means_same(Schema.exact(), a, b) }
 
   Schema.record([])
+}
+
+pub fn a_record_has_no_defaults_by_default() -> Schema {
+  claim succeeds
+    and every a: Value, b: Value { means_same(result, a, b) == means_same(Schema.exact(), a, b) }
+
+  Schema.record_with_defaults([])
 }

@@ -1,11 +1,15 @@
 // Defaults are the values that mean the same as leaving a member out.
 
+part proofs/defaults
+
 import json
 import ./canonical
 import ./form
 import ./meaning { means_same }
 import ./normal { Conflict }
 import ./schema as schemas { Schema }
+import ./size
+import ./syntax
 import ./value { Value }
 
 // What an object declares of a member. The defaults are kept in their standard forms.
@@ -34,8 +38,19 @@ pub fn MemberRule.without_defaults(take schema: Schema) -> MemberRule {
 // `sources` has the JSON text of each default. `field` is only for the failure.
 pub fn MemberRule.new(take schema: Schema, sources: [Text], field: Str? = none) -> MemberRule
     fails BadDefault {
+  claim succeeds == all_get_keys(old schema, sources)
+  claim if fails bad {
+    sources.has(bad.source) and not gets_key(old schema, bad.source)
+  }
+
+  claim if succeeds { result.declares(old schema, sources) }
+
   var defaults = List<Value>()
-  for source in sources {
+  for done, source in sources {
+    invariant defaults.size == done and every at in 0..done {
+      gets_key(schema, sources[at]) and is_standard_form_of(schema, sources[at], defaults[at])
+    }
+
     defaults.push(canonical.standard_form(schema, source) catch problem {
       reason = match problem {
         json.Error(error) => "{error}"
@@ -46,6 +61,7 @@ pub fn MemberRule.new(take schema: Schema, sources: [Text], field: Str? = none) 
     })
   }
 
+  proof standard_forms_match_alike(schema, sources, defaults)
   MemberRule { schema, defaults }
 }
 
@@ -62,4 +78,33 @@ pub fn MemberRule.is_default(self, standard: Value) -> Bool {
   }
 
   @defaults.has(standard)
+}
+
+// True if `source` would get a key as a document, under the usual limits.
+pub spec fn gets_key(schema: Schema, source: [u8]) -> Bool {
+  source.size <= 4 << 20 and syntax.is_well_formed(source) and any written: Value {
+    syntax.stands_for(source, written)
+      and written.is_within(100)
+      and size.rewritten(schema, written) <= 4 << 20
+      and not meaning.has_conflict(schema, written)
+  }
+}
+
+pub spec fn all_get_keys(schema: Schema, sources: [Text]) -> Bool {
+  every source in sources { gets_key(schema, source) }
+}
+
+// True if `value` means the same as what the JSON text `source` stands for.
+pub spec fn matches(schema: Schema, value: Value, source: [u8]) -> Bool {
+  any written: Value {
+    syntax.stands_for(source, written) and means_same(schema, value, written)
+  }
+}
+
+// True if the rule has this schema, and its defaults are just the values that match `sources`.
+pub spec fn MemberRule.declares(self, schema: Schema, sources: [Text]) -> Bool {
+  identical(@schema, schema) and every value: Value {
+    (any default in @defaults { means_same(schema, value, default) })
+      == any source in sources { matches(schema, value, source) }
+  }
 }

@@ -4,7 +4,7 @@
 // where a set was declared, is compared exactly.
 
 import json
-import ./defaults { BadDefault, MemberRule }
+import ./defaults { BadDefault, MemberRule, all_get_keys }
 import ./spelling { Spelling, Word }
 
 pub type Schema { rule: Rule }
@@ -140,9 +140,41 @@ pub fn Schema.record_with_defaults(
   take names: Spelling = Spelling.exact(),
   defaults: [Text] = [],
 ) -> Schema fails BadDefault | RepeatedField {
+  spec is_repeated = any j in 0..fields.size {
+    any i in 0..j { (old names).is_same_word(fields[i].0, fields[j].0) }
+  }
+
+  spec are_usable = all_get_keys(old others, defaults)
+    and every field in fields { all_get_keys(field.1, field.2 + defaults) }
+
+  claim succeeds == (are_usable and not is_repeated)
+  claim if fails BadDefault(_) { not are_usable }
+  claim if fails RepeatedField(_) { is_repeated }
+  claim if succeeds { result.declares_object(old names) and result.is_record() }
+  claim if succeeds {
+    every field in fields {
+      result.rule_of(field.0).declares(field.1, field.2 + defaults)
+    }
+  }
+
+  claim if succeeds {
+    every name: Text {
+      result.rule_of(name).declares(old others, defaults)
+        or any field in fields { (old names).is_same_word(field.0, name) }
+    }
+  }
+
   undeclared = MemberRule(others, defaults)
   var rules = List<(Str, MemberRule)>()
-  for (name, schema, own) in fields { rules.push((name, MemberRule(schema, own + defaults, name))) }
+  for done, (name, schema, own) in fields {
+    invariant rules.size == done and every i in 0..done {
+      rules[i].0 == fields[i].0
+        and all_get_keys(fields[i].1, fields[i].2 + defaults)
+        and rules[i].1.declares(fields[i].1, fields[i].2 + defaults)
+    }
+
+    rules.push((name, MemberRule(schema, own + defaults, name)))
+  }
 
   record_of(rules, undeclared, names)
 }
@@ -185,6 +217,18 @@ pub fn Schema.map_with_defaults(
   take values: Schema,
   defaults: [Text],
 ) -> Schema fails BadDefault {
+  claim succeeds
+    == if (old values).is_ignored() {
+      defaults.is_empty()
+    } else {
+      all_get_keys(old values, defaults)
+    }
+
+  claim if succeeds { result.declares_object(old keys) and not result.is_record() }
+  claim if succeeds {
+    every name: Text { result.rule_of(name).declares(old values, defaults) }
+  }
+
   if values.is_ignored() and defaults.first() is some(source) {
     fail BadDefault {
       source,
