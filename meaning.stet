@@ -1,7 +1,7 @@
 // What a schema's declarations mean. These definitions never run. They're what the normalizer is
 // proved against, so they compare values directly, without rewriting or sorting them.
 
-part proofs/equivalence
+part proofs/equivalence, proofs/taking_out
 
 import ./amount
 import ./pointer
@@ -142,4 +142,31 @@ pub spec fn are_clashing(schema: Schema, members: [Member], first: [u8], second:
       a.name == first and b.name == second and not agree(schema, a, b)
     }
   }
+}
+
+// True if `b` is `a` with any number of the members that hold a default taken out, at any depth.
+pub spec fn lacks_only_defaults(schema: Schema, a: Value, b: Value) -> Bool {
+  decreases (a.weight(), 0)
+
+  if a is :list(xs) and b is :list(ys) {
+    return xs.size == ys.size
+      and every at in 0..xs.size { lacks_only_defaults(schema.items(), xs[at], ys[at]) }
+  }
+
+  if a is :object(xs) and b is :object(ys) {
+    return (every x in xs {
+      holds_default(schema, x) or any y in ys { is_kept_as(schema, x, y) }
+    })
+      and every y in ys {
+        any x in xs { is_kept_as(schema, x, y) }
+      }
+  }
+
+  a == b
+}
+
+spec fn is_kept_as(schema: Schema, x: Member, y: Member) -> Bool {
+  decreases (x.value.weight(), 1)
+
+  x.name == y.name and lacks_only_defaults(schema.of_member(x.name), x.value, y.value)
 }

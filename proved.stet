@@ -4,12 +4,13 @@ import json
 import ./canonical { Depth, Schema, SizeLimit }
 import ./declared
 import ./form
-import ./meaning { means_same }
+import ./meaning { holds_default, means_same }
 import ./normal
 import ./reading
+import ./schema as schemas
 import ./size
 import ./syntax
-import ./value as values { Value }
+import ./value as values { Member, Value }
 
 // Two documents get the same key exactly when the declared equivalences make them equal. Each has
 // its own limit on size, since a limit must never change a key.
@@ -136,4 +137,86 @@ pub proof fn plain_differences_always_matter(schema: Schema, a: Value, b: Value)
   if a is :list(xs) and b is :list(ys) and (xs + ys).first() is some(item) {
     meaning.reflexive(schema.items(), item)
   }
+}
+
+// Taking members that hold a default out of an accepted document, at any depth, never changes its
+// key and never makes a conflict.
+pub fn taking_out_defaults_keeps_the_key(
+  schema: Schema,
+  whole: [u8],
+  smaller: [u8],
+  depth: Depth,
+  limit: SizeLimit,
+) -> ProofOnly<Bool> {
+  claim if succeeds { result }
+
+  x = reading.parse(whole, depth)
+  y = reading.parse(smaller, depth)
+  spec is_taken_out = meaning.lacks_only_defaults(schema, x, y)
+  first = canonical.normalize(schema, whole, depth, limit)
+  proof if is_taken_out {
+    meaning.taking_out_keeps_meaning(schema, x, y)
+    meaning.taking_out_makes_no_conflict(schema, x, y)
+  }
+
+  second = canonical.normalize(schema, smaller, depth, limit) catch canonical.Conflict(_) {
+    return proof_only(not is_taken_out)
+  }
+
+  _ = keys_match_by_meaning(schema, whole, smaller, depth, limit, limit)
+  proof_only(not is_taken_out or first.key == second.key)
+}
+
+// The harm would be an order that loses a quantity, or gains one that nobody wrote. So an object's
+// standard form has a member exactly when it isn't ignored and holds no default,
+// and it has nothing else.
+pub fn only_defaults_are_left_out(schema: Schema, members: List<Member>, limit: Size) -> Value {
+  proved require not schema.is_ignored()
+  claim if succeeds {
+    result is :object(kept)
+      and (every member in members {
+        (any other in kept { is_same_member(schema, member, other) })
+          == not (schema.leaves_out(member.name) or holds_default(schema, member))
+      })
+      and every other in kept {
+        any member in members { is_same_member(schema, other, member) }
+      }
+  }
+
+  standard = normal.normalize(schema, :object(members), limit)
+  proof if standard is :object(kept) {
+    prove every member in members {
+      every other in kept {
+        if is_same_member(schema, member, other) {
+          not schema.leaves_out(member.name) and not holds_default(schema, member)
+        }
+      }
+    } by {
+      schemas.same_word_same_field(schema, member.name, other.name)
+      meaning.same_members_hold_alike(schema, member, other)
+    }
+  }
+
+  standard
+}
+
+spec fn is_same_member(schema: Schema, a: Member, b: Member) -> Bool {
+  schema.is_same_name(a.name, b.name) and means_same(schema.of_member(a.name), a.value, b.value)
+}
+
+// The harm would be a null that's dropped in silence, where it contradicts a value of the same
+// name.
+pub proof fn a_default_never_hides_a_conflict(
+  schema: Schema,
+  members: List<Member>,
+  a: Member,
+  b: Member,
+) {
+  require not schema.is_ignored(), members.has(a), members.has(b)
+  require schema.is_same_name(a.name, b.name),
+    holds_default(schema, a),
+    not holds_default(schema, b)
+  claim meaning.has_conflict(schema, :object(members))
+
+  if is_same_member(schema, a, b) { meaning.same_members_hold_alike(schema, a, b) }
 }

@@ -124,3 +124,16 @@ pub proof fn same_members_hold_alike(schema: Schema, a: Member, b: Member) {
   default_is_passed_on(schema, a, b)
   default_is_passed_on(schema, b, a)
 }
+
+pub proof fn same_items_occur_alike(schema: Schema, value: Value, xs: [Value], ys: [Value]) {
+  decreases xs.size
+  require xs.size == ys.size, every at in 0..xs.size { means_same(schema, xs[at], ys[at]) }
+  claim occurrences(schema, value, xs) == occurrences(schema, value, ys)
+
+  if xs.is_empty() { return }
+  last = xs.size - 1
+  symmetric(schema, xs[last], ys[last])
+  transitive(schema, value, xs[last], ys[last])
+  transitive(schema, value, ys[last], xs[last])
+  same_items_occur_alike(schema, value, xs[..last], ys[..last])
+}

@@ -55,21 +55,9 @@ proof fn list_keeps_meaning(
     prove every z in items + arranged {
       meaning.occurrences(inner, z, items) == meaning.occurrences(inner, z, arranged)
     } by {
-      occurrences_are_kept(inner, z, items, normalized)
+      meaning.same_items_occur_alike(inner, z, items, normalized)
     }
   }
-}
-
-proof fn occurrences_are_kept(schema: Schema, value: Value, items: [Value], normalized: [Value]) {
-  decreases items.size
-  require are_standard_items(schema, items, normalized)
-  claim meaning.occurrences(schema, value, items) == meaning.occurrences(schema, value, normalized)
-
-  if items.is_empty() { return }
-  last = items.size - 1
-  meaning.symmetric(schema, items[last], normalized[last])
-  meaning.transitive(schema, value, items[last], normalized[last])
-  occurrences_are_kept(schema, value, items[..last], normalized[..last])
 }
 
 spec fn became(schema: Schema, member: Member, standard: Member) -> Bool {
