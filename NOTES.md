@@ -25,8 +25,7 @@ None.
 - `Schema.number()` lays a number out as JavaScript does, so 1000000000000000000000 becomes 1e+21 and 0.0000001 becomes 1e-7.
 - A number never equals a string, so 1.5 and "1.5" differ under any schema that doesn't ignore them. In strings only trailing zeros can be ignored, so "-0", "00" and "0" differ.
 - An empty group of aliases is allowed, and has no effect.
-- A member holds a default if its value means the same as one of its defaults, under that member's schema. Defaults apply only to the members of the record or map that declares them.
-- A member that holds a default counts toward the rewritten size and the depth as though it were kept, and a conflict inside it is still reported.
-- A default is refused when the schema is built if it would get no key, under the usual limits and the schema of any member that it applies to, or if it's for a map whose values are ignored.
+- A conflict inside a member is reported even if that member holds a default, and the member counts toward the depth.
 - A default for all of a record's members has to get a key under `others` too, even if no document has such a member.
 - If a record has several bad defaults, or one and a repeated field, one of those faults is reported.
+- BadDefault's message shows the first 200 bytes of a longer default, and its size.

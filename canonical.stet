@@ -38,10 +38,10 @@ const usual_size = 4 << 20
 
 // Returns the standard form of the JSON text `source`.
 //
-// It fails with a Conflict if two names in one object mean the same and their values don't. It
-// fails with a json.Error if `source` isn't JSON, has half a surrogate pair or is nested deeper
-// than `max_depth`, or if its size or its rewritten size is over `max_size`. The rewritten size is
-// the size that the key would have if no repeats or defaults were dropped.
+// It fails with a Conflict if two names in one object mean the same and their values don't, unless
+// both hold a default. It fails with a json.Error if `source` isn't JSON, has half a surrogate pair
+// or is nested deeper than `max_depth`, or if its size or its rewritten size is over `max_size`.
+// The rewritten size is the size that the key would have if no repeats or defaults were dropped.
 pub fn normalize(
   schema: Schema,
   source: [u8],

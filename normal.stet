@@ -13,7 +13,7 @@ import ./schema as schemas { ListKind, Schema }
 import ./size
 import ./value as values { Member, Value }
 
-// Two names in one object mean the same, but their values don't.
+// Two names in one object mean the same, but their values don't, and at most one holds a default.
 //
 // `path` is the JSON Pointer (RFC 6901) of that object in the document as it was written, and is
 // empty for the document itself. `first` and `second` are the two names as they were written.

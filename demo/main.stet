@@ -9,6 +9,9 @@ const requests: List<Text> = [
   `{"request_id": 4, "sizes": {"M": 2, "medium": 2.0, "L": 1}}`,
   `{"request_id": 5, "sizes": {"M": 2, "medium": 3}}`,
   `{"request_id": 6, "total": }`,
+  `{"request_id": 7, "total": 5}`,
+  `{"request_id": 8, "total": 5, "qty": 1.0, "colors": [], "note": null}`,
+  `{"request_id": 9, "total": 5, "sizes": {"M": 0.0}}`,
 ]
 
 fn order_schema() -> Schema {
@@ -16,13 +19,19 @@ fn order_schema() -> Schema {
   color = Spelling(ignore_case: true, aliases: [["gray", "grey"]])
   size = Spelling(ignore_case: true, aliases: [["S", "small"], ["M", "medium"], ["L", "large"]])
 
-  Schema.record([
-    ("request_id", Schema.ignored()),
-    ("currency", Schema.text(currency)),
-    ("total", Schema.number()),
-    ("colors", Schema.set(Schema.text(color))),
-    ("sizes", Schema.map(size, Schema.number())),
-  ])
+  // A member that holds a default is the same as one that's missing. Null is a default for them
+  // all.
+  Schema.record_with_defaults(
+    [
+      ("request_id", Schema.ignored(), []),
+      ("currency", Schema.text(currency), []),
+      ("total", Schema.number(), []),
+      ("qty", Schema.number(), ["1"]),
+      ("colors", Schema.set(Schema.text(color)), ["[]"]),
+      ("sizes", Schema.map_with_defaults(size, Schema.number(), ["0"]), [`{}`]),
+    ],
+    defaults: ["null"],
+  )
 }
 
 fn main() {

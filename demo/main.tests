@@ -11,5 +11,8 @@ test "the demo finds the repeat and the conflict" {
     `4 is new: {"sizes":{"L":1,"M":2}}`,
     `5 is refused: the keys "M" and "medium" at "/sizes" mean the same, but hold different values`,
     "6 is refused: must be JSON, but has a syntax error at byte 27",
+    `7 is new: {"total":5}`,
+    "8 repeats 7",
+    "9 repeats 7",
   ]
 }
