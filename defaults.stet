@@ -68,11 +68,15 @@ pub fn MemberRule.new(take schema: Schema, sources: [Text], field: Str? = none) 
 // `standard` is in its standard form, so it means the same as a default only if it's equal to one.
 // Nothing is copied, since a default can be far larger than the limit on a document.
 pub fn MemberRule.is_default(self, standard: Value) -> Bool {
-  proved require form.is_canonical(@schema, standard)
-  claim result == any default in @defaults { means_same(@schema, standard, default) }
+  // As a `proved require`, this condition would make each user's release prove all of normal.stet.
+  claim if form.is_canonical(@schema, standard) {
+    result == any default in @defaults { means_same(@schema, standard, default) }
+  }
 
   prove every default in @defaults {
-    means_same(@schema, standard, default) == (standard == default)
+    if form.is_canonical(@schema, standard) {
+      means_same(@schema, standard, default) == (standard == default)
+    }
   } by {
     form.is_unique(@schema, standard, default)
   }
