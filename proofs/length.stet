@@ -5,6 +5,7 @@ part of value
 pub spec fn Member.json_size(self) -> Int { json.quoted(@name).size + 1 + @value.json_text().size }
 
 pub proof fn size_of_a_list(items: List<Value>) {
+  require items.size <= Size.max_items()
   claim Value.list(items).json_text().size
     == 2 + max(items.size - 1, 0) + items.sum(item => item.json_text().size)
 
@@ -21,6 +22,7 @@ proof fn size_of_items(items: [Value], at: Int) {
 }
 
 pub proof fn size_of_an_object(members: List<Member>) {
+  require members.size <= Size.max_items()
   claim Value.object(members).json_text().size
     == 2 + max(members.size - 1, 0) + members.sum(member => member.json_size())
 

@@ -41,6 +41,7 @@ proof fn list_keeps_meaning(
   normalized: [Value],
   arranged: List<Value>,
 ) {
+  require items.size <= Size.max_items(), arranged.size <= Size.max_items()
   require are_standard_items(schema.items(), items, normalized)
   require has_items_of(schema.list_kind(), normalized, arranged)
   claim every item in arranged { is_canonical(schema.items(), item) }
@@ -101,6 +102,7 @@ proof fn object_keeps_meaning(
   entries: [Renamed],
   merged: List<Member>,
 ) {
+  require members.size <= Size.max_items(), merged.size <= Size.max_items()
   require are_standard_members(schema, members, entries), has_members_of(entries, merged)
   claim means_same(schema, :object(members), :object(merged))
 

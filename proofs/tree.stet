@@ -28,7 +28,7 @@ pub proof fn tree_is_written_alike(value: Value, tree: json.Tree) {
 
 proof fn items_are_written_alike(items: [Value], trees: List<json.Tree>, at: Int) {
   decreases trees.size
-  require 0 <= at, trees.size == items.size - at
+  require 0 <= at, trees.size == items.size - at, trees.size <= Size.max_items()
   require every i in 0..trees.size { trees[i].json_text() == items[at + i].json_text() }
   claim json.Tree.list(trees).json_text()
     == "[" + items_text(items, at)[Int(at > 0 and trees.size > 0)..]
