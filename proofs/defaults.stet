@@ -26,7 +26,6 @@ proof fn standard_form_matches_alike(schema: Schema, source: [u8], standard: Val
   } by {
     meaning.symmetric(schema, written, standard)
     meaning.transitive(schema, value, written, standard)
-    meaning.transitive(schema, value, standard, written)
   }
 }
 

@@ -107,7 +107,6 @@ proof fn default_is_passed_on(schema: Schema, a: Member, b: Member) {
     means_same(schema.of_member(a.name), a.value, b.value)
   claim if holds_default(schema, b) { holds_default(schema, a) }
 
-  schemas.same_word_same_field(schema, a.name, b.name)
   field = schema.of_member(a.name)
   default =
     schema.rule_of(a.name).defaults.first_where(d => means_same(field, b.value, d)) else return
@@ -119,9 +118,7 @@ pub proof fn same_members_hold_alike(schema: Schema, a: Member, b: Member) {
     means_same(schema.of_member(a.name), a.value, b.value)
   claim holds_default(schema, a) == holds_default(schema, b)
 
-  schemas.same_word_same_field(schema, a.name, b.name)
   symmetric(schema.of_member(a.name), a.value, b.value)
-  default_is_passed_on(schema, a, b)
   default_is_passed_on(schema, b, a)
 }
 
@@ -134,6 +131,5 @@ pub proof fn same_items_occur_alike(schema: Schema, value: Value, xs: [Value], y
   last = xs.size - 1
   symmetric(schema, xs[last], ys[last])
   transitive(schema, value, xs[last], ys[last])
-  transitive(schema, value, ys[last], xs[last])
   same_items_occur_alike(schema, value, xs[..last], ys[..last])
 }

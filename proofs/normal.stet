@@ -134,7 +134,6 @@ proof fn standard_members_compare_alike(
 
   if x.member.name != y.member.name { return }
   schemas.same_word_same_field(schema, a.name, x.member.name)
-  schemas.same_word_same_field(schema, b.name, y.member.name)
   meaning.same_members_hold_alike(schema, a, x.member)
   meaning.same_members_hold_alike(schema, b, y.member)
   form.standard_forms_compare_alike(

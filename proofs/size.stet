@@ -38,7 +38,6 @@ pub proof fn standard_form_keeps_its_size(schema: Schema, value: Value) {
       standard_form_keeps_its_size(schema.of_member(member.name), member.value)
     }
 
-    prove members.count(member => not schema.leaves_out(member.name)) == members.size
     values.size_of_an_object(members)
   }
 }

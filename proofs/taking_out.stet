@@ -7,7 +7,6 @@ pub proof fn taking_out_keeps_meaning(schema: Schema, a: Value, b: Value) {
   require lacks_only_defaults(schema, a, b)
   claim means_same(schema, a, b)
 
-  reflexive(schema, a)
   if a is :list(xs) and b is :list(ys) {
     item = schema.items()
     prove every at in 0..xs.size {
@@ -32,7 +31,6 @@ pub proof fn taking_out_keeps_meaning(schema: Schema, a: Value, b: Value) {
       }
     } by {
       taking_out_keeps_meaning(schema.of_member(x.name), x.value, y.value)
-      symmetric(schema.of_member(x.name), x.value, y.value)
     }
   }
 }
@@ -77,7 +75,6 @@ proof fn kept_members_still_agree(schema: Schema, x: Member, y: Member, p: Membe
   field = schema.of_member(x.name)
   schemas.same_word_same_field(schema, x.name, y.name)
   taking_out_keeps_meaning(field, x.value, p.value)
-  taking_out_keeps_meaning(field, y.value, q.value)
   same_members_hold_alike(schema, x, p)
   same_members_hold_alike(schema, y, q)
   symmetric(field, x.value, p.value)
