@@ -1,7 +1,7 @@
 # Notes
 
 ## Open questions about the spec
-None.
+- The list that's put around a lone value makes the key a level deeper than the document. Where that takes the key past `max_depth`, the ticket on lone values would give a key that rule 4 couldn't take back. Rule 4 wins, so such a document is refused as too deep, as it would be with the list written out. Is that what you want?
 
 ## Rules that must always hold
 1. Two documents that differ only in ways that my schema says don't matter get the same key.
@@ -13,6 +13,8 @@ None.
 7. The limit on size only refuses. A document within it gets the key or the conflict that it would get with no limit, and is never cut off to fit.
 8. Taking a member that holds a default out of an accepted document never changes its key. No other member is lost, unless it's ignored or a repeat, and nothing is ever filled in.
 9. Nothing is a default unless I declare it. Declaring none costs no noticeable time, and my program needn't handle a failure that only a default can cause.
+10. Where a list, a bag or a set accepts a lone value, a string, a number, true, false or an object never gets a different key from a list of just that value. null isn't a lone value, and a list is never put inside another.
+11. Only a list that I turn the option on for accepts a lone value. A schema that has none gives the same answers as if the option didn't exist, in no noticeable extra time, and my program needn't mention it.
 
 ## Other rules
 - A name that's repeated letter for letter in the JSON text is treated like any two keys that mean the same: it's merged, or it's a conflict.
@@ -29,3 +31,5 @@ None.
 - A default for all of a record's members has to get a key under `others` too, even if no document has such a member.
 - If a record has several bad defaults, or one and a repeated field, one of those faults is reported.
 - BadDefault's message shows the first 200 bytes of a longer default, and its size.
+- The list that's put around a lone value counts toward the rewritten size even if it's then dropped, but toward the depth only if it's in the key.
+- A document whose key would be too deep, and that also has a conflict, is reported as a conflict.
