@@ -82,6 +82,12 @@ fn normalize_value(schema: Schema, value: Value, edit budget: Budget) -> Value
     return :null
   }
 
+  // A clash passes through as it is, since the document has no index here for its path.
+  if schema.accepts_lone_value() and value is not :null | :list(_) {
+    budget.spend_on_punctuation(1)
+    return :list([normalize_value(schema.items(), value, edit budget)])
+  }
+
   match value {
     :null => {
       budget.spend("null".size)

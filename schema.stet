@@ -14,7 +14,7 @@ type Rule =
   | ignored
   | number
   | text(Spelling)
-  | list(ListKind, Schema)
+  | list(kind: ListKind, items: Schema, accepts_lone_value: Bool)
   | object(Box<ObjectRule>)
 
 pub type ListKind = sequence | bag | set
@@ -81,24 +81,27 @@ pub fn Schema.text(take spelling: Spelling) -> Schema {
 }
 
 // A list whose order and repeats matter.
-pub fn Schema.list(take items: Schema) -> Schema {
+//
+// With `accept_lone_value`, a string, a number, true, false or an object means the same as a list
+// of just that value, and is written as one. null stays null. Lists further in aren't affected.
+pub fn Schema.list(take items: Schema, accept_lone_value: Bool = false) -> Schema {
   claim result.declares_list(:sequence, old items)
 
-  Schema { rule: :list(:sequence, items) }
+  Schema { rule: :list(:sequence, items, accept_lone_value) }
 }
 
-// A list whose order doesn't matter, but whose repeats do.
-pub fn Schema.bag(take items: Schema) -> Schema {
+// A list whose order doesn't matter, but whose repeats do. `accept_lone_value` is as for `list`.
+pub fn Schema.bag(take items: Schema, accept_lone_value: Bool = false) -> Schema {
   claim result.declares_list(:bag, old items)
 
-  Schema { rule: :list(:bag, items) }
+  Schema { rule: :list(:bag, items, accept_lone_value) }
 }
 
-// A list whose order and repeats don't matter.
-pub fn Schema.set(take items: Schema) -> Schema {
+// A list whose order and repeats don't matter. `accept_lone_value` is as for `list`.
+pub fn Schema.set(take items: Schema, accept_lone_value: Bool = false) -> Schema {
   claim result.declares_list(:set, old items)
 
-  Schema { rule: :list(:set, items) }
+  Schema { rule: :list(:set, items, accept_lone_value) }
 }
 
 // An object with a schema for each of `fields`. Any other member follows `others`. A member
@@ -275,12 +278,14 @@ internal fn Schema.standard_text(self, text: Str) -> Word {
 }
 
 internal fn Schema.list_kind(self) -> ListKind {
-  if @rule is :list(kind, _) { kind } else { :sequence }
+  if @rule is :list(kind, _, _) { kind } else { :sequence }
 }
 
 internal fn Schema.items(self) -> read Schema {
-  if @rule is :list(_, items) { items } else { exact_schema }
+  if @rule is :list(_, items, _) { items } else { exact_schema }
 }
+
+internal fn Schema.accepts_lone_value(self) -> Bool { @rule is :list(_, _, true) }
 
 internal fn Schema.is_record(self) -> Bool { @rule is :object(object) and object.kind is :record }
 
@@ -347,7 +352,7 @@ internal spec fn Schema.weight(self) -> Int {
 
   match @rule {
     :exact | :ignored | :number | :text(_) => 0
-    :list(_, items) => items.weight()
+    :list(_, items, _) => items.weight()
     :object(object) => object.weight.objects
   }
 }

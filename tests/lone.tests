@@ -1,0 +1,113 @@
+// Lets lists accept a lone value as a user would, and checks the keys and failures that follow.
+
+import canonical { Conflict, Schema, Spelling }
+import json
+
+const any_case = Spelling(ignore_case: true)
+const tags = Schema.set(Schema.text(any_case), accept_lone_value: true)
+
+fn key(schema: Schema, source: Str) -> Text { canonical.normalize(schema, source).key }
+
+fn lone_or_list(items: Schema) -> Schema { Schema.list(items, accept_lone_value: true) }
+
+test "a lone value gets the key of a list of just that value" {
+  expect key(tags, each(`"Red"`, `["red"]`, `["RED","red"]`)) == `["red"]`
+  expect key(tags, `""`) == `[""]`
+  expect key(tags, "1.0") == "[1.0]"
+  expect key(tags, "false") == "[false]"
+}
+
+test "the canonical document has the list" {
+  expect canonical.normalize(tags, `"Red"`).document == :list([:text("red")])
+}
+
+test "null isn't a lone value, and a list is never put inside another" {
+  source = each("null", "[null]", "[]", `[["Red"]]`)
+  expect key(tags, source) == source
+}
+
+test "a bag that accepts a lone value still keeps its repeats" {
+  numbers = Schema.bag(Schema.number(), accept_lone_value: true)
+  expect key(numbers, each("1.0", "[1]")) == "[1]"
+  expect key(numbers, "[1,1.0]") == "[1,1]"
+}
+
+test "the option is off unless it's turned on" {
+  number = Schema.number()
+  expect key(each(Schema.list(number), Schema.bag(number), Schema.set(number)), "1.0") == "1.0"
+}
+
+test "a program that passes one of the three as a function still builds" {
+  schemas = [Schema.number()].map(Schema.list).map(Schema.bag).map(Schema.set)
+  expect key(schemas[0], "[[[1.0], 1.0], 1.0]") == "[1.0,[1.0,[1]]]"
+}
+
+const order = Schema.record([
+  ("lines", lone_or_list(Schema.record([("qty", Schema.number())], names: any_case))),
+])
+
+test "a lone object follows the items' schema" {
+  expect key(order, `{"lines":{"QTY":2.0}}`) == `{"lines":[{"qty":2}]}`
+  expect key(order, `{"lines":{}}`) == `{"lines":[{}]}`
+  expect key(order, `{}`) == `{}`
+}
+
+test "a conflict inside a lone value has its path as it was written" {
+  expect key(order, `{"lines":{"qty":1,"QTY":2}}`) fails Conflict {
+    path: "/lines",
+    first: "qty",
+    second: "QTY",
+  }
+
+  expect key(order, `{"lines":[{"qty":1,"QTY":2}]}`) fails Conflict { path: "/lines/0", .. }
+  expect key(lone_or_list(order), `{"lines":{"x":[{"a":1,"a":2}]}}`) fails Conflict {
+    path: "/lines/x/0",
+    ..,
+  }
+}
+
+test "the option belongs to one list" {
+  both = lone_or_list(lone_or_list(Schema.number()))
+  expect key(both, each("1", "[1]", "[[1]]")) == "[[1]]"
+  expect key(both, "[1,2]") == "[[1],[2]]"
+
+  outer = lone_or_list(Schema.list(Schema.number()))
+  expect key(outer, each("1", "[1]")) == "[1]"
+  expect key(outer, "[[1]]") == "[[1]]"
+
+  inner = Schema.list(lone_or_list(Schema.number()))
+  expect key(inner, "1") == "1"
+  expect key(inner, "[1]") == "[[1]]"
+}
+
+test "a lone value that's ignored becomes a list of one null" {
+  schema = lone_or_list(Schema.ignored())
+  expect key(schema, each("1", `{"a":1,"a":2}`, "[null]")) == "[null]"
+  expect key(schema, "null") == "null"
+}
+
+test "a lone value repeats its list in a set" {
+  expect key(Schema.set(tags), `["a",["A"],["b","a"]]`) == `[["a","b"],["a"]]`
+}
+
+test "a lone value agrees with its list under a name that means the same" {
+  schema = Schema.map(any_case, tags)
+  expect key(schema, `{"a":"x","A":["X"]}`) == `{"a":["x"]}`
+  expect key(schema, `{"a":"x","A":["x","y"]}`) fails Conflict { path: "", first: "a", second: "A" }
+}
+
+test "a lone value and its list hold the same default" {
+  schema = Schema.record_with_defaults([("tags", tags, [each(`"none"`, `["none"]`), "null"])])
+  expect key(schema, each(`{"tags":["NONE"]}`, `{"tags":"None"}`, `{"tags":null}`)) == `{}`
+  expect key(schema, `{"tags":[null]}`) == `{"tags":[null]}`
+  expect key(schema, `{"tags":"x"}`) == `{"tags":["x"]}`
+}
+
+test "the brackets count toward the rewritten size, even if they're dropped" {
+  expect canonical.normalize(tags, `"red"`, max_size: 7).key == `["red"]`
+  expect canonical.normalize(tags, `"red"`, max_size: 6) fails json.Error { cause: :too_large, .. }
+
+  sets = Schema.set(tags)
+  expect canonical.normalize(sets, "[1,1]", max_size: 9).key == "[[1]]"
+  expect canonical.normalize(sets, "[1,1]", max_size: 8) fails json.Error { cause: :too_large, .. }
+}
