@@ -40,8 +40,9 @@ const usual_size = 4 << 20
 //
 // It fails with a Conflict if two names in one object mean the same and their values don't, unless
 // both hold a default. It fails with a json.Error if `source` isn't JSON, has half a surrogate pair
-// or is nested deeper than `max_depth`, or if its size or its rewritten size is over `max_size`.
-// The rewritten size is the size that the key would have if no repeats or defaults were dropped.
+// or is nested deeper than `max_depth`, if its key would be deeper than that, or if its size or its
+// rewritten size is over `max_size`. The rewritten size is the size that the key would have if no
+// repeats or defaults were dropped.
 pub fn normalize(
   schema: Schema,
   source: [u8],
@@ -111,9 +112,25 @@ internal fn standard_form(
     fail too_large("its text is over the limit of {max_size} bytes")
   }
 
-  normal.normalize(schema, reading.parse(source, max_depth), max_size) catch OverBudget(_) {
+  standard = normal.normalize(
+    schema,
+    reading.parse(source, max_depth),
+    max_size,
+  ) catch OverBudget(_) {
     fail too_large("its rewritten size is over the limit of {max_size} bytes")
   }
+
+  // The list around a lone value adds a level, and a key that's too deep couldn't be normalized
+  // again.
+  if standard.is_deeper_than(max_depth) {
+    fail json.Error {
+      path: "",
+      reason: "is nested too deeply: its key would be over the limit of {max_depth} levels",
+      cause: :too_deep,
+    }
+  }
+
+  standard
 }
 
 fn too_large(why: LogLine) -> json.Error {

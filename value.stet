@@ -26,6 +26,17 @@ pub spec fn Value.is_within(self, levels: Int) -> Bool {
   }
 }
 
+pub fn Value.is_deeper_than(self, levels: Size) -> Bool {
+  claim result == not @is_within(levels)
+
+  match self {
+    :null | :bool(_) | :number(_) | :text(_) => false
+    :list(items) => levels == 0 or items.any(item => item.is_deeper_than(levels - 1))
+    :object(members) =>
+      levels == 0 or members.any(member => member.value.is_deeper_than(levels - 1))
+  }
+}
+
 // How many lists and objects the value has, which is what the proofs' recursions count down.
 pub spec fn Value.weight(self) -> Int {
   claim result >= 0

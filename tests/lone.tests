@@ -1,6 +1,6 @@
 // Lets lists accept a lone value as a user would, and checks the keys and failures that follow.
 
-import canonical { Conflict, Schema, Spelling }
+import canonical { BadDefault, Conflict, Schema, Spelling }
 import json
 
 const any_case = Spelling(ignore_case: true)
@@ -110,4 +110,48 @@ test "the brackets count toward the rewritten size, even if they're dropped" {
   sets = Schema.set(tags)
   expect canonical.normalize(sets, "[1,1]", max_size: 9).key == "[[1]]"
   expect canonical.normalize(sets, "[1,1]", max_size: 8) fails json.Error { cause: :too_large, .. }
+}
+
+fn key_within(max_depth: canonical.Depth, schema: Schema, source: Str) -> Text {
+  canonical.normalize(schema, source, max_depth).key catch json.Error(error) {
+    expect error.cause is :too_deep
+    "{error}"
+  }
+}
+
+fn key_is_over(levels: Int) -> Text {
+  "is nested too deeply: its key would be over the limit of {levels} levels"
+}
+
+// An object that's `levels` deep.
+fn nested(levels: Size) -> Text { `{"a":`.repeat(levels) + "1" + "}".repeat(levels) }
+
+test "a document is refused if its key would be too deep to give back" {
+  expect key_within(0, tags, `"red"`) == key_is_over(0)
+  expect key_within(0, tags, "null") == "null"
+  expect key_within(1, tags, `"red"`) == `["red"]`
+  expect key_within(2, lone_or_list(order), `{"lines":1}`) == key_is_over(2)
+  expect key_within(3, lone_or_list(order), `{"lines":1}`) == `[{"lines":[1]}]`
+
+  expect key(tags, key(tags, nested(99))) == "[{nested(99)}]"
+  expect key(tags, nested(100)) fails json.Error { cause: :too_deep, .. }
+}
+
+test "a list that isn't in the key adds no depth" {
+  defaulted = Schema.map_with_defaults(any_case, tags, [`"none"`])
+  expect key_within(1, defaulted, `{"a":"None"}`) == `{}`
+  expect key_within(1, defaulted, `{"a":"x"}`) == key_is_over(1)
+  expect key_within(1, lone_or_list(Schema.ignored()), `{"a":1}`) == "[null]"
+}
+
+test "a conflict is reported before a key that would be too deep" {
+  expect key_within(1, tags, `{"a":1,"a":2}`) fails Conflict { path: "", .. }
+}
+
+test "a default is refused if its own key would be too deep" {
+  expect Schema.map_with_defaults(any_case, tags, [nested(99)]) succeeds
+  expect Schema.map_with_defaults(any_case, tags, [nested(100)]) fails BadDefault {
+    reason: "is nested too deeply: its key would be over the limit of 100 levels",
+    ..,
+  }
 }
