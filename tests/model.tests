@@ -23,6 +23,7 @@ type Declared =
   | list(Declared)
   | bag(Declared)
   | set(Declared)
+  | or_lone(Declared)  // This holds a list, a bag or a set, which then accepts a lone value.
   | map(keys: Words, values: Declared, defaults: List<Doc>)
   | record(names: Words, fields: List<Field>, others: Declared, defaults: List<Doc>)
 
@@ -140,12 +141,25 @@ fn all_get_keys(declared: Declared, docs: [Doc]) -> Bool {
 }
 
 fn of_item(declared: Declared) -> Declared {
-  if declared is :list(items) | :bag(items) | :set(items) { items } else { :exact }
+  match declared {
+    :list(items) | :bag(items) | :set(items) => items
+    :or_lone(list) => of_item(list)
+    else => :exact
+  }
+}
+
+fn is_lone(declared: Declared, doc: Doc) -> Bool {
+  declared is :or_lone(_) and doc is :text(_) | :number(_) | :bool(_) | :object(_)
+}
+
+fn as_list(declared: Declared, doc: Doc) -> Doc {
+  if is_lone(declared, doc) { :list([doc]) } else { doc }
 }
 
 fn is_same(declared: Declared, a: Doc, b: Doc) -> Bool {
   match (declared, a, b) {
     (:ignored, _, _) => true
+    (:or_lone(list), _, _) => is_same(list, as_list(declared, a), as_list(declared, b))
     (:number, :number(x), :number(y)) => value_of(x) == value_of(y)
     (:text(rules), :text(x), :text(y)) => is_same_word(rules, x, y)
     (:set(item), :list(xs), :list(ys)) =>
@@ -198,6 +212,7 @@ fn path_step(name: Str) -> Text {
 fn conflicts(declared: Declared, doc: Doc, path: Str) -> List<Conflict> {
   var found = List<Conflict>()
   if declared is :ignored { return found }
+  if is_lone(declared, doc) { return conflicts(of_item(declared), doc, path) }
   if doc is :list(items) {
     for at, item in items { found += conflicts(of_item(declared), item, "{path}/{at}") }
   }
@@ -233,6 +248,7 @@ fn rewritten_word(rules: Words, word: Str) -> Text {
 fn rewritten(declared: Declared, doc: Doc) -> Text {
   match (declared, doc) {
     (:ignored, _) => "null"
+    (:or_lone(list), _) => rewritten(list, as_list(declared, doc))
     (:number, :number(digits)) => json.normalize(digits)
     (:text(rules), :text(word)) => rewritten_word(rules, word)
     (_, :list(items)) => "[{items.map(item => rewritten(of_item(declared), item)).join(",")}]"
@@ -263,6 +279,10 @@ fn Declared.schema(self) -> Schema {
     :list(items) => Schema.list(items.schema())
     :bag(items) => Schema.bag(items.schema())
     :set(items) => Schema.set(items.schema())
+    :or_lone(:list(items)) => Schema.list(items.schema(), accept_lone_value: true)
+    :or_lone(:bag(items)) => Schema.bag(items.schema(), accept_lone_value: true)
+    :or_lone(:set(items)) => Schema.set(items.schema(), accept_lone_value: true)
+    :or_lone(_) => panic("only a list, a bag or a set accepts a lone value")
     :map(keys, values, []) => Schema.map(keys.spelling(), values.schema())
     :map(keys, values, defaults) =>
       Schema.map_with_defaults(keys.spelling(), values.schema(), texts_of(defaults))
@@ -368,6 +388,7 @@ fn with_any_defaults(edit rng: Rng, declared: Declared) -> Declared {
     :list(items) => :list(with_defaults(edit rng, items))
     :bag(items) => :bag(with_defaults(edit rng, items))
     :set(items) => :set(with_defaults(edit rng, items))
+    :or_lone(list) => :or_lone(with_defaults(edit rng, list))
     :map(keys, plain, _) => {
       values = with_defaults(edit rng, plain)
       :map(keys, values, draw_defaults(edit rng, values))
@@ -410,6 +431,40 @@ fn draw_schema_with_defaults(edit rng: Rng) -> Declared {
   with_defaults(edit rng, holder)
 }
 
+// Lets most of the lists, bags and sets in `declared` accept a lone value. It has no defaults yet.
+fn with_lone_values(edit rng: Rng, declared: Declared) -> Declared {
+  inner: Declared = match declared {
+    :exact | :ignored | :number | :text(_) | :or_lone(_) => declared
+    :list(items) => :list(with_lone_values(edit rng, items))
+    :bag(items) => :bag(with_lone_values(edit rng, items))
+    :set(items) => :set(with_lone_values(edit rng, items))
+    :map(keys, values, _) => :map(keys, with_lone_values(edit rng, values), [])
+    :record(names, plain_fields, others, _) => {
+      fields = plain_fields.map(field => Field {
+        name: field.name,
+        declared: with_lone_values(edit rng, field.declared),
+      })
+
+      :record(names, fields, with_lone_values(edit rng, others), [])
+    }
+  }
+
+  if inner is :list(_) | :bag(_) | :set(_) and rng.below(4) > 0 { :or_lone(inner) } else { inner }
+}
+
+fn draw_schema_with_lone_values(edit rng: Rng) -> Declared {
+  // Few of the schemas that are drawn have a list right under an object, where it can be a default.
+  list = Declared.set(draw_schema(edit rng, 2))
+  plain: Declared = match rng.below(3) {
+    0 => list
+    1 => :map(draw_words(edit rng), list, [])
+    else => draw_schema(edit rng, 3)
+  }
+
+  declared = with_lone_values(edit rng, plain)
+  if rng.below(2) == 0 { with_defaults(edit rng, declared) } else { declared }
+}
+
 fn draw_doc(edit rng: Rng, declared: Declared) -> Doc {
   shape = if rng.below(8) == 0 or declared is :exact | :ignored {
     draw_schema(edit rng, rng.below(2))
@@ -424,6 +479,7 @@ fn draw_doc(edit rng: Rng, declared: Declared) -> Doc {
     :text(_) => :text(pick(edit rng, words))
     :list(_) | :bag(_) | :set(_) =>
       :list(List.filled_by(rng.below(4), _ => draw_doc(edit rng, of_item(declared))))
+    :or_lone(list) => draw_doc(edit rng, if rng.below(3) == 0 { list } else { of_item(list) })
     :map(_, _, _) | :record(_, _, _, _) => :object(draw_members(edit rng, declared))
   }
 }
@@ -479,6 +535,12 @@ fn stir<T: Copy + Owned>(edit rng: Rng, items: [T]) -> List<T> {
 
 fn near_copy(edit rng: Rng, declared: Declared, doc: Doc) -> Doc {
   if declared is :ignored or rng.below(20) == 0 { return draw_doc(edit rng, declared) }
+  if declared is :or_lone(list) {
+    // An item may be taken out of its list even if it's null or a list, which changes the meaning.
+    near = near_copy(edit rng, list, as_list(declared, doc))
+    return if near is :list([item]) and rng.below(2) == 0 { item } else { near }
+  }
+
   match doc {
     :null | :bool(_) => doc
     :number(digits) => {
@@ -504,6 +566,7 @@ fn near_copy(edit rng: Rng, declared: Declared, doc: Doc) -> Doc {
 
 // Lists each document that's `doc` with one member that holds a default taken out, at any depth.
 fn without_one_default(declared: Declared, doc: Doc) -> List<Doc> {
+  if is_lone(declared, doc) { return without_one_default(of_item(declared), doc) }
   var found = List<Doc>()
   if doc is :list(items) {
     for at, item in items {
@@ -691,4 +754,63 @@ test "the drawn defaults are often bad, often held, and often meet under one nam
   }
 
   expect bad >= 200 and held >= 500 and agreeing >= 10 and clashing >= 50
+}
+
+fn depth_of(doc: Doc) -> Int {
+  match doc {
+    :list(items) => 1 + (items.map(item => depth_of(item)).max() else 0)
+    :object(members) => 1 + (members.map(member => depth_of(member.1)).max() else 0)
+    else => 0
+  }
+}
+
+// Tries a document at the least depth that it and its key are within, and at one level less.
+// Returns true if its key is the deeper.
+fn try_the_depth(edit rng: Rng, declared: Declared) -> Bool {
+  doc = near_copy(edit rng, declared, draw_doc(edit rng, declared))
+  if not conflicts(declared, doc, "").is_empty() { return false }
+  schema = declared.schema()
+  unlimited = canonical.normalize(schema, doc.json())
+  least = max(depth_of(doc), depth_of(from_tree(unlimited.document)))
+
+  expect canonical.normalize(schema, doc.json(), least) == unlimited
+  expect canonical.normalize(schema, unlimited.key, least) == unlimited
+  if least > 0 {
+    expect canonical.normalize(schema, doc.json(), least - 1) fails json.Error {
+      cause: :too_deep,
+      ..,
+    }
+  }
+
+  least > depth_of(doc)
+}
+
+test "keys, conflicts and limits agree with the model when lists accept lone values" (seed: u32) {
+  var rng = random.new(seed)
+  for _ in 0..20 {
+    declared = draw_schema_with_lone_values(edit rng)
+    _ = compare_a_pair(edit rng, declared)
+    _ = try_the_limit(edit rng, declared)
+    _ = try_the_depth(edit rng, declared)
+  }
+}
+
+test "the drawn lone values often match a list, conflict, hold a default and deepen the key" {
+  var rng = random.new(1)
+  var matching = 0, clashing = 0, held = 0, deeper = 0
+  for _ in 0..4_000 {
+    declared = draw_schema_with_lone_values(edit rng)
+    doc = near_copy(edit rng, declared, draw_doc(edit rng, declared))
+    other = near_copy(edit rng, declared, doc)
+    matching += Int(is_lone(declared, doc) and other is :list(_) and is_same(declared, doc, other))
+    clashing += Int(is_lone(declared, doc) and not conflicts(declared, doc, "").is_empty())
+    deeper += Int(try_the_depth(edit rng, declared))
+    :object(members) = doc else continue
+    held += members.count(
+      ((name, value)) => is_lone(of_member(declared, name), value)
+        and holds_default(declared, name, value)
+    )
+  }
+
+  expect matching >= 50 and clashing >= 10 and held >= 10 and deeper >= 200
 }
