@@ -47,6 +47,13 @@ fn wide_map_of_defaults() {
   check(result.document is :object(fields) and fields.names.size == width, "a map of defaults")
 }
 
+fn wide_set_of_lone_values() {
+  tags = Schema.set(Schema.text(any_case), accept_lone_value: true)
+  items = List.filled_by(width, at => "\"TAG{at}\",[\"tag{at}\"]")
+  result = canonical.normalize(Schema.set(tags), "[{items.join(",")}]", max_size: largest)
+  check(result.document is :list(sets) and sets.size == width, "a wide set of lone values")
+}
+
 fn long_numbers() {
   zeros = "0".repeat(5_000_000)
   nines = "9".repeat(5_000_000)
@@ -70,8 +77,8 @@ fn deep_documents() {
   }
 }
 
-fn is_too_deep(source: Str) -> Bool {
-  _ = canonical.normalize(Schema.exact(), source, deepest, largest) catch json.Error(error) {
+fn is_too_deep(source: Str, schema: Schema = Schema.exact()) -> Bool {
+  _ = canonical.normalize(schema, source, deepest, largest) catch json.Error(error) {
     return error.cause is :too_deep
   }
 
@@ -82,6 +89,23 @@ fn too_deep_documents() {
   for levels in [deepest + 1, 1_000_000] {
     check(is_too_deep("[".repeat(levels) + "]".repeat(levels)), "too many lists")
     check(is_too_deep(`{"a":`.repeat(levels) + "1" + "}".repeat(levels)), "too many objects")
+  }
+}
+
+// Each of these objects is put in a list, so the key is twice as deep as the document.
+fn deep_lone_values() {
+  var schema = Schema.exact()
+  for _ in 0..deepest {
+    schema = Schema.list(Schema.map(Spelling.exact(), schema), accept_lone_value: true)
+  }
+
+  half = deepest / 2
+  result = canonical.normalize(schema, `{"a":`.repeat(half) + "null" + "}".repeat(half), deepest)
+  check(result.key == `[{"a":`.repeat(half) + "null" + "}]".repeat(half), "deep lone values")
+  check(canonical.normalize(schema, result.key, deepest).key == result.key, "their key")
+  for levels in [half, deepest] {
+    source = `{"a":`.repeat(levels) + "1" + "}".repeat(levels)
+    check(is_too_deep(source, schema), "too many lone values")
   }
 }
 
@@ -134,9 +158,11 @@ fn main() {
   wide_set()
   wide_map()
   wide_map_of_defaults()
+  wide_set_of_lone_values()
   long_numbers()
   deep_documents()
   too_deep_documents()
+  deep_lone_values()
   deep_conflict()
   conflict_under_long_names()
   long_aliases()

@@ -44,6 +44,12 @@ fn shuffled_digits() -> Text {
 
 fn aliased(bytes: Size) -> Schema { Schema.text(Spelling(aliases: [["x".repeat(bytes), "a"]])) }
 
+fn lone_lists(levels: Size) -> Schema {
+  var schema = Schema.exact()
+  for _ in 0..levels { schema = Schema.set(schema, accept_lone_value: true) }
+  schema
+}
+
 fn main() {
   bag = Schema.bag(Schema.exact())
   check(is_accepted(bag, shuffled_digits()), "shuffled digits")
@@ -58,6 +64,13 @@ fn main() {
   zeros = Schema.map_with_defaults(Spelling.exact(), Schema.number(), ["0"])
   check(is_accepted(zeros, "\{{`"":0,`.repeat(limit / 5 - 1)}\"\":0}"), "many defaults")
   check(is_accepted(Schema.bag(zeros), full_list_of(`{"":0}`)), "objects that end up empty")
+
+  // Each of these digits is put in as many lists, which take none of the text's bytes.
+  for levels in [1, 10, deepest - 1] {
+    lone = Schema.bag(lone_lists(levels))
+    check(is_accepted(lone, list_of((limit - 1) / (2 * levels + 2), "1")), "lone values")
+    check(not is_accepted(lone, full_list_of("1")), "too many lone values")
+  }
 
   check(not is_accepted(Schema.list(Schema.number()), full_list_of("1e20")), "numbers that grow")
   check(not is_accepted(Schema.set(aliased(4_000)), list_of(250_000, `"a"`)), "many aliases")
