@@ -65,7 +65,9 @@ pub fn normalize(
       any keyed: value.Value {
         form.is_canonical(schema, keyed)
           and meaning.means_same(schema, document, keyed)
-          and if keyed.json_text().size > json.max_size {
+          and if not keyed.is_within(max_depth) {
+            fails json.Error(error) and error.cause is :too_deep
+          } else if keyed.json_text().size > json.max_size {
             fails json.Error(error) and error.cause is :too_large
           } else {
             succeeds
@@ -112,16 +114,14 @@ internal fn standard_form(
     fail too_large("its text is over the limit of {max_size} bytes")
   }
 
-  standard = normal.normalize(
-    schema,
-    reading.parse(source, max_depth),
-    max_size,
-  ) catch OverBudget(_) {
+  document = reading.parse(source, max_depth)
+  standard = normal.normalize(schema, document, max_size) catch OverBudget(_) {
     fail too_large("its rewritten size is over the limit of {max_size} bytes")
   }
 
   // The list around a lone value adds a level, and a key that's too deep couldn't be normalized
   // again.
+  proof form.key_is_as_deep(schema, document, standard, max_depth)
   if standard.is_deeper_than(max_depth) {
     fail json.Error {
       path: "",

@@ -44,10 +44,16 @@ pub proof fn number_hides_how_a_value_is_written(a: Value, b: Value) {
 // whatever the schema, two whole numbers that are written plainly are the same only if their digits
 // are.
 pub proof fn whole_numbers_are_never_rounded(schema: Schema, a: json.Number, b: json.Number) {
-  require not schema.is_ignored(), amount.are_digits(a.source), amount.are_digits(b.source)
+  decreases schema.weight()
+  require not meaning.innermost(schema, :number(a)).is_ignored()
+  require amount.are_digits(a.source), amount.are_digits(b.source)
   claim means_same(schema, :number(a), :number(b)) == (a == b)
 
   amount.whole_numbers_have_one_spelling(a.source, b.source)
+  if schema.accepts_lone_value() {
+    whole_numbers_are_never_rounded(schema.items(), a, b)
+    meaning.lone_values_compare_as_items(schema, :number(a), :number(b))
+  }
 }
 
 pub proof fn text_hides_spelling(spelling: Spelling, a: Value, b: Value) {

@@ -89,6 +89,7 @@ pub spec fn gets_key(schema: Schema, source: [u8]) -> Bool {
   source.size <= 4 << 20 and syntax.is_well_formed(source) and any written: Value {
     syntax.stands_for(source, written)
       and written.is_within(100)
+      and form.key_is_within(schema, written, 100)
       and size.rewritten(schema, written) <= 4 << 20
       and not meaning.has_conflict(schema, written)
   }

@@ -4,7 +4,7 @@
 part proofs/uniqueness
 
 import ./amount
-import ./meaning { has_conflict, means_same, occurrences }
+import ./meaning { has_conflict, is_lone, means_same, occurrences }
 import ./schema as schemas { ListKind, Schema }
 import ./value as values { Member, Value }
 
@@ -12,6 +12,7 @@ pub spec fn is_canonical(schema: Schema, value: Value) -> Bool {
   decreases (value.weight(), 0)
 
   if schema.is_ignored() { return value is :null }
+  if is_lone(schema, value) { return false }
   match value {
     :null | :bool(_) => true
     :number(number) =>
@@ -32,6 +33,15 @@ pub spec fn is_canonical_member(schema: Schema, member: Member) -> Bool {
   schema.is_standard_name(member.name)
     and not schema.leaves_out(member.name)
     and is_canonical(schema.of_member(member.name), member.value)
+}
+
+// True if the standard form of `value` has no more than `levels` levels.
+pub spec fn key_is_within(schema: Schema, value: Value, levels: Int) -> Bool {
+  any standard: Value {
+    is_canonical(schema, standard)
+      and means_same(schema, value, standard)
+      and standard.is_within(levels)
+  }
 }
 
 pub spec fn is_arranged(kind: ListKind, items: [Value]) -> Bool {

@@ -8,6 +8,22 @@ import ./pointer
 import ./schema as schemas { Schema }
 import ./value { Member, Value }
 
+// True if `value` stands for a list of just itself.
+pub spec fn is_lone(schema: Schema, value: Value) -> Bool {
+  schema.accepts_lone_value() and value is :bool(_) | :number(_) | :text(_) | :object(_)
+}
+
+pub spec fn as_list(schema: Schema, value: Value) -> Value {
+  if is_lone(schema, value) { :list([value]) } else { value }
+}
+
+// The schema that `value` has inside all of the lists that are put around it.
+pub spec fn innermost(schema: Schema, value: Value) -> Schema {
+  decreases schema.weight()
+
+  if is_lone(schema, value) { innermost(schema.items(), value) } else { schema }
+}
+
 pub spec fn means_same(schema: Schema, a: Value, b: Value) -> Bool {
   decreases (schema.weight(), max(a.weight(), b.weight()), 0)
 
@@ -16,8 +32,7 @@ pub spec fn means_same(schema: Schema, a: Value, b: Value) -> Bool {
     return amount.are_equal(x.source, y.source)
   }
 
-  if a is :text(x) and b is :text(y) { return schema.is_same_text(x, y) }
-  if a is :list(xs) and b is :list(ys) {
+  if as_list(schema, a) is :list(xs) and as_list(schema, b) is :list(ys) {
     item = schema.items()
     return match schema.list_kind() {
       :sequence => xs.size == ys.size
@@ -32,6 +47,7 @@ pub spec fn means_same(schema: Schema, a: Value, b: Value) -> Bool {
     }
   }
 
+  if a is :text(x) and b is :text(y) { return schema.is_same_text(x, y) }
   if a is :object(xs) and b is :object(ys) {
     return (every x in xs { is_among(schema, x, ys) }) and every y in ys { is_among(schema, y, xs) }
   }
@@ -85,8 +101,9 @@ pub spec fn agree(schema: Schema, a: Member, b: Member) -> Bool {
 // True if some object that isn't ignored has two members whose names mean the same, and that don't
 // agree.
 pub spec fn has_conflict(schema: Schema, value: Value) -> Bool {
-  decreases value.weight()
+  decreases (value.weight(), schema.weight())
 
+  if is_lone(schema, value) { return has_conflict(schema.items(), value) }
   not schema.is_ignored() and match value {
     :null | :bool(_) | :number(_) | :text(_) => false
     :list(items) => any item in items { has_conflict(schema.items(), item) }
@@ -112,7 +129,11 @@ pub spec fn is_conflict_at(
   first: [u8],
   second: [u8],
 ) -> Bool {
-  decreases value.weight()
+  decreases (value.weight(), schema.weight())
+
+  if is_lone(schema, value) {
+    return is_conflict_at(schema.items(), value, path, first, second)
+  }
 
   not schema.is_ignored() and match value {
     :null | :bool(_) | :number(_) | :text(_) => false
@@ -146,8 +167,9 @@ pub spec fn are_clashing(schema: Schema, members: [Member], first: [u8], second:
 
 // True if `b` is `a` with any number of the members that hold a default taken out, at any depth.
 pub spec fn lacks_only_defaults(schema: Schema, a: Value, b: Value) -> Bool {
-  decreases (a.weight(), 0)
+  decreases (a.weight(), 0, schema.weight())
 
+  if is_lone(schema, a) and is_lone(schema, b) { return lacks_only_defaults(schema.items(), a, b) }
   if a is :list(xs) and b is :list(ys) {
     return xs.size == ys.size
       and every at in 0..xs.size { lacks_only_defaults(schema.items(), xs[at], ys[at]) }
@@ -166,7 +188,7 @@ pub spec fn lacks_only_defaults(schema: Schema, a: Value, b: Value) -> Bool {
 }
 
 spec fn is_kept_as(schema: Schema, x: Member, y: Member) -> Bool {
-  decreases (x.value.weight(), 1)
+  decreases (x.value.weight(), 1, 0)
 
   x.name == y.name and lacks_only_defaults(schema.of_member(x.name), x.value, y.value)
 }

@@ -63,10 +63,13 @@ pub fn normalize(schema: Schema, document: Value, max_size: Size) -> Value
   }
 }
 
+// allow(deep-input): each level is one of the document's, which are limited, or one of the schema's.
 fn normalize_value(schema: Schema, value: Value, edit budget: Budget) -> Value
     fails Clash | OverBudget {
   spec cost = size.rewritten(schema, value)
 
+  decreases (value.weight(), 0, schema.weight())
+  claim terminates
   claim if fails OverBudget(_) { cost > old budget.left }
   claim if fails Clash(clash) { has_conflict(schema, value) and clash.is_in(schema, value) }
   claim if succeeds { not has_conflict(schema, value) }
@@ -85,7 +88,10 @@ fn normalize_value(schema: Schema, value: Value, edit budget: Budget) -> Value
   // A clash passes through as it is, since the document has no index here for its path.
   if schema.accepts_lone_value() and value is not :null | :list(_) {
     budget.spend_on_punctuation(1)
-    return :list([normalize_value(schema.items(), value, edit budget)])
+    items: List<Value> = [normalize_value(schema.items(), value, edit budget)]
+    proof list_keeps_meaning(schema, [value], items, items)
+    proof values.size_of_a_list(items)
+    return :list(items)
   }
 
   match value {
@@ -142,6 +148,7 @@ fn normalize_items(schema: Schema, items: [Value], edit budget: Budget) -> List<
     fails Clash | OverBudget {
   spec cost = items.sum(item => size.rewritten(schema, item))
 
+  decreases (items.sum(item => item.weight()), 1, 0)
   claim if fails OverBudget(_) { cost > old budget.left }
   claim if fails Clash(clash) {
     items.any(item => has_conflict(schema, item)) and clash.is_in_an_item(schema, items)
@@ -193,6 +200,7 @@ fn normalize_members(schema: Schema, members: [Member], edit budget: Budget) -> 
   spec has_inner_conflict =
     members.any(member => has_conflict(schema.of_member(member.name), member.value))
 
+  decreases (members.sum(member => member.value.weight()), 1, 0)
   claim if fails OverBudget(_) { cost > old budget.left }
   claim if fails Clash(clash) { has_inner_conflict and clash.is_in_a_member(schema, members) }
   claim if succeeds { not has_inner_conflict }

@@ -68,7 +68,6 @@ pub fn normalizing_twice_changes_nothing(
   }
 
   proof values.text_reads_back(standard)
-  proof form.is_no_deeper(schema, original, standard, depth)
   proof form.has_no_conflict(schema, standard)
   proof size.standard_form_keeps_its_size(schema, standard)
 
@@ -97,6 +96,21 @@ pub fn normalizing_a_value_twice_changes_nothing(
   twice == once
 }
 
+// Only a lone value makes a key deeper than its document. So under a schema that accepts none, a
+// document that can be read is never refused for the depth of its key.
+pub proof fn only_lone_values_deepen_a_key(
+  schema: Schema,
+  document: Value,
+  keyed: Value,
+  levels: Int,
+) {
+  require schema.accepts_no_lone_value_anywhere(), document.is_within(levels)
+  require form.is_canonical(schema, keyed), means_same(schema, document, keyed)
+  claim keyed.is_within(levels)
+
+  form.is_no_deeper(schema, document, keyed, levels)
+}
+
 // The harm would be two documents that share a key because they were both cut off at the limit. So
 // one that's too deep gets no key at all.
 pub fn too_deep_is_refused(
@@ -123,18 +137,23 @@ pub fn too_deep_is_refused(
 
 // The harm would be a request that's thrown away as a repeat of a different one. So whatever else a
 // schema declares, a value that it doesn't ignore is never taken for one of another kind, true is
-// never taken for false, and a list with something in it is never taken for an empty one.
+// never taken for false, and a list with something in it is never taken for an empty one. Where
+// a list accepts a lone value, null and an empty list still stay apart from all else, and the rest
+// is up to its items' schema.
 pub proof fn plain_differences_always_matter(schema: Schema, a: Value, b: Value) {
   require not schema.is_ignored(), means_same(schema, a, b)
-  claim match a {
+  claim (a is :null) == (b is :null) and (a is :list([])) == (b is :list([]))
+  claim schema.accepts_lone_value() or match a {
     :null | :bool(_) => b == a
     :number(_) => b is :number(_)
     :text(_) => b is :text(_)
-    :list(xs) => b is :list(ys) and xs.is_empty() == ys.is_empty()
+    :list(_) => b is :list(_)
     :object(_) => b is :object(_)
   }
 
-  if a is :list(xs) and b is :list(ys) and (xs + ys).first() is some(item) {
+  if meaning.as_list(schema, a) is :list(xs)
+      and meaning.as_list(schema, b) is :list(ys)
+      and (xs + ys).first() is some(item) {
     meaning.reflexive(schema.items(), item)
   }
 }
@@ -169,9 +188,9 @@ pub fn taking_out_defaults_keeps_the_key(
 
 // The harm would be an order that loses a quantity, or gains one that nobody wrote. So an object's
 // standard form has a member exactly when it isn't ignored and holds no default,
-// and it has nothing else.
+// and it has nothing else. A lone object has such a form inside its list.
 pub fn only_defaults_are_left_out(schema: Schema, members: List<Member>, limit: Size) -> Value {
-  proved require not schema.is_ignored()
+  proved require not schema.is_ignored(), not schema.accepts_lone_value()
   claim if succeeds {
     result is :object(kept)
       and (every member in members {

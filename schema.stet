@@ -30,10 +30,10 @@ type ObjectRule {
   weight: ProofOnly<Weight>,
 }
   claim every name, _ in @fields { @names.is_standard(name) }
-  claim @others.schema.weight() < @weight.objects
-  claim every _, field in @fields { field.schema.weight() < @weight.objects }
+  claim @others.schema.weight() < @weight.total
+  claim every _, field in @fields { field.schema.weight() < @weight.total }
 
-spec data Weight { objects: Int }
+spec data Weight { total: Int }
 
 // A record declares two fields whose names mean the same, so it isn't clear which schema applies.
 pub data RepeatedField { name: Text }
@@ -85,21 +85,21 @@ pub fn Schema.text(take spelling: Spelling) -> Schema {
 // With `accept_lone_value`, a string, a number, true, false or an object means the same as a list
 // of just that value, and is written as one. null stays null. Lists further in aren't affected.
 pub fn Schema.list(take items: Schema, accept_lone_value: Bool = false) -> Schema {
-  claim result.declares_list(:sequence, old items)
+  claim result.declares_list(:sequence, old items, accept_lone_value)
 
   Schema { rule: :list(:sequence, items, accept_lone_value) }
 }
 
 // A list whose order doesn't matter, but whose repeats do. `accept_lone_value` is as for `list`.
 pub fn Schema.bag(take items: Schema, accept_lone_value: Bool = false) -> Schema {
-  claim result.declares_list(:bag, old items)
+  claim result.declares_list(:bag, old items, accept_lone_value)
 
   Schema { rule: :list(:bag, items, accept_lone_value) }
 }
 
 // A list whose order and repeats don't matter. `accept_lone_value` is as for `list`.
 pub fn Schema.set(take items: Schema, accept_lone_value: Bool = false) -> Schema {
-  claim result.declares_list(:set, old items)
+  claim result.declares_list(:set, old items, accept_lone_value)
 
   Schema { rule: :list(:set, items, accept_lone_value) }
 }
@@ -259,7 +259,7 @@ fn object_of(
       names,
       fields,
       others,
-      weight: proof_only(Weight { objects: inner + 1 }),
+      weight: proof_only(Weight { total: inner + 1 }),
     })),
   }
 }
@@ -331,7 +331,8 @@ internal spec fn Schema.rewritten_name(self, name: [u8]) -> [u8] {
 // The rule of the field whose name is the same word as `name`, or else that of the other members.
 internal spec fn Schema.rule_of(self, name: [u8]) -> MemberRule {
   claim result.schema.weight() <= @weight()
-  claim result.schema.weight() < @weight() or result.defaults.is_empty()
+  claim result.schema.weight() < @weight()
+    or (@rule is not :object(_) and result.defaults.is_empty())
 
   :object(object) = @rule else return exact_member
   declared =
@@ -345,15 +346,27 @@ internal spec fn Schema.has_no_defaults(self) -> Bool {
   every name: Text { @rule_of(name).defaults.is_empty() }
 }
 
-// How many objects the schema has. A default may be larger than the value that it's compared with,
-// so the proofs' recursions count this down first.
+internal spec fn Schema.accepts_no_lone_value_anywhere(self) -> Bool {
+  decreases @weight()
+
+  match @rule {
+    :exact | :ignored | :number | :text(_) => true
+    :list(_, items, accepts_lone_value) =>
+      not accepts_lone_value and items.accepts_no_lone_value_anywhere()
+    :object(_) => every name: Text { @of_member(name).accepts_no_lone_value_anywhere() }
+  }
+}
+
+// How many lists and objects the schema has. A default may be larger than the value that it's
+// compared with, and a lone value is no larger than its item, so the proofs' recursions count this
+// down too.
 internal spec fn Schema.weight(self) -> Int {
   claim result >= 0
 
   match @rule {
     :exact | :ignored | :number | :text(_) => 0
-    :list(_, items, _) => items.weight()
-    :object(object) => object.weight.objects
+    :list(_, items, _) => 1 + items.weight()
+    :object(object) => object.weight.total
   }
 }
 
@@ -370,14 +383,23 @@ spec fn Schema.declares_only(self, subject: Subject) -> Bool {
     and (subject is :numbers or not @compares_by_value())
     and (subject is :texts or every a: Text, b: Text { @is_same_text(a, b) == (a == b) })
     and (subject is :lists or (@list_kind() is :sequence and identical(@items(), exact_schema)))
+    and (subject is :lists or not @accepts_lone_value())
     and (subject is :objects or every a: Text, b: Text {
       @is_same_name(a, b) == (a == b) and identical(@of_member(a), exact_schema)
     })
     and (subject is :objects or @has_no_defaults())
 }
 
-spec fn Schema.declares_list(self, kind: ListKind, items: Schema) -> Bool {
-  @declares_only(:lists) and @list_kind() == kind and identical(@items(), items)
+spec fn Schema.declares_list(
+  self,
+  kind: ListKind,
+  items: Schema,
+  accepts_lone_value: Bool,
+) -> Bool {
+  @declares_only(:lists)
+    and @list_kind() == kind
+    and identical(@items(), items)
+    and @accepts_lone_value() == accepts_lone_value
 }
 
 spec fn Schema.declares_object(self, names: Spelling) -> Bool {

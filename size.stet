@@ -5,12 +5,26 @@ part proofs/size
 import json
 import ./amount
 import ./form { is_canonical }
+import ./meaning { innermost, is_lone }
 import ./schema as schemas { Schema }
 import ./value as values { Member, Value }
 
 // The size that the value's key would have, if no repeated item or member were dropped, and nor
 // was a member that holds a default.
 pub spec fn rewritten(schema: Schema, value: Value) -> Int {
+  "[]".size * lists_around(schema, value) + inside_its_lists(innermost(schema, value), value)
+}
+
+// How many lists are put around a lone value. They're counted apart, since a recursion through a
+// `sum` is only known to end if each call has a part of the value.
+spec fn lists_around(schema: Schema, value: Value) -> Int {
+  decreases schema.weight()
+  claim result >= 0
+
+  if is_lone(schema, value) { 1 + lists_around(schema.items(), value) } else { 0 }
+}
+
+spec fn inside_its_lists(schema: Schema, value: Value) -> Int {
   if schema.is_ignored() { return "null".size }
   match value {
     :null | :bool(_) => value.json_text().size

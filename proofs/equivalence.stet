@@ -8,9 +8,10 @@ pub proof fn occurrences_are_a_count(schema: Schema, value: Value, items: [Value
 }
 
 pub proof fn reflexive(schema: Schema, a: Value) {
+  decreases (a.weight(), schema.weight())
   claim means_same(schema, a, a)
 
-  if a is :list(items) {
+  if as_list(schema, a) is :list(items) {
     prove every item in items { means_same(schema.items(), item, item) } by {
       reflexive(schema.items(), item)
     }
@@ -24,10 +25,10 @@ pub proof fn reflexive(schema: Schema, a: Value) {
 }
 
 pub proof fn symmetric(schema: Schema, a: Value, b: Value) {
-  decreases a.weight()
+  decreases (a.weight(), schema.weight())
   claim means_same(schema, a, b) == means_same(schema, b, a)
 
-  if a is :list(xs) and b is :list(ys) and xs.size == ys.size {
+  if as_list(schema, a) is :list(xs) and as_list(schema, b) is :list(ys) and xs.size == ys.size {
     prove every at in 0..xs.size {
       means_same(schema.items(), xs[at], ys[at]) == means_same(schema.items(), ys[at], xs[at])
     } by {
@@ -41,7 +42,9 @@ pub proof fn transitive(schema: Schema, a: Value, b: Value, c: Value) {
   claim if means_same(schema, a, b) and means_same(schema, b, c) { means_same(schema, a, c) }
 
   if schema.is_ignored() or not means_same(schema, a, b) or not means_same(schema, b, c) { return }
-  if a is :list(xs) and b is :list(ys) and c is :list(zs) {
+  if as_list(schema, a) is :list(xs)
+      and as_list(schema, b) is :list(ys)
+      and as_list(schema, c) is :list(zs) {
     item = schema.items()
     match schema.list_kind() {
       :sequence => prove every at in 0..xs.size { means_same(item, xs[at], zs[at]) } by {
@@ -51,11 +54,24 @@ pub proof fn transitive(schema: Schema, a: Value, b: Value, c: Value) {
         bags_agree_on(item, w, xs, ys)
         bags_agree_on(item, w, ys, zs)
       }
-      :set => {}  // An item's match in `ys` has a match of its own, which the prover finds unaided.
+      :set => {
+        // An item's match in `ys` has a match of its own.
+        prove every x in xs {
+          any z in zs { means_same(item, x, z) }
+        } by {
+          found_through(item, x, ys, zs)
+        }
+
+        prove every z in zs {
+          any x in xs { means_same(item, z, x) }
+        } by {
+          found_through(item, z, ys, xs)
+        }
+      }
     }
   }
 
-  if a is :object(xs) and b is :object(ys) and c is :object(zs) {
+  if as_list(schema, a) is :object(xs) and b is :object(ys) and c is :object(zs) {
     // Each side's members are found on the other side, by way of their matches in `ys`.
     prove every x in xs { is_among(schema, x, zs) } by { among_through(schema, x, ys, zs) }
     prove every z in zs { is_among(schema, z, xs) } by { among_through(schema, z, ys, xs) }
@@ -77,6 +93,20 @@ proof fn bags_agree_on(schema: Schema, value: Value, xs: [Value], ys: [Value]) {
   prove every z in xs + ys { means_same(schema, value, z) == means_same(schema, twin, z) } by {
     transitive(schema, value, twin, z)
   }
+}
+
+proof fn found_through(schema: Schema, x: Value, ys: [Value], zs: [Value]) {
+  decreases (schema.weight(), heaviest(x, ys, zs), 1)
+  require any y in ys { means_same(schema, x, y) }
+  require every y in ys {
+    any z in zs { means_same(schema, y, z) }
+  }
+
+  claim any z in zs { means_same(schema, x, z) }
+
+  y = ys.first_where(y => means_same(schema, x, y)) else return
+  z = zs.first_where(z => means_same(schema, y, z)) else return
+  transitive(schema, x, y, z)
 }
 
 proof fn among_through(schema: Schema, x: Member, ys: [Member], zs: [Member]) {
@@ -132,4 +162,19 @@ pub proof fn same_items_occur_alike(schema: Schema, value: Value, xs: [Value], y
   symmetric(schema, xs[last], ys[last])
   transitive(schema, value, xs[last], ys[last])
   same_items_occur_alike(schema, value, xs[..last], ys[..last])
+}
+
+pub proof fn lone_values_compare_as_items(schema: Schema, a: Value, b: Value) {
+  require is_lone(schema, a), is_lone(schema, b)
+  claim means_same(schema, a, b) == means_same(schema.items(), a, b)
+
+  item = schema.items()
+  reflexive(item, a)
+  symmetric(item, a, b)
+  prove occurrences(item, a, [a]) == 1 and occurrences(item, a, [b]) == Int(means_same(item, a, b))
+  if means_same(item, a, b) {
+    prove every z in [a, b] { occurrences(item, z, [a]) == occurrences(item, z, [b]) } by {
+      same_items_occur_alike(item, z, [a], [b])
+    }
+  }
 }

@@ -104,6 +104,7 @@ proof fn object_keeps_meaning(
 ) {
   require members.size <= Size.max_items(), merged.size <= Size.max_items()
   require are_standard_members(schema, members, entries), has_members_of(entries, merged)
+  require not schema.accepts_lone_value()
   claim means_same(schema, :object(members), :object(merged))
 
   prove every member in members { meaning.is_among(schema, member, merged) } by {

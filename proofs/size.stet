@@ -5,8 +5,11 @@ part of size
 pub proof fn is_never_negative(schema: Schema, value: Value) {
   about rewritten(schema, value)
 
+  decreases (value.weight(), schema.weight())
+
   claim rewritten(schema, value) >= 0
 
+  if is_lone(schema, value) { is_never_negative(schema.items(), value) }
   if value is :list(items) {
     prove every item in items { rewritten(schema.items(), item) >= 0 } by {
       is_never_negative(schema.items(), item)

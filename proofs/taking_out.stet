@@ -3,11 +3,11 @@
 part of meaning
 
 pub proof fn taking_out_keeps_meaning(schema: Schema, a: Value, b: Value) {
-  decreases a.weight()
+  decreases (a.weight(), schema.weight())
   require lacks_only_defaults(schema, a, b)
   claim means_same(schema, a, b)
 
-  if a is :list(xs) and b is :list(ys) {
+  if as_list(schema, a) is :list(xs) and as_list(schema, b) is :list(ys) {
     item = schema.items()
     prove every at in 0..xs.size {
       means_same(item, xs[at], ys[at]) and means_same(item, ys[at], xs[at])
@@ -36,11 +36,16 @@ pub proof fn taking_out_keeps_meaning(schema: Schema, a: Value, b: Value) {
 }
 
 pub proof fn taking_out_makes_no_conflict(schema: Schema, a: Value, b: Value) {
-  decreases a.weight()
+  decreases (a.weight(), schema.weight())
   require lacks_only_defaults(schema, a, b), not has_conflict(schema, a)
   claim not has_conflict(schema, b)
 
   if schema.is_ignored() { return }
+  if is_lone(schema, a) {
+    taking_out_makes_no_conflict(schema.items(), a, b)
+    return
+  }
+
   if a is :list(xs) and b is :list(ys) {
     prove every at in 0..xs.size { not has_conflict(schema.items(), ys[at]) } by {
       taking_out_makes_no_conflict(schema.items(), xs[at], ys[at])

@@ -113,10 +113,22 @@ pub proof fn standard_forms_compare_alike(schema: Schema, a: Value, b: Value, x:
   meaning.transitive(schema, x, a, b)
 }
 
+pub proof fn key_is_as_deep(schema: Schema, original: Value, standard: Value, levels: Int) {
+  require means_same(schema, original, standard), is_canonical(schema, standard)
+  claim key_is_within(schema, original, levels) == standard.is_within(levels)
+
+  meaning.reflexive(schema, original)
+  prove every other: Value {
+    if is_canonical(schema, other) and means_same(schema, original, other) { other == standard }
+  } by {
+    standard_forms_compare_alike(schema, original, original, other, standard)
+  }
+}
+
 pub proof fn is_no_deeper(schema: Schema, original: Value, standard: Value, levels: Int) {
   decreases standard.weight()
   require means_same(schema, original, standard), is_canonical(schema, standard)
-  require original.is_within(levels)
+  require original.is_within(levels), schema.accepts_no_lone_value_anywhere()
   claim standard.is_within(levels)
 
   if schema.is_ignored() { return }
