@@ -99,6 +99,21 @@ pub proof fn set_hides_order_and_repeats(item: Schema, a: Value, b: Value) {
     }
 }
 
+spec fn in_a_list(value: Value) -> Value {
+  if value is :null | :list(_) { value } else { :list([value]) }
+}
+
+// With the option on, two values compare as they would with it off, once each lone one is in a
+// list.
+pub proof fn a_lone_value_stands_for_a_list_of_one(item: Schema, a: Value, b: Value) {
+  claim means_same(Schema.list(item, accept_lone_value: true), a, b)
+    == means_same(Schema.list(item), in_a_list(a), in_a_list(b))
+  claim means_same(Schema.bag(item, accept_lone_value: true), a, b)
+    == means_same(Schema.bag(item), in_a_list(a), in_a_list(b))
+  claim means_same(Schema.set(item, accept_lone_value: true), a, b)
+    == means_same(Schema.set(item), in_a_list(a), in_a_list(b))
+}
+
 pub proof fn map_hides_the_spelling_of_keys(keys: Spelling, values: Schema, a: Value, b: Value) {
   claim means_same(Schema.map(keys, values), a, b)
     == if a is :object(xs) and b is :object(ys) {
@@ -147,6 +162,24 @@ pub proof fn a_map_of_ignored_values_has_no_defaults(
 ) {
   claim if Schema.map_with_defaults(keys, Schema.ignored(), defaults) returns schema {
     not holds_default(schema, member) and not schema.leaves_out(member.name)
+  }
+}
+
+// Nothing accepts a lone value unless I turn the option on. A record's members have the schemas
+// that I gave them, which is claimed on `Schema.record`.
+pub proof fn no_lone_value_is_accepted_by_default(spelling: Spelling, inner: Schema) {
+  require inner.accepts_no_lone_value_anywhere()
+  claim every schema in [
+    Schema.exact(),
+    Schema.ignored(),
+    Schema.number(),
+    Schema.text(spelling),
+    Schema.list(inner),
+    Schema.bag(inner),
+    Schema.set(inner),
+    Schema.map(spelling, inner),
+  ] {
+    schema.accepts_no_lone_value_anywhere()
   }
 }
 

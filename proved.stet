@@ -96,6 +96,41 @@ pub fn normalizing_a_value_twice_changes_nothing(
   twice == once
 }
 
+// A value and a list of just that value get the same key exactly where a lone value is accepted.
+pub fn a_lone_value_gets_the_key_of_its_list(
+  schema: Schema,
+  lone: [u8],
+  listed: [u8],
+  depth: Depth,
+  limit: SizeLimit,
+) -> ProofOnly<Bool> {
+  proved require not schema.is_ignored()
+  claim if succeeds { result }
+
+  x = reading.parse(lone, depth)
+  y = reading.parse(listed, depth)
+  spec is_pair = x is not :null | :list(_) and y == :list([x])
+  proof meaning.reflexive(schema, y)
+  first = canonical.normalize(schema, lone, depth, limit)
+  second = canonical.normalize(schema, listed, depth, limit)
+  _ = keys_match_by_meaning(schema, lone, listed, depth, limit, limit)
+  proof_only(not is_pair or (first.key == second.key) == schema.accepts_lone_value())
+}
+
+// The harm would be an order whose one line is lost or changed on its way into the list. So a lone
+// value's standard form is a list of one item, which is just what the items' schema makes of it.
+pub fn a_lone_value_is_rewritten_as_an_item(schema: Schema, lone: Value, limit: Size) -> Bool {
+  proved require schema.accepts_lone_value(), lone is not :null | :list(_)
+  claim succeeds and result
+
+  list = normal.normalize(schema, lone, limit) catch _ { return true }
+  item = normal.normalize(schema.items(), lone, limit)
+  proof meaning.lone_value_means_its_item(schema, lone, item)
+  proof meaning.reflexive(schema, lone)
+  proof form.standard_forms_compare_alike(schema, lone, lone, list, :list([item]))
+  list == :list([item])
+}
+
 // Only a lone value makes a key deeper than its document. So under a schema that accepts none, a
 // document that can be read is never refused for the depth of its key.
 pub proof fn only_lone_values_deepen_a_key(

@@ -164,6 +164,19 @@ pub proof fn same_items_occur_alike(schema: Schema, value: Value, xs: [Value], y
   same_items_occur_alike(schema, value, xs[..last], ys[..last])
 }
 
+pub proof fn lone_value_means_its_item(schema: Schema, lone: Value, item: Value) {
+  require is_lone(schema, lone), means_same(schema.items(), lone, item)
+  claim means_same(schema, lone, :list([item]))
+
+  inner = schema.items()
+  symmetric(inner, lone, item)
+  prove every z in [lone, item] {
+    occurrences(inner, z, [lone]) == occurrences(inner, z, [item])
+  } by {
+    same_items_occur_alike(inner, z, [lone], [item])
+  }
+}
+
 pub proof fn lone_values_compare_as_items(schema: Schema, a: Value, b: Value) {
   require is_lone(schema, a), is_lone(schema, b)
   claim means_same(schema, a, b) == means_same(schema.items(), a, b)
@@ -172,9 +185,5 @@ pub proof fn lone_values_compare_as_items(schema: Schema, a: Value, b: Value) {
   reflexive(item, a)
   symmetric(item, a, b)
   prove occurrences(item, a, [a]) == 1 and occurrences(item, a, [b]) == Int(means_same(item, a, b))
-  if means_same(item, a, b) {
-    prove every z in [a, b] { occurrences(item, z, [a]) == occurrences(item, z, [b]) } by {
-      same_items_occur_alike(item, z, [a], [b])
-    }
-  }
+  if means_same(item, a, b) { lone_value_means_its_item(schema, a, b) }
 }
