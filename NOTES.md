@@ -32,4 +32,4 @@
 - If a record has several bad defaults, or one and a repeated field, one of those faults is reported.
 - BadDefault's message shows the first 200 bytes of a longer default, and its size.
 - The list that's put around a lone value counts toward the rewritten size even if it's then dropped, but toward the depth only if it's in the key.
-- A document whose key would be too deep, and that also has a conflict, is reported as a conflict.
+- A document whose key would be too deep, and that also has a conflict or is too large, is reported for that instead.

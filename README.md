@@ -1,6 +1,6 @@
 # canonical
 
-Rewrites JSON documents into one standard form, so that you can tell when two of them mean the same. You declare which differences don't matter at each place: order, repeats, case, aliases, trailing zeros, members that hold a default, or whole fields. You get back the canonical document and a text key for detecting repeats.
+Rewrites JSON documents into one standard form, so that you can tell when two of them mean the same. You declare which differences don't matter at each place: order, repeats, case, aliases, trailing zeros, members that hold a default, the list around a lone value, or whole fields. You get back the canonical document and a text key for detecting repeats.
 
 Add it to a Stet project with `stet add PATH/TO/THIS/FOLDER local/canonical`. Then:
 
@@ -36,6 +36,7 @@ Spacing, string escapes and the order of an object's members never matter. Every
 | `Schema.list(items)` | What `items` says, in each item. |
 | `Schema.bag(items)` | That, and the items' order. |
 | `Schema.set(items)` | That, the items' order, and repeats. |
+| Any of those three, with `accept_lone_value: true` | Also whether a lone value is in a list of one. |
 | `Schema.map(keys, values)` | How the keys are spelled, and what `values` says in each value. |
 | `Schema.record(fields, others, names)` | What each field's schema says. Other members follow `others`, and `names` is the Spelling of all their names. Both are exact if you leave them out. |
 | `Schema.map_with_defaults(keys, values, defaults)` | The same as for a map, and whether a member is missing or holds a default. |
@@ -47,9 +48,31 @@ Spacing, string escapes and the order of an object's members never matter. Every
 - `aliases: [["USD", "$"], ["EUR", "€"]]` lists groups of whole strings that mean the same. The canonical document has the first of the group, as you wrote it.
 - `ignore_trailing_zeros: true` is for decimals in strings, which have digits on both sides of one point, and perhaps a sign. "19.90" becomes "19.9", and "100.00" becomes "100".
 
-A schema doesn't validate. A value of another kind than it expects is compared exactly, and a missing member differs from a null one unless null is a default for it. A schema can't refer to itself, so it covers a tree only as deep as you write it out.
+A schema doesn't validate. A value of another kind than it expects is compared exactly, unless it's accepted as a lone value, and a missing member differs from a null one unless null is a default for it. A schema can't refer to itself, so it covers a tree only as deep as you write it out.
 
 Build a schema once, and use it for every document. Building fails with `AmbiguousAlias` if a spelling is in two groups, and with `RepeatedField` if two fields' names mean the same.
+
+### Lone values
+Some senders write `"red"` for one tag, and a list for several. Pass `accept_lone_value: true` to `Schema.list`, `Schema.bag` or `Schema.set` to give both forms one key. It's off if you leave it out.
+
+```stet
+import local/canonical { Schema, Spelling }
+
+fn main() {
+  tags = Schema.set(Schema.text(Spelling(ignore_case: true)), accept_lone_value: true)
+
+  Console.print(canonical.normalize(tags, `"Red"`).key)           // ["red"]
+  Console.print(canonical.normalize(tags, `["RED", "red"]`).key)  // ["red"]
+  Console.print(canonical.normalize(tags, "null").key)            // null
+}
+```
+
+- A string, a number, true, false or an object means the same as a list of just that value, and follows the items' schema. The canonical document has the list.
+- null isn't a lone value, and differs from both `[null]` and `[]`. A list is never put inside another.
+- The option belongs to that one list. Lists further in have it only if you turn it on for them too.
+- The two forms are also the same as items of a set, as members whose names mean the same, and against a default.
+- A conflict inside a lone value has its path as it was written, with no `/0`.
+- The added list counts toward the limits. Its brackets are part of the rewritten size, and a document is refused if the list would make its key deeper than `max_depth`, since that key couldn't be given back.
 
 ### Defaults
 A default is a value that means the same as leaving a member out. You give each as JSON text. Nothing is a default until you declare it, not even null.
@@ -96,19 +119,19 @@ Building fails with `BadDefault { source, field, reason }` in two cases. Only th
 | It fails with | When |
 |-|-|
 | `Conflict { path, first, second }` | Two keys of one object mean the same, and their values don't, unless both hold a default. `path` is the object's JSON Pointer, and `first` and `second` are the keys, all as they were written. Nothing that's ignored can conflict. |
-| `json.Error` | The text isn't JSON, has half a surrogate pair, is more than 100 levels deep, or is too large. Pass `max_depth:` to allow up to 10,000 levels. |
+| `json.Error` | The text isn't JSON, has half a surrogate pair, is more than 100 levels deep or would have a key that is, or is too large. Pass `max_depth:` to allow up to 10,000 levels. |
 
 ### Size and memory
 `max_size:` comes after `max_depth:`, and is in bytes. It's 4 MiB (4,194,304) if you leave it out, and may be from 0 to 1 GiB. A document is refused, with the cause `:too_large`, if either of these is over it, and the message says which:
 
 - The size of its text, as you passed it.
-- Its *rewritten size*, which is the size that its key would have if no repeated item of a set, no repeated member of an object and no member that holds a default were dropped. So aliases and numbers count as they're rewritten, a record's ignored fields don't count, and any other ignored value counts as null.
+- Its *rewritten size*, which is the size that its key would have if no repeated item of a set, no repeated member of an object and no member that holds a default were dropped. So aliases and numbers count as they're rewritten, a lone value counts with its brackets, a record's ignored fields don't count, and any other ignored value counts as null.
 
 A size that equals the limit is accepted, with one exception. std's parser stops a byte short of 1 GiB, so JSON text or a key of exactly 1 GiB is refused.
 
 **Leave each call 100 times `max_size` in memory, which is 400 MiB at the default.** That holds whatever the document and the aliases, and is besides the schema and the text that you pass. The worst that was measured is 84 times, or 336 MiB at the default, for a bag or a set of shuffled one-digit numbers. A list of ordinary records takes about 10 times its size.
 
-- The stack takes up to 1 KB more for each level, which is 100 KB at the default depth and 10 MB at the greatest. Keep the default depth in a browser.
+- The stack takes up to 1 KB more for each level, which is 100 KB at the default depth and 10 MB at the greatest. Keep the default depth in a browser. A list that's put around a lone value is a level too, and only the schema limits those, so add 1 KB for each list with that option that you nest in another.
 - If you limit the process's address space, as `ulimit -v` does, add 64 MiB, since the runtime reserves it in large steps.
 - `max_size` doesn't bound the time that's spent on an ignored field's name, which is looked up by its group's first spelling. With a spelling of 1 MB, each such member took 25 microseconds.
 
@@ -119,26 +142,29 @@ These hold for every schema and every document, in any call that returns. [meani
 - Two documents get the same key exactly when they mean the same, whatever `max_size` each was accepted under.
 - `document` means the same as the original, and `key` is its JSON.
 - If you give the key or `document.json()` back to `normalize`, with the same schema and limits, it's accepted, and you get the same key and document.
-- Unless it's ignored, a value is never taken for one of another kind, true for false, or a list with items for an empty one.
+- Unless it's ignored, null or an empty list is never taken for anything else. Where no lone value is accepted, nor is any value taken for one of another kind, or true for false.
+- Unless it's ignored, a string, a number, true, false or an object gets the same key as a list of just that value exactly where a lone value is accepted.
+- A lone value's canonical form is a list of one item, which is what the items' schema makes of it. Two lone values are the same exactly when that schema says so.
 - A map with no defaults is never taken for one that lacks any of its keys, even if its values are ignored.
 - Taking members that hold a default out of an accepted document, at any depth, never makes a conflict or changes its key. That the smaller document is still within the limits is only tested.
-- An object's canonical form has each member that isn't ignored and holds no default, and no other.
+- An object's canonical form has each member that isn't ignored and holds no default, and no other. For a lone object, that's the form inside its list.
 
 **Conflicts and refusals**
 - JSON that's within the limits is accepted, and read as the value that it stands for. Text that isn't JSON, or has half a surrogate pair, is refused.
 - With any `max_depth` under 10,000, a document that's deeper is refused, and never cut off to fit.
+- No key is deeper than `max_depth`. Under a schema that accepts no lone value anywhere, a key is never deeper than its document, so nothing is refused for that.
 - A text that's over `max_size` is refused as too large. So is a readable document whose rewritten size is over it, unless it has a conflict and that's reported instead. [size.stet](size.stet) defines the rewritten size. No key is longer than `max_size`.
-- For a readable document that's within `max_size`, a conflict is reported exactly when two keys of an object that isn't ignored mean the same, their values don't, and they don't both hold a default. So there's always one if just one of them holds a default. Every other such document gets a key, unless that would be a full 1 GiB.
+- For a readable document that's within `max_size`, a conflict is reported exactly when two keys of an object that isn't ignored mean the same, their values don't, and they don't both hold a default. So there's always one if just one of them holds a default. Every other such document gets a key, unless that would be deeper than `max_depth` or a full 1 GiB.
 - A Conflict's `path` leads to such an object in the document as it was written, and `first` and `second` are two such keys of it.
 
 **Declarations**
-- Each `Schema` function declares what the table says, and compares a value of any other kind exactly.
+- Each `Schema` function declares what the table says, and compares a value of any other kind exactly, unless it accepts it as a lone value.
 - Under `Schema.number()`, two numbers are the same exactly when their values are equal, however long their digits or exponents are. [amount.stet](amount.stet) defines that in exact arithmetic.
 - A Spelling joins two strings only by the rules that you turned on, or by one group of aliases, and writes a group as its first spelling. It's refused exactly when two groups overlap.
 - A record gives each member the schema that was declared for its name. It's refused exactly when two fields' names mean the same, or it has a bad default.
 - A member holds a default exactly when its value means the same as a text that you gave for its field, its record or its map. `Schema.record` and `Schema.map` have no defaults.
 - Building fails for a bad default in just the two cases above. [defaults.stet](defaults.stet) defines which texts would get a key.
-- An argument that you leave out of `Spelling`, `Schema.record` or `Schema.record_with_defaults` hides no difference.
+- An argument that you leave out of `Spelling`, `Schema.list`, `Schema.bag`, `Schema.set`, `Schema.record` or `Schema.record_with_defaults` hides no difference.
 - Dropping trailing zeros removes nothing before the point, and no digit but 0.
 
 The proofs rely on the claims of std's `json`, which include what JSON's grammar is, and of the `unicode` package, which says which letters differ only in case.
@@ -146,9 +172,10 @@ The proofs rely on the claims of std's `json`, which include what JSON's grammar
 ## What's checked or tested
 - With a `max_depth` of exactly 10,000, where std's claims stop, that a deeper document is refused is only tested. So is the message of each failure, including which size it says was over the limit. The cause that's given for unreadable text is compared with std's parser.
 - Which conflict is reported when there are several, and which of its two keys is `first`, are only tested. So is that `max_size` doesn't change which.
+- That a program written before `accept_lone_value` still builds is only tested.
 - What a BadDefault holds, and so which default it blames, is only tested.
 - That `max_depth` is 100 and `max_size` is 4 MiB if you leave them out is only tested.
 - No index or sum can crash the package, which is proved. That std's parser hands it no malformed number and no missing value is checked on every call, and a failure would be a panic.
-- Time, memory and the stack are only tested, and so is that a refusal comes before the memory is spent. tests/memory.tests tries long aliases in each place, and a large default, under a cap on memory, and test/memory.stet runs the worst documents that are known. test/large.stet runs 400,000 items, 10,000 levels, numbers with millions of digits, a conflict whose path is 10 MB long, and documents that are rewritten to 1 GB.
+- Time, memory and the stack are only tested, and so is that a refusal comes before the memory is spent. tests/memory.tests tries long aliases in each place, and a large default, under a cap on memory, and test/memory.stet runs the worst documents that are known. test/large.stet runs 400,000 items, 10,000 levels with and without lone values, numbers with millions of digits, a conflict whose path is 10 MB long, and documents that are rewritten to 1 GB.
 - test/user.sh adds the package to a new project, and proves a program with defaults and one without.
 - Generated schemas and documents go through the whole package, and are compared with a model that shares none of its code (tests/model.tests). Generated numbers are compared with std's `json.normalize`.

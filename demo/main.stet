@@ -12,12 +12,18 @@ const requests: List<Text> = [
   `{"request_id": 7, "total": 5}`,
   `{"request_id": 8, "total": 5, "qty": 1.0, "colors": [], "note": null}`,
   `{"request_id": 9, "total": 5, "sizes": {"M": 0.0}}`,
+  `{"request_id": 10, "colors": "Grey", "lines": {"sku": "A", "qty": 2.0}}`,
+  `{"request_id": 11, "colors": ["gray"], "lines": [{"qty": 2, "sku": "A"}]}`,
 ]
 
 fn order_schema() -> Schema {
   currency = Spelling(ignore_case: true, aliases: [["USD", "$"], ["EUR", "€"]])
   color = Spelling(ignore_case: true, aliases: [["gray", "grey"]])
   size = Spelling(ignore_case: true, aliases: [["S", "small"], ["M", "medium"], ["L", "large"]])
+
+  // One color or one line may be sent without a list around it.
+  colors = Schema.set(Schema.text(color), accept_lone_value: true)
+  lines = Schema.list(Schema.record([("qty", Schema.number())]), accept_lone_value: true)
 
   // A member that holds a default is the same as one that's missing. Null is a default for them
   // all.
@@ -27,7 +33,8 @@ fn order_schema() -> Schema {
       ("currency", Schema.text(currency), []),
       ("total", Schema.number(), []),
       ("qty", Schema.number(), ["1"]),
-      ("colors", Schema.set(Schema.text(color)), ["[]"]),
+      ("colors", colors, ["[]"]),
+      ("lines", lines, []),
       ("sizes", Schema.map_with_defaults(size, Schema.number(), ["0"]), [`{}`]),
     ],
     defaults: ["null"],

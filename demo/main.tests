@@ -14,5 +14,7 @@ test "the demo finds the repeat and the conflict" {
     `7 is new: {"total":5}`,
     "8 repeats 7",
     "9 repeats 7",
+    `10 is new: {"colors":["gray"],"lines":[{"qty":2,"sku":"A"}]}`,
+    "11 repeats 10",
   ]
 }
