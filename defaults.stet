@@ -47,6 +47,7 @@ pub fn MemberRule.new(take schema: Schema, sources: [Text], field: Str? = none) 
 
   var defaults = List<Value>()
   for done, source in sources {
+    // Each text so far gets a key, and has its standard form at the same index.
     invariant defaults.size == done and every at in 0..done {
       gets_key(schema, sources[at]) and is_standard_form_of(schema, sources[at], defaults[at])
     }

@@ -89,7 +89,6 @@ fn normalize_value(schema: Schema, value: Value, edit budget: Budget) -> Value
   if schema.accepts_lone_value() and value is not :null | :list(_) {
     budget.spend_on_punctuation(1)
     items: List<Value> = [normalize_value(schema.items(), value, edit budget)]
-    proof list_keeps_meaning(schema, [value], items, items)
     proof values.size_of_a_list(items)
     return :list(items)
   }

@@ -183,7 +183,5 @@ pub proof fn lone_values_compare_as_items(schema: Schema, a: Value, b: Value) {
 
   item = schema.items()
   reflexive(item, a)
-  symmetric(item, a, b)
-  prove occurrences(item, a, [a]) == 1 and occurrences(item, a, [b]) == Int(means_same(item, a, b))
   if means_same(item, a, b) { lone_value_means_its_item(schema, a, b) }
 }

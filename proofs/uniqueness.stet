@@ -117,7 +117,6 @@ pub proof fn key_is_as_deep(schema: Schema, original: Value, standard: Value, le
   require means_same(schema, original, standard), is_canonical(schema, standard)
   claim key_is_within(schema, original, levels) == standard.is_within(levels)
 
-  meaning.reflexive(schema, original)
   prove every other: Value {
     if is_canonical(schema, other) and means_same(schema, original, other) { other == standard }
   } by {
