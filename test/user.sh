@@ -1,7 +1,7 @@
 #!/bin/sh
 # Proves two programs that have added the package, as their releases would: one with no defaults,
-# and one with some, which also relies on a claim. A proof that passes here in the package can still
-# fail in a user's project.
+# and one with some, which also accepts a lone value and relies on a claim. A proof that passes here
+# in the package can still fail in a user's project.
 set -eu
 
 package=$PWD
@@ -32,5 +32,6 @@ END
 prove_with 'Schema.record([("a", Schema.map(Spelling.exact(), Schema.number()))])' ''
 prove_with 'Schema.record_with_defaults(
     [("a", Schema.map_with_defaults(Spelling.exact(), Schema.number(), ["0"]), ["1"])],
+    others: Schema.set(Schema.exact(), accept_lone_value: true),
     defaults: ["null"],
   )' 'claim if succeeds { result.size <= 4 << 20 }'
