@@ -136,26 +136,34 @@ A size that equals the limit is accepted, with one exception. std's parser stops
 - `max_size` doesn't bound the time that's spent on an ignored field's name, which is looked up by its group's first spelling. With a spelling of 1 MB, each such member took 25 microseconds.
 
 ## What's proved
-These hold for every schema and every document, in any call that returns. [meaning.stet](meaning.stet) defines "mean the same", without sorting or rewriting any list or object, and [declared.stet](declared.stet) spells it out for each row of the table above but the records and the map with defaults, whose claims are in [schema.stet](schema.stet).
+These hold for every schema and every document, in any call that returns. That a call doesn't run out of memory or stack is only tested. They're about the text that you pass, so they don't cover what was lost before that: `json.parse`, for one, turns half a surrogate pair into U+FFFD.
+
+[meaning.stet](meaning.stet) defines "mean the same". [declared.stet](declared.stet) and [schema.stet](schema.stet) spell it out for each row of the table of schemas.
 
 **Keys and documents**
-- Two documents get the same key exactly when they mean the same, whatever `max_size` each was accepted under.
+- Two documents that are accepted under one schema get the same key exactly when they mean the same, whatever `max_size` each had.
 - `document` means the same as the original, and `key` is its JSON.
 - If you give the key or `document.json()` back to `normalize`, with the same schema and limits, it's accepted, and you get the same key and document.
-- Unless it's ignored, null or an empty list is never taken for anything else. Where no lone value is accepted, nor is any value taken for one of another kind, or true for false.
-- Unless it's ignored, a string, a number, true, false or an object gets the same key as a list of just that value exactly where a lone value is accepted.
-- A lone value's canonical form is a list of one item, which is what the items' schema makes of it. Two lone values are the same exactly when that schema says so.
+- An object's canonical form leaves out a record's ignored fields and the members that hold a default. It has every other member, with repeats merged, and nothing is added. For a lone object, that's the form inside its list.
 - A map with no defaults is never taken for one that lacks any of its keys, even if its values are ignored.
 - Taking members that hold a default out of an accepted document, at any depth, never makes a conflict or changes its key. That the smaller document is still within the limits is only tested.
-- An object's canonical form has each member that isn't ignored and holds no default, and no other. For a lone object, that's the form inside its list.
+
+**Values**
+
+These rules aren't about values that are ignored, or members that hold a default. If null and `[]` are both defaults for `a`, then `{"a":null}` and `{"a":[]}` do get the same key.
+- null is never taken for anything else, and nor is an empty list.
+- Where no lone value is accepted, a value is never taken for one of another kind, such as 1 for "1" or [1], and true is never taken for false.
+- Where a lone value is accepted, a string, a number, true, false or an object never gets a different key from a list of just that value.
+- A lone value's canonical form is a list of one item, which is what the items' schema makes of it. Two lone values are the same exactly when that schema says so.
 
 **Conflicts and refusals**
-- JSON that's within the limits is accepted, and read as the value that it stands for. Text that isn't JSON, or has half a surrogate pair, is refused.
+- JSON that's within the limits is read as the value that it stands for. Text that isn't JSON, or has half a surrogate pair, is refused.
 - With any `max_depth` under 10,000, a document that's deeper is refused, and never cut off to fit.
-- No key is deeper than `max_depth`. Under a schema that accepts no lone value anywhere, a key is never deeper than its document, so nothing is refused for that.
+- A key's depth is checked on every call, and the document is refused if that's over `max_depth`. Only a lone value can make a key deeper than its document.
 - A text that's over `max_size` is refused as too large. So is a readable document whose rewritten size is over it, unless it has a conflict and that's reported instead. [size.stet](size.stet) defines the rewritten size. No key is longer than `max_size`.
-- For a readable document that's within `max_size`, a conflict is reported exactly when two keys of an object that isn't ignored mean the same, their values don't, and they don't both hold a default. So there's always one if just one of them holds a default. Every other such document gets a key, unless that would be deeper than `max_depth` or a full 1 GiB.
-- A Conflict's `path` leads to such an object in the document as it was written, and `first` and `second` are two such keys of it.
+- Two keys of an object *conflict* if they mean the same, their values don't, and they don't both hold a default. So they always conflict if just one holds a default. Nothing that's ignored can conflict.
+- A readable document that's within the limits fails with a Conflict exactly when it has one. Otherwise it gets a key, unless the key would be deeper than `max_depth` or a full 1 GiB.
+- A Conflict's `path` leads to an object in the document as it was written, and `first` and `second` are two of its keys that conflict.
 
 **Declarations**
 - Each `Schema` function declares what the table says, and compares a value of any other kind exactly, unless it accepts it as a lone value.
@@ -163,7 +171,7 @@ These hold for every schema and every document, in any call that returns. [meani
 - A Spelling joins two strings only by the rules that you turned on, or by one group of aliases, and writes a group as its first spelling. It's refused exactly when two groups overlap.
 - A record gives each member the schema that was declared for its name. It's refused exactly when two fields' names mean the same, or it has a bad default.
 - A member holds a default exactly when its value means the same as a text that you gave for its field, its record or its map. `Schema.record` and `Schema.map` have no defaults.
-- Building fails for a bad default in just the two cases above. [defaults.stet](defaults.stet) defines which texts would get a key.
+- Building fails for a bad default in just the two cases under [Defaults](#defaults). [defaults.stet](defaults.stet) defines which texts would get a key.
 - An argument that you leave out of `Spelling`, `Schema.list`, `Schema.bag`, `Schema.set`, `Schema.record` or `Schema.record_with_defaults` hides no difference.
 - Dropping trailing zeros removes nothing before the point, and no digit but 0.
 
