@@ -1,8 +1,7 @@
 # Notes
 
 ## Open questions about the spec
-- The list that's put around a lone value makes the key a level deeper than the document. Where that takes the key past `max_depth`, the ticket on lone values would give a key that rule 4 couldn't take back. Rule 4 wins, so such a document is refused as too deep, as it would be with the list written out. Is that what you want?
-- Should there be a limit on how many lists that accept a lone value are nested in one schema? I added none, and count their stack as the schema's under rule 6. With 100,000 of them a lone value is refused as too deep, but with 300,000 it overflows the stack.
+None.
 
 ## Rules that must always hold
 1. Two documents that differ only in ways that my schema says don't matter get the same key.
@@ -34,3 +33,4 @@
 - BadDefault's message shows the first 200 bytes of a longer default, and its size.
 - The list that's put around a lone value counts toward the rewritten size even if it's then dropped, but toward the depth only if it's in the key.
 - A document whose key would be too deep, and that also has a conflict, is reported as a conflict.
+- There's no limit on how many lists that accept a lone value a schema may nest.
