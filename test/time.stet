@@ -59,6 +59,41 @@ fn fewer_items_take_no_longer(kind: Kind) {
   }
 }
 
+// The quickest of three calls, since anything else that runs can only add time.
+fn least_time<E>(time: fn() -> Duration fails E) -> Duration fails E {
+  min(time(), min(time(), time()))
+}
+
+// Sorting has to write the large item out once at each level, as it does to put it beside one small
+// item. Neither more small items nor their order should add to that.
+fn every_width_takes_as_long(kind: Kind) {
+  pair = Tree { levels: 20, small: 1, place: 1, ones: 100_000 }
+  usual = least_time(() => pair.time(kind))
+  for small in List.filled_by(25, count => count) + [50, 99] {
+    for place in [0, small / 2, small] {
+      tree = Tree { ..pair, small, place }
+      if tree.time(kind) > usual * 2 and least_time(() => tree.time(kind)) > usual * 2 {
+        panic("a {kind} in {tree} took over twice the {usual} that it takes with one small item")
+      }
+    }
+  }
+}
+
+// This is the rule that README.md gives for choosing limits.
+fn each_level_adds_no_more_than_a_pass(kind: Kind) {
+  for levels in [1, 7, 49] {
+    tree = Tree { levels, small: 19, place: 19, ones: 200_000 }
+    unsorted = least_time(() => time_of(Schema.exact(), tree.json(), tree.json()))
+    if least_time(() => tree.time(kind)) > unsorted * (2 + levels) {
+      panic("a {kind} in {tree} added over {unsorted} for each level")
+    }
+  }
+}
+
 fn main() {
-  for kind in Kind.all { fewer_items_take_no_longer(kind) }
+  for kind in Kind.all {
+    every_width_takes_as_long(kind)
+    each_level_adds_no_more_than_a_pass(kind)
+    fewer_items_take_no_longer(kind)
+  }
 }
