@@ -133,7 +133,19 @@ A size that equals the limit is accepted, with one exception. std's parser stops
 
 - The stack takes up to 1 KB more for each level, which is 100 KB at the default depth and 10 MB at the greatest. Keep the default depth in a browser. A list that's put around a lone value is a level too, and only the schema limits those, so add 1 KB for each list with that option that you nest in another.
 - If you limit the process's address space, as `ulimit -v` does, add 64 MiB, since the runtime reserves it in large steps.
-- `max_size` doesn't bound the time that's spent on an ignored field's name, which is looked up by its group's first spelling. With a spelling of 1 MB, each such member took 25 microseconds.
+
+### Time
+**A call's time grows with the document's size, times the number of sets and bags that it has inside one another.** Each of them writes its items out once to sort them, with all that's inside. That adds no more than the document would take under `Schema.exact()`, however many items each level has. Lists, records and maps add nothing.
+
+A document can't nest more sets and bags than its schema does, or than `max_depth`. So for strangers, keep `max_size` times the smaller of those low. These times were measured for 4 MiB of one-digit numbers:
+
+| Sets inside one another | Native | Wasm | JavaScript |
+|-|-|-|-|
+| None | 0.2 s | 0.5 s | 1.2 s |
+| 49 | 0.6 s | 1.5 s | 9 s |
+| 99 | 1.2 s | 2.3 s | 18 s |
+
+`max_size` doesn't bound the time that's spent on an ignored field's name, which is looked up by its group's first spelling. With a spelling of 1 MB, each such member took 25 microseconds.
 
 ## What's proved
 These hold for every schema and every document, in any call that returns. That a call doesn't run out of memory or stack is only tested. They're about the text that you pass, so they don't cover what was lost before that: `json.parse`, for one, turns half a surrogate pair into U+FFFD.
@@ -185,5 +197,6 @@ The proofs rely on the claims of std's `json`, which include what JSON's grammar
 - That `max_depth` is 100 and `max_size` is 4 MiB if you leave them out is only tested.
 - No index or sum can crash the package, which is proved. That std's parser hands it no malformed number and no missing value is checked on every call, and a failure would be a panic.
 - Time, memory and the stack are only tested, and so is that a refusal comes before the memory is spent. tests/memory.tests tries long aliases in each place, and a large default, under a cap on memory, and test/memory.stet runs the worst documents that are known. test/large.stet runs 400,000 items, 10,000 levels with and without lone values, numbers with millions of digits, a conflict whose path is 10 MB long, and documents that are rewritten to 1 GB.
+- test/time.stet times nested sets and bags of many widths and orders, in a native build.
 - test/user.sh adds the package to a new project, and proves a program with defaults and one without.
 - Generated schemas and documents go through the whole package, and are compared with a model that shares none of its code (tests/model.tests). Generated numbers are compared with std's `json.normalize`.

@@ -70,6 +70,20 @@ test "a set drops the repeats that only show once its items are normalized" {
   expect key(`[{"id":1,"at":5}, {"at":6,"id":1}, {"id":1}]`, Schema.set(event)) == `[{"id":1}]`
 }
 
+test "a set or a bag of any size is sorted by its items' text" (numbers: List<u8>) {
+  texts = List.filled_by(each(0..25), at => "[{numbers.get(at) else 7}]")
+  source = "[{texts.join(",")}]"
+  expect key(source, Schema.bag(Schema.exact())) == "[{texts.sorted().join(",")}]"
+  expect key(source, Schema.set(Schema.exact())) == "[{Set.of(texts).keys().sorted().join(",")}]"
+}
+
+test "a folder's children are sorted and lose their repeats" {
+  var folders = Schema.exact()
+  for _ in 0..49 { folders = Schema.record([("children", Schema.set(folders))]) }
+  expect key(`{"children":[{"name":"f01"},{"name":"f00"},{"data":[1,1]},{"name":"f01"}]}`, folders)
+    == `{"children":[{"data":[1,1]},{"name":"f00"},{"name":"f01"}]}`
+}
+
 test "a field that isn't declared matters, unless the record says otherwise" {
   fields = [("tags"[..], Schema.set(Schema.exact()))]
   source = `{"tags": [2,1], "steps": [2,1]}`

@@ -177,11 +177,46 @@ fn arrange(kind: ListKind, take items: List<Value>) -> List<Value> {
   claim result.sum(item => item.json_text().size) <= (old items).sum(item => item.json_text().size)
 
   if kind is :sequence { return items }
-  items.sort_by(item => item.json())
+  sort_by_text(edit items)
   proof deduped_bag_is_a_set(items)
   proof deduping_adds_nothing(items, item => item.json_text().size)
   if kind is :set { items.dedup() }
   items
+}
+
+// Writes each item just once, since one of them may hold nearly all of the document.
+fn sort_by_text(edit items: List<Value>) {
+  claim form.is_arranged(:bag, items) and is_permutation(items, old items)
+
+  // `sort_by` keeps the keys of over 20 items, in less memory than the list below would take. With
+  // fewer, it makes two keys for each comparison.
+  if items.size is not 3..=20 {
+    items.sort_by(item => item.json())
+    return
+  }
+
+  var entries = List<(Text, Value)>()
+  entries.reserve(items.size)
+  for at, item in items.take() {
+    invariant entries.size == at and every i in 0..at {
+      entries[i].1 == (old items)[i] and entries[i].0 == entries[i].1.json_text()
+    }
+
+    entries.push((item.json(), item))
+  }
+
+  spec unsorted = entries
+  entries.sort_by(entry => entry.0[..])
+  spec sorted = entries
+  items.reserve(entries.size)
+  for at, entry in take entries {
+    invariant items.size == at and every i in 0..at { items[i] == sorted[i].1 }
+
+    items.push(entry.1)
+  }
+
+  prove old items == unsorted.map(entry => entry.1) and items == sorted.map(entry => entry.1)
+  proof permutation_map(sorted, unsorted, entry => entry.1)
 }
 
 // A member in its standard form, and the name that it was written with. One that holds a default is
