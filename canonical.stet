@@ -49,22 +49,24 @@ pub fn normalize(
   max_depth: Depth = usual_depth,
   max_size: SizeLimit = usual_size,
 ) -> Canonical fails json.Error | Conflict {
+  spec shape = schema.shape
+
   claim if source.size > max_size { fails json.Error(error) and error.cause is :too_large }
   claim if source.size <= max_size and reading.parse(source, max_depth) returns document {
-    if size.rewritten(schema, document) > max_size {
+    if size.rewritten(shape, document) > max_size {
       (fails json.Error(error) and error.cause is :too_large)
         or (fails Conflict(conflict)
-          and meaning.has_conflict(schema, document)
+          and meaning.has_conflict(shape, document)
           and meaning.is_conflict_at(
-            schema, document, conflict.path, conflict.first, conflict.second,
+            shape, document, conflict.path, conflict.first, conflict.second,
           ))
-    } else if meaning.has_conflict(schema, document) {
+    } else if meaning.has_conflict(shape, document) {
       fails Conflict(conflict)
-        and meaning.is_conflict_at(schema, document, conflict.path, conflict.first, conflict.second)
+        and meaning.is_conflict_at(shape, document, conflict.path, conflict.first, conflict.second)
     } else {
       any keyed: value.Value {
-        form.is_canonical(schema, keyed)
-          and meaning.means_same(schema, document, keyed)
+        form.is_canonical(shape, keyed)
+          and meaning.means_same(shape, document, keyed)
           and if not keyed.is_within(max_depth) {
             fails json.Error(error) and error.cause is :too_deep
           } else if keyed.json_text().size > json.max_size {
@@ -82,13 +84,13 @@ pub fn normalize(
   // The harm would be a document that grows without bound as it's rewritten.
   claim if succeeds { result.key.size <= max_size }
   claim if succeeds and reading.parse(source, max_depth) returns document {
-    size.rewritten(schema, document) <= max_size
+    size.rewritten(shape, document) <= max_size
   }
 
   claim if succeeds { result.key == result.document.json_text() }
   claim if reading.parse(source, max_depth) fails _ { fails json.Error(_) }
 
-  standard = standard_form(schema, source, max_depth, max_size)
+  standard = standard_form(schema.shape, source, max_depth, max_size)
 
   // std's parser stops one byte short of the largest limit, so a key of just that size couldn't be
   // normalized again.
@@ -98,14 +100,14 @@ pub fn normalize(
   }
 
   tree = standard.tree()
-  proof form.has_distinct_names(schema, standard)
+  proof form.has_distinct_names(shape, standard)
   proof value.tree_is_written_alike(standard, tree)
   Canonical { document: tree, key }
 }
 
 // Reads and normalizes a document, or a default.
 internal fn standard_form(
-  schema: Schema,
+  shape: schemas.Shape,
   source: [u8],
   max_depth: Depth = usual_depth,
   max_size: SizeLimit = usual_size,
@@ -115,13 +117,13 @@ internal fn standard_form(
   }
 
   document = reading.parse(source, max_depth)
-  standard = normal.normalize(schema, document, max_size) catch OverBudget(_) {
+  standard = normal.normalize(shape, document, max_size) catch OverBudget(_) {
     fail too_large("its rewritten size is over the limit of {max_size} bytes")
   }
 
   // The list around a lone value adds a level, and a key that's too deep couldn't be normalized
   // again.
-  proof form.key_is_as_deep(schema, document, standard, max_depth)
+  proof form.key_is_as_deep(shape, document, standard, max_depth)
   if standard.is_deeper_than(max_depth) {
     fail json.Error {
       path: "",

@@ -7,13 +7,13 @@ import ./canonical
 import ./form
 import ./meaning { means_same }
 import ./normal { Conflict }
-import ./schema as schemas { Schema }
+import ./schema as schemas { Shape }
 import ./size
 import ./syntax
 import ./value { Value }
 
 // What an object declares of a member. The defaults are kept in their standard forms.
-pub type MemberRule { pub readonly schema: Schema, pub readonly defaults: List<Value> }
+pub type MemberRule { pub readonly schema: Shape, pub readonly defaults: List<Value> }
   claim every default in @defaults { form.is_canonical(@schema, default) }
 
 // A default can't be used. `source` is its JSON text, and `reason` says what's wrong with it.
@@ -31,12 +31,12 @@ pub BadDefault is Shown {
   }
 }
 
-pub fn MemberRule.without_defaults(take schema: Schema) -> MemberRule {
+pub fn MemberRule.without_defaults(take schema: Shape) -> MemberRule {
   MemberRule { schema, defaults: [] }
 }
 
 // `sources` has the JSON text of each default. `field` is only for the failure.
-pub fn MemberRule.new(take schema: Schema, sources: [Text], field: Str? = none) -> MemberRule
+pub fn MemberRule.new(take schema: Shape, sources: [Text], field: Str? = none) -> MemberRule
     fails BadDefault {
   claim succeeds == all_get_keys(old schema, sources)
   claim if fails bad {
@@ -86,7 +86,7 @@ pub fn MemberRule.is_default(self, standard: Value) -> Bool {
 }
 
 // True if `source` would get a key as a document, under the usual limits.
-pub spec fn gets_key(schema: Schema, source: [u8]) -> Bool {
+pub spec fn gets_key(schema: Shape, source: [u8]) -> Bool {
   source.size <= 4 << 20 and syntax.is_well_formed(source) and any written: Value {
     syntax.stands_for(source, written)
       and written.is_within(100)
@@ -96,19 +96,19 @@ pub spec fn gets_key(schema: Schema, source: [u8]) -> Bool {
   }
 }
 
-pub spec fn all_get_keys(schema: Schema, sources: [Text]) -> Bool {
+pub spec fn all_get_keys(schema: Shape, sources: [Text]) -> Bool {
   every source in sources { gets_key(schema, source) }
 }
 
 // True if `value` means the same as what the JSON text `source` stands for.
-pub spec fn matches(schema: Schema, value: Value, source: [u8]) -> Bool {
+pub spec fn matches(schema: Shape, value: Value, source: [u8]) -> Bool {
   any written: Value {
     syntax.stands_for(source, written) and means_same(schema, value, written)
   }
 }
 
 // True if the rule has this schema, and its defaults are just the values that match `sources`.
-pub spec fn MemberRule.declares(self, schema: Schema, sources: [Text]) -> Bool {
+pub spec fn MemberRule.declares(self, schema: Shape, sources: [Text]) -> Bool {
   identical(@schema, schema) and every value: Value {
     (any default in @defaults { means_same(schema, value, default) })
       == any source in sources { matches(schema, value, source) }

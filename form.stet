@@ -5,10 +5,10 @@ part proofs/uniqueness
 
 import ./amount
 import ./meaning { has_conflict, is_lone, means_same, occurrences }
-import ./schema as schemas { ListKind, Schema }
+import ./schema as schemas { ListKind, Shape }
 import ./value as values { Member, Value }
 
-pub spec fn is_canonical(schema: Schema, value: Value) -> Bool {
+pub spec fn is_canonical(schema: Shape, value: Value) -> Bool {
   decreases (value.weight(), 0)
 
   if schema.is_ignored() { return value is :null }
@@ -27,7 +27,7 @@ pub spec fn is_canonical(schema: Schema, value: Value) -> Bool {
 }
 
 // `schema` is that of the member's object.
-pub spec fn is_canonical_member(schema: Schema, member: Member) -> Bool {
+pub spec fn is_canonical_member(schema: Shape, member: Member) -> Bool {
   decreases (member.value.weight(), 1)
 
   schema.is_standard_name(member.name)
@@ -36,7 +36,7 @@ pub spec fn is_canonical_member(schema: Schema, member: Member) -> Bool {
 }
 
 // True if the standard form of `value` has no more than `levels` levels.
-pub spec fn key_is_within(schema: Schema, value: Value, levels: Int) -> Bool {
+pub spec fn key_is_within(schema: Shape, value: Value, levels: Int) -> Bool {
   any standard: Value {
     is_canonical(schema, standard)
       and means_same(schema, value, standard)

@@ -5,26 +5,26 @@ part proofs/equivalence, proofs/taking_out
 
 import ./amount
 import ./pointer
-import ./schema as schemas { Schema }
+import ./schema as schemas { Shape }
 import ./value { Member, Value }
 
 // True if `value` stands for a list of just itself.
-pub spec fn is_lone(schema: Schema, value: Value) -> Bool {
+pub spec fn is_lone(schema: Shape, value: Value) -> Bool {
   schema.accepts_lone_value() and value is :bool(_) | :number(_) | :text(_) | :object(_)
 }
 
-pub spec fn as_list(schema: Schema, value: Value) -> Value {
+pub spec fn as_list(schema: Shape, value: Value) -> Value {
   if is_lone(schema, value) { :list([value]) } else { value }
 }
 
 // The schema that `value` has inside all of the lists that are put around it.
-pub spec fn innermost(schema: Schema, value: Value) -> Schema {
+pub spec fn innermost(schema: Shape, value: Value) -> Shape {
   decreases schema.weight()
 
   if is_lone(schema, value) { innermost(schema.items(), value) } else { schema }
 }
 
-pub spec fn means_same(schema: Schema, a: Value, b: Value) -> Bool {
+pub spec fn means_same(schema: Shape, a: Value, b: Value) -> Bool {
   decreases (schema.weight(), max(a.weight(), b.weight()), 0)
 
   if schema.is_ignored() { return true }
@@ -62,7 +62,7 @@ spec fn total_weight(items: [Value]) -> Int {
 }
 
 // How many of `items` mean the same as `value`.
-pub spec fn occurrences(schema: Schema, value: Value, items: [Value]) -> Int {
+pub spec fn occurrences(schema: Shape, value: Value, items: [Value]) -> Int {
   decreases (schema.weight(), max(value.weight(), total_weight(items)), items.size + 1)
 
   last = items.last() else return 0
@@ -70,7 +70,7 @@ pub spec fn occurrences(schema: Schema, value: Value, items: [Value]) -> Int {
 }
 
 // True if the member's value means the same as one of its defaults. `schema` is its object's.
-pub spec fn holds_default(schema: Schema, member: Member) -> Bool {
+pub spec fn holds_default(schema: Shape, member: Member) -> Bool {
   decreases (schema.weight(), 0, 0)
 
   any default in schema.rule_of(member.name).defaults {
@@ -79,7 +79,7 @@ pub spec fn holds_default(schema: Schema, member: Member) -> Bool {
 }
 
 // True if `member` is left out, or one of `members` means the same. `schema` is their object's.
-pub spec fn is_among(schema: Schema, member: Member, members: [Member]) -> Bool {
+pub spec fn is_among(schema: Shape, member: Member, members: [Member]) -> Bool {
   decreases (
     schema.weight(),
     max(member.value.weight(), members.sum(other => other.value.weight())),
@@ -93,14 +93,14 @@ pub spec fn is_among(schema: Schema, member: Member, members: [Member]) -> Bool 
 }
 
 // True if two members whose names mean the same can be in one object. `schema` is that object's.
-pub spec fn agree(schema: Schema, a: Member, b: Member) -> Bool {
+pub spec fn agree(schema: Shape, a: Member, b: Member) -> Bool {
   means_same(schema.of_member(a.name), a.value, b.value)
     or (holds_default(schema, a) and holds_default(schema, b))
 }
 
 // True if some object that isn't ignored has two members whose names mean the same, and that don't
 // agree.
-pub spec fn has_conflict(schema: Schema, value: Value) -> Bool {
+pub spec fn has_conflict(schema: Shape, value: Value) -> Bool {
   decreases (value.weight(), schema.weight())
 
   if is_lone(schema, value) { return has_conflict(schema.items(), value) }
@@ -112,7 +112,7 @@ pub spec fn has_conflict(schema: Schema, value: Value) -> Bool {
   }
 }
 
-pub spec fn names_clash(schema: Schema, members: [Member]) -> Bool {
+pub spec fn names_clash(schema: Shape, members: [Member]) -> Bool {
   any a in members {
     any b in members {
       schema.is_same_name(a.name, b.name) and not agree(schema, a, b)
@@ -123,7 +123,7 @@ pub spec fn names_clash(schema: Schema, members: [Member]) -> Bool {
 // True if the JSON Pointer `path` leads to an object that isn't ignored, and that has members named
 // `first` and `second` whose names mean the same, and that don't agree.
 pub spec fn is_conflict_at(
-  schema: Schema,
+  schema: Shape,
   value: Value,
   path: [u8],
   first: [u8],
@@ -157,7 +157,7 @@ pub spec fn is_conflict_at(
   }
 }
 
-pub spec fn are_clashing(schema: Schema, members: [Member], first: [u8], second: [u8]) -> Bool {
+pub spec fn are_clashing(schema: Shape, members: [Member], first: [u8], second: [u8]) -> Bool {
   schema.is_same_name(first, second) and any a in members {
     any b in members {
       a.name == first and b.name == second and not agree(schema, a, b)
@@ -166,7 +166,7 @@ pub spec fn are_clashing(schema: Schema, members: [Member], first: [u8], second:
 }
 
 // True if `b` is `a` with any number of the members that hold a default taken out, at any depth.
-pub spec fn lacks_only_defaults(schema: Schema, a: Value, b: Value) -> Bool {
+pub spec fn lacks_only_defaults(schema: Shape, a: Value, b: Value) -> Bool {
   decreases (a.weight(), 0, schema.weight())
 
   if is_lone(schema, a) and is_lone(schema, b) { return lacks_only_defaults(schema.items(), a, b) }
@@ -187,7 +187,7 @@ pub spec fn lacks_only_defaults(schema: Schema, a: Value, b: Value) -> Bool {
   a == b
 }
 
-spec fn is_kept_as(schema: Schema, x: Member, y: Member) -> Bool {
+spec fn is_kept_as(schema: Shape, x: Member, y: Member) -> Bool {
   decreases (x.value.weight(), 1, 0)
 
   x.name == y.name and lacks_only_defaults(schema.of_member(x.name), x.value, y.value)

@@ -9,7 +9,7 @@ import ./form { is_canonical, is_canonical_member }
 import ./meaning { has_conflict, means_same }
 import ./number as numbers
 import ./pointer
-import ./schema as schemas { ListKind, Schema }
+import ./schema as schemas { ListKind, Shape }
 import ./size
 import ./value as values { Member, Value }
 
@@ -41,7 +41,7 @@ fn Clash.under(take self, take step: Text) -> Clash {
 }
 
 // Fails with OverBudget as soon as the rewritten size passes `max_size`.
-pub fn normalize(schema: Schema, document: Value, max_size: Size) -> Value
+pub fn normalize(schema: Shape, document: Value, max_size: Size) -> Value
     fails Conflict | OverBudget {
   claim succeeds
     == (size.rewritten(schema, document) <= max_size and not has_conflict(schema, document))
@@ -64,7 +64,7 @@ pub fn normalize(schema: Schema, document: Value, max_size: Size) -> Value
 }
 
 // allow(deep-input): each level is one of the document's, which are limited, or one of the schema's.
-fn normalize_value(schema: Schema, value: Value, edit budget: Budget) -> Value
+fn normalize_value(schema: Shape, value: Value, edit budget: Budget) -> Value
     fails Clash | OverBudget {
   spec cost = size.rewritten(schema, value)
 
@@ -138,12 +138,12 @@ fn normalize_value(schema: Schema, value: Value, edit budget: Budget) -> Value
   }
 }
 
-fn normalize_number(schema: Schema, number: json.Number) -> json.Number {
+fn normalize_number(schema: Shape, number: json.Number) -> json.Number {
   proof amount.standard_is_final(number.source)
   if schema.compares_by_value() { numbers.by_value(number) } else { number }
 }
 
-fn normalize_items(schema: Schema, items: [Value], edit budget: Budget) -> List<Value>
+fn normalize_items(schema: Shape, items: [Value], edit budget: Budget) -> List<Value>
     fails Clash | OverBudget {
   spec cost = items.sum(item => size.rewritten(schema, item))
 
@@ -227,7 +227,7 @@ fn Renamed.agrees_with(self, other: Renamed) -> Bool {
   @holds_default == other.holds_default and (@holds_default or @member.value == other.member.value)
 }
 
-fn normalize_members(schema: Schema, members: [Member], edit budget: Budget) -> List<Renamed>
+fn normalize_members(schema: Shape, members: [Member], edit budget: Budget) -> List<Renamed>
     fails Clash | OverBudget {
   from members
   spec cost = members.sum(member => size.of_member(schema, member))

@@ -7,7 +7,7 @@ import ./form
 import ./meaning { holds_default, means_same }
 import ./normal
 import ./reading
-import ./schema as schemas
+import ./schema as schemas { Shape }
 import ./size
 import ./syntax
 import ./value as values { Member, Value }
@@ -28,21 +28,21 @@ pub fn keys_match_by_meaning(
   y = reading.parse(b, depth)
   prove every p: Value {
     every q: Value {
-      if form.is_canonical(schema, p)
-          and means_same(schema, x, p)
-          and form.is_canonical(schema, q)
-          and means_same(schema, y, q) {
-        (p.json_text() == q.json_text()) == means_same(schema, x, y)
+      if form.is_canonical(schema.shape, p)
+          and means_same(schema.shape, x, p)
+          and form.is_canonical(schema.shape, q)
+          and means_same(schema.shape, y, q) {
+        (p.json_text() == q.json_text()) == means_same(schema.shape, x, y)
       }
     }
   } by {
-    form.standard_forms_compare_alike(schema, x, y, p, q)
+    form.standard_forms_compare_alike(schema.shape, x, y, p, q)
     values.text_tells_values_apart(p, q)
   }
 
   first = canonical.normalize(schema, a, depth, a_limit)
   second = canonical.normalize(schema, b, depth, b_limit)
-  proof_only((first.key == second.key) == means_same(schema, x, y))
+  proof_only((first.key == second.key) == means_same(schema.shape, x, y))
 }
 
 // Normalizing twice changes nothing more. The key and the document's text are both accepted under
@@ -57,19 +57,20 @@ pub fn normalizing_twice_changes_nothing(
 
   original = reading.parse(source, depth) catch _ { return true }
   once = canonical.normalize(schema, source, depth, limit) catch _ { return true }
-  standard = normal.normalize(schema, original, limit)
+  standard = normal.normalize(schema.shape, original, limit)
   prove every keyed: Value {
-    if form.is_canonical(schema, keyed)
-        and (means_same(schema, original, keyed) or means_same(schema, standard, keyed)) {
+    if form.is_canonical(schema.shape, keyed)
+        and (means_same(schema.shape, original, keyed)
+          or means_same(schema.shape, standard, keyed)) {
       keyed == standard
     }
   } by {
-    form.standard_forms_compare_alike(schema, original, original, keyed, standard)
+    form.standard_forms_compare_alike(schema.shape, original, original, keyed, standard)
   }
 
   proof values.text_reads_back(standard)
-  proof form.has_no_conflict(schema, standard)
-  proof size.standard_form_keeps_its_size(schema, standard)
+  proof form.has_no_conflict(schema.shape, standard)
+  proof size.standard_form_keeps_its_size(schema.shape, standard)
 
   again = reading.parse(once.key, depth)
   prove again == standard
@@ -82,7 +83,7 @@ pub fn normalizing_twice_changes_nothing(
 
 // The same holds for a value of any depth, under any limit on its size.
 pub fn normalizing_a_value_twice_changes_nothing(
-  schema: Schema,
+  schema: Shape,
   document: Value,
   limit: Size,
 ) -> Bool {
@@ -104,22 +105,22 @@ pub fn a_lone_value_gets_the_key_of_its_list(
   depth: Depth,
   limit: SizeLimit,
 ) -> ProofOnly<Bool> {
-  proved require not schema.is_ignored()
+  proved require not schema.shape.is_ignored()
   claim if succeeds { result }
 
   x = reading.parse(lone, depth)
   y = reading.parse(listed, depth)
   spec is_pair = x is not :null | :list(_) and y == :list([x])
-  proof meaning.reflexive(schema, y)
+  proof meaning.reflexive(schema.shape, y)
   first = canonical.normalize(schema, lone, depth, limit)
   second = canonical.normalize(schema, listed, depth, limit)
   _ = keys_match_by_meaning(schema, lone, listed, depth, limit, limit)
-  proof_only(not is_pair or (first.key == second.key) == schema.accepts_lone_value())
+  proof_only(not is_pair or (first.key == second.key) == schema.shape.accepts_lone_value())
 }
 
 // The harm would be an order whose one line is lost or changed on its way into the list. So a lone
 // value's standard form is a list of one item, which is just what the items' schema makes of it.
-pub fn a_lone_value_is_rewritten_as_an_item(schema: Schema, lone: Value, limit: Size) -> Bool {
+pub fn a_lone_value_is_rewritten_as_an_item(schema: Shape, lone: Value, limit: Size) -> Bool {
   proved require schema.accepts_lone_value(), lone is not :null | :list(_)
   claim succeeds and result
 
@@ -134,7 +135,7 @@ pub fn a_lone_value_is_rewritten_as_an_item(schema: Schema, lone: Value, limit: 
 // Only a lone value makes a key deeper than its document. So under a schema that accepts none, a
 // document that can be read is never refused for the depth of its key.
 pub proof fn only_lone_values_deepen_a_key(
-  schema: Schema,
+  schema: Shape,
   document: Value,
   keyed: Value,
   levels: Int,
@@ -175,7 +176,7 @@ pub fn too_deep_is_refused(
 // never taken for false, and a list with something in it is never taken for an empty one. Where
 // a list accepts a lone value, null and an empty list still stay apart from all else, and the rest
 // is up to its items' schema.
-pub proof fn plain_differences_always_matter(schema: Schema, a: Value, b: Value) {
+pub proof fn plain_differences_always_matter(schema: Shape, a: Value, b: Value) {
   require not schema.is_ignored(), means_same(schema, a, b)
   claim (a is :null) == (b is :null) and (a is :list([])) == (b is :list([]))
   claim schema.accepts_lone_value() or match a {
@@ -206,11 +207,11 @@ pub fn taking_out_defaults_keeps_the_key(
 
   x = reading.parse(whole, depth)
   y = reading.parse(smaller, depth)
-  spec is_taken_out = meaning.lacks_only_defaults(schema, x, y)
+  spec is_taken_out = meaning.lacks_only_defaults(schema.shape, x, y)
   first = canonical.normalize(schema, whole, depth, limit)
   proof if is_taken_out {
-    meaning.taking_out_keeps_meaning(schema, x, y)
-    meaning.taking_out_makes_no_conflict(schema, x, y)
+    meaning.taking_out_keeps_meaning(schema.shape, x, y)
+    meaning.taking_out_makes_no_conflict(schema.shape, x, y)
   }
 
   second = canonical.normalize(schema, smaller, depth, limit) catch canonical.Conflict(_) {
@@ -224,7 +225,7 @@ pub fn taking_out_defaults_keeps_the_key(
 // The harm would be an order that loses a quantity, or gains one that nobody wrote. So an object's
 // standard form has a member exactly when it isn't ignored and holds no default,
 // and it has nothing else. A lone object has such a form inside its list.
-pub fn only_defaults_are_left_out(schema: Schema, members: List<Member>, limit: Size) -> Value {
+pub fn only_defaults_are_left_out(schema: Shape, members: List<Member>, limit: Size) -> Value {
   proved require not schema.is_ignored(), not schema.accepts_lone_value()
   claim if succeeds {
     result is :object(kept)
@@ -254,14 +255,14 @@ pub fn only_defaults_are_left_out(schema: Schema, members: List<Member>, limit: 
   standard
 }
 
-spec fn is_same_member(schema: Schema, a: Member, b: Member) -> Bool {
+spec fn is_same_member(schema: Shape, a: Member, b: Member) -> Bool {
   schema.is_same_name(a.name, b.name) and means_same(schema.of_member(a.name), a.value, b.value)
 }
 
 // The harm would be a null that's dropped in silence, where it contradicts a value of the same
 // name.
 pub proof fn a_default_never_hides_a_conflict(
-  schema: Schema,
+  schema: Shape,
   members: List<Member>,
   a: Member,
   b: Member,

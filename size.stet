@@ -6,25 +6,25 @@ import json
 import ./amount
 import ./form { is_canonical }
 import ./meaning { innermost, is_lone }
-import ./schema as schemas { Schema }
+import ./schema as schemas { Shape }
 import ./value as values { Member, Value }
 
 // The size that the value's key would have, if no repeated item or member were dropped, and nor
 // was a member that holds a default.
-pub spec fn rewritten(schema: Schema, value: Value) -> Int {
+pub spec fn rewritten(schema: Shape, value: Value) -> Int {
   "[]".size * lists_around(schema, value) + inside_its_lists(innermost(schema, value), value)
 }
 
 // How many lists are put around a lone value. They're counted apart, since a recursion through a
 // `sum` is only known to end if each call has a part of the value.
-spec fn lists_around(schema: Schema, value: Value) -> Int {
+spec fn lists_around(schema: Shape, value: Value) -> Int {
   decreases schema.weight()
   claim result >= 0
 
   if is_lone(schema, value) { 1 + lists_around(schema.items(), value) } else { 0 }
 }
 
-spec fn inside_its_lists(schema: Schema, value: Value) -> Int {
+spec fn inside_its_lists(schema: Shape, value: Value) -> Int {
   if schema.is_ignored() { return "null".size }
   match value {
     :null | :bool(_) => value.json_text().size
@@ -41,7 +41,7 @@ spec fn inside_its_lists(schema: Schema, value: Value) -> Int {
 }
 
 // `schema` is that of the member's object.
-pub spec fn of_member(schema: Schema, member: Member) -> Int {
+pub spec fn of_member(schema: Shape, member: Member) -> Int {
   if schema.leaves_out(member.name) { return 0 }
   json.quoted(schema.rewritten_name(member.name)).size
     + ":".size

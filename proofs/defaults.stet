@@ -2,13 +2,13 @@
 
 part of defaults
 
-spec fn is_standard_form_of(schema: Schema, source: [u8], standard: Value) -> Bool {
+spec fn is_standard_form_of(schema: Shape, source: [u8], standard: Value) -> Bool {
   form.is_canonical(schema, standard) and any written: Value {
     syntax.stands_for(source, written) and means_same(schema, written, standard)
   }
 }
 
-proof fn standard_form_matches_alike(schema: Schema, source: [u8], standard: Value, value: Value) {
+proof fn standard_form_matches_alike(schema: Shape, source: [u8], standard: Value, value: Value) {
   require is_standard_form_of(schema, source, standard)
   claim means_same(schema, value, standard) == matches(schema, value, source)
 
@@ -29,7 +29,7 @@ proof fn standard_form_matches_alike(schema: Schema, source: [u8], standard: Val
   }
 }
 
-proof fn standard_forms_match_alike(schema: Schema, sources: [Text], defaults: [Value]) {
+proof fn standard_forms_match_alike(schema: Shape, sources: [Text], defaults: [Value]) {
   require defaults.size == sources.size
   require every at in 0..sources.size { is_standard_form_of(schema, sources[at], defaults[at]) }
   claim every value: Value {

@@ -2,12 +2,12 @@
 
 part of meaning
 
-pub proof fn occurrences_are_a_count(schema: Schema, value: Value, items: [Value]) {
+pub proof fn occurrences_are_a_count(schema: Shape, value: Value, items: [Value]) {
   about occurrences(schema, value, items)
   claim occurrences(schema, value, items) == items.count(item => means_same(schema, value, item))
 }
 
-pub proof fn reflexive(schema: Schema, a: Value) {
+pub proof fn reflexive(schema: Shape, a: Value) {
   decreases (a.weight(), schema.weight())
   claim means_same(schema, a, a)
 
@@ -24,7 +24,7 @@ pub proof fn reflexive(schema: Schema, a: Value) {
   }
 }
 
-pub proof fn symmetric(schema: Schema, a: Value, b: Value) {
+pub proof fn symmetric(schema: Shape, a: Value, b: Value) {
   decreases (a.weight(), schema.weight())
   claim means_same(schema, a, b) == means_same(schema, b, a)
 
@@ -37,7 +37,7 @@ pub proof fn symmetric(schema: Schema, a: Value, b: Value) {
   }
 }
 
-pub proof fn transitive(schema: Schema, a: Value, b: Value, c: Value) {
+pub proof fn transitive(schema: Shape, a: Value, b: Value, c: Value) {
   decreases (schema.weight(), max(a.weight(), max(b.weight(), c.weight())), 0)
   claim if means_same(schema, a, b) and means_same(schema, b, c) { means_same(schema, a, c) }
 
@@ -83,7 +83,7 @@ spec fn heaviest(value: Value, xs: [Value], ys: [Value]) -> Int {
 }
 
 // Two bags that agree on how often their own items occur agree on any other value too.
-proof fn bags_agree_on(schema: Schema, value: Value, xs: [Value], ys: [Value]) {
+proof fn bags_agree_on(schema: Shape, value: Value, xs: [Value], ys: [Value]) {
   decreases (schema.weight(), heaviest(value, xs, ys), 1)
   require every z in xs + ys { occurrences(schema, z, xs) == occurrences(schema, z, ys) }
   claim occurrences(schema, value, xs) == occurrences(schema, value, ys)
@@ -95,7 +95,7 @@ proof fn bags_agree_on(schema: Schema, value: Value, xs: [Value], ys: [Value]) {
   }
 }
 
-proof fn found_through(schema: Schema, x: Value, ys: [Value], zs: [Value]) {
+proof fn found_through(schema: Shape, x: Value, ys: [Value], zs: [Value]) {
   decreases (schema.weight(), heaviest(x, ys, zs), 1)
   require any y in ys { means_same(schema, x, y) }
   require every y in ys {
@@ -109,7 +109,7 @@ proof fn found_through(schema: Schema, x: Value, ys: [Value], zs: [Value]) {
   transitive(schema, x, y, z)
 }
 
-proof fn among_through(schema: Schema, x: Member, ys: [Member], zs: [Member]) {
+proof fn among_through(schema: Shape, x: Member, ys: [Member], zs: [Member]) {
   decreases (
     schema.weight(),
     max(x.value.weight(), max(ys.sum(y => y.value.weight()), zs.sum(z => z.value.weight()))),
@@ -131,7 +131,7 @@ proof fn among_through(schema: Schema, x: Member, ys: [Member], zs: [Member]) {
   transitive(field, x.value, y.value, z.value)
 }
 
-proof fn default_is_passed_on(schema: Schema, a: Member, b: Member) {
+proof fn default_is_passed_on(schema: Shape, a: Member, b: Member) {
   decreases (schema.weight(), 0, 0)
   require schema.is_same_name(a.name, b.name),
     means_same(schema.of_member(a.name), a.value, b.value)
@@ -143,7 +143,7 @@ proof fn default_is_passed_on(schema: Schema, a: Member, b: Member) {
   transitive(field, a.value, b.value, default)
 }
 
-pub proof fn same_members_hold_alike(schema: Schema, a: Member, b: Member) {
+pub proof fn same_members_hold_alike(schema: Shape, a: Member, b: Member) {
   require schema.is_same_name(a.name, b.name),
     means_same(schema.of_member(a.name), a.value, b.value)
   claim holds_default(schema, a) == holds_default(schema, b)
@@ -152,7 +152,7 @@ pub proof fn same_members_hold_alike(schema: Schema, a: Member, b: Member) {
   default_is_passed_on(schema, b, a)
 }
 
-pub proof fn same_items_occur_alike(schema: Schema, value: Value, xs: [Value], ys: [Value]) {
+pub proof fn same_items_occur_alike(schema: Shape, value: Value, xs: [Value], ys: [Value]) {
   decreases xs.size
   require xs.size == ys.size, every at in 0..xs.size { means_same(schema, xs[at], ys[at]) }
   claim occurrences(schema, value, xs) == occurrences(schema, value, ys)
@@ -164,7 +164,7 @@ pub proof fn same_items_occur_alike(schema: Schema, value: Value, xs: [Value], y
   same_items_occur_alike(schema, value, xs[..last], ys[..last])
 }
 
-pub proof fn lone_value_means_its_item(schema: Schema, lone: Value, item: Value) {
+pub proof fn lone_value_means_its_item(schema: Shape, lone: Value, item: Value) {
   require is_lone(schema, lone), means_same(schema.items(), lone, item)
   claim means_same(schema, lone, :list([item]))
 
@@ -177,7 +177,7 @@ pub proof fn lone_value_means_its_item(schema: Schema, lone: Value, item: Value)
   }
 }
 
-pub proof fn lone_values_compare_as_items(schema: Schema, a: Value, b: Value) {
+pub proof fn lone_values_compare_as_items(schema: Shape, a: Value, b: Value) {
   require is_lone(schema, a), is_lone(schema, b)
   claim means_same(schema, a, b) == means_same(schema.items(), a, b)
 

@@ -2,7 +2,7 @@
 
 part of normal
 
-spec fn are_standard_items(schema: Schema, items: [Value], normalized: [Value]) -> Bool {
+spec fn are_standard_items(schema: Shape, items: [Value], normalized: [Value]) -> Bool {
   normalized.size == items.size and every at in 0..items.size {
     is_canonical(schema, normalized[at]) and means_same(schema, items[at], normalized[at])
   }
@@ -36,7 +36,7 @@ proof fn deduping_adds_nothing<T: Exact>(items: [T], size_of: fn(T) -> Int) {
 }
 
 proof fn list_keeps_meaning(
-  schema: Schema,
+  schema: Shape,
   items: List<Value>,
   normalized: [Value],
   arranged: List<Value>,
@@ -61,17 +61,17 @@ proof fn list_keeps_meaning(
   }
 }
 
-spec fn became(schema: Schema, member: Member, standard: Member) -> Bool {
+spec fn became(schema: Shape, member: Member, standard: Member) -> Bool {
   schema.is_same_name(member.name, standard.name)
     and means_same(schema.of_member(member.name), member.value, standard.value)
 }
 
-spec fn is_standard_entry(schema: Schema, entry: Renamed) -> Bool {
+spec fn is_standard_entry(schema: Shape, entry: Renamed) -> Bool {
   is_canonical_member(schema, entry.member)
     and entry.holds_default == meaning.holds_default(schema, entry.member)
 }
 
-spec fn are_standard_members(schema: Schema, members: [Member], entries: [Renamed]) -> Bool {
+spec fn are_standard_members(schema: Shape, members: [Member], entries: [Renamed]) -> Bool {
   (every entry in entries {
     is_standard_entry(schema, entry) and any member in members {
       member.name == entry.written and became(schema, member, entry.member)
@@ -97,7 +97,7 @@ spec fn has_members_of(entries: [Renamed], merged: [Member]) -> Bool {
 }
 
 proof fn object_keeps_meaning(
-  schema: Schema,
+  schema: Shape,
   members: List<Member>,
   entries: [Renamed],
   merged: List<Member>,
@@ -122,7 +122,7 @@ proof fn object_keeps_meaning(
 }
 
 proof fn standard_members_compare_alike(
-  schema: Schema,
+  schema: Shape,
   a: Member,
   b: Member,
   x: Renamed,
@@ -146,7 +146,7 @@ proof fn standard_members_compare_alike(
   )
 }
 
-proof fn clashes_become_visible(schema: Schema, members: [Member], entries: [Renamed]) {
+proof fn clashes_become_visible(schema: Shape, members: [Member], entries: [Renamed]) {
   require are_standard_members(schema, members, entries)
   claim meaning.names_clash(schema, members) == have_visible_clash(entries)
 
@@ -178,21 +178,21 @@ proof fn clashes_become_visible(schema: Schema, members: [Member], entries: [Ren
   }
 }
 
-spec fn Clash.is_in(self, schema: Schema, value: Value) -> Bool {
+spec fn Clash.is_in(self, schema: Shape, value: Value) -> Bool {
   meaning.is_conflict_at(schema, value, pointer.of_steps(@steps), @first, @second)
 }
 
-spec fn Clash.is_under(self, step: [u8], schema: Schema, value: Value) -> Bool {
+spec fn Clash.is_under(self, step: [u8], schema: Shape, value: Value) -> Bool {
   path = pointer.of_steps(@steps)
   step.is_prefix_of(path)
     and meaning.is_conflict_at(schema, value, path[step.size..], @first, @second)
 }
 
-spec fn Clash.is_in_an_item(self, schema: Schema, items: [Value]) -> Bool {
+spec fn Clash.is_in_an_item(self, schema: Shape, items: [Value]) -> Bool {
   any at in 0..items.size { @is_under(pointer.to_item(at), schema, items[at]) }
 }
 
-spec fn Clash.is_in_a_member(self, schema: Schema, members: [Member]) -> Bool {
+spec fn Clash.is_in_a_member(self, schema: Shape, members: [Member]) -> Bool {
   any member in members {
     @is_under(pointer.to_member(member.name), schema.of_member(member.name), member.value)
   }
@@ -212,7 +212,7 @@ spec fn Clash.is_between(self, entries: [Renamed]) -> Bool {
 }
 
 proof fn visible_clash_was_written(
-  schema: Schema,
+  schema: Shape,
   members: [Member],
   entries: [Renamed],
   clash: Clash,

@@ -2,7 +2,7 @@
 
 part of size
 
-pub proof fn is_never_negative(schema: Schema, value: Value) {
+pub proof fn is_never_negative(schema: Shape, value: Value) {
   about rewritten(schema, value)
 
   decreases (value.weight(), schema.weight())
@@ -23,7 +23,7 @@ pub proof fn is_never_negative(schema: Schema, value: Value) {
   }
 }
 
-pub proof fn standard_form_keeps_its_size(schema: Schema, value: Value) {
+pub proof fn standard_form_keeps_its_size(schema: Shape, value: Value) {
   require is_canonical(schema, value)
   claim rewritten(schema, value) == value.json_text().size
 

@@ -2,7 +2,7 @@
 
 part of meaning
 
-pub proof fn taking_out_keeps_meaning(schema: Schema, a: Value, b: Value) {
+pub proof fn taking_out_keeps_meaning(schema: Shape, a: Value, b: Value) {
   decreases (a.weight(), schema.weight())
   require lacks_only_defaults(schema, a, b)
   claim means_same(schema, a, b)
@@ -35,7 +35,7 @@ pub proof fn taking_out_keeps_meaning(schema: Schema, a: Value, b: Value) {
   }
 }
 
-pub proof fn taking_out_makes_no_conflict(schema: Schema, a: Value, b: Value) {
+pub proof fn taking_out_makes_no_conflict(schema: Shape, a: Value, b: Value) {
   decreases (a.weight(), schema.weight())
   require lacks_only_defaults(schema, a, b), not has_conflict(schema, a)
   claim not has_conflict(schema, b)
@@ -72,7 +72,7 @@ pub proof fn taking_out_makes_no_conflict(schema: Schema, a: Value, b: Value) {
   }
 }
 
-proof fn kept_members_still_agree(schema: Schema, x: Member, y: Member, p: Member, q: Member) {
+proof fn kept_members_still_agree(schema: Shape, x: Member, y: Member, p: Member, q: Member) {
   require is_kept_as(schema, x, p), is_kept_as(schema, y, q)
   require schema.is_same_name(x.name, y.name), agree(schema, x, y)
   claim agree(schema, p, q)

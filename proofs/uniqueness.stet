@@ -2,7 +2,7 @@
 
 part of form
 
-pub proof fn is_unique(schema: Schema, a: Value, b: Value) {
+pub proof fn is_unique(schema: Shape, a: Value, b: Value) {
   decreases max(a.weight(), b.weight())
   require is_canonical(schema, a), is_canonical(schema, b)
   claim means_same(schema, a, b) == (a == b)
@@ -62,7 +62,7 @@ proof fn sorted_bags_agree(xs: [Value], ys: [Value]) {
   }
 }
 
-pub proof fn has_no_conflict(schema: Schema, value: Value) {
+pub proof fn has_no_conflict(schema: Shape, value: Value) {
   decreases value.weight()
   require is_canonical(schema, value)
   claim not has_conflict(schema, value)
@@ -84,7 +84,7 @@ pub proof fn has_no_conflict(schema: Schema, value: Value) {
   }
 }
 
-pub proof fn has_distinct_names(schema: Schema, value: Value) {
+pub proof fn has_distinct_names(schema: Shape, value: Value) {
   decreases value.weight()
   require is_canonical(schema, value)
   claim value.has_distinct_names()
@@ -103,7 +103,7 @@ pub proof fn has_distinct_names(schema: Schema, value: Value) {
 }
 
 // `x` and `y` are the standard forms of `a` and `b`.
-pub proof fn standard_forms_compare_alike(schema: Schema, a: Value, b: Value, x: Value, y: Value) {
+pub proof fn standard_forms_compare_alike(schema: Shape, a: Value, b: Value, x: Value, y: Value) {
   require means_same(schema, a, x), is_canonical(schema, x)
   require means_same(schema, b, y), is_canonical(schema, y)
   claim means_same(schema, a, b) == (x == y)
@@ -113,7 +113,7 @@ pub proof fn standard_forms_compare_alike(schema: Schema, a: Value, b: Value, x:
   meaning.transitive(schema, x, a, b)
 }
 
-pub proof fn key_is_as_deep(schema: Schema, original: Value, standard: Value, levels: Int) {
+pub proof fn key_is_as_deep(schema: Shape, original: Value, standard: Value, levels: Int) {
   require means_same(schema, original, standard), is_canonical(schema, standard)
   claim key_is_within(schema, original, levels) == standard.is_within(levels)
 
@@ -124,7 +124,7 @@ pub proof fn key_is_as_deep(schema: Schema, original: Value, standard: Value, le
   }
 }
 
-pub proof fn is_no_deeper(schema: Schema, original: Value, standard: Value, levels: Int) {
+pub proof fn is_no_deeper(schema: Shape, original: Value, standard: Value, levels: Int) {
   decreases standard.weight()
   require means_same(schema, original, standard), is_canonical(schema, standard)
   require original.is_within(levels), schema.accepts_no_lone_value_anywhere()
