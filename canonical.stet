@@ -90,7 +90,7 @@ pub fn normalize(
   claim if succeeds { result.key == result.document.json_text() }
   claim if reading.parse(source, max_depth) fails _ { fails json.Error(_) }
 
-  standard = standard_form(schema.shape, source, max_depth, max_size)
+  standard = standard_form(schema.top(), source, max_depth, max_size)
 
   // std's parser stops one byte short of the largest limit, so a key of just that size couldn't be
   // normalized again.
@@ -107,7 +107,7 @@ pub fn normalize(
 
 // Reads and normalizes a document, or a default.
 internal fn standard_form(
-  shape: schemas.Shape,
+  place: schemas.Place,
   source: [u8],
   max_depth: Depth = usual_depth,
   max_size: SizeLimit = usual_size,
@@ -117,13 +117,13 @@ internal fn standard_form(
   }
 
   document = reading.parse(source, max_depth)
-  standard = normal.normalize(shape, document, max_size) catch OverBudget(_) {
+  standard = normal.normalize(place, document, max_size) catch OverBudget(_) {
     fail too_large("its rewritten size is over the limit of {max_size} bytes")
   }
 
   // The list around a lone value adds a level, and a key that's too deep couldn't be normalized
   // again.
-  proof form.key_is_as_deep(shape, document, standard, max_depth)
+  proof form.key_is_as_deep(place.shape, document, standard, max_depth)
   if standard.is_deeper_than(max_depth) {
     fail json.Error {
       path: "",

@@ -7,13 +7,13 @@ import ./canonical
 import ./form
 import ./meaning { means_same }
 import ./normal { Conflict }
-import ./schema as schemas { Shape }
+import ./schema as schemas { Place, Shape }
 import ./size
 import ./syntax
 import ./value { Value }
 
 // What an object declares of a member. The defaults are kept in their standard forms.
-pub type MemberRule { pub readonly schema: Shape, pub readonly defaults: List<Value> }
+pub type MemberRule { pub readonly schema: ProofOnly<Shape>, pub readonly defaults: List<Value> }
   claim every default in @defaults { form.is_canonical(@schema, default) }
 
 // A default can't be used. `source` is its JSON text, and `reason` says what's wrong with it.
@@ -31,19 +31,19 @@ pub BadDefault is Shown {
   }
 }
 
-pub fn MemberRule.without_defaults(take schema: Shape) -> MemberRule {
-  MemberRule { schema, defaults: [] }
+pub fn MemberRule.without_defaults(schema: Shape) -> MemberRule {
+  MemberRule { schema: proof_only(schema), defaults: [] }
 }
 
 // `sources` has the JSON text of each default. `field` is only for the failure.
-pub fn MemberRule.new(take schema: Shape, sources: [Text], field: Str? = none) -> MemberRule
+pub fn MemberRule.new(place: Place, sources: [Text], field: Str? = none) -> MemberRule
     fails BadDefault {
-  claim succeeds == all_get_keys(old schema, sources)
-  claim if fails bad {
-    sources.has(bad.source) and not gets_key(old schema, bad.source)
-  }
+  spec schema = place.shape
 
-  claim if succeeds { result.declares(old schema, sources) }
+  claim succeeds == all_get_keys(schema, sources)
+  claim if fails bad { sources.has(bad.source) and not gets_key(schema, bad.source) }
+
+  claim if succeeds { result.declares(schema, sources) }
 
   var defaults = List<Value>()
   for done, source in sources {
@@ -52,7 +52,7 @@ pub fn MemberRule.new(take schema: Shape, sources: [Text], field: Str? = none) -
       gets_key(schema, sources[at]) and is_standard_form_of(schema, sources[at], defaults[at])
     }
 
-    defaults.push(canonical.standard_form(schema, source) catch problem {
+    defaults.push(canonical.standard_form(place, source) catch problem {
       reason = match problem {
         json.Error(error) => "{error}"
         Conflict(conflict) => "has a conflict: {conflict}"
@@ -63,7 +63,7 @@ pub fn MemberRule.new(take schema: Shape, sources: [Text], field: Str? = none) -
   }
 
   proof standard_forms_match_alike(schema, sources, defaults)
-  MemberRule { schema, defaults }
+  MemberRule { schema: proof_only(schema), defaults }
 }
 
 // `standard` is in its standard form, so it means the same as a default only if it's equal to one.

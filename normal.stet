@@ -9,7 +9,7 @@ import ./form { is_canonical, is_canonical_member }
 import ./meaning { has_conflict, means_same }
 import ./number as numbers
 import ./pointer
-import ./schema as schemas { ListKind, Shape }
+import ./schema as schemas { ListKind, Place, Shape }
 import ./size
 import ./value as values { Member, Value }
 
@@ -41,8 +41,10 @@ fn Clash.under(take self, take step: Text) -> Clash {
 }
 
 // Fails with OverBudget as soon as the rewritten size passes `max_size`.
-pub fn normalize(schema: Shape, document: Value, max_size: Size) -> Value
+pub fn normalize(place: Place, document: Value, max_size: Size) -> Value
     fails Conflict | OverBudget {
+  spec schema = place.shape
+
   claim succeeds
     == (size.rewritten(schema, document) <= max_size and not has_conflict(schema, document))
   claim if fails OverBudget(_) { size.rewritten(schema, document) > max_size }
@@ -58,14 +60,15 @@ pub fn normalize(schema: Shape, document: Value, max_size: Size) -> Value
   claim if succeeds { result.json_text().size <= max_size }
 
   var budget = Budget { left: max_size }
-  normalize_value(schema, document, edit budget) catch Clash(clash) {
+  normalize_value(place, document, edit budget) catch Clash(clash) {
     fail Conflict { path: pointer.write(clash.steps), first: clash.first, second: clash.second }
   }
 }
 
 // allow(deep-input): each level is one of the document's, which are limited, or one of the schema's.
-fn normalize_value(schema: Shape, value: Value, edit budget: Budget) -> Value
+fn normalize_value(place: Place, value: Value, edit budget: Budget) -> Value
     fails Clash | OverBudget {
+  spec schema = place.shape
   spec cost = size.rewritten(schema, value)
 
   decreases (value.weight(), 0, schema.weight())
@@ -80,15 +83,15 @@ fn normalize_value(schema: Shape, value: Value, edit budget: Budget) -> Value
   claim if succeeds { budget.left == old budget.left - cost }
   claim if succeeds { result.json_text().size <= cost }
 
-  if schema.is_ignored() {
+  if place.shape.is_ignored() {
     budget.spend("null".size)
     return :null
   }
 
   // A clash passes through as it is, since the document has no index here for its path.
-  if schema.accepts_lone_value() and value is not :null | :list(_) {
+  if place.shape.accepts_lone_value() and value is not :null | :list(_) {
     budget.spend_on_punctuation(1)
-    items: List<Value> = [normalize_value(schema.items(), value, edit budget)]
+    items: List<Value> = [normalize_value(place.items(), value, edit budget)]
     proof values.size_of_a_list(items)
     return :list(items)
   }
@@ -103,26 +106,26 @@ fn normalize_value(schema: Shape, value: Value, edit budget: Budget) -> Value
       :bool(flag)
     }
     :number(number) => {
-      standard = normalize_number(schema, number)
+      standard = normalize_number(place.shape, number)
       budget.spend(standard.source.size)
       :number(standard)
     }
     :text(text) => {
-      standard = schema.standard_text(text)
+      standard = place.shape.standard_text(text)
       budget.spend_on_string(standard.text())
       :text(standard.into_text())
     }
     :list(items) => {
-      normalized = normalize_items(schema.items(), items, edit budget)
+      normalized = normalize_items(place.items(), items, edit budget)
       budget.spend_on_punctuation(normalized.size)
       spec unarranged = normalized
-      arranged = arrange(schema.list_kind(), normalized)
+      arranged = arrange(place.shape.list_kind(), normalized)
       proof list_keeps_meaning(schema, items, unarranged, arranged)
       proof values.size_of_a_list(arranged)
       :list(arranged)
     }
     :object(members) => {
-      normalized = normalize_members(schema, members, edit budget)
+      normalized = normalize_members(place, members, edit budget)
       budget.spend_on_punctuation(normalized.size)
       proof clashes_become_visible(schema, members, normalized)
       spec entries = normalized
@@ -143,8 +146,9 @@ fn normalize_number(schema: Shape, number: json.Number) -> json.Number {
   if schema.compares_by_value() { numbers.by_value(number) } else { number }
 }
 
-fn normalize_items(schema: Shape, items: [Value], edit budget: Budget) -> List<Value>
+fn normalize_items(place: Place, items: [Value], edit budget: Budget) -> List<Value>
     fails Clash | OverBudget {
+  spec schema = place.shape
   spec cost = items.sum(item => size.rewritten(schema, item))
 
   decreases (items.sum(item => item.weight()), 1, 0)
@@ -161,7 +165,7 @@ fn normalize_items(schema: Shape, items: [Value], edit budget: Budget) -> List<V
   var normalized = List<Value>()
   normalized.reserve(items.size)
   for index, item in items {
-    normalized.push(normalize_value(schema, item, edit budget) catch Clash(clash) {
+    normalized.push(normalize_value(place, item, edit budget) catch Clash(clash) {
       proof pointer.index_needs_no_escape(index)
       fail clash.under("{index}")
     })
@@ -227,9 +231,10 @@ fn Renamed.agrees_with(self, other: Renamed) -> Bool {
   @holds_default == other.holds_default and (@holds_default or @member.value == other.member.value)
 }
 
-fn normalize_members(schema: Shape, members: [Member], edit budget: Budget) -> List<Renamed>
+fn normalize_members(place: Place, members: [Member], edit budget: Budget) -> List<Renamed>
     fails Clash | OverBudget {
   from members
+  spec schema = place.shape
   spec cost = members.sum(member => size.of_member(schema, member))
   spec has_inner_conflict =
     members.any(member => has_conflict(schema.of_member(member.name), member.value))
@@ -248,13 +253,13 @@ fn normalize_members(schema: Shape, members: [Member], edit budget: Budget) -> L
 
   var normalized = List<Renamed>()
   for member in members {
-    name = schema.standard_name(member.name)
-    field = schema.field(name.text())
+    name = place.shape.standard_name(member.name)
+    (field, inner) = place.member(name.text())
     proof schemas.same_word_same_field(schema, member.name, name.text())
-    if schema.is_record() and field.schema.is_ignored() { continue }
+    if place.shape.is_record() and inner.shape.is_ignored() { continue }
     budget.spend_on_string(name.text())
     budget.spend(":".size)
-    value = normalize_value(field.schema, member.value, edit budget) catch Clash(clash) {
+    value = normalize_value(inner, member.value, edit budget) catch Clash(clash) {
       fail clash.under(member.name)
     }
 

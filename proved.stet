@@ -57,7 +57,7 @@ pub fn normalizing_twice_changes_nothing(
 
   original = reading.parse(source, depth) catch _ { return true }
   once = canonical.normalize(schema, source, depth, limit) catch _ { return true }
-  standard = normal.normalize(schema.shape, original, limit)
+  standard = normal.normalize(schema.top(), original, limit)
   prove every keyed: Value {
     if form.is_canonical(schema.shape, keyed)
         and (means_same(schema.shape, original, keyed)
@@ -83,17 +83,17 @@ pub fn normalizing_twice_changes_nothing(
 
 // The same holds for a value of any depth, under any limit on its size.
 pub fn normalizing_a_value_twice_changes_nothing(
-  schema: Shape,
+  schema: Schema,
   document: Value,
   limit: Size,
 ) -> Bool {
   claim succeeds and result
 
-  once = normal.normalize(schema, document, limit) catch _ { return true }
-  proof form.has_no_conflict(schema, once)
-  proof size.standard_form_keeps_its_size(schema, once)
-  twice = normal.normalize(schema, once, limit)
-  proof form.is_unique(schema, once, twice)
+  once = normal.normalize(schema.top(), document, limit) catch _ { return true }
+  proof form.has_no_conflict(schema.shape, once)
+  proof size.standard_form_keeps_its_size(schema.shape, once)
+  twice = normal.normalize(schema.top(), once, limit)
+  proof form.is_unique(schema.shape, once, twice)
   twice == once
 }
 
@@ -120,15 +120,15 @@ pub fn a_lone_value_gets_the_key_of_its_list(
 
 // The harm would be an order whose one line is lost or changed on its way into the list. So a lone
 // value's standard form is a list of one item, which is just what the items' schema makes of it.
-pub fn a_lone_value_is_rewritten_as_an_item(schema: Shape, lone: Value, limit: Size) -> Bool {
-  proved require schema.accepts_lone_value(), lone is not :null | :list(_)
+pub fn a_lone_value_is_rewritten_as_an_item(schema: Schema, lone: Value, limit: Size) -> Bool {
+  proved require schema.shape.accepts_lone_value(), lone is not :null | :list(_)
   claim succeeds and result
 
-  list = normal.normalize(schema, lone, limit) catch _ { return true }
-  item = normal.normalize(schema.items(), lone, limit)
-  proof meaning.lone_value_means_its_item(schema, lone, item)
-  proof meaning.reflexive(schema, lone)
-  proof form.standard_forms_compare_alike(schema, lone, lone, list, :list([item]))
+  list = normal.normalize(schema.top(), lone, limit) catch _ { return true }
+  item = normal.normalize(schema.top().items(), lone, limit)
+  proof meaning.lone_value_means_its_item(schema.shape, lone, item)
+  proof meaning.reflexive(schema.shape, lone)
+  proof form.standard_forms_compare_alike(schema.shape, lone, lone, list, :list([item]))
   list == :list([item])
 }
 
@@ -225,30 +225,30 @@ pub fn taking_out_defaults_keeps_the_key(
 // The harm would be an order that loses a quantity, or gains one that nobody wrote. So an object's
 // standard form has a member exactly when it isn't ignored and holds no default,
 // and it has nothing else. A lone object has such a form inside its list.
-pub fn only_defaults_are_left_out(schema: Shape, members: List<Member>, limit: Size) -> Value {
-  proved require not schema.is_ignored(), not schema.accepts_lone_value()
+pub fn only_defaults_are_left_out(schema: Schema, members: List<Member>, limit: Size) -> Value {
+  proved require not schema.shape.is_ignored(), not schema.shape.accepts_lone_value()
   claim if succeeds {
     result is :object(kept)
       and (every member in members {
-        (any other in kept { is_same_member(schema, member, other) })
-          == not (schema.leaves_out(member.name) or holds_default(schema, member))
+        (any other in kept { is_same_member(schema.shape, member, other) })
+          == not (schema.shape.leaves_out(member.name) or holds_default(schema.shape, member))
       })
       and every other in kept {
-        any member in members { is_same_member(schema, other, member) }
+        any member in members { is_same_member(schema.shape, other, member) }
       }
   }
 
-  standard = normal.normalize(schema, :object(members), limit)
+  standard = normal.normalize(schema.top(), :object(members), limit)
   proof if standard is :object(kept) {
     prove every member in members {
       every other in kept {
-        if is_same_member(schema, member, other) {
-          not schema.leaves_out(member.name) and not holds_default(schema, member)
+        if is_same_member(schema.shape, member, other) {
+          not schema.shape.leaves_out(member.name) and not holds_default(schema.shape, member)
         }
       }
     } by {
-      schemas.same_word_same_field(schema, member.name, other.name)
-      meaning.same_members_hold_alike(schema, member, other)
+      schemas.same_word_same_field(schema.shape, member.name, other.name)
+      meaning.same_members_hold_alike(schema.shape, member, other)
     }
   }
 

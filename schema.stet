@@ -3,14 +3,15 @@
 // A schema doesn't validate. A value of another kind than its schema speaks of, such as a null
 // where a set was declared, is compared exactly.
 
-part shape
+part parts, shape
 
 import json
 import ./defaults { BadDefault, MemberRule, all_get_keys }
 import ./spelling { Spelling, Word }
 
-// The definitions and the laws speak of its `shape`.
-pub type Schema { internal readonly shape: Shape }
+// The definitions and the laws speak of its `shape`. The shapes inside that are kept in `parts`.
+pub type Schema { internal readonly shape: Shape, links: List<Size>, parts: Parts }
+  claim are_links(@links, @shape, @parts.list, @parts.list.size)
 
 // A record declares two fields whose names mean the same, so it isn't clear which schema applies.
 pub data RepeatedField { name: Text }
@@ -23,21 +24,21 @@ pub RepeatedField is Shown {
 pub fn Schema.exact() -> Schema {
   claim result.shape.declares_only(:nothing) and identical(result.shape, exact_shape)
 
-  Schema { shape: Shape { rule: :exact } }
+  Schema.leaf(Shape { rule: :exact })
 }
 
 // Nothing here matters. A record's field is left out, and any other value becomes null.
 pub fn Schema.ignored() -> Schema {
   claim result.shape.is_ignored()
 
-  Schema { shape: Shape { rule: :ignored } }
+  Schema.leaf(Shape { rule: :ignored })
 }
 
 // A number whose exact value is all that matters, so 1.5, 1.50 and 15e-1 are the same.
 pub fn Schema.number() -> Schema {
   claim result.shape.declares_only(:numbers) and result.shape.compares_by_value()
 
-  Schema { shape: Shape { rule: :number } }
+  Schema.leaf(Shape { rule: :number })
 }
 
 // A string that may be spelled in several ways.
@@ -51,7 +52,7 @@ pub fn Schema.text(take spelling: Spelling) -> Schema {
     result.shape.is_standard_text(text) == (old spelling).is_standard(text)
   }
 
-  Schema { shape: Shape { rule: :text(spelling) } }
+  Schema.leaf(Shape { rule: :text(spelling) })
 }
 
 // A list whose order and repeats matter.
@@ -61,21 +62,29 @@ pub fn Schema.text(take spelling: Spelling) -> Schema {
 pub fn Schema.list(take items: Schema, accept_lone_value: Bool = false) -> Schema {
   claim result.shape.declares_list(:sequence, old items.shape, accept_lone_value)
 
-  Schema { shape: Shape { rule: :list(:sequence, items.shape, accept_lone_value) } }
+  list_of(:sequence, items, accept_lone_value)
 }
 
 // A list whose order doesn't matter, but whose repeats do. `accept_lone_value` is as for `list`.
 pub fn Schema.bag(take items: Schema, accept_lone_value: Bool = false) -> Schema {
   claim result.shape.declares_list(:bag, old items.shape, accept_lone_value)
 
-  Schema { shape: Shape { rule: :list(:bag, items.shape, accept_lone_value) } }
+  list_of(:bag, items, accept_lone_value)
 }
 
 // A list whose order and repeats don't matter. `accept_lone_value` is as for `list`.
 pub fn Schema.set(take items: Schema, accept_lone_value: Bool = false) -> Schema {
   claim result.shape.declares_list(:set, old items.shape, accept_lone_value)
 
-  Schema { shape: Shape { rule: :list(:set, items.shape, accept_lone_value) } }
+  list_of(:set, items, accept_lone_value)
+}
+
+fn list_of(kind: ListKind, take items: Schema, accepts_lone_value: Bool) -> Schema {
+  Schema.around(
+    Shape { rule: :list(kind, proof_only(Box.of(items.shape)), accepts_lone_value) },
+    [],
+    items,
+  )
 }
 
 // An object with a schema for each of `fields`. Any other member follows `others`. A member
@@ -107,7 +116,8 @@ pub fn Schema.record(
   }
 
   rules = fields.map(((name, schema)) => (name, MemberRule.without_defaults(schema.shape)))
-  record_of(rules, MemberRule.without_defaults(others.shape), names)
+  shape = record_of(rules, MemberRule.without_defaults(others.shape), names)
+  Schema.around(shape, fields.map(field => field.1), others)
 }
 
 // A record that leaves out each member whose value means the same as one of its defaults, which are
@@ -146,7 +156,7 @@ pub fn Schema.record_with_defaults(
     }
   }
 
-  undeclared = MemberRule(others.shape, defaults)
+  undeclared = MemberRule(others.top(), defaults)
   var rules = List<(Str, MemberRule)>()
   for done, (name, schema, own) in fields {
     invariant rules.size == done and every i in 0..done {
@@ -155,17 +165,17 @@ pub fn Schema.record_with_defaults(
         and rules[i].1.declares(fields[i].1.shape, fields[i].2 + defaults)
     }
 
-    rules.push((name, MemberRule(schema.shape, own + defaults, name)))
+    rules.push((name, MemberRule(schema.top(), own + defaults, name)))
   }
 
-  record_of(rules, undeclared, names)
+  Schema.around(record_of(rules, undeclared, names), fields.map(field => field.1), others)
 }
 
 fn record_of(
   take fields: List<(Str, MemberRule)>,
   take others: MemberRule,
   take names: Spelling,
-) -> Schema fails RepeatedField {
+) -> Shape fails RepeatedField {
   var by_name = Map<Text, MemberRule>()
   for done, (name, rule) in take fields {
     invariant by_name.size == done and every i in 0..done {
@@ -191,7 +201,7 @@ pub fn Schema.map(take keys: Spelling, take values: Schema) -> Schema {
     and result.shape.has_no_defaults()
   claim every name: Text { identical(result.shape.of_member(name), old values.shape) }
 
-  object_of(:map, keys, Map(), MemberRule.without_defaults(values.shape))
+  Schema.around(object_of(:map, keys, Map(), MemberRule.without_defaults(values.shape)), [], values)
 }
 
 // A map that leaves out each member whose value means the same as one of `defaults`, which are JSON
@@ -226,7 +236,7 @@ pub fn Schema.map_with_defaults(
     }
   }
 
-  object_of(:map, keys, Map(), MemberRule(values.shape, defaults))
+  Schema.around(object_of(:map, keys, Map(), MemberRule(values.top(), defaults)), [], values)
 }
 
 fn object_of(
@@ -234,7 +244,7 @@ fn object_of(
   take names: Spelling,
   take fields: Map<Text, MemberRule>,
   take others: MemberRule,
-) -> Schema {
+) -> Shape {
   proved require every name, _ in fields { names.is_standard(name) }
 
   spec inner =
@@ -247,5 +257,5 @@ fn object_of(
     weight: proof_only(Weight { total: inner + 1 }),
   }
 
-  Schema { shape: Shape { rule: :object(Box.of(object)) } }
+  Shape { rule: :object(Box.of(object)) }
 }

@@ -2,6 +2,8 @@
 
 part of schema
 
+// To a proof, a shape is a whole tree. A build leaves out the shapes inside it, and finds them by
+// way of parts.stet.
 internal type Shape { rule: Rule }
 
 type Rule =
@@ -9,7 +11,7 @@ type Rule =
   | ignored
   | number
   | text(Spelling)
-  | list(kind: ListKind, items: Shape, accepts_lone_value: Bool)
+  | list(kind: ListKind, items: ProofOnly<Box<Shape>>, accepts_lone_value: Bool)
   | object(Box<ObjectRule>)
 
 pub type ListKind = sequence | bag | set
@@ -48,10 +50,6 @@ internal fn Shape.list_kind(self) -> ListKind {
   if @rule is :list(kind, _, _) { kind } else { :sequence }
 }
 
-internal fn Shape.items(self) -> read Shape {
-  if @rule is :list(_, items, _) { items } else { exact_shape }
-}
-
 internal fn Shape.accepts_lone_value(self) -> Bool { @rule is :list(_, _, true) }
 
 internal fn Shape.is_record(self) -> Bool { @rule is :object(object) and object.kind is :record }
@@ -63,12 +61,27 @@ internal fn Shape.standard_name(self, name: Str) -> Word {
   if @rule is :object(object) { object.names.word(name) } else { :borrowed(name) }
 }
 
-internal fn Shape.field(self, name: Str) -> read MemberRule {
-  from self
-  proved require @is_standard_name(name)
-  claim identical(result, @rule_of(name))
+internal spec fn Shape.items(self) -> Shape {
+  if @rule is :list(_, items, _) { items } else { exact_shape }
+}
 
-  if @rule is :object(object) { object.fields.get(name) else object.others } else { exact_member }
+// The shapes right inside this one are its items', or else each field's and then the other
+// members'.
+spec fn Shape.inner_count(self) -> Int {
+  match @rule {
+    :exact | :ignored | :number | :text(_) => 0
+    :list(_, _, _) => 1
+    :object(object) => object.fields.size + 1
+  }
+}
+
+spec fn Shape.inner(self, at: Int) -> Shape {
+  :object(object) = @rule else return @items()
+  if object.fields.entry_list().get(at) is some(field) {
+    field.value.schema
+  } else {
+    object.others.schema
+  }
 }
 
 internal spec fn Shape.is_same_text(self, a: [u8], b: [u8]) -> Bool {
