@@ -49,7 +49,7 @@ pub fn normalize(
   max_depth: Depth = usual_depth,
   max_size: SizeLimit = usual_size,
 ) -> Canonical fails json.Error | Conflict {
-  spec shape = schema.shape
+  spec shape = schema.shape()
 
   claim if source.size > max_size { fails json.Error(error) and error.cause is :too_large }
   claim if source.size <= max_size and reading.parse(source, max_depth) returns document {
@@ -123,7 +123,7 @@ internal fn standard_form(
 
   // The list around a lone value adds a level, and a key that's too deep couldn't be normalized
   // again.
-  proof form.key_is_as_deep(place.shape, document, standard, max_depth)
+  proof form.key_is_as_deep(place.shape(), document, standard, max_depth)
   if standard.is_deeper_than(max_depth) {
     fail json.Error {
       path: "",

@@ -7,7 +7,7 @@ import ./canonical
 import ./form
 import ./meaning { means_same }
 import ./normal { Conflict }
-import ./schema as schemas { Place, Shape }
+import ./schema as schemas { Place, Schema, Shape }
 import ./size
 import ./syntax
 import ./value { Value }
@@ -31,14 +31,16 @@ pub BadDefault is Shown {
   }
 }
 
-pub fn MemberRule.without_defaults(schema: Shape) -> MemberRule {
-  MemberRule { schema: proof_only(schema), defaults: [] }
+pub fn MemberRule.exact() -> MemberRule { MemberRule { schema: proof_only(:exact), defaults: [] } }
+
+pub fn MemberRule.without_defaults(schema: Schema) -> MemberRule {
+  MemberRule { schema: proof_only(schema.shape()), defaults: [] }
 }
 
 // `sources` has the JSON text of each default. `field` is only for the failure.
 pub fn MemberRule.new(place: Place, sources: [Text], field: Str? = none) -> MemberRule
     fails BadDefault {
-  spec schema = place.shape
+  spec schema = place.shape()
 
   claim succeeds == all_get_keys(schema, sources)
   claim if fails bad { sources.has(bad.source) and not gets_key(schema, bad.source) }

@@ -9,7 +9,7 @@ import ./form { is_canonical, is_canonical_member }
 import ./meaning { has_conflict, means_same }
 import ./number as numbers
 import ./pointer
-import ./schema as schemas { ListKind, Place, Shape }
+import ./schema as schemas { ListKind, Place, Rule, Shape }
 import ./size
 import ./value as values { Member, Value }
 
@@ -43,7 +43,7 @@ fn Clash.under(take self, take step: Text) -> Clash {
 // Fails with OverBudget as soon as the rewritten size passes `max_size`.
 pub fn normalize(place: Place, document: Value, max_size: Size) -> Value
     fails Conflict | OverBudget {
-  spec schema = place.shape
+  spec schema = place.shape()
 
   claim succeeds
     == (size.rewritten(schema, document) <= max_size and not has_conflict(schema, document))
@@ -68,7 +68,7 @@ pub fn normalize(place: Place, document: Value, max_size: Size) -> Value
 // allow(deep-input): each level is one of the document's, which are limited, or one of the schema's.
 fn normalize_value(place: Place, value: Value, edit budget: Budget) -> Value
     fails Clash | OverBudget {
-  spec schema = place.shape
+  spec schema = place.shape()
   spec cost = size.rewritten(schema, value)
 
   decreases (value.weight(), 0, schema.weight())
@@ -83,13 +83,13 @@ fn normalize_value(place: Place, value: Value, edit budget: Budget) -> Value
   claim if succeeds { budget.left == old budget.left - cost }
   claim if succeeds { result.json_text().size <= cost }
 
-  if place.shape.is_ignored() {
+  if place.rule.is_ignored() {
     budget.spend("null".size)
     return :null
   }
 
   // A clash passes through as it is, since the document has no index here for its path.
-  if place.shape.accepts_lone_value() and value is not :null | :list(_) {
+  if place.rule.accepts_lone_value() and value is not :null | :list(_) {
     budget.spend_on_punctuation(1)
     items: List<Value> = [normalize_value(place.items(), value, edit budget)]
     proof values.size_of_a_list(items)
@@ -106,12 +106,12 @@ fn normalize_value(place: Place, value: Value, edit budget: Budget) -> Value
       :bool(flag)
     }
     :number(number) => {
-      standard = normalize_number(place.shape, number)
+      standard = normalize_number(place.rule, number)
       budget.spend(standard.source.size)
       :number(standard)
     }
     :text(text) => {
-      standard = place.shape.standard_text(text)
+      standard = place.rule.standard_text(text)
       budget.spend_on_string(standard.text())
       :text(standard.into_text())
     }
@@ -119,7 +119,7 @@ fn normalize_value(place: Place, value: Value, edit budget: Budget) -> Value
       normalized = normalize_items(place.items(), items, edit budget)
       budget.spend_on_punctuation(normalized.size)
       spec unarranged = normalized
-      arranged = arrange(place.shape.list_kind(), normalized)
+      arranged = arrange(place.rule.list_kind(), normalized)
       proof list_keeps_meaning(schema, items, unarranged, arranged)
       proof values.size_of_a_list(arranged)
       :list(arranged)
@@ -141,14 +141,14 @@ fn normalize_value(place: Place, value: Value, edit budget: Budget) -> Value
   }
 }
 
-fn normalize_number(schema: Shape, number: json.Number) -> json.Number {
+fn normalize_number(rule: Rule, number: json.Number) -> json.Number {
   proof amount.standard_is_final(number.source)
-  if schema.compares_by_value() { numbers.by_value(number) } else { number }
+  if rule.compares_by_value() { numbers.by_value(number) } else { number }
 }
 
 fn normalize_items(place: Place, items: [Value], edit budget: Budget) -> List<Value>
     fails Clash | OverBudget {
-  spec schema = place.shape
+  spec schema = place.shape()
   spec cost = items.sum(item => size.rewritten(schema, item))
 
   decreases (items.sum(item => item.weight()), 1, 0)
@@ -234,7 +234,7 @@ fn Renamed.agrees_with(self, other: Renamed) -> Bool {
 fn normalize_members(place: Place, members: [Member], edit budget: Budget) -> List<Renamed>
     fails Clash | OverBudget {
   from members
-  spec schema = place.shape
+  spec schema = place.shape()
   spec cost = members.sum(member => size.of_member(schema, member))
   spec has_inner_conflict =
     members.any(member => has_conflict(schema.of_member(member.name), member.value))
@@ -253,10 +253,10 @@ fn normalize_members(place: Place, members: [Member], edit budget: Budget) -> Li
 
   var normalized = List<Renamed>()
   for member in members {
-    name = place.shape.standard_name(member.name)
+    name = place.rule.standard_name(member.name)
     (field, inner) = place.member(name.text())
     proof schemas.same_word_same_field(schema, member.name, name.text())
-    if place.shape.is_record() and inner.shape.is_ignored() { continue }
+    if place.rule.is_record() and inner.rule.is_ignored() { continue }
     budget.spend_on_string(name.text())
     budget.spend(":".size)
     value = normalize_value(inner, member.value, edit budget) catch Clash(clash) {

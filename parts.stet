@@ -1,124 +1,125 @@
-// Keeps the shapes that are inside a schema in one list, where they refer to each other by index.
+// Keeps the rules that are inside a schema in one list, where they refer to each other by index.
 
 part of schema
 
-// `links` has the index of each of the shape's inner shapes.
-type Part { shape: Shape, links: List<Size> }
+// `links` has the index of the part for each of the rule's inner shapes.
+type Part { rule: Rule, links: List<Size> }
 
 // A part only links to those before it.
 type Parts { list: List<Part> = [] }
-  claim every at in 0..@list.size { are_links(@list[at].links, @list[at].shape, @list, at) }
+  claim every at in 0..@list.size {
+    are_links(@list[at].links, @list[at].rule.shape(), @list, at)
+  }
 
 // True if `links` lead to just the inner shapes of `shape`, among the first `count` of `parts`.
 spec fn are_links(links: [Size], shape: Shape, parts: [Part], count: Int) -> Bool {
   links.size == shape.inner_count() and every at in 0..links.size {
-    links[at] < count <= parts.size and identical(parts[links[at]].shape, shape.inner(at))
+    links[at] < count <= parts.size and identical(parts[links[at]].rule.shape(), shape.inner(at))
   }
 }
 
 spec fn Parts.has_at(self, index: Int, shape: Shape) -> Bool {
-  0 <= index < @list.size and identical(@list[index].shape, shape)
+  0 <= index < @list.size and identical(@list[index].rule.shape(), shape)
 }
 
 spec fn Parts.extends(self, earlier: Parts) -> Bool {
-  earlier.list.size <= @list.size
-    and every at in 0..earlier.list.size { identical(@list[at].shape, earlier.list[at].shape) }
+  earlier.list.size <= @list.size and every at in 0..earlier.list.size {
+    identical(@list[at].rule.shape(), earlier.list[at].rule.shape())
+  }
 }
 
-// Adds a shape whose inner shapes are already here, and returns its index.
-fn Parts.add(edit self, take shape: Shape, take links: List<Size>) -> Size {
-  proved require are_links(links, shape, @list, @list.size)
-  claim @extends(old self) and @has_at(result, old shape)
+// Adds a rule whose inner shapes are already here, and returns its index.
+fn Parts.add(edit self, take rule: Rule, take links: List<Size>) -> Size {
+  proved require are_links(links, rule.shape(), @list, @list.size)
+  claim @extends(old self) and @has_at(result, (old rule).shape())
 
-  @list.push(Part { shape, links })
+  @list.push(Part { rule, links })
   @list.size - 1
 }
 
 // Adds another schema with all of its parts, and returns its index.
 fn Parts.add_schema(edit self, schema: Schema) -> Size {
-  claim @extends(old self) and @has_at(result, schema.shape)
+  claim @extends(old self) and @has_at(result, schema.shape())
 
   var indexes = List<Size>()
   for done, part in schema.parts.list {
     invariant @extends(old self)
     invariant indexes.size == done
-      and every at in 0..done { @has_at(indexes[at], schema.parts.list[at].shape) }
+      and every at in 0..done { @has_at(indexes[at], schema.parts.list[at].rule.shape()) }
 
-    indexes.push(@add(part.shape, part.links.map(link => indexes[link])))
+    indexes.push(@add(part.rule, part.links.map(link => indexes[link])))
   }
 
-  @add(schema.shape, schema.links.map(link => indexes[link]))
+  @add(schema.rule, schema.links.map(link => indexes[link]))
 }
 
-fn Schema.leaf(take shape: Shape) -> Schema {
-  proved require shape.inner_count() == 0
-  claim identical(result.shape, old shape)
+fn Schema.leaf(take rule: Rule) -> Schema {
+  proved require rule.shape().inner_count() == 0
+  claim identical(result.shape(), (old rule).shape())
 
-  Schema { shape, links: [], parts: Parts {} }
+  Schema { rule, links: [], parts: Parts {} }
 }
 
-// The inner shapes of `shape` are those of `first`, and then that of `last`, whose parts are moved.
-fn Schema.around(take shape: Shape, first: [read Schema], take last: Schema) -> Schema {
-  proved require shape.inner_count() == first.size + 1
-  proved require every at in 0..first.size { identical(shape.inner(at), first[at].shape) }
-  proved require identical(shape.inner(first.size), last.shape)
-  claim identical(result.shape, old shape)
+// The inner shapes of `rule` are those of `first`, and then that of `last`, whose parts are moved.
+fn Schema.around(take rule: Rule, first: [read Schema], take last: Schema) -> Schema {
+  proved require rule.shape().inner_count() == first.size + 1
+  proved require every at in 0..first.size { identical(rule.shape().inner(at), first[at].shape()) }
+  proved require identical(rule.shape().inner(first.size), last.shape())
+  claim identical(result.shape(), (old rule).shape())
 
-  Schema { shape: last_shape, links: last_links, parts: last_parts } = take last
+  Schema { rule: last_rule, links: last_links, parts: last_parts } = take last
   var parts = last_parts, links = List<Size>()
-  last_link = parts.add(last_shape, last_links)
+  last_link = parts.add(last_rule, last_links)
   for done, inner in first {
-    invariant parts.has_at(last_link, shape.inner(first.size))
+    invariant parts.has_at(last_link, rule.shape().inner(first.size))
     invariant links.size == done
-      and every at in 0..done { parts.has_at(links[at], shape.inner(at)) }
+      and every at in 0..done { parts.has_at(links[at], rule.shape().inner(at)) }
 
     links.push(parts.add_schema(inner))
   }
 
   links.push(last_link)
-  Schema { shape, links, parts }
+  Schema { rule, links, parts }
 }
 
-// A shape, and the way from it to the shapes inside it. This is what the normalizer walks.
-internal type Place {
-  internal readonly shape: read Shape,
-  links: read List<Size>,
-  parts: read Parts,
-}
-  claim are_links(@links, @shape, @parts.list, @parts.list.size)
+// A rule, and the way from it to the rules inside it. This is what the normalizer walks.
+internal type Place { internal readonly rule: read Rule, links: read List<Size>, parts: read Parts }
+  claim are_links(@links, @rule.shape(), @parts.list, @parts.list.size)
+
+internal spec fn Place.shape(self) -> Shape { @rule.shape() }
 
 const no_links = List<Size>()
 
 internal fn Schema.top(self) -> Place {
-  claim identical(result.shape, @shape)
+  claim identical(result.shape(), @shape())
 
-  Place { shape: @shape, links: @links, parts: @parts }
+  Place { rule: @rule, links: @links, parts: @parts }
 }
 
 fn Place.inner(self, at: Int) -> Place {
-  proved require 0 <= at < @shape.inner_count()
-  claim identical(result.shape, @shape.inner(at))
+  proved require 0 <= at < @shape().inner_count()
+  claim identical(result.shape(), @shape().inner(at))
 
   part = @parts.list[@links[at]]
-  Place { shape: part.shape, links: part.links, parts: @parts }
+  Place { rule: part.rule, links: part.links, parts: @parts }
 }
 
-fn Place.exact(self) -> Place { Place { shape: exact_shape, links: no_links, parts: @parts } }
+fn Place.exact(self) -> Place { Place { rule: exact_rule, links: no_links, parts: @parts } }
 
 internal fn Place.items(self) -> Place {
-  claim identical(result.shape, @shape.items())
+  claim identical(result.shape(), @shape().items())
 
-  if @shape.rule is :list(_, _, _) { @inner(0) } else { @exact() }
+  if @rule is :list(_, _, _) { @inner(0) } else { @exact() }
 }
 
 // Returns the rule of the member `name`, and the place of its value.
 internal fn Place.member(self, name: Str) -> (read MemberRule, Place) {
   from self
-  proved require @shape.is_standard_name(name)
-  claim identical(result.0, @shape.rule_of(name))
-  claim identical(result.1.shape, @shape.of_member(name))
+  proved require @shape().is_standard_name(name)
+  claim identical(result.0, @shape().rule_of(name))
+  claim identical(result.1.shape(), @shape().of_member(name))
 
-  :object(object) = @shape.rule else return (exact_member, @exact())
+  :object(object) = @rule else return (exact_member, @exact())
   at = object.fields.position(name) else return (object.others, @inner(object.fields.size))
   (object.fields.value_at(at), @inner(at))
 }

@@ -28,21 +28,21 @@ pub fn keys_match_by_meaning(
   y = reading.parse(b, depth)
   prove every p: Value {
     every q: Value {
-      if form.is_canonical(schema.shape, p)
-          and means_same(schema.shape, x, p)
-          and form.is_canonical(schema.shape, q)
-          and means_same(schema.shape, y, q) {
-        (p.json_text() == q.json_text()) == means_same(schema.shape, x, y)
+      if form.is_canonical(schema.shape(), p)
+          and means_same(schema.shape(), x, p)
+          and form.is_canonical(schema.shape(), q)
+          and means_same(schema.shape(), y, q) {
+        (p.json_text() == q.json_text()) == means_same(schema.shape(), x, y)
       }
     }
   } by {
-    form.standard_forms_compare_alike(schema.shape, x, y, p, q)
+    form.standard_forms_compare_alike(schema.shape(), x, y, p, q)
     values.text_tells_values_apart(p, q)
   }
 
   first = canonical.normalize(schema, a, depth, a_limit)
   second = canonical.normalize(schema, b, depth, b_limit)
-  proof_only((first.key == second.key) == means_same(schema.shape, x, y))
+  proof_only((first.key == second.key) == means_same(schema.shape(), x, y))
 }
 
 // Normalizing twice changes nothing more. The key and the document's text are both accepted under
@@ -59,18 +59,18 @@ pub fn normalizing_twice_changes_nothing(
   once = canonical.normalize(schema, source, depth, limit) catch _ { return true }
   standard = normal.normalize(schema.top(), original, limit)
   prove every keyed: Value {
-    if form.is_canonical(schema.shape, keyed)
-        and (means_same(schema.shape, original, keyed)
-          or means_same(schema.shape, standard, keyed)) {
+    if form.is_canonical(schema.shape(), keyed)
+        and (means_same(schema.shape(), original, keyed)
+          or means_same(schema.shape(), standard, keyed)) {
       keyed == standard
     }
   } by {
-    form.standard_forms_compare_alike(schema.shape, original, original, keyed, standard)
+    form.standard_forms_compare_alike(schema.shape(), original, original, keyed, standard)
   }
 
   proof values.text_reads_back(standard)
-  proof form.has_no_conflict(schema.shape, standard)
-  proof size.standard_form_keeps_its_size(schema.shape, standard)
+  proof form.has_no_conflict(schema.shape(), standard)
+  proof size.standard_form_keeps_its_size(schema.shape(), standard)
 
   again = reading.parse(once.key, depth)
   prove again == standard
@@ -90,10 +90,10 @@ pub fn normalizing_a_value_twice_changes_nothing(
   claim succeeds and result
 
   once = normal.normalize(schema.top(), document, limit) catch _ { return true }
-  proof form.has_no_conflict(schema.shape, once)
-  proof size.standard_form_keeps_its_size(schema.shape, once)
+  proof form.has_no_conflict(schema.shape(), once)
+  proof size.standard_form_keeps_its_size(schema.shape(), once)
   twice = normal.normalize(schema.top(), once, limit)
-  proof form.is_unique(schema.shape, once, twice)
+  proof form.is_unique(schema.shape(), once, twice)
   twice == once
 }
 
@@ -105,30 +105,30 @@ pub fn a_lone_value_gets_the_key_of_its_list(
   depth: Depth,
   limit: SizeLimit,
 ) -> ProofOnly<Bool> {
-  proved require not schema.shape.is_ignored()
+  proved require not schema.shape().is_ignored()
   claim if succeeds { result }
 
   x = reading.parse(lone, depth)
   y = reading.parse(listed, depth)
   spec is_pair = x is not :null | :list(_) and y == :list([x])
-  proof meaning.reflexive(schema.shape, y)
+  proof meaning.reflexive(schema.shape(), y)
   first = canonical.normalize(schema, lone, depth, limit)
   second = canonical.normalize(schema, listed, depth, limit)
   _ = keys_match_by_meaning(schema, lone, listed, depth, limit, limit)
-  proof_only(not is_pair or (first.key == second.key) == schema.shape.accepts_lone_value())
+  proof_only(not is_pair or (first.key == second.key) == schema.shape().accepts_lone_value())
 }
 
 // The harm would be an order whose one line is lost or changed on its way into the list. So a lone
 // value's standard form is a list of one item, which is just what the items' schema makes of it.
 pub fn a_lone_value_is_rewritten_as_an_item(schema: Schema, lone: Value, limit: Size) -> Bool {
-  proved require schema.shape.accepts_lone_value(), lone is not :null | :list(_)
+  proved require schema.shape().accepts_lone_value(), lone is not :null | :list(_)
   claim succeeds and result
 
   list = normal.normalize(schema.top(), lone, limit) catch _ { return true }
   item = normal.normalize(schema.top().items(), lone, limit)
-  proof meaning.lone_value_means_its_item(schema.shape, lone, item)
-  proof meaning.reflexive(schema.shape, lone)
-  proof form.standard_forms_compare_alike(schema.shape, lone, lone, list, :list([item]))
+  proof meaning.lone_value_means_its_item(schema.shape(), lone, item)
+  proof meaning.reflexive(schema.shape(), lone)
+  proof form.standard_forms_compare_alike(schema.shape(), lone, lone, list, :list([item]))
   list == :list([item])
 }
 
@@ -207,11 +207,11 @@ pub fn taking_out_defaults_keeps_the_key(
 
   x = reading.parse(whole, depth)
   y = reading.parse(smaller, depth)
-  spec is_taken_out = meaning.lacks_only_defaults(schema.shape, x, y)
+  spec is_taken_out = meaning.lacks_only_defaults(schema.shape(), x, y)
   first = canonical.normalize(schema, whole, depth, limit)
   proof if is_taken_out {
-    meaning.taking_out_keeps_meaning(schema.shape, x, y)
-    meaning.taking_out_makes_no_conflict(schema.shape, x, y)
+    meaning.taking_out_keeps_meaning(schema.shape(), x, y)
+    meaning.taking_out_makes_no_conflict(schema.shape(), x, y)
   }
 
   second = canonical.normalize(schema, smaller, depth, limit) catch canonical.Conflict(_) {
@@ -226,15 +226,15 @@ pub fn taking_out_defaults_keeps_the_key(
 // standard form has a member exactly when it isn't ignored and holds no default,
 // and it has nothing else. A lone object has such a form inside its list.
 pub fn only_defaults_are_left_out(schema: Schema, members: List<Member>, limit: Size) -> Value {
-  proved require not schema.shape.is_ignored(), not schema.shape.accepts_lone_value()
+  proved require not schema.shape().is_ignored(), not schema.shape().accepts_lone_value()
   claim if succeeds {
     result is :object(kept)
       and (every member in members {
-        (any other in kept { is_same_member(schema.shape, member, other) })
-          == not (schema.shape.leaves_out(member.name) or holds_default(schema.shape, member))
+        (any other in kept { is_same_member(schema.shape(), member, other) })
+          == not (schema.shape().leaves_out(member.name) or holds_default(schema.shape(), member))
       })
       and every other in kept {
-        any member in members { is_same_member(schema.shape, other, member) }
+        any member in members { is_same_member(schema.shape(), other, member) }
       }
   }
 
@@ -242,13 +242,13 @@ pub fn only_defaults_are_left_out(schema: Schema, members: List<Member>, limit: 
   proof if standard is :object(kept) {
     prove every member in members {
       every other in kept {
-        if is_same_member(schema.shape, member, other) {
-          not schema.shape.leaves_out(member.name) and not holds_default(schema.shape, member)
+        if is_same_member(schema.shape(), member, other) {
+          not schema.shape().leaves_out(member.name) and not holds_default(schema.shape(), member)
         }
       }
     } by {
-      schemas.same_word_same_field(schema.shape, member.name, other.name)
-      meaning.same_members_hold_alike(schema.shape, member, other)
+      schemas.same_word_same_field(schema.shape(), member.name, other.name)
+      meaning.same_members_hold_alike(schema.shape(), member, other)
     }
   }
 

@@ -3,15 +3,18 @@
 // A schema doesn't validate. A value of another kind than its schema speaks of, such as a null
 // where a set was declared, is compared exactly.
 
-part parts, shape
+part parts, rule, shape
 
 import json
 import ./defaults { BadDefault, MemberRule, all_get_keys }
-import ./spelling { Spelling, Word }
+import ./spelling { Spelling, Word, Words }
 
-// The definitions and the laws speak of its `shape`. The shapes inside that are kept in `parts`.
-pub type Schema { internal readonly shape: Shape, links: List<Size>, parts: Parts }
-  claim are_links(@links, @shape, @parts.list, @parts.list.size)
+// `rule` is for the top of a document, and `links` lead from it to the other rules, in `parts`.
+pub type Schema { rule: Rule, links: List<Size>, parts: Parts }
+  claim are_links(@links, @rule.shape(), @parts.list, @parts.list.size)
+
+// This is what the definitions and the laws speak of.
+internal spec fn Schema.shape(self) -> Shape { @rule.shape() }
 
 // A record declares two fields whose names mean the same, so it isn't clear which schema applies.
 pub data RepeatedField { name: Text }
@@ -22,37 +25,37 @@ pub RepeatedField is Shown {
 
 // Every difference matters, apart from spacing, escapes and the order of an object's members.
 pub fn Schema.exact() -> Schema {
-  claim result.shape.declares_only(:nothing) and identical(result.shape, exact_shape)
+  claim result.shape().declares_only(:nothing) and result.shape() is :exact
 
-  Schema.leaf(Shape { rule: :exact })
+  Schema.leaf(:exact)
 }
 
 // Nothing here matters. A record's field is left out, and any other value becomes null.
 pub fn Schema.ignored() -> Schema {
-  claim result.shape.is_ignored()
+  claim result.shape().is_ignored()
 
-  Schema.leaf(Shape { rule: :ignored })
+  Schema.leaf(:ignored)
 }
 
 // A number whose exact value is all that matters, so 1.5, 1.50 and 15e-1 are the same.
 pub fn Schema.number() -> Schema {
-  claim result.shape.declares_only(:numbers) and result.shape.compares_by_value()
+  claim result.shape().declares_only(:numbers) and result.shape().compares_by_value()
 
-  Schema.leaf(Shape { rule: :number })
+  Schema.leaf(:number)
 }
 
 // A string that may be spelled in several ways.
 pub fn Schema.text(take spelling: Spelling) -> Schema {
-  claim result.shape.declares_only(:texts)
+  claim result.shape().declares_only(:texts)
   claim every a: Text, b: Text {
-    result.shape.is_same_text(a, b) == (old spelling).is_same_word(a, b)
+    result.shape().is_same_text(a, b) == (old spelling).is_same_word(a, b)
   }
 
   claim every text: Text {
-    result.shape.is_standard_text(text) == (old spelling).is_standard(text)
+    result.shape().is_standard_text(text) == (old spelling).is_standard(text)
   }
 
-  Schema.leaf(Shape { rule: :text(spelling) })
+  Schema.leaf(:text(spelling))
 }
 
 // A list whose order and repeats matter.
@@ -60,31 +63,27 @@ pub fn Schema.text(take spelling: Spelling) -> Schema {
 // With `accept_lone_value`, a string, a number, true, false or an object means the same as a list
 // of just that value, and is written as one. null stays null. Lists further in aren't affected.
 pub fn Schema.list(take items: Schema, accept_lone_value: Bool = false) -> Schema {
-  claim result.shape.declares_list(:sequence, old items.shape, accept_lone_value)
+  claim result.shape().declares_list(:sequence, (old items).shape(), accept_lone_value)
 
   list_of(:sequence, items, accept_lone_value)
 }
 
 // A list whose order doesn't matter, but whose repeats do. `accept_lone_value` is as for `list`.
 pub fn Schema.bag(take items: Schema, accept_lone_value: Bool = false) -> Schema {
-  claim result.shape.declares_list(:bag, old items.shape, accept_lone_value)
+  claim result.shape().declares_list(:bag, (old items).shape(), accept_lone_value)
 
   list_of(:bag, items, accept_lone_value)
 }
 
 // A list whose order and repeats don't matter. `accept_lone_value` is as for `list`.
 pub fn Schema.set(take items: Schema, accept_lone_value: Bool = false) -> Schema {
-  claim result.shape.declares_list(:set, old items.shape, accept_lone_value)
+  claim result.shape().declares_list(:set, (old items).shape(), accept_lone_value)
 
   list_of(:set, items, accept_lone_value)
 }
 
 fn list_of(kind: ListKind, take items: Schema, accepts_lone_value: Bool) -> Schema {
-  Schema.around(
-    Shape { rule: :list(kind, proof_only(Box.of(items.shape)), accepts_lone_value) },
-    [],
-    items,
-  )
+  Schema.around(:list(kind, proof_only(items.shape()), accepts_lone_value), [], items)
 }
 
 // An object with a schema for each of `fields`. Any other member follows `others`. A member
@@ -99,25 +98,27 @@ pub fn Schema.record(
   }
 
   claim if succeeds {
-    result.shape.declares_object(old names)
-      and result.shape.is_record()
-      and result.shape.has_no_defaults()
+    result.shape().declares_object(old names)
+      and result.shape().is_record()
+      and result.shape().has_no_defaults()
   }
 
   claim if succeeds {
-    every field in fields { identical(result.shape.of_member(field.0), field.1.shape) }
+    every field in fields {
+      identical(result.shape().of_member(field.0), field.1.shape())
+    }
   }
 
   claim if succeeds {
     every name: Text {
-      identical(result.shape.of_member(name), old others.shape)
+      identical(result.shape().of_member(name), (old others).shape())
         or any field in fields { (old names).is_same_word(field.0, name) }
     }
   }
 
-  rules = fields.map(((name, schema)) => (name, MemberRule.without_defaults(schema.shape)))
-  shape = record_of(rules, MemberRule.without_defaults(others.shape), names)
-  Schema.around(shape, fields.map(field => field.1), others)
+  rules = fields.map(((name, schema)) => (name, MemberRule.without_defaults(schema)))
+  rule = record_of(rules, MemberRule.without_defaults(others), names)
+  Schema.around(rule, fields.map(field => field.1), others)
 }
 
 // A record that leaves out each member whose value means the same as one of its defaults, which are
@@ -133,25 +134,25 @@ pub fn Schema.record_with_defaults(
     any i in 0..j { (old names).is_same_word(fields[i].0, fields[j].0) }
   }
 
-  spec are_usable = all_get_keys(old others.shape, defaults)
-    and every field in fields { all_get_keys(field.1.shape, field.2 + defaults) }
+  spec are_usable = all_get_keys((old others).shape(), defaults)
+    and every field in fields { all_get_keys(field.1.shape(), field.2 + defaults) }
 
   claim succeeds == (are_usable and not is_repeated)
   claim if fails BadDefault(_) { not are_usable }
   claim if fails RepeatedField(_) { is_repeated }
   claim if succeeds {
-    result.shape.declares_object(old names) and result.shape.is_record()
+    result.shape().declares_object(old names) and result.shape().is_record()
   }
 
   claim if succeeds {
     every field in fields {
-      result.shape.rule_of(field.0).declares(field.1.shape, field.2 + defaults)
+      result.shape().rule_of(field.0).declares(field.1.shape(), field.2 + defaults)
     }
   }
 
   claim if succeeds {
     every name: Text {
-      result.shape.rule_of(name).declares(old others.shape, defaults)
+      result.shape().rule_of(name).declares((old others).shape(), defaults)
         or any field in fields { (old names).is_same_word(field.0, name) }
     }
   }
@@ -161,8 +162,8 @@ pub fn Schema.record_with_defaults(
   for done, (name, schema, own) in fields {
     invariant rules.size == done and every i in 0..done {
       rules[i].0 == fields[i].0
-        and all_get_keys(fields[i].1.shape, fields[i].2 + defaults)
-        and rules[i].1.declares(fields[i].1.shape, fields[i].2 + defaults)
+        and all_get_keys(fields[i].1.shape(), fields[i].2 + defaults)
+        and rules[i].1.declares(fields[i].1.shape(), fields[i].2 + defaults)
     }
 
     rules.push((name, MemberRule(schema.top(), own + defaults, name)))
@@ -175,7 +176,7 @@ fn record_of(
   take fields: List<(Str, MemberRule)>,
   take others: MemberRule,
   take names: Spelling,
-) -> Shape fails RepeatedField {
+) -> Rule fails RepeatedField {
   var by_name = Map<Text, MemberRule>()
   for done, (name, rule) in take fields {
     invariant by_name.size == done and every i in 0..done {
@@ -196,12 +197,14 @@ fn record_of(
 // An object whose keys may be spelled in several ways, and whose values all follow one schema.
 // Which keys it has always matters, even if its values are ignored.
 pub fn Schema.map(take keys: Spelling, take values: Schema) -> Schema {
-  claim result.shape.declares_object(old keys)
-    and not result.shape.is_record()
-    and result.shape.has_no_defaults()
-  claim every name: Text { identical(result.shape.of_member(name), old values.shape) }
+  claim result.shape().declares_object(old keys)
+    and not result.shape().is_record()
+    and result.shape().has_no_defaults()
+  claim every name: Text {
+    identical(result.shape().of_member(name), (old values).shape())
+  }
 
-  Schema.around(object_of(:map, keys, Map(), MemberRule.without_defaults(values.shape)), [], values)
+  Schema.around(object_of(:map, keys, Map(), MemberRule.without_defaults(values)), [], values)
 }
 
 // A map that leaves out each member whose value means the same as one of `defaults`, which are JSON
@@ -212,23 +215,23 @@ pub fn Schema.map_with_defaults(
   defaults: [Text],
 ) -> Schema fails BadDefault {
   claim succeeds
-    == if (old values.shape).is_ignored() {
+    == if (old values).shape().is_ignored() {
       defaults.is_empty()
     } else {
-      all_get_keys(old values.shape, defaults)
+      all_get_keys((old values).shape(), defaults)
     }
 
   claim if succeeds {
-    result.shape.declares_object(old keys) and not result.shape.is_record()
+    result.shape().declares_object(old keys) and not result.shape().is_record()
   }
 
   claim if succeeds {
     every name: Text {
-      result.shape.rule_of(name).declares(old values.shape, defaults)
+      result.shape().rule_of(name).declares((old values).shape(), defaults)
     }
   }
 
-  if values.shape.is_ignored() and defaults.first() is some(source) {
+  if values.rule.is_ignored() and defaults.first() is some(source) {
     fail BadDefault {
       source,
       field: none,
@@ -244,18 +247,8 @@ fn object_of(
   take names: Spelling,
   take fields: Map<Text, MemberRule>,
   take others: MemberRule,
-) -> Shape {
+) -> Rule {
   proved require every name, _ in fields { names.is_standard(name) }
 
-  spec inner =
-    others.schema.weight() + fields.entry_list().sum(entry => entry.value.schema.weight())
-  object = ObjectRule {
-    kind,
-    names,
-    fields,
-    others,
-    weight: proof_only(Weight { total: inner + 1 }),
-  }
-
-  Shape { rule: :object(Box.of(object)) }
+  :object(Box.of(ObjectRule { kind, names, fields, others }))
 }

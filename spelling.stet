@@ -8,7 +8,9 @@ import ./decimal
 // spelling of the alias's group, as that was declared.
 pub type Spelling { folding: Folding, standards: Map<Text, Text> }
   // A group's first spelling is in that group.
-  claim every _, standard in @standards { @group_of(standard) == standard }
+  claim every _, standard in @standards {
+    look_up(@standards, @folding.folded(standard)) == standard
+  }
 
 // The differences that are ignored by rule, and not by a list of aliases.
 type Folding { ignores_case: Bool = false, ignores_trailing_zeros: Bool = false }
@@ -111,7 +113,7 @@ internal fn Word.into_text(take self) -> Text {
 }
 
 internal fn Spelling.word(self, text: Str) -> Word {
-  claim result.text() == @rewritten(text)
+  claim result.text() == @words().rewritten(text)
   claim @is_standard(result.text()) and @is_same_word(text, result.text())
 
   folded = @folding.fold(text)
@@ -131,9 +133,6 @@ spec fn Folding.folded(self, text: [u8]) -> [u8] {
   if @ignores_trailing_zeros { decimal.trimmed(cased) } else { cased }
 }
 
-// The first spelling of the group that `text` is in, if it's in one.
-spec fn Spelling.group_of(self, text: [u8]) -> Text? { look_up(@standards, @folding.folded(text)) }
-
 // This is `get`, for a key that only a proof has.
 spec fn look_up(standards: Map<Text, Text>, wanted: [u8]) -> Text? {
   opaque
@@ -144,21 +143,47 @@ spec fn look_up(standards: Map<Text, Text>, wanted: [u8]) -> Text? {
 
   claim result is none or any key, _ in standards { key == wanted }
 
-  standards.entry_list().first_where(entry => entry.key == wanted)?.value
+  claim result == find_in(standards.entry_list(), wanted)
+
+  find_in(standards.entry_list(), wanted)
 }
 
+spec fn find_in(standards: [MapEntry<Text, Text>], wanted: [u8]) -> Text? {
+  opaque
+
+  claim result is none or any entry in standards { entry.key == wanted and result == entry.value }
+
+  standards.first_where(entry => entry.key == wanted)?.value
+}
+
+// All that a Spelling means. It has a list in place of the Map, since no proof about running code
+// can take two Maps to be identical.
+internal spec type Words { folding: Folding, standards: List<MapEntry<Text, Text>> }
+  claim every entry in @standards { @group_of(entry.value) == entry.value }
+
+internal spec fn Spelling.words(self) -> Words {
+  Words { folding: @folding, standards: @standards.entry_list() }
+}
+
+pub spec fn Spelling.is_same_word(self, a: [u8], b: [u8]) -> Bool { @words().is_same_word(a, b) }
+
+pub spec fn Spelling.is_standard(self, text: [u8]) -> Bool { @words().is_standard(text) }
+
+// The first spelling of the group that `text` is in, if it's in one.
+spec fn Words.group_of(self, text: [u8]) -> Text? { find_in(@standards, @folding.folded(text)) }
+
 // Two texts are the same word if they fold alike, or are in one group of aliases.
-pub spec fn Spelling.is_same_word(self, a: [u8], b: [u8]) -> Bool {
+internal spec fn Words.is_same_word(self, a: [u8], b: [u8]) -> Bool {
   @folding.folded(a) == @folding.folded(b)
     or (@group_of(a) is not none and @group_of(a) == @group_of(b))
 }
 
-pub spec fn Spelling.is_standard(self, text: [u8]) -> Bool {
+internal spec fn Words.is_standard(self, text: [u8]) -> Bool {
   if @group_of(text) is some(standard) { text == standard } else { text == @folding.folded(text) }
 }
 
 // The first spelling of the text's group, or else the text as it's folded.
-pub spec fn Spelling.rewritten(self, text: [u8]) -> [u8] {
+internal spec fn Words.rewritten(self, text: [u8]) -> [u8] {
   if @group_of(text) is some(standard) { standard.bytes } else { @folding.folded(text) }
 }
 
