@@ -1,6 +1,7 @@
 // Builds schemas that use their parts in many places, which would be huge if each use were a copy.
 
 import canonical { Schema, Spelling }
+import random { Rng }
 import tasks
 
 fn key(schema: Schema, source: Str) -> Text { canonical.normalize(schema, source).key }
@@ -41,4 +42,45 @@ test "a filter of 40 levels is built in under 50 MiB, and covers just those leve
   expect key(schema, negated(39, `{"or":[2,1,2]}`)) == negated(39, `{"or":[1,2]}`)
   expect key(schema, negated(40, `{"or":[2,1,2]}`)) == negated(40, `{"or":[2,1,2]}`)
   expect (key(schema, negated(39, `{"or":null}`)) == negated(39, `{}`)) == has_defaults
+}
+
+fn draw_spelling(edit rng: Rng) -> Spelling {
+  Spelling(ignore_case: rng.below(2) == 0, aliases: [["x", "alias {rng.below(4)}"]])
+}
+
+fn draw_leaf(edit rng: Rng) -> Schema {
+  match rng.below(3) {
+    0 => Schema.exact()
+    1 => Schema.number()
+    else => Schema.text(draw_spelling(edit rng))
+  }
+}
+
+// Declares a schema of any kind, whose parts are any of `earlier`.
+fn draw_declaration(edit rng: Rng, earlier: [Schema]) -> Schema {
+  [a, b, c] =
+    List.filled_by(3, _ => earlier[rng.below(earlier.size)]) else panic("three were drawn")
+  names = draw_spelling(edit rng)
+  is_lone = rng.below(2) == 0
+  match rng.below(9) {
+    0 => Schema.list(a, is_lone)
+    1 => Schema.bag(a, is_lone)
+    2 => Schema.set(a, is_lone)
+    3 => Schema.map(names, a)
+    4 => Schema.map_with_defaults(names, a, ["null"])
+    5 => Schema.record([("a", a), ("b", b), ("c", draw_leaf(edit rng))], names: names)
+    6 => Schema.record([("a", a), ("b", Schema.ignored())], b, names)
+    7 => Schema.record_with_defaults([("a", a, ["[]"]), ("b", b, [])], c, names, ["null"])
+    else => Schema.record([("a", Schema.set(a)), ("b", Schema.map(names, b)), ("c", c)])
+  }
+}
+
+test "a schema takes memory in proportion to its declarations, however they use each other" (
+  seed: u32,
+) {
+  declarations = 150
+  tasks.isolated(limits: tasks.Limits { memory: 20_000 * declarations }, f: () => {
+    var rng = random.new(seed), latest = List.filled_by(3, _ => draw_leaf(edit rng))
+    for at in 0..declarations { latest[at % 3] = draw_declaration(edit rng, latest) }
+  })
 }
