@@ -1,7 +1,7 @@
 # Notes
 
 ## Open questions about the spec
-None.
+- Should building a schema take time in proportion to its declarations, as its memory does? It takes time in proportion to the schemas that each call is given, so a tree costs the square of its levels: 0.3 s for a filter of 1,000. Only a counted pointer would avoid those copies, and a constant can't hold one, so I kept constants.
 
 ## Rules that must always hold
 1. Two documents that differ only in ways that my schema says don't matter get the same key.
@@ -15,6 +15,7 @@ None.
 9. Nothing is a default unless I declare it. Declaring none costs no noticeable time, and my program needn't handle a failure that only a default can cause.
 10. Where a list, a bag or a set accepts a lone value, a string, a number, true, false or an object never gets a different key from a list of just that value. null isn't a lone value, and a list is never put inside another.
 11. Only a list that I turn the option on for accepts a lone value. A schema that has none gives the same answers as if the option didn't exist, in no noticeable extra time, and my program needn't mention it.
+12. A schema's memory is in proportion to what I declared, however often each part is used. It can be a constant, and tasks can share it.
 
 ## Other rules
 - A name that's repeated letter for letter in the JSON text is treated like any two keys that mean the same: it's merged, or it's a conflict.

@@ -50,7 +50,9 @@ Spacing, string escapes and the order of an object's members never matter. Every
 
 A schema doesn't validate. A value of another kind than it expects is compared exactly, unless it's accepted as a lone value, and a missing member differs from a null one unless null is a default for it. A schema can't refer to itself, so it covers a tree only as deep as you write it out.
 
-Build a schema once, and use it for every document. Building fails with `AmbiguousAlias` if a spelling is in two groups, and with `RepeatedField` if two fields' names mean the same.
+Use one schema in as many places as you like. A schema keeps each part just once, so its memory is in proportion to what you declared. Passing it to another function copies it as it then is, so the time to build a tree grows with the square of its levels. A search filter with three branches at each level took under 1 ms for 40 levels, and 0.3 s and 5 MiB for 1,000.
+
+Build a schema once, and use it for every document. It can be a constant, and tasks can share it. Building fails with `AmbiguousAlias` if a spelling is in two groups, and with `RepeatedField` if two fields' names mean the same.
 
 ### Lone values
 Some senders write `"red"` for one tag, and a list for several. Pass `accept_lone_value: true` to `Schema.list`, `Schema.bag` or `Schema.set` to give both forms one key. It's off if you leave it out.
@@ -182,6 +184,7 @@ These rules aren't about values that are ignored, or members that hold a default
 - Under `Schema.number()`, two numbers are the same exactly when their values are equal, however long their digits or exponents are. [amount.stet](amount.stet) defines that in exact arithmetic.
 - A Spelling joins two strings only by the rules that you turned on, or by one group of aliases, and writes a group as its first spelling. It's refused exactly when two groups overlap.
 - A record gives each member the schema that was declared for its name. It's refused exactly when two fields' names mean the same, or it has a bad default.
+- Keeping a part just once never changes what's declared at any place.
 - A member holds a default exactly when its value means the same as a text that you gave for its field, its record or its map. `Schema.record` and `Schema.map` have no defaults.
 - Building fails for a bad default in just the two cases under [Defaults](#defaults). [defaults.stet](defaults.stet) defines which texts would get a key.
 - An argument that you leave out of `Spelling`, `Schema.list`, `Schema.bag`, `Schema.set`, `Schema.record` or `Schema.record_with_defaults` hides no difference.
@@ -197,6 +200,6 @@ The proofs rely on the claims of std's `json`, which include what JSON's grammar
 - That `max_depth` is 100 and `max_size` is 4 MiB if you leave them out is only tested.
 - No index or sum can crash the package, which is proved. That std's parser hands it no malformed number and no missing value is checked on every call, and a failure would be a panic.
 - Time, memory and the stack are only tested, and so is that a refusal comes before the memory is spent. tests/memory.tests tries long aliases in each place, and a large default, under a cap on memory, and test/memory.stet runs the worst documents that are known. test/large.stet runs 400,000 items, 10,000 levels with and without lone values, numbers with millions of digits, a conflict whose path is 10 MB long, and documents that are rewritten to 1 GB.
-- test/time.stet times nested sets and bags of many widths and orders, in a native build.
+- That equal parts of a schema are kept just once is only tested, by tests/sharing.tests. test/time.stet times the building of schemas, and nested sets and bags of many widths and orders, in a native build.
 - test/user.sh adds the package to a new project, and proves a program with defaults and one without.
 - Generated schemas and documents go through the whole package, and are compared with a model that shares none of its code (tests/model.tests). Generated numbers are compared with std's `json.normalize`.

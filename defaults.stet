@@ -2,6 +2,7 @@
 
 part proofs/defaults
 
+import fnv
 import json
 import ./canonical
 import ./form
@@ -85,6 +86,13 @@ pub fn MemberRule.is_default(self, standard: Value) -> Bool {
   }
 
   @defaults.has(standard)
+}
+
+// Adds the defaults to the hash `earlier`.
+pub fn MemberRule.hash(self, earlier: u64) -> u64 {
+  var hash = earlier
+  for default in @defaults { hash = fnv.hash_64(default.json(), hash) }
+  hash
 }
 
 // True if `source` would get a key as a document, under the usual limits.

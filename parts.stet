@@ -1,12 +1,18 @@
 // Keeps the rules that are inside a schema in one list, where they refer to each other by index.
+// Each is there just once, however often it's used. A Frozen would share them too, but a constant
+// can't hold one.
 
 part of schema
 
-// `links` has the index of the part for each of the rule's inner shapes.
-type Part { rule: Rule, links: List<Size> }
+// `links` has the index of the part for each of the rule's inner shapes. The rule's hash is kept,
+// since a part is added again to each record that's made of its schema.
+type Part { rule: Rule, links: List<Size>, rule_hash: u64 }
 
-// A part only links to those before it.
-type Parts { list: List<Part> = [] }
+// A part only links to those before it. `by_hash` only proposes which parts to compare.
+type Parts { list: List<Part> = [], by_hash: Map<u64, List<Size>> = Map() }
+  claim every _, indexes in @by_hash {
+    every index in indexes { index < @list.size }
+  }
   claim every at in 0..@list.size {
     are_links(@list[at].links, @list[at].rule.shape(), @list, at)
   }
@@ -28,13 +34,24 @@ spec fn Parts.extends(self, earlier: Parts) -> Bool {
   }
 }
 
-// Adds a rule whose inner shapes are already here, and returns its index.
-fn Parts.add(edit self, take rule: Rule, take links: List<Size>) -> Size {
+// Returns the index of a rule whose inner shapes are already here, and adds it if it's new.
+fn Parts.add(edit self, rule: Rule, take links: List<Size>, rule_hash: u64) -> Size {
   proved require are_links(links, rule.shape(), @list, @list.size)
-  claim @extends(old self) and @has_at(result, (old rule).shape())
+  claim @extends(old self) and @has_at(result, rule.shape())
 
-  @list.push(Part { rule, links })
-  @list.size - 1
+  var hash = rule_hash
+  for link in links { hash = splitmix.mix(hash +% u64(link)) }
+  if @by_hash.get(hash) is some(indexes) {
+    for index in indexes {
+      part = @list[index]
+      if part.links == links and part.rule.is_alike(rule) { return index }
+    }
+  }
+
+  index = @list.size
+  @list.push(Part { rule, links, rule_hash })
+  @by_hash.get_or_insert(hash, []).push(index)
+  index
 }
 
 // Adds another schema with all of its parts, and returns its index.
@@ -47,10 +64,10 @@ fn Parts.add_schema(edit self, schema: Schema) -> Size {
     invariant indexes.size == done
       and every at in 0..done { @has_at(indexes[at], schema.parts.list[at].rule.shape()) }
 
-    indexes.push(@add(part.rule, part.links.map(link => indexes[link])))
+    indexes.push(@add(part.rule, part.links.map(link => indexes[link]), part.rule_hash))
   }
 
-  @add(schema.rule, schema.links.map(link => indexes[link]))
+  @add(schema.rule, schema.links.map(link => indexes[link]), schema.rule.hash())
 }
 
 fn Schema.leaf(take rule: Rule) -> Schema {
@@ -69,7 +86,7 @@ fn Schema.around(take rule: Rule, first: [read Schema], take last: Schema) -> Sc
 
   Schema { rule: last_rule, links: last_links, parts: last_parts } = take last
   var parts = last_parts, links = List<Size>()
-  last_link = parts.add(last_rule, last_links)
+  last_link = parts.add(last_rule, last_links, last_rule.hash())
   for done, inner in first {
     invariant parts.has_at(last_link, rule.shape().inner(first.size))
     invariant links.size == done

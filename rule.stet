@@ -67,3 +67,47 @@ internal fn Rule.standard_name(self, name: Str) -> Word {
 
   if self is :object(object) { object.names.word(name) } else { :borrowed(name) }
 }
+
+// True if the two rules can only differ in the shapes inside them.
+fn Rule.is_alike(self, other: Rule) -> Bool {
+  spec a = @shape()
+  spec b = other.shape()
+
+  claim if result and every at in 0..a.inner_count() { identical(a.inner(at), b.inner(at)) } {
+    identical(a, b)
+  }
+
+  match (self, other) {
+    (:exact, :exact) | (:ignored, :ignored) | (:number, :number) => true
+    (:text(x), :text(y)) => x.is_alike(y)
+    (:list(x_kind, _, x_lone), :list(y_kind, _, y_lone)) => x_kind == y_kind and x_lone == y_lone
+    (:object(x), :object(y)) => x.is_alike(y)
+    else => false
+  }
+}
+
+fn ObjectRule.is_alike(self, other: ObjectRule) -> Bool {
+  if @kind != other.kind or @fields.size != other.fields.size { return false }
+  for at in 0..@fields.size {
+    if @fields.key_at(at) != other.fields.key_at(at) { return false }
+    if @fields.value_at(at).defaults != other.fields.value_at(at).defaults { return false }
+  }
+
+  @others.defaults == other.others.defaults and @names.is_alike(other.names)
+}
+
+// Rules that are alike have the same hash.
+fn Rule.hash(self) -> u64 {
+  match self {
+    :exact => 0
+    :ignored => 1
+    :number => 2
+    :text(spelling) => spelling.hash()
+    :list(kind, _, accepts_lone_value) => fnv.hash_64("{kind} {accepts_lone_value}")
+    :object(object) => {
+      var hash = object.others.hash(earlier: object.names.hash())
+      for name, field in object.fields { hash = field.hash(earlier: fnv.hash_64(name, hash)) }
+      hash
+    }
+  }
+}

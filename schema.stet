@@ -5,7 +5,9 @@
 
 part parts, rule, shape
 
+import fnv
 import json
+import splitmix
 import ./defaults { BadDefault, MemberRule, all_get_keys }
 import ./spelling { Spelling, Word, Words }
 

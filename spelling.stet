@@ -1,5 +1,6 @@
 // Declares which texts are the same word, and picks one way to write each.
 
+import fnv
 import json
 import unicode
 import ./decimal
@@ -92,6 +93,25 @@ pub fn Spelling.standard(self, text: Str) -> Text {
   claim @is_standard(result) and @is_same_word(text, result)
 
   @word(text).into_text()
+}
+
+// True if the two have the same rules, and the same aliases in the same order.
+internal fn Spelling.is_alike(self, other: Spelling) -> Bool {
+  claim result == identical(@words(), other.words())
+
+  if @folding != other.folding or @standards.size != other.standards.size { return false }
+  for at in 0..@standards.size {
+    if @standards.key_at(at) != other.standards.key_at(at) { return false }
+    if @standards.value_at(at) != other.standards.value_at(at) { return false }
+  }
+
+  true
+}
+
+internal fn Spelling.hash(self) -> u64 {
+  var hash = fnv.hash_64("{@folding.ignores_case} {@folding.ignores_trailing_zeros}")
+  for alias, _ in @standards { hash = fnv.hash_64(alias, hash) }
+  hash
 }
 
 // A text in its standard spelling. A group's first spelling can be far longer than any document, so

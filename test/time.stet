@@ -1,5 +1,6 @@
-// Times documents that have sets or bags inside one another. Each is compared with another of its
-// size, by processor time, so neither the machine's speed nor its load decides the result.
+// Times documents that have sets or bags inside one another, and the building of large schemas. It
+// uses processor time, and mostly compares one case with another, so that the machine's speed and
+// load don't decide the result.
 
 import canonical { Schema, Spelling }
 import unix { Process }
@@ -90,7 +91,45 @@ fn each_level_adds_no_more_than_a_pass(kind: Kind) {
   }
 }
 
+fn time_to_build<E>(build: fn() -> Schema fails E) -> Duration fails E {
+  start = processor_time()
+  _ = build()
+  processor_time() - start
+}
+
+fn filter(levels: Size, defaults: [Text]) -> Schema {
+  var below = Schema.exact()
+  for _ in 0..levels {
+    many = Schema.set(below)
+    below = Schema.record_with_defaults(
+      [("and", many, []), ("or", many, []), ("not", below, [])],
+      defaults: defaults,
+    )
+  }
+
+  below
+}
+
+// No two of these fields can share a part, and none should have to be compared with all the rest.
+fn wide_record(width: Size) -> Schema {
+  names = List.filled_by(width, at => "field{at}")
+  Schema.record(names.map(name => {
+    (name[..], Schema.record([(name, Schema.text(Spelling(aliases: [[name]])))]))
+  }))
+}
+
+fn schemas_are_built_quickly() {
+  if time_to_build(() => filter(40, [])) > 1s { panic("a filter was slow to build") }
+  if time_to_build(() => filter(40, ["null"])) > 1s { panic("one with defaults was slow to build") }
+
+  narrow = least_time(() => time_to_build(() => wide_record(4_000)))
+  if least_time(() => time_to_build(() => wide_record(40_000))) > narrow * 30 {
+    panic("ten times the fields took over 30 times the {narrow} of 4,000")
+  }
+}
+
 fn main() {
+  schemas_are_built_quickly()
   for kind in Kind.all {
     every_width_takes_as_long(kind)
     each_level_adds_no_more_than_a_pass(kind)

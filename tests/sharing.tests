@@ -44,6 +44,69 @@ test "a filter of 40 levels is built in under 50 MiB, and covers just those leve
   expect (key(schema, negated(39, `{"or":null}`)) == negated(39, `{}`)) == has_defaults
 }
 
+const constant_filter = filter_with_defaults(40)
+
+test "a filter can be a constant, and tasks can share one" {
+  built = filter(40)
+  keys = tasks.map_index(8, at => {
+    source = negated(at, `{"or":[2,1,2]}`)
+    _ = tasks.yield_now()
+    (key(constant_filter, source), key(built, source))
+  })
+
+  for at, pair in keys {
+    expect pair == (negated(at, `{"or":[1,2]}`), negated(at, `{"or":[1,2]}`))
+  }
+}
+
+// Each of these differs from some other in just one thing that it declares.
+fn near_twins() -> List<Schema> {
+  exact = Schema.exact()
+  plain = Spelling.exact()
+  spellings = [
+    plain,
+    Spelling(ignore_case: true),
+    Spelling(ignore_trailing_zeros: true),
+    Spelling(aliases: [["a", "A"]]),
+    Spelling(aliases: [["A", "a"]]),
+    Spelling(ignore_case: true, aliases: [["a"]]),
+    Spelling(ignore_case: true, aliases: [["A"]]),
+  ]
+
+  var twins: List<Schema> = [exact, Schema.ignored(), Schema.number()]
+  for spelling in spellings {
+    twins += [Schema.text(spelling), Schema.map(spelling, exact)]
+  }
+
+  for inner in [exact, Schema.ignored(), Schema.number()] {
+    for is_lone in [false, true] {
+      twins += [Schema.list(inner, is_lone), Schema.bag(inner, is_lone), Schema.set(inner, is_lone)]
+    }
+
+    twins += [Schema.map(plain, inner), Schema.record([], inner)]
+    for name in ["a", "A"] { twins.push(Schema.record([(name, inner)])) }
+  }
+
+  for default in ["1.0", "2"] {
+    twins.push(Schema.map_with_defaults(plain, exact, [default]))
+    twins.push(Schema.record_with_defaults([("a", exact, [default])]))
+  }
+
+  twins
+}
+
+test "parts that are nearly alike each keep their own meaning" {
+  twins = near_twins()
+  names = List.filled_by(twins.size, at => "{at}")
+  together = Schema.record(List.filled_by(twins.size, at => (names[at][..], twins[at])))
+  source = each("1.0", `"A"`, `"a"`, `"1.0"`, "[2,1.0,2]", `{"a":1.0,"1.0":2}`, `{"A":1.0}`)
+  for at, twin in twins {
+    alone = Schema.record([(names[at], twin)])
+    document = "\{\"{at}\":{source}}"
+    expect key(together, document) == key(alone, document)
+  }
+}
+
 fn draw_spelling(edit rng: Rng) -> Spelling {
   Spelling(ignore_case: rng.below(2) == 0, aliases: [["x", "alias {rng.below(4)}"]])
 }
