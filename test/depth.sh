@@ -1,6 +1,7 @@
 #!/bin/sh
-# Runs test/targets/depth.stet on each target, at the depth that README.md calls safe there. It runs
-# a release as well as a development build, since either may have the larger stack frames.
+# Runs test/targets/depth.stet on each target, at the default depth and at the greatest that
+# README.md calls safe there. It runs a release as well as a development build, since either may
+# have the larger stack frames.
 set -eu
 
 run_at() {
@@ -10,6 +11,8 @@ run_at() {
   stet run test/targets/depth.stet "$@" --release -- "$depth"
 }
 
-run_at 10000
-run_at 10000 --js
-run_at 10000 --wasm
+for depth in 100 10000; do
+  run_at "$depth"
+  run_at "$depth" --js
+  run_at "$depth" --wasm
+done

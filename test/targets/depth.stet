@@ -1,8 +1,10 @@
-// Runs deep documents under the `max_depth` that's given as an argument. test/depth.sh runs it on
-// each target.
+// Runs the documents and schemas that take the most stack, under the `max_depth` that's given as an
+// argument. test/depth.sh runs it on each target.
 
-import canonical { Schema }
+import canonical { Schema, Spelling }
 import json
+
+const any_case = Spelling(ignore_case: true)
 
 fn objects(levels: Size, bottom: Str = "1") -> Text {
   `{"a":`.repeat(levels) + bottom + "}".repeat(levels)
@@ -17,6 +19,7 @@ fn outcome(schema: Schema, source: Str, depth: Int) -> Text {
     }
   }
 
+  if result.document.json() != result.key { panic("a document differs from its key") }
   result.key
 }
 
@@ -32,8 +35,104 @@ fn objects_are_read_up_to_the_limit(depth: Int) {
   }
 }
 
+// A way to nest one level of a document in another, and a schema for that level.
+table Level        | open: Str | close: Str {
+  list             | "["       | "]"
+  bag              | "["       | ",true,true]"
+  set              | "["       | ",true]"
+  map              | `{"a":`   | "}"
+  record           | `{"a":`   | `,"b":1}`
+  map_with_default | `{"a":`   | "}"
+}
+
+fn Level.around(self, take inner: Schema) -> Schema {
+  match self {
+    :list => Schema.list(inner)
+    :bag => Schema.bag(inner)
+    :set => Schema.set(inner)
+    :map => Schema.map(any_case, inner)
+    :record => Schema.record([("b", Schema.number())], others: inner)
+    :map_with_default => Schema.map_with_defaults(any_case, inner, ["null"])
+  }
+}
+
+fn Level.nested(self, levels: Size, bottom: Str) -> Text {
+  @open.repeat(levels) + bottom + @close.repeat(levels)
+}
+
+// Reading, rewriting, sorting, comparing and writing each have a recursion of their own.
+fn every_walk_fits(level: Level, depth: Int) {
+  levels = depth - 2
+  var schema = Schema.text(any_case)
+  for _ in 0..levels { schema = level.around(schema) }
+  key = level.nested(levels, `["é"]`)
+  pair = Schema.map(any_case, schema)
+
+  check("{level}", outcome(Schema.list(schema), "[{key}]", depth), "[{key}]")
+  for repeats in [2, 3, 21] {
+    source = "[{List.filled(repeats, key).join(",")}]"
+    check("a repeated {level}", outcome(Schema.set(Schema.exact()), source, depth), "[{key}]")
+  }
+
+  check("{level} twice", outcome(pair, "\{\"a\":{key},\"A\":{key}}", depth), "\{\"a\":{key}}")
+  other = level.nested(levels, `["e"]`)
+  check("{level} in conflict", outcome(pair, "\{\"a\":{key},\"A\":{other}}", depth), "conflict")
+  clash = level.nested(levels, `{"x":1,"x":2}`)
+  check("a conflict in {level}", outcome(schema, clash, depth), "conflict")
+  check("an ignored {level}", outcome(Schema.ignored(), "[{key}]", depth), "null")
+  check("too many of {level}", outcome(schema, "[[{key}]]", depth), "too_deep")
+  check("a cut {level}", outcome(schema, level.open.repeat(levels), depth), "not_json")
+}
+
+// A default is compared with a member at the deepest place.
+fn a_deep_default_fits(depth: Int) {
+  default = objects(min(100, depth - 1))
+  levels = depth - min(100, depth - 1) - 1
+  var schema = Schema.map_with_defaults(any_case, Schema.exact(), [default])
+  for _ in 0..levels { schema = Schema.map(any_case, schema) }
+  check(
+    "a deep default",
+    outcome(schema, objects(levels + 1, default), depth),
+    objects(levels, `{}`),
+  )
+}
+
+// The lists around a lone value aren't in the document, so only the schema limits how deep a value
+// gets before it's refused. It still has to be sorted and compared, in case there's a conflict.
+fn lone_values_fit(lists: Size, levels: Size, depth: Int) {
+  var schema = Schema.exact()
+  for _ in 0..levels {
+    for _ in 0..lists { schema = Schema.set(schema, accept_lone_value: true) }
+    schema = Schema.map(any_case, schema)
+  }
+
+  what = "{lists} lists at each of {levels} levels"
+  source = objects(levels)
+  key = (`{"a":` + "[".repeat(lists)).repeat(levels)
+    + "1"
+    + ("]".repeat(lists) + "}").repeat(levels)
+  fits = 1 + (lists + 1) * levels <= depth
+  repeats = "[{source},{source},{source}]"
+  check(
+    what,
+    outcome(Schema.set(schema), repeats, depth),
+    if fits { "[{key}]" } else { "too_deep" },
+  )
+
+  pair = Schema.map(any_case, schema)
+  merged = outcome(pair, "\{\"a\":{source},\"A\":{source}}", depth)
+  check("twice {what}", merged, if fits { "\{\"a\":{key}}" } else { "too_deep" })
+  other = objects(levels, "2")
+  check("a conflict of {what}", outcome(pair, "\{\"a\":{source},\"A\":{other}}", depth), "conflict")
+}
+
 fn main() {
   [argument] = Env.args() else panic("pass a depth")
   depth = argument.to_int() else panic("a depth is a number")
   objects_are_read_up_to_the_limit(depth)
+  for level in Level.all { every_walk_fits(level, depth) }
+  a_deep_default_fits(depth)
+  lone_values_fit(1, (depth - 1) / 2, depth)
+  for lists in [1, 30] { lone_values_fit(lists, depth - 1, depth) }
+  lone_values_fit(300_000, 1, depth)
 }
