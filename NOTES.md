@@ -9,13 +9,15 @@
 3. The canonical document means the same as the one that I passed in.
 4. Normalizing a canonical document changes nothing. A key that I give back, with the same schema and limits, is accepted and comes out unchanged.
 5. If two keys of a map become identical and hold different values, I'm told, and neither value is silently dropped. If their values mean the same, or both hold a default, there's no conflict. I'm always told if one holds a default and the other doesn't.
-6. No document crashes my program, if I leave it the memory that README.md gives for my `max_size`. Whatever the document and the aliases, that's a fixed multiple of the limit, besides the schema. A document that can't be read faithfully is refused.
+6. On every target, no document crashes my program, if I keep to the memory and the depth that README.md gives for that target. Whatever the document and the aliases, the memory is a fixed multiple of `max_size`, besides the schema. The depth is safe under any schema, and the default depth on every target. A document that can't be read faithfully is refused.
 7. The limit on size only refuses. A document within it gets the key or the conflict that it would get with no limit, and is never cut off to fit.
 8. Taking a member that holds a default out of an accepted document never changes its key. No other member is lost, unless it's ignored or a repeat, and nothing is ever filled in.
 9. Nothing is a default unless I declare it. Declaring none costs no noticeable time, and my program needn't handle a failure that only a default can cause.
 10. Where a list, a bag or a set accepts a lone value, a string, a number, true, false or an object never gets a different key from a list of just that value. null isn't a lone value, and a list is never put inside another.
 11. Only a list that I turn the option on for accepts a lone value. A schema that has none gives the same answers as if the option didn't exist, in no noticeable extra time, and my program needn't mention it.
 12. A schema's memory is in proportion to what I declared, however often each part is used. It can be a constant, and tasks can share it.
+13. A document gets the same key, conflict or refusal on every target, and the default limits are the same on all of them.
+14. Fewer items in a set or a bag never cost several times more. A call's time grows no faster with nested sets and bags than README.md says.
 
 ## Other rules
 - A name that's repeated letter for letter in the JSON text is treated like any two keys that mean the same: it's merged, or it's a conflict.

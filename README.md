@@ -121,7 +121,7 @@ Building fails with `BadDefault { source, field, reason }` in two cases. Only th
 | It fails with | When |
 |-|-|
 | `Conflict { path, first, second }` | Two keys of one object mean the same, and their values don't, unless both hold a default. `path` is the object's JSON Pointer, and `first` and `second` are the keys, all as they were written. Nothing that's ignored can conflict. |
-| `json.Error` | The text isn't JSON, has half a surrogate pair, is more than 100 levels deep or would have a key that is, or is too large. Pass `max_depth:` to allow up to 10,000 levels. |
+| `json.Error` | The text isn't JSON, has half a surrogate pair, is more than 100 levels deep or would have a key that is, or is too large. Pass `max_depth:` to allow up to 10,000 levels, or as many as are [safe on your target](#depth-and-the-stack). |
 
 ### Size and memory
 `max_size:` comes after `max_depth:`, and is in bytes. It's 4 MiB (4,194,304) if you leave it out, and may be from 0 to 1 GiB. A document is refused, with the cause `:too_large`, if either of these is over it, and the message says which:
@@ -133,8 +133,19 @@ A size that equals the limit is accepted, with one exception. std's parser stops
 
 **Leave each call 100 times `max_size` in memory, which is 400 MiB at the default.** That holds whatever the document and the aliases, and is besides the schema and the text that you pass. The worst that was measured is 84 times, or 336 MiB at the default, for a bag or a set of shuffled one-digit numbers. A list of ordinary records takes about 10 times its size.
 
-- The stack takes up to 1 KB more for each level, which is 100 KB at the default depth and 10 MB at the greatest. Keep the default depth in a browser. A list that's put around a lone value is a level too, and only the schema limits those, so add 1 KB for each list with that option that you nest in another.
 - If you limit the process's address space, as `ulimit -v` does, add 64 MiB, since the runtime reserves it in large steps.
+
+### Depth and the stack
+**Keep `max_depth` within what's safe for your target,** whatever the schema. The default of 100 is safe on all of them. With a higher limit than this table gives, a deep document can stop the call with "The recursion is too deep", and not with a json.Error.
+
+| Target | Safe depth |
+|-|-|
+| Native | 10,000 |
+| JavaScript | 500 |
+| Wasm | 250 |
+
+- A native call takes up to 1 KB of stack for each level, which is 100 KB at the default depth and 10 MB at the greatest. A Stet program has 64 MiB. If another language calls yours, its thread or task may have only 1 MiB, so choose the depth to fit.
+- The depths for JavaScript and Wasm are for node's default stack. They're under half of what node 22 held, which leaves room for your own calls. No browser or other engine was tried, so keep the default there.
 
 ### Time
 **A call's time grows with the document's size, times the number of sets and bags that it has inside one another.** Each of them writes its items out once to sort them, with all that's inside. That adds no more than the document would take under `Schema.exact()`, however many items each level has. Lists, records and maps add nothing.
@@ -201,5 +212,6 @@ The proofs rely on the claims of std's `json`, which include what JSON's grammar
 - No index or sum can crash the package, which is proved. That std's parser hands it no malformed number and no missing value is checked on every call, and a failure would be a panic.
 - Time, memory and the stack are only tested, and so is that a refusal comes before the memory is spent. tests/memory.tests tries long aliases in each place, and a large default, under a cap on memory, and test/memory.stet runs the worst documents that are known. test/large.stet runs 400,000 items, 10,000 levels with and without lone values, numbers with millions of digits, a conflict whose path is 10 MB long, and documents that are rewritten to 1 GB.
 - That equal parts of a schema are kept just once is only tested, by tests/sharing.tests. test/time.stet times the building of schemas, and nested sets and bags of many widths and orders, in a native build.
+- test/depth.sh runs the documents and schemas that take the most stack on each target, at the default depth and at the safe one, which it reads from this page.
 - test/user.sh adds the package to a new project, and proves a program with defaults and one without.
 - Generated schemas and documents go through the whole package, and are compared with a model that shares none of its code (tests/model.tests). Generated numbers are compared with std's `json.normalize`.

@@ -20,6 +20,7 @@ pub spec fn as_list(schema: Shape, value: Value) -> Value {
 // The schema that `value` has inside all of the lists that are put around it.
 pub spec fn innermost(schema: Shape, value: Value) -> Shape {
   decreases schema.weight()
+  claim not is_lone(result, value) and result.weight() <= schema.weight()
 
   if is_lone(schema, value) { innermost(schema.items(), value) } else { schema }
 }

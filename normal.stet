@@ -65,7 +65,7 @@ pub fn normalize(place: Place, document: Value, max_size: Size) -> Value
   }
 }
 
-// allow(deep-input): each level is one of the document's, which are limited, or one of the schema's.
+// allow(deep-input): it goes at most two calls deeper for each of the document's levels.
 fn normalize_value(place: Place, value: Value, edit budget: Budget) -> Value
     fails Clash | OverBudget {
   spec schema = place.shape()
@@ -88,12 +88,18 @@ fn normalize_value(place: Place, value: Value, edit budget: Budget) -> Value
     return :null
   }
 
-  // A clash passes through as it is, since the document has no index here for its path.
+  // The schema may put any number of lists around a lone value, so they aren't made by recursion.
   if place.rule.accepts_lone_value() and value is not :null | :list(_) {
-    budget.spend_on_punctuation(1)
-    items: List<Value> = [normalize_value(place.items(), value, edit budget)]
-    proof values.size_of_a_list(items)
-    return :list(items)
+    (innermost, lists) = inside_lone_lists(place, value, edit budget)
+
+    // A clash passes through as it is, since the document has no index here for its path.
+    item = normalize_value(innermost, value, edit budget) catch Clash(clash) {
+      proof clash_is_inside_the_lists(schema, value, clash)
+      fail clash
+    }
+
+    proof lists_keep_meaning(schema, value, item)
+    return item.in_lists(lists)
   }
 
   match value {
@@ -141,6 +147,36 @@ fn normalize_value(place: Place, value: Value, edit budget: Budget) -> Value
   }
 }
 
+// Pays for the lists that go around `value`, and returns the place inside them, and their number.
+fn inside_lone_lists(place: Place, value: Value, edit budget: Budget) -> (Place, Size)
+    fails OverBudget {
+  from place
+  spec lists = size.lists_around(place.shape(), value)
+
+  claim fails == ("[]".size * lists > old budget.left)
+  claim if succeeds { budget.left == old budget.left - "[]".size * lists }
+  claim if succeeds {
+    identical(result.0.shape(), meaning.innermost(place.shape(), value)) and result.1 == lists
+  }
+
+  var inner = place, count: Size = 0
+  while inner.rule.accepts_lone_value() and value is not :null | :list(_) {
+    decreases inner.shape().weight()
+    invariant count + size.lists_around(inner.shape(), value) == lists
+    invariant identical(
+      meaning.innermost(inner.shape(), value),
+      meaning.innermost(place.shape(), value),
+    )
+    invariant budget.left == old budget.left - "[]".size * count
+
+    budget.spend_on_punctuation(1)
+    inner = inner.items()
+    count += 1
+  }
+
+  (inner, count)
+}
+
 fn normalize_number(rule: Rule, number: json.Number) -> json.Number {
   proof amount.standard_is_final(number.source)
   if rule.compares_by_value() { numbers.by_value(number) } else { number }
@@ -184,7 +220,7 @@ fn arrange(kind: ListKind, take items: List<Value>) -> List<Value> {
   sort_by_text(edit items)
   proof deduped_bag_is_a_set(items)
   proof deduping_adds_nothing(items, item => item.json_text().size)
-  if kind is :set { items.dedup() }
+  if kind is :set { drop_repeats(edit items, (a, b) => a.equals(b)) }
   items
 }
 
@@ -228,7 +264,8 @@ fn sort_by_text(edit items: List<Value>) {
 type Renamed { member: Member, written: Str, holds_default: Bool }
 
 fn Renamed.agrees_with(self, other: Renamed) -> Bool {
-  @holds_default == other.holds_default and (@holds_default or @member.value == other.member.value)
+  @holds_default == other.holds_default
+    and (@holds_default or @member.value.equals(other.member.value))
 }
 
 fn normalize_members(place: Place, members: [Member], edit budget: Budget) -> List<Renamed>
@@ -323,6 +360,38 @@ fn merge(take entries: List<Renamed>) -> List<Member> fails Clash {
   prove members == sorted.map(entry => entry.member)
   prove members.sum(member => member.json_size()) == sorted.sum(entry => entry.member.json_size())
   proof deduping_adds_nothing(members, member => member.json_size())
-  members.dedup()
+  prove every i in 0..members.size {
+    every j in 0..members.size {
+      members[i].name != members[j].name or members[i] == members[j]
+    }
+  }
+
+  proof deduped_names_ascend(members)
+  spec with_repeats = members
+  drop_repeats(edit members, (a, b) => a.name == b.name)
+  prove members == with_repeats.deduped()
   members
+}
+
+// This is `dedup` with another test than `==`, which could run out of stack on a lone value's
+// lists.
+fn drop_repeats<T: Equal>(edit items: List<T>, are_equal: fn(T, T) -> Bool) {
+  spec is_equality = every a in old items {
+    every b in old items { are_equal(a, b) == (a == b) }
+  }
+
+  claim if is_equality { identical(items, (old items).deduped()) }
+
+  var kept = 0
+  for at in 0..items.size {
+    invariant items.size == old items.size and min(at, 1) <= kept <= at
+    invariant every i in at..items.size { identical(items[i], (old items)[i]) }
+    invariant if is_equality { identical(items[..kept], (old items)[..at].deduped()) }
+
+    if kept > 0 and are_equal(items[kept - 1], items[at]) { continue }
+    items.swap(kept, at)
+    kept += 1
+  }
+
+  items.truncate(kept)
 }

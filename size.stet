@@ -17,7 +17,7 @@ pub spec fn rewritten(schema: Shape, value: Value) -> Int {
 
 // How many lists are put around a lone value. They're counted apart, since a recursion through a
 // `sum` is only known to end if each call has a part of the value.
-spec fn lists_around(schema: Shape, value: Value) -> Int {
+pub spec fn lists_around(schema: Shape, value: Value) -> Int {
   decreases schema.weight()
   claim result >= 0
 

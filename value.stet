@@ -37,6 +37,65 @@ pub fn Value.is_deeper_than(self, levels: Size) -> Bool {
   }
 }
 
+// Only the schema limits how many lists of one item are put around a lone value, and such a value
+// is sorted and compared before it's refused as too deep. So `equals` and `write` loop through
+// those lists.
+// allow(deep-input): it takes stack only for the document's levels, which are limited.
+pub fn Value.equals(self, other: Value) -> Bool {
+  decreases @weight()
+  claim terminates
+  claim result == (self == other)
+
+  var a: read Value = self, b: read Value = other
+  while a is :list([x]) and b is :list([y]) {
+    decreases a.weight()
+    invariant (a == b) == (self == other) and a.weight() <= @weight()
+
+    a = x
+    b = y
+  }
+
+  match (a, b) {
+    (:list(xs), :list(ys)) => {
+      if xs.size != ys.size { return false }
+      for at, x in xs {
+        if not x.equals(ys[at]) { return false }
+      }
+
+      true
+    }
+    (:object(xs), :object(ys)) => {
+      if xs.size != ys.size { return false }
+      for at, x in xs {
+        if x.name != ys[at].name or not x.value.equals(ys[at].value) { return false }
+      }
+
+      true
+    }
+    else => a == b
+  }
+}
+
+pub spec fn Value.wrapped(self, lists: Int) -> Value {
+  decreases lists
+
+  if lists <= 0 { self } else { :list([@wrapped(lists - 1)]) }
+}
+
+// Returns the value inside as many lists of one item.
+pub fn Value.in_lists(take self, lists: Size) -> Value {
+  claim result == (old self).wrapped(lists)
+
+  var outer = self
+  for done in 0..lists {
+    invariant outer == (old self).wrapped(done)
+
+    outer = :list([outer])
+  }
+
+  outer
+}
+
 // How many lists and objects the value has, which is what the proofs' recursions count down.
 pub spec fn Value.weight(self) -> Int {
   claim result >= 0
@@ -94,7 +153,10 @@ pub fn Value.json(self) -> Text {
   out
 }
 
+// allow(deep-input): it takes stack only for the document's levels, which are limited.
 fn Value.write(self, edit out: Text) {
+  decreases @weight()
+  claim terminates
   claim out == old out + @json_text()
 
   match self {
@@ -102,6 +164,25 @@ fn Value.write(self, edit out: Text) {
     :bool(flag) => out.add(if flag { "true" } else { "false" })
     :number(number) => out.add(number.source)
     :text(text) => json.quote_into(edit out, text)
+    :list([_]) => {
+      var inner: read Value = self, lists: Size = 0
+      while inner is :list([only]) {
+        decreases inner.weight()
+        invariant out + inner.json_text() + repeated_byte(']', lists) == old out + @json_text()
+        invariant lists <= out.size and inner.weight() + lists == @weight()
+
+        out.push('[')
+        inner = only
+        lists += 1
+      }
+
+      inner.write(edit out)
+      for closed in 0..lists {
+        invariant out + repeated_byte(']', lists - closed) == old out + @json_text()
+
+        out.push(']')
+      }
+    }
     :list(items) => {
       out.push('[')
       for index, item in items {

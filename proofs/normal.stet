@@ -27,6 +27,20 @@ proof fn deduped_bag_is_a_set(items: [Value]) {
   if items.size > 1 { values.text_tells_values_apart(items[items.size - 2], last) }
 }
 
+proof fn deduped_names_ascend(members: [Member]) {
+  decreases members.size
+  require every j in 0..members.size {
+    every i in 0..j {
+      members[i].name < members[j].name or members[i] == members[j]
+    }
+  }
+
+  claim form.names_ascend(members.deduped())
+  claim every member in members.deduped() { members.has(member) }
+
+  if members.size > 0 { deduped_names_ascend(members[..members.size - 1]) }
+}
+
 proof fn deduping_adds_nothing<T: Exact>(items: [T], size_of: fn(T) -> Int) {
   decreases items.size
   require every item in items { size_of(item) >= 0 }
@@ -59,6 +73,34 @@ proof fn list_keeps_meaning(
       meaning.same_items_occur_alike(inner, z, items, normalized)
     }
   }
+}
+
+proof fn lists_keep_meaning(schema: Shape, lone: Value, item: Value) {
+  spec innermost = meaning.innermost(schema, lone)
+  spec lists = size.lists_around(schema, lone)
+
+  decreases schema.weight()
+  require is_canonical(innermost, item), means_same(innermost, lone, item)
+
+  claim is_canonical(schema, item.wrapped(lists)) and means_same(schema, lone, item.wrapped(lists))
+  claim item.wrapped(lists).json_text().size == "[]".size * lists + item.json_text().size
+  claim has_conflict(schema, lone) == has_conflict(innermost, lone)
+
+  if not meaning.is_lone(schema, lone) { return }
+  lists_keep_meaning(schema.items(), lone, item)
+  meaning.lone_value_means_its_item(schema, lone, item.wrapped(lists - 1))
+  values.size_of_a_list([item.wrapped(lists - 1)])
+}
+
+proof fn clash_is_inside_the_lists(schema: Shape, lone: Value, clash: Clash) {
+  spec innermost = meaning.innermost(schema, lone)
+
+  decreases schema.weight()
+
+  claim has_conflict(schema, lone) == has_conflict(innermost, lone)
+  claim clash.is_in(schema, lone) == clash.is_in(innermost, lone)
+
+  if meaning.is_lone(schema, lone) { clash_is_inside_the_lists(schema.items(), lone, clash) }
 }
 
 spec fn became(schema: Shape, member: Member, standard: Member) -> Bool {

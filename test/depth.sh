@@ -11,8 +11,15 @@ run_at() {
   stet run test/targets/depth.stet "$@" --release -- "$depth"
 }
 
-for depth in 100 10000; do
-  run_at "$depth"
-  run_at "$depth" --js
-  run_at "$depth" --wasm
-done
+safe_depth() {
+  sed -n "/^| Target | Safe depth |/,/^$/s/^| $1 | \(.*\) |$/\1/p" README.md | tr -d ,
+}
+
+run_at 100
+run_at 100 --js
+run_at 100 --wasm
+
+# Native code gets just the 1 KB for each level that README.md asks for.
+run_at "$(safe_depth Native)" --stack $(($(safe_depth Native) * 1024))
+run_at "$(safe_depth JavaScript)" --js
+run_at "$(safe_depth Wasm)" --wasm
