@@ -199,7 +199,7 @@ fn normalize_items(place: Place, items: [Value], edit budget: Budget) -> List<Va
   claim if succeeds { result.sum(item => item.json_text().size) <= cost }
 
   var normalized = List<Value>()
-  normalized.reserve(items.size)
+  normalized.reserve_exact(items.size)
   for index, item in items {
     normalized.push(normalize_value(place, item, edit budget) catch Clash(clash) {
       proof pointer.index_needs_no_escape(index)
@@ -248,7 +248,7 @@ fn sort_by_text(edit items: List<Value>) {
   spec unsorted = entries
   entries.sort_by(entry => entry.0[..])
   spec sorted = entries
-  items.reserve(entries.size)
+  items.reserve_exact(entries.size)
   for at, entry in take entries {
     invariant items.size == at and every i in 0..at { items[i] == sorted[i].1 }
 
@@ -350,6 +350,7 @@ fn merge(take entries: List<Renamed>) -> List<Member> fails Clash {
   }
 
   var members = List<Member>()
+  members.reserve_exact(entries.size)
   spec sorted = entries
   for at, entry in take entries {
     invariant members.size == at and every i in 0..at { members[i] == sorted[i].member }

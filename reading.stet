@@ -91,7 +91,7 @@ fn from_items(items: json.Items, levels: Depth) -> List<Value>? {
   }
 
   var rest = items, found = List<Value>()
-  found.reserve(items.count())
+  found.reserve_exact(items.count())
   while rest.next() is some(item) {
     invariant if items.is_parsed() { items_are_left(items, found.size, rest) }
     invariant every written: List<Value> {
@@ -119,7 +119,7 @@ fn from_members(members: json.Members, levels: Depth) -> List<Member>? {
   }
 
   var rest = members, found = List<Member>()
-  found.reserve(members.count())
+  found.reserve_exact(members.count())
   while rest.next() is some(member) {
     invariant if members.is_parsed() { members_are_left(members, found.size, rest) }
     invariant every written: List<Member> {
