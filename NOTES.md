@@ -2,6 +2,7 @@
 
 ## Open questions about the spec
 - Should building a schema take time in proportion to its declarations, as its memory does? It takes time in proportion to the schemas that each call is given, so a tree costs the square of its levels: 0.3 s for a filter of 1,000. Only a counted pointer would avoid those copies, and a constant can't hold one, so I kept constants.
+- Is it enough that Wasm's 100 times holds for each call? Stet's runtime can't reuse all that a call freed there, so an instance that had 120 full documents of different kinds held 145 times the limit, and I know of no bound. The package can't prevent that, so README.md says to use a new instance if its memory is capped.
 
 ## Rules that must always hold
 1. Two documents that differ only in ways that my schema says don't matter get the same key.

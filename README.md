@@ -131,8 +131,18 @@ Building fails with `BadDefault { source, field, reason }` in two cases. Only th
 
 A size that equals the limit is accepted, with one exception. std's parser stops a byte short of 1 GiB, so JSON text or a key of exactly 1 GiB is refused.
 
-**Leave each call 100 times `max_size` in memory, which is 400 MiB at the default.** That holds whatever the document and the aliases, and is besides the schema and the text that you pass. The worst that was measured is 84 times, or 336 MiB at the default, for a bag or a set of shuffled one-digit numbers. A list of ordinary records takes about 10 times its size.
+**Leave each call the memory that this table gives for your target.** That holds whatever the document and the aliases, and is besides the schema and the text that you pass. In node, add 64 MiB for the engine.
 
+| Target | Memory | At the default limit | Largest safe `max_size` |
+|-|-|-|-|
+| Native | 100 times `max_size` | 400 MiB | 1 GiB |
+| JavaScript | 400 times `max_size` | 1,600 MiB | 32 MiB |
+| Wasm | 100 times `max_size` | 400 MiB | 32 MiB |
+
+- Natively, the worst that was measured at the default is 84 times, for a bag or a set of shuffled one-digit numbers. A list of ordinary records takes about 10 times its size.
+- **As JavaScript, a full heap ends the process, and you can't catch that.** So set the heap's limit, as in `node --max-old-space-size=1664`, or lower `max_size` to fit: 1 MiB needs 400 MiB. With a higher limit on its heap, node collects later and may grow further. The worst that was measured needs 240 times, for lists of one item inside one another.
+- Wasm never gives memory back, and can't reuse all that a call freed. So after many large documents of different kinds, an instance may hold more than any one call needs: 120 full ones left it with 580 MiB. If you cap its memory at the table's figure, use a new instance for each large document.
+- Above 32 MiB, a document may meet a limit of the engine's own, such as Wasm's 4 GiB.
 - If you limit the process's address space, as `ulimit -v` does, add 64 MiB, since the runtime reserves it in large steps.
 
 ### Depth and the stack
@@ -212,6 +222,7 @@ The proofs rely on the claims of std's `json`, which include what JSON's grammar
 - No index or sum can crash the package, which is proved. That std's parser hands it no malformed number and no missing value is checked on every call, and a failure would be a panic.
 - Time, memory and the stack are only tested, and so is that a refusal comes before the memory is spent. tests/memory.tests tries long aliases in each place, and a large default, under a cap on memory, and test/memory.stet runs the worst documents that are known. test/large.stet runs 400,000 items, 10,000 levels with and without lone values, numbers with millions of digits, a conflict whose path is 10 MB long, and documents that are rewritten to 1 GB.
 - That equal parts of a schema are kept just once is only tested, by tests/sharing.tests. test/time.stet times the building of schemas, and nested sets and bags of many widths and orders, in a native build.
+- test/heap.sh and test/wasm_memory.sh run the worst documents that are known, and drawn ones, as JavaScript and as Wasm, in the memory that they read from this page. slow/largest.sh does so for the worst at 32 MiB, and isn't part of the gate. Only node was tried.
 - test/depth.sh runs the documents and schemas that take the most stack on each target, at the default depth and at the safe one, which it reads from this page.
 - test/user.sh adds the package to a new project, and proves a program with defaults and one without.
 - Generated schemas and documents go through the whole package, and are compared with a model that shares none of its code (tests/model.tests). Generated numbers are compared with std's `json.normalize`.

@@ -1,0 +1,7 @@
+#!/bin/sh
+# Runs the worst documents at the largest `max_size` that README.md allows as JavaScript and as Wasm.
+# It takes a few minutes and 13 GiB. Run it from the top of the project.
+set -eu
+
+test/heap.sh 32
+test/wasm_memory.sh 32
