@@ -113,10 +113,12 @@ Building fails with `BadDefault { source, field, reason }` in two cases. Only th
 `source` is the default's text, and `field` is the declared field that it failed for, if any.
 
 ## Normalizing
-`canonical.normalize(schema, source)` takes JSON text, as a string or as bytes. For a `json.Tree`, pass `tree.json()`, and for a value of your own type, `json.encode(value)`. The result has two fields:
+`canonical.normalize(schema, source)` takes JSON text, as a string or as bytes. The result has two fields:
 
 - `document` is a `json.Tree`. Members are sorted by name, and the items of sets and bags by their JSON text, so 10 comes before 2.
 - `key` is that document as compact JSON. It isn't a hash, so it shows the document's contents. Hash it if you need a short one. Only compare keys that were made with the same schema.
+
+**Pass the original text wherever there is one,** even if you've also parsed it. Parsing can lose a difference, and the package can't tell afterward. `json.parse` turns half a surrogate pair into U+FFFD, so the text `"\ud83d"` is refused, but its tree gets the key of `"\ufffd"`. The same happens to such a half in a JavaScript string that's passed to Stet, so pass the bytes that you received. Only if there never was a text, pass `tree.json()` for a `json.Tree`, or `json.encode(value)` for a value of your own type.
 
 | It fails with | When |
 |-|-|

@@ -36,7 +36,8 @@ pub type SizeLimit = Int where 0 <= it <= 1 << 30
 const usual_depth = 100
 const usual_size = 4 << 20
 
-// Returns the standard form of the JSON text `source`.
+// Returns the standard form of the JSON text `source`. Pass the original text wherever there is
+// one, since parsing it and writing it again can make two documents the same.
 //
 // It fails with a Conflict if two names in one object mean the same and their values don't, unless
 // both hold a default. It fails with a json.Error if `source` isn't JSON, has half a surrogate pair

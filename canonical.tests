@@ -213,6 +213,15 @@ test "an ignored field still has to be readable" {
   expect key("\{\"note\": {nested(100)}}", schema) fails json.Error { cause: :too_deep, .. }
 }
 
+test "only the original text shows half a surrogate pair, as README.md warns" {
+  half = `"\ud83d"`
+  expect key(half) fails json.Error { cause: :invalid, .. }
+  expect key(json.parse(half).tree().json()) == key(`"\ufffd"`)
+
+  schema = Schema.record([("note", Schema.ignored())])
+  expect key(`{"id":1,"note":"hi \ud83d"}`, schema) fails json.Error { cause: :invalid, .. }
+}
+
 // Returns the document's key, or the message that it's refused with for being too large.
 fn limited(max_size: SizeLimit, source: Str, schema: Schema = Schema.exact()) -> Text {
   normalize(schema, source, max_size: max_size).key catch json.Error(error) {
