@@ -256,7 +256,6 @@ fn sort_by_text(edit items: List<Value>) {
   }
 
   prove old items == unsorted.map(entry => entry.1) and items == sorted.map(entry => entry.1)
-  proof permutation_map(sorted, unsorted, entry => entry.1)
 }
 
 // A member in its standard form, and the name that it was written with. One that holds a default is
@@ -343,11 +342,6 @@ fn merge(take entries: List<Renamed>) -> List<Member> fails Clash {
   }
 
   entries.retain(entry => not entry.holds_default)
-  prove every j in 0..entries.size {
-    every i in 0..j {
-      entries[i].member.name < entries[j].member.name or entries[i].member == entries[j].member
-    }
-  }
 
   var members = List<Member>()
   members.reserve_exact(entries.size)
@@ -359,7 +353,6 @@ fn merge(take entries: List<Renamed>) -> List<Member> fails Clash {
   }
 
   prove members == sorted.map(entry => entry.member)
-  prove members.sum(member => member.json_size()) == sorted.sum(entry => entry.member.json_size())
   proof deduping_adds_nothing(members, member => member.json_size())
   prove every i in 0..members.size {
     every j in 0..members.size {
@@ -385,9 +378,9 @@ fn drop_repeats<T: Equal>(edit items: List<T>, are_equal: fn(T, T) -> Bool) {
 
   var kept = 0
   for at in 0..items.size {
-    invariant items.size == old items.size and min(at, 1) <= kept <= at
-    invariant every i in at..items.size { identical(items[i], (old items)[i]) }
+    // The first `kept` items are the result so far, and those from `at` on haven't moved.
     invariant if is_equality { identical(items[..kept], (old items)[..at].deduped()) }
+    invariant every i in at..items.size { identical(items[i], (old items)[i]) }
 
     if kept > 0 and are_equal(items[kept - 1], items[at]) { continue }
     items.swap(kept, at)

@@ -60,7 +60,6 @@ fn Parts.add_schema(edit self, schema: Schema) -> Size {
 
   var indexes = List<Size>()
   for done, part in schema.parts.list {
-    invariant @extends(old self)
     invariant indexes.size == done
       and every at in 0..done { @has_at(indexes[at], schema.parts.list[at].rule.shape()) }
 
@@ -88,7 +87,6 @@ fn Schema.around(take rule: Rule, first: [read Schema], take last: Schema) -> Sc
   var parts = last_parts, links = List<Size>()
   last_link = parts.add(last_rule, last_links, last_rule.hash())
   for done, inner in first {
-    invariant parts.has_at(last_link, rule.shape().inner(first.size))
     invariant links.size == done
       and every at in 0..done { parts.has_at(links[at], rule.shape().inner(at)) }
 

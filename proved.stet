@@ -126,7 +126,6 @@ pub fn a_lone_value_is_rewritten_as_an_item(schema: Schema, lone: Value, limit: 
 
   list = normal.normalize(schema.top(), lone, limit) catch _ { return true }
   item = normal.normalize(schema.top().items(), lone, limit)
-  proof meaning.lone_value_means_its_item(schema.shape(), lone, item)
   proof meaning.reflexive(schema.shape(), lone)
   proof form.standard_forms_compare_alike(schema.shape(), lone, lone, list, :list([item]))
   list == :list([item])

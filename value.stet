@@ -169,7 +169,6 @@ fn Value.write(self, edit out: Text) {
       while inner is :list([only]) {
         decreases inner.weight()
         invariant out + inner.json_text() + repeated_byte(']', lists) == old out + @json_text()
-        invariant lists <= out.size and inner.weight() + lists == @weight()
 
         out.push('[')
         inner = only

@@ -123,7 +123,6 @@ proof fn among_through(schema: Shape, x: Member, ys: [Member], zs: [Member]) {
   y = ys.first_where(
     y => schema.is_same_name(x.name, y.name) and means_same(field, x.value, y.value)
   ) else return
-  schemas.same_word_same_field(schema, x.name, y.name)
   default_is_passed_on(schema, x, y)
   z = zs.first_where(
     z => schema.is_same_name(y.name, z.name) and means_same(field, y.value, z.value)

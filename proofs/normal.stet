@@ -89,7 +89,6 @@ proof fn lists_keep_meaning(schema: Shape, lone: Value, item: Value) {
   if not meaning.is_lone(schema, lone) { return }
   lists_keep_meaning(schema.items(), lone, item)
   meaning.lone_value_means_its_item(schema, lone, item.wrapped(lists - 1))
-  values.size_of_a_list([item.wrapped(lists - 1)])
 }
 
 proof fn clash_is_inside_the_lists(schema: Shape, lone: Value, clash: Clash) {
@@ -177,6 +176,8 @@ proof fn standard_members_compare_alike(
 
   if x.member.name != y.member.name { return }
   schemas.same_word_same_field(schema, a.name, x.member.name)
+
+  // Each member holds a default just if its standard form does.
   meaning.same_members_hold_alike(schema, a, x.member)
   meaning.same_members_hold_alike(schema, b, y.member)
   form.standard_forms_compare_alike(
