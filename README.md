@@ -160,9 +160,9 @@ A size that equals the limit is accepted, with one exception. std's parser stops
 - The depths for JavaScript and Wasm are for node's default stack. They're under half of what node 22 held, which leaves room for your own calls. No browser or other engine was tried, so keep the default there.
 
 ### Time
-**A call's time grows with the document's size, times the number of sets and bags that it has inside one another.** Each of them writes its items out once to sort them, with all that's inside. That adds no more than the document would take under `Schema.exact()`, however many items each level has. Lists, records and maps add nothing.
+**A call's time grows with the document's rewritten size, times the number of sets and bags that it has inside one another.** Each of them writes its items out once to sort them, with all that's inside. That adds no more than the document would take under `Schema.exact()`, however many items each level has. Lists, records and maps add nothing.
 
-A document can't nest more sets and bags than its schema does, or than `max_depth`. So for strangers, keep `max_size` times the smaller of those low. These times were measured for 4 MiB of one-digit numbers:
+A document can't nest more sets and bags than its schema does, or than `max_depth`. So for strangers, keep `max_size` times the smaller of those low. These times were measured for 4 MiB of one-digit numbers, with development builds for Wasm and JavaScript:
 
 | Sets inside one another | Native | Wasm | JavaScript |
 |-|-|-|-|
