@@ -70,7 +70,9 @@ test "a set drops the repeats that only show once its items are normalized" {
   expect key(`[{"id":1,"at":5}, {"at":6,"id":1}, {"id":1}]`, Schema.set(event)) == `[{"id":1}]`
 }
 
-test "a set or a bag of any size is sorted by its items' text" (numbers: List<u8>) {
+type FewNumbers = List<u8> where it.size < 25
+
+test "a set or a bag of any size is sorted by its items' text" (numbers: FewNumbers) {
   texts = List.filled_by(each(0..25), at => "[{numbers.get(at) else 7}]")
   source = "[{texts.join(",")}]"
   expect key(source, Schema.bag(Schema.exact())) == "[{texts.sorted().join(",")}]"
@@ -300,4 +302,32 @@ test "an alias counts with its escapes" {
   quoted = json.quote(spelled)
   expect limited(quoted.size, `""`, schema) == quoted
   expect limited(quoted.size - 1, `""`, schema) == rewritten_is_over(quoted.size - 1)
+}
+
+test "a set's items are sorted by their text once they're rewritten" {
+  expect key("[10,2,1.0,-1,1e0,1e21,0.0000001]", Schema.set(Schema.number()))
+    == "[-1,1,10,1e+21,1e-7,2]"
+}
+
+test "members are sorted by name, and items by their JSON text, which has the closing quote" {
+  expect key(`{"a!":1,"a":2}`) == `{"a":2,"a!":1}`
+  expect key(`["a","a!"]`, Schema.set(Schema.exact())) == `["a!","a"]`
+}
+
+// In UTF-16, which JavaScript sorts by, U+1F600 comes before U+FF5E.
+test "names are sorted by code point" {
+  expect key(`{"😀":1,"～":2,"a":3,"Z":4,"":5}`) == `{"":5,"Z":4,"a":3,"～":2,"😀":1}`
+}
+
+test "a field's name is written folded, unless a group of aliases spells it" {
+  fields = [("userId"[..], Schema.number())]
+  expect key(`{"USERID":1.0}`, Schema.record(fields, names: any_case)) == `{"userid":1}`
+
+  names = Spelling(ignore_case: true, aliases: [["userId"]])
+  expect key(`{"USERID":1.0}`, Schema.record(fields, names: names)) == `{"userId":1}`
+}
+
+test "a decimal in a string keeps its sign and its leading zeros, and is never a number" {
+  prices = Schema.text(Spelling(aliases: [["free", "0"]], ignore_trailing_zeros: true))
+  expect key(`["0.00","-0.00","00.0",0,"0"]`, Schema.bag(prices)) == `["-0","00","free","free",0]`
 }

@@ -163,6 +163,13 @@ test "a field's default agrees with the record's, and conflicts with any other v
   }
 }
 
+test "two fields that share a schema don't share their defaults" {
+  tags = Schema.set(Schema.text(any_case))
+  schema = Schema.record_with_defaults([("a", tags, ["[]"]), ("b", tags, [])])
+  expect key(schema, `{"a":[],"b":[]}`) == `{"b":[]}`
+  expect key(schema, `{"a":["X","x"],"b":["Y"]}`) == `{"a":["x"],"b":["y"]}`
+}
+
 test "a record's default is compared under each member's own schema" {
   schema = Schema.record_with_defaults([("a", Schema.number(), [])], defaults: ["0"])
   expect key(schema, `{"a":0.0,"b":0.0,"c":0}`) == `{"b":0.0}`

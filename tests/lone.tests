@@ -103,6 +103,20 @@ test "a lone value and its list hold the same default" {
   expect key(schema, `{"tags":"x"}`) == `{"tags":["x"]}`
 }
 
+test "a lone default is held by any set whose items all mean the same as it" {
+  line =
+    Schema.record_with_defaults([("qty", Schema.number(), ["1"]), ("at", Schema.ignored(), [])])
+  lines = Schema.set(line, accept_lone_value: true)
+  schema = Schema.record_with_defaults([("lines", lines, [`{}`])])
+  expect key(schema, each(`{"lines":[{"qty":1.0,"at":5},{"at":6}]}`, `{"lines":{"qty":1}}`)) == `{}`
+  expect key(schema, `{"lines":[]}`) == `{"lines":[]}`
+  expect key(schema, `{"lines":{"qty":1,"qty":2}}`) fails Conflict {
+    path: "/lines",
+    first: "qty",
+    second: "qty",
+  }
+}
+
 test "the brackets count toward the rewritten size, even if they're dropped" {
   expect canonical.normalize(tags, `"red"`, max_size: 7).key == `["red"]`
   expect canonical.normalize(tags, `"red"`, max_size: 6) fails json.Error { cause: :too_large, .. }

@@ -1,0 +1,8 @@
+#!/bin/sh
+# Runs the tests of keys, conflicts and refusals as JavaScript and as Wasm, since every target has to
+# give the same answers. `stet test` by itself only runs them natively.
+set -eu
+
+for target in --js --wasm; do
+  stet test "$target" canonical.tests tests/defaults.tests tests/lone.tests
+done
