@@ -45,16 +45,16 @@ pub proof fn number_hides_how_a_value_is_written(a: Value, b: Value) {
 // The harm would be two ids or amounts that are taken for one, as happens past 2^53 in a float. So
 // whatever the schema, two whole numbers that are written plainly are the same only if their digits
 // are.
-pub proof fn whole_numbers_are_never_rounded(schema: Shape, a: json.Number, b: json.Number) {
-  decreases schema.weight()
-  require not meaning.innermost(schema, :number(a)).is_ignored()
+pub proof fn whole_numbers_are_never_rounded(shape: Shape, a: json.Number, b: json.Number) {
+  decreases shape.weight()
+  require not meaning.innermost(shape, :number(a)).is_ignored()
   require amount.are_digits(a.source), amount.are_digits(b.source)
-  claim means_same(schema, :number(a), :number(b)) == (a == b)
+  claim means_same(shape, :number(a), :number(b)) == (a == b)
 
   amount.whole_numbers_have_one_spelling(a.source, b.source)
-  if schema.accepts_lone_value() {
-    whole_numbers_are_never_rounded(schema.items(), a, b)
-    meaning.lone_values_compare_as_items(schema, :number(a), :number(b))
+  if shape.accepts_lone_value() {
+    whole_numbers_are_never_rounded(shape.items(), a, b)
+    meaning.lone_values_compare_as_items(shape, :number(a), :number(b))
   }
 }
 

@@ -5,41 +5,41 @@ part proofs/uniqueness
 
 import ./amount
 import ./meaning { has_conflict, is_lone, means_same, occurrences }
-import ./schema as schemas { ListKind, Shape }
+import ./schema { ListKind, Shape }
 import ./value as values { Member, Value }
 
-pub spec fn is_canonical(schema: Shape, value: Value) -> Bool {
+pub spec fn is_canonical(shape: Shape, value: Value) -> Bool {
   decreases (value.weight(), 0)
 
-  if schema.is_ignored() { return value is :null }
-  if is_lone(schema, value) { return false }
+  if shape.is_ignored() { return value is :null }
+  if is_lone(shape, value) { return false }
   match value {
     :null | :bool(_) => true
     :number(number) =>
-      not schema.compares_by_value() or amount.standard(number.source) == number.source
-    :text(text) => schema.is_standard_text(text)
-    :list(items) => is_arranged(schema.list_kind(), items)
-      and every item in items { is_canonical(schema.items(), item) }
+      not shape.compares_by_value() or amount.standard(number.source) == number.source
+    :text(text) => shape.is_standard_text(text)
+    :list(items) => is_arranged(shape.list_kind(), items)
+      and every item in items { is_canonical(shape.items(), item) }
     :object(members) => names_ascend(members) and every member in members {
-      is_canonical_member(schema, member) and not meaning.holds_default(schema, member)
+      is_canonical_member(shape, member) and not meaning.holds_default(shape, member)
     }
   }
 }
 
-// `schema` is that of the member's object.
-pub spec fn is_canonical_member(schema: Shape, member: Member) -> Bool {
+// `shape` is that of the member's object.
+pub spec fn is_canonical_member(shape: Shape, member: Member) -> Bool {
   decreases (member.value.weight(), 1)
 
-  schema.is_standard_name(member.name)
-    and not schema.leaves_out(member.name)
-    and is_canonical(schema.of_member(member.name), member.value)
+  shape.is_standard_name(member.name)
+    and not shape.leaves_out(member.name)
+    and is_canonical(shape.of_member(member.name), member.value)
 }
 
 // True if the standard form of `value` has no more than `levels` levels.
-pub spec fn key_is_within(schema: Shape, value: Value, levels: Int) -> Bool {
+pub spec fn key_is_within(shape: Shape, value: Value, levels: Int) -> Bool {
   any standard: Value {
-    is_canonical(schema, standard)
-      and means_same(schema, value, standard)
+    is_canonical(shape, standard)
+      and means_same(shape, value, standard)
       and standard.is_within(levels)
   }
 }

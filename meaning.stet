@@ -5,37 +5,37 @@ part proofs/equivalence, proofs/taking_out
 
 import ./amount
 import ./pointer
-import ./schema as schemas { Shape }
+import ./schema { Shape }
 import ./value { Member, Value }
 
 // True if `value` stands for a list of just itself.
-pub spec fn is_lone(schema: Shape, value: Value) -> Bool {
-  schema.accepts_lone_value() and value is :bool(_) | :number(_) | :text(_) | :object(_)
+pub spec fn is_lone(shape: Shape, value: Value) -> Bool {
+  shape.accepts_lone_value() and value is :bool(_) | :number(_) | :text(_) | :object(_)
 }
 
-pub spec fn as_list(schema: Shape, value: Value) -> Value {
-  if is_lone(schema, value) { :list([value]) } else { value }
+pub spec fn as_list(shape: Shape, value: Value) -> Value {
+  if is_lone(shape, value) { :list([value]) } else { value }
 }
 
-// The schema that `value` has inside all of the lists that are put around it.
-pub spec fn innermost(schema: Shape, value: Value) -> Shape {
-  decreases schema.weight()
-  claim not is_lone(result, value) and result.weight() <= schema.weight()
+// The shape that `value` has inside all of the lists that are put around it.
+pub spec fn innermost(shape: Shape, value: Value) -> Shape {
+  decreases shape.weight()
+  claim not is_lone(result, value) and result.weight() <= shape.weight()
 
-  if is_lone(schema, value) { innermost(schema.items(), value) } else { schema }
+  if is_lone(shape, value) { innermost(shape.items(), value) } else { shape }
 }
 
-pub spec fn means_same(schema: Shape, a: Value, b: Value) -> Bool {
-  decreases (schema.weight(), max(a.weight(), b.weight()), 0)
+pub spec fn means_same(shape: Shape, a: Value, b: Value) -> Bool {
+  decreases (shape.weight(), max(a.weight(), b.weight()), 0)
 
-  if schema.is_ignored() { return true }
-  if a is :number(x) and b is :number(y) and schema.compares_by_value() {
+  if shape.is_ignored() { return true }
+  if a is :number(x) and b is :number(y) and shape.compares_by_value() {
     return amount.are_equal(x.source, y.source)
   }
 
-  if as_list(schema, a) is :list(xs) and as_list(schema, b) is :list(ys) {
-    item = schema.items()
-    return match schema.list_kind() {
+  if as_list(shape, a) is :list(xs) and as_list(shape, b) is :list(ys) {
+    item = shape.items()
+    return match shape.list_kind() {
       :sequence => xs.size == ys.size
         and every at in 0..xs.size { means_same(item, xs[at], ys[at]) }
       :bag => every z in xs + ys { occurrences(item, z, xs) == occurrences(item, z, ys) }
@@ -48,9 +48,9 @@ pub spec fn means_same(schema: Shape, a: Value, b: Value) -> Bool {
     }
   }
 
-  if a is :text(x) and b is :text(y) { return schema.is_same_text(x, y) }
+  if a is :text(x) and b is :text(y) { return shape.is_same_text(x, y) }
   if a is :object(xs) and b is :object(ys) {
-    return (every x in xs { is_among(schema, x, ys) }) and every y in ys { is_among(schema, y, xs) }
+    return (every x in xs { is_among(shape, x, ys) }) and every y in ys { is_among(shape, y, xs) }
   }
 
   a == b
@@ -63,60 +63,60 @@ spec fn total_weight(items: [Value]) -> Int {
 }
 
 // How many of `items` mean the same as `value`.
-pub spec fn occurrences(schema: Shape, value: Value, items: [Value]) -> Int {
-  decreases (schema.weight(), max(value.weight(), total_weight(items)), items.size + 1)
+pub spec fn occurrences(shape: Shape, value: Value, items: [Value]) -> Int {
+  decreases (shape.weight(), max(value.weight(), total_weight(items)), items.size + 1)
 
   last = items.last() else return 0
-  occurrences(schema, value, items[..items.size - 1]) + Int(means_same(schema, value, last))
+  occurrences(shape, value, items[..items.size - 1]) + Int(means_same(shape, value, last))
 }
 
-// True if the member's value means the same as one of its defaults. `schema` is its object's.
-pub spec fn holds_default(schema: Shape, member: Member) -> Bool {
-  decreases (schema.weight(), 0, 0)
+// True if the member's value means the same as one of its defaults. `shape` is its object's.
+pub spec fn holds_default(shape: Shape, member: Member) -> Bool {
+  decreases (shape.weight(), 0, 0)
 
-  any default in schema.rule_of(member.name).defaults {
-    means_same(schema.of_member(member.name), member.value, default)
+  any default in shape.rule_of(member.name).defaults {
+    means_same(shape.of_member(member.name), member.value, default)
   }
 }
 
-// True if `member` is left out, or one of `members` means the same. `schema` is their object's.
-pub spec fn is_among(schema: Shape, member: Member, members: [Member]) -> Bool {
+// True if `member` is left out, or one of `members` means the same. `shape` is their object's.
+pub spec fn is_among(shape: Shape, member: Member, members: [Member]) -> Bool {
   decreases (
-    schema.weight(),
+    shape.weight(),
     max(member.value.weight(), members.sum(other => other.value.weight())),
     1,
   )
 
-  field = schema.of_member(member.name)
-  schema.leaves_out(member.name) or holds_default(schema, member) or any other in members {
-    schema.is_same_name(member.name, other.name) and means_same(field, member.value, other.value)
+  field = shape.of_member(member.name)
+  shape.leaves_out(member.name) or holds_default(shape, member) or any other in members {
+    shape.is_same_name(member.name, other.name) and means_same(field, member.value, other.value)
   }
 }
 
-// True if two members whose names mean the same can be in one object. `schema` is that object's.
-pub spec fn agree(schema: Shape, a: Member, b: Member) -> Bool {
-  means_same(schema.of_member(a.name), a.value, b.value)
-    or (holds_default(schema, a) and holds_default(schema, b))
+// True if two members whose names mean the same can be in one object. `shape` is that object's.
+pub spec fn agree(shape: Shape, a: Member, b: Member) -> Bool {
+  means_same(shape.of_member(a.name), a.value, b.value)
+    or (holds_default(shape, a) and holds_default(shape, b))
 }
 
 // True if some object that isn't ignored has two members whose names mean the same, and that don't
 // agree.
-pub spec fn has_conflict(schema: Shape, value: Value) -> Bool {
-  decreases (value.weight(), schema.weight())
+pub spec fn has_conflict(shape: Shape, value: Value) -> Bool {
+  decreases (value.weight(), shape.weight())
 
-  if is_lone(schema, value) { return has_conflict(schema.items(), value) }
-  not schema.is_ignored() and match value {
+  if is_lone(shape, value) { return has_conflict(shape.items(), value) }
+  not shape.is_ignored() and match value {
     :null | :bool(_) | :number(_) | :text(_) => false
-    :list(items) => any item in items { has_conflict(schema.items(), item) }
-    :object(members) => names_clash(schema, members)
-      or any member in members { has_conflict(schema.of_member(member.name), member.value) }
+    :list(items) => any item in items { has_conflict(shape.items(), item) }
+    :object(members) => names_clash(shape, members)
+      or any member in members { has_conflict(shape.of_member(member.name), member.value) }
   }
 }
 
-pub spec fn names_clash(schema: Shape, members: [Member]) -> Bool {
+pub spec fn names_clash(shape: Shape, members: [Member]) -> Bool {
   any a in members {
     any b in members {
-      schema.is_same_name(a.name, b.name) and not agree(schema, a, b)
+      shape.is_same_name(a.name, b.name) and not agree(shape, a, b)
     }
   }
 }
@@ -124,31 +124,31 @@ pub spec fn names_clash(schema: Shape, members: [Member]) -> Bool {
 // True if the JSON Pointer `path` leads to an object that isn't ignored, and that has members named
 // `first` and `second` whose names mean the same, and that don't agree.
 pub spec fn is_conflict_at(
-  schema: Shape,
+  shape: Shape,
   value: Value,
   path: [u8],
   first: [u8],
   second: [u8],
 ) -> Bool {
-  decreases (value.weight(), schema.weight())
+  decreases (value.weight(), shape.weight())
 
-  if is_lone(schema, value) {
-    return is_conflict_at(schema.items(), value, path, first, second)
+  if is_lone(shape, value) {
+    return is_conflict_at(shape.items(), value, path, first, second)
   }
 
-  not schema.is_ignored() and match value {
+  not shape.is_ignored() and match value {
     :null | :bool(_) | :number(_) | :text(_) => false
     :list(items) => any at in 0..items.size {
       step = pointer.to_item(at)
       step.is_prefix_of(path)
-        and is_conflict_at(schema.items(), items[at], path[step.size..], first, second)
+        and is_conflict_at(shape.items(), items[at], path[step.size..], first, second)
     }
-    :object(members) => (path.is_empty() and are_clashing(schema, members, first, second))
+    :object(members) => (path.is_empty() and are_clashing(shape, members, first, second))
       or any member in members {
         step = pointer.to_member(member.name)
         step.is_prefix_of(path)
           and is_conflict_at(
-            schema.of_member(member.name),
+            shape.of_member(member.name),
             member.value,
             path[step.size..],
             first,
@@ -158,38 +158,38 @@ pub spec fn is_conflict_at(
   }
 }
 
-pub spec fn are_clashing(schema: Shape, members: [Member], first: [u8], second: [u8]) -> Bool {
-  schema.is_same_name(first, second) and any a in members {
+pub spec fn are_clashing(shape: Shape, members: [Member], first: [u8], second: [u8]) -> Bool {
+  shape.is_same_name(first, second) and any a in members {
     any b in members {
-      a.name == first and b.name == second and not agree(schema, a, b)
+      a.name == first and b.name == second and not agree(shape, a, b)
     }
   }
 }
 
 // True if `b` is `a` with any number of the members that hold a default taken out, at any depth.
-pub spec fn lacks_only_defaults(schema: Shape, a: Value, b: Value) -> Bool {
-  decreases (a.weight(), 0, schema.weight())
+pub spec fn lacks_only_defaults(shape: Shape, a: Value, b: Value) -> Bool {
+  decreases (a.weight(), 0, shape.weight())
 
-  if is_lone(schema, a) and is_lone(schema, b) { return lacks_only_defaults(schema.items(), a, b) }
+  if is_lone(shape, a) and is_lone(shape, b) { return lacks_only_defaults(shape.items(), a, b) }
   if a is :list(xs) and b is :list(ys) {
     return xs.size == ys.size
-      and every at in 0..xs.size { lacks_only_defaults(schema.items(), xs[at], ys[at]) }
+      and every at in 0..xs.size { lacks_only_defaults(shape.items(), xs[at], ys[at]) }
   }
 
   if a is :object(xs) and b is :object(ys) {
     return (every x in xs {
-      holds_default(schema, x) or any y in ys { is_kept_as(schema, x, y) }
+      holds_default(shape, x) or any y in ys { is_kept_as(shape, x, y) }
     })
       and every y in ys {
-        any x in xs { is_kept_as(schema, x, y) }
+        any x in xs { is_kept_as(shape, x, y) }
       }
   }
 
   a == b
 }
 
-spec fn is_kept_as(schema: Shape, x: Member, y: Member) -> Bool {
+spec fn is_kept_as(shape: Shape, x: Member, y: Member) -> Bool {
   decreases (x.value.weight(), 1, 0)
 
-  x.name == y.name and lacks_only_defaults(schema.of_member(x.name), x.value, y.value)
+  x.name == y.name and lacks_only_defaults(shape.of_member(x.name), x.value, y.value)
 }

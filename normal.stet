@@ -9,7 +9,7 @@ import ./form { is_canonical, is_canonical_member }
 import ./meaning { has_conflict, means_same }
 import ./number as numbers
 import ./pointer
-import ./schema as schemas { ListKind, Place, Rule, Shape }
+import ./schema { ListKind, Place, Rule, Shape }
 import ./size
 import ./value as values { Member, Value }
 
@@ -43,18 +43,18 @@ fn Clash.under(take self, take step: Text) -> Clash {
 // Fails with OverBudget as soon as the rewritten size passes `max_size`.
 pub fn normalize(place: Place, document: Value, max_size: Size) -> Value
     fails Conflict | OverBudget {
-  spec schema = place.shape()
+  spec shape = place.shape()
 
   claim succeeds
-    == (size.rewritten(schema, document) <= max_size and not has_conflict(schema, document))
-  claim if fails OverBudget(_) { size.rewritten(schema, document) > max_size }
+    == (size.rewritten(shape, document) <= max_size and not has_conflict(shape, document))
+  claim if fails OverBudget(_) { size.rewritten(shape, document) > max_size }
   claim if fails Conflict(conflict) {
-    has_conflict(schema, document)
-      and meaning.is_conflict_at(schema, document, conflict.path, conflict.first, conflict.second)
+    has_conflict(shape, document)
+      and meaning.is_conflict_at(shape, document, conflict.path, conflict.first, conflict.second)
   }
 
   claim if succeeds {
-    is_canonical(schema, result) and means_same(schema, document, result)
+    is_canonical(shape, result) and means_same(shape, document, result)
   }
 
   claim if succeeds { result.json_text().size <= max_size }
@@ -68,16 +68,16 @@ pub fn normalize(place: Place, document: Value, max_size: Size) -> Value
 // allow(deep-input): it goes at most two calls deeper for each of the document's levels.
 fn normalize_value(place: Place, value: Value, edit budget: Budget) -> Value
     fails Clash | OverBudget {
-  spec schema = place.shape()
-  spec cost = size.rewritten(schema, value)
+  spec shape = place.shape()
+  spec cost = size.rewritten(shape, value)
 
-  decreases (value.weight(), 0, schema.weight())
+  decreases (value.weight(), 0, shape.weight())
   claim terminates
   claim if fails OverBudget(_) { cost > old budget.left }
-  claim if fails Clash(clash) { has_conflict(schema, value) and clash.is_in(schema, value) }
-  claim if succeeds { not has_conflict(schema, value) }
+  claim if fails Clash(clash) { has_conflict(shape, value) and clash.is_in(shape, value) }
+  claim if succeeds { not has_conflict(shape, value) }
   claim if succeeds {
-    is_canonical(schema, result) and means_same(schema, value, result)
+    is_canonical(shape, result) and means_same(shape, value, result)
   }
 
   claim if succeeds { budget.left == old budget.left - cost }
@@ -94,11 +94,11 @@ fn normalize_value(place: Place, value: Value, edit budget: Budget) -> Value
 
     // A clash passes through as it is, since the document has no index here for its path.
     item = normalize_value(innermost, value, edit budget) catch Clash(clash) {
-      proof clash_is_inside_the_lists(schema, value, clash)
+      proof clash_is_inside_the_lists(shape, value, clash)
       fail clash
     }
 
-    proof lists_keep_meaning(schema, value, item)
+    proof lists_keep_meaning(shape, value, item)
     return item.in_lists(lists)
   }
 
@@ -126,21 +126,21 @@ fn normalize_value(place: Place, value: Value, edit budget: Budget) -> Value
       budget.spend_on_punctuation(normalized.size)
       spec unarranged = normalized
       arranged = arrange(place.rule.list_kind(), normalized)
-      proof list_keeps_meaning(schema, items, unarranged, arranged)
+      proof list_keeps_meaning(shape, items, unarranged, arranged)
       proof values.size_of_a_list(arranged)
       :list(arranged)
     }
     :object(members) => {
       normalized = normalize_members(place, members, edit budget)
       budget.spend_on_punctuation(normalized.size)
-      proof clashes_become_visible(schema, members, normalized)
+      proof clashes_become_visible(shape, members, normalized)
       spec entries = normalized
       merged = merge(normalized) catch clash {
-        proof visible_clash_was_written(schema, members, entries, clash)
+        proof visible_clash_was_written(shape, members, entries, clash)
         fail clash
       }
 
-      proof object_keeps_meaning(schema, members, entries, merged)
+      proof object_keeps_meaning(shape, members, entries, merged)
       proof values.size_of_an_object(merged)
       :object(merged)
     }
@@ -184,17 +184,17 @@ fn normalize_number(rule: Rule, number: json.Number) -> json.Number {
 
 fn normalize_items(place: Place, items: [Value], edit budget: Budget) -> List<Value>
     fails Clash | OverBudget {
-  spec schema = place.shape()
-  spec cost = items.sum(item => size.rewritten(schema, item))
+  spec shape = place.shape()
+  spec cost = items.sum(item => size.rewritten(shape, item))
 
   decreases (items.sum(item => item.weight()), 1, 0)
   claim if fails OverBudget(_) { cost > old budget.left }
   claim if fails Clash(clash) {
-    items.any(item => has_conflict(schema, item)) and clash.is_in_an_item(schema, items)
+    items.any(item => has_conflict(shape, item)) and clash.is_in_an_item(shape, items)
   }
 
-  claim if succeeds { not items.any(item => has_conflict(schema, item)) }
-  claim if succeeds { are_standard_items(schema, items, result) }
+  claim if succeeds { not items.any(item => has_conflict(shape, item)) }
+  claim if succeeds { are_standard_items(shape, items, result) }
   claim if succeeds { budget.left == old budget.left - cost }
   claim if succeeds { result.sum(item => item.json_text().size) <= cost }
 
@@ -270,18 +270,18 @@ fn Renamed.agrees_with(self, other: Renamed) -> Bool {
 fn normalize_members(place: Place, members: [Member], edit budget: Budget) -> List<Renamed>
     fails Clash | OverBudget {
   from members
-  spec schema = place.shape()
-  spec cost = members.sum(member => size.of_member(schema, member))
+  spec shape = place.shape()
+  spec cost = members.sum(member => size.of_member(shape, member))
   spec has_inner_conflict =
-    members.any(member => has_conflict(schema.of_member(member.name), member.value))
+    members.any(member => has_conflict(shape.of_member(member.name), member.value))
 
   decreases (members.sum(member => member.value.weight()), 1, 0)
   claim if fails OverBudget(_) { cost > old budget.left }
-  claim if fails Clash(clash) { has_inner_conflict and clash.is_in_a_member(schema, members) }
+  claim if fails Clash(clash) { has_inner_conflict and clash.is_in_a_member(shape, members) }
   claim if succeeds { not has_inner_conflict }
-  claim if succeeds { are_standard_members(schema, members, result) }
+  claim if succeeds { are_standard_members(shape, members, result) }
   claim if succeeds {
-    result.size == members.count(member => not schema.leaves_out(member.name))
+    result.size == members.count(member => not shape.leaves_out(member.name))
   }
 
   claim if succeeds { budget.left == old budget.left - cost }
@@ -291,7 +291,7 @@ fn normalize_members(place: Place, members: [Member], edit budget: Budget) -> Li
   for member in members {
     name = place.rule.standard_name(member.name)
     (field, inner) = place.member(name.text())
-    proof schemas.same_word_same_field(schema, member.name, name.text())
+    proof schema.same_word_same_field(shape, member.name, name.text())
     if place.rule.is_record() and inner.rule.is_ignored() { continue }
     budget.spend_on_string(name.text())
     budget.spend(":".size)

@@ -134,16 +134,16 @@ pub fn a_lone_value_is_rewritten_as_an_item(schema: Schema, lone: Value, limit: 
 // Only a lone value makes a key deeper than its document. So under a schema that accepts none, a
 // document that can be read is never refused for the depth of its key.
 pub proof fn only_lone_values_deepen_a_key(
-  schema: Shape,
+  shape: Shape,
   document: Value,
   keyed: Value,
   levels: Int,
 ) {
-  require schema.accepts_no_lone_value_anywhere(), document.is_within(levels)
-  require form.is_canonical(schema, keyed), means_same(schema, document, keyed)
+  require shape.accepts_no_lone_value_anywhere(), document.is_within(levels)
+  require form.is_canonical(shape, keyed), means_same(shape, document, keyed)
   claim keyed.is_within(levels)
 
-  form.is_no_deeper(schema, document, keyed, levels)
+  form.is_no_deeper(shape, document, keyed, levels)
 }
 
 // The harm would be two documents that share a key because they were both cut off at the limit. So
@@ -175,10 +175,10 @@ pub fn too_deep_is_refused(
 // never taken for false, and a list with something in it is never taken for an empty one. Where
 // a list accepts a lone value, null and an empty list still stay apart from all else, and the rest
 // is up to its items' schema.
-pub proof fn plain_differences_always_matter(schema: Shape, a: Value, b: Value) {
-  require not schema.is_ignored(), means_same(schema, a, b)
+pub proof fn plain_differences_always_matter(shape: Shape, a: Value, b: Value) {
+  require not shape.is_ignored(), means_same(shape, a, b)
   claim (a is :null) == (b is :null) and (a is :list([])) == (b is :list([]))
-  claim schema.accepts_lone_value() or match a {
+  claim shape.accepts_lone_value() or match a {
     :null | :bool(_) => b == a
     :number(_) => b is :number(_)
     :text(_) => b is :text(_)
@@ -186,10 +186,10 @@ pub proof fn plain_differences_always_matter(schema: Shape, a: Value, b: Value) 
     :object(_) => b is :object(_)
   }
 
-  if meaning.as_list(schema, a) is :list(xs)
-      and meaning.as_list(schema, b) is :list(ys)
+  if meaning.as_list(shape, a) is :list(xs)
+      and meaning.as_list(shape, b) is :list(ys)
       and (xs + ys).first() is some(item) {
-    meaning.reflexive(schema.items(), item)
+    meaning.reflexive(shape.items(), item)
   }
 }
 
@@ -254,23 +254,21 @@ pub fn only_defaults_are_left_out(schema: Schema, members: List<Member>, limit: 
   standard
 }
 
-spec fn is_same_member(schema: Shape, a: Member, b: Member) -> Bool {
-  schema.is_same_name(a.name, b.name) and means_same(schema.of_member(a.name), a.value, b.value)
+spec fn is_same_member(shape: Shape, a: Member, b: Member) -> Bool {
+  shape.is_same_name(a.name, b.name) and means_same(shape.of_member(a.name), a.value, b.value)
 }
 
 // The harm would be a null that's dropped in silence, where it contradicts a value of the same
 // name.
 pub proof fn a_default_never_hides_a_conflict(
-  schema: Shape,
+  shape: Shape,
   members: List<Member>,
   a: Member,
   b: Member,
 ) {
-  require not schema.is_ignored(), members.has(a), members.has(b)
-  require schema.is_same_name(a.name, b.name),
-    holds_default(schema, a),
-    not holds_default(schema, b)
-  claim meaning.has_conflict(schema, :object(members))
+  require not shape.is_ignored(), members.has(a), members.has(b)
+  require shape.is_same_name(a.name, b.name), holds_default(shape, a), not holds_default(shape, b)
+  claim meaning.has_conflict(shape, :object(members))
 
-  if is_same_member(schema, a, b) { meaning.same_members_hold_alike(schema, a, b) }
+  if is_same_member(shape, a, b) { meaning.same_members_hold_alike(shape, a, b) }
 }

@@ -2,7 +2,7 @@
 
 part of schema
 
-// Only a proof can see the schemas inside a rule. Code finds them by way of parts.stet.
+// Only a proof can see the shapes inside a rule. Code finds them by way of parts.stet.
 internal type Rule =
   | exact
   | ignored

@@ -48,7 +48,7 @@ spec fn Shape.inner_count(self) -> Int {
 
 spec fn Shape.inner(self, at: Int) -> Shape {
   :object(object) = self else return @items()
-  if object.fields.get(at) is some(field) { field.value.schema } else { object.others.schema }
+  if object.fields.get(at) is some(field) { field.value.shape } else { object.others.shape }
 }
 
 internal spec fn Shape.is_same_text(self, a: [u8], b: [u8]) -> Bool {
@@ -77,16 +77,15 @@ internal spec fn Shape.rewritten_name(self, name: [u8]) -> [u8] {
 
 // The rule of the field whose name is the same word as `name`, or else that of the other members.
 internal spec fn Shape.rule_of(self, name: [u8]) -> MemberRule {
-  claim result.schema.weight() <= @weight()
-  claim result.schema.weight() < @weight()
-    or (self is not :object(_) and result.defaults.is_empty())
+  claim result.shape.weight() <= @weight()
+  claim result.shape.weight() < @weight() or (self is not :object(_) and result.defaults.is_empty())
 
   :object(object) = self else return exact_member
   declared = object.fields.first_where(entry => object.names.is_same_word(entry.key, name))
   if declared is some(entry) { entry.value } else { object.others }
 }
 
-internal spec fn Shape.of_member(self, name: [u8]) -> Shape { @rule_of(name).schema }
+internal spec fn Shape.of_member(self, name: [u8]) -> Shape { @rule_of(name).shape }
 
 internal spec fn Shape.has_no_defaults(self) -> Bool {
   every name: Text { @rule_of(name).defaults.is_empty() }
@@ -103,21 +102,21 @@ internal spec fn Shape.accepts_no_lone_value_anywhere(self) -> Bool {
   }
 }
 
-// How many lists and objects the schema has. A default may be larger than the value that it's
+// How many lists and objects the shape has. A default may be larger than the value that it's
 // compared with, and a lone value is no larger than its item, so the proofs' recursions count this
 // down too.
 internal spec fn Shape.weight(self) -> Int {
   claim result >= 0
   claim if self is :object(object) {
-    object.others.schema.weight() < result
-      and every field in object.fields { field.value.schema.weight() < result }
+    object.others.shape.weight() < result
+      and every field in object.fields { field.value.shape.weight() < result }
   }
 
   match self {
     :exact | :ignored | :number | :text(_) => 0
     :list(_, items, _) => 1 + items.weight()
     :object(object) =>
-      1 + object.others.schema.weight() + object.fields.sum(field => field.value.schema.weight())
+      1 + object.others.shape.weight() + object.fields.sum(field => field.value.shape.weight())
   }
 }
 
@@ -154,6 +153,6 @@ spec fn Shape.declares_object(self, names: Spelling) -> Bool {
     and every name: Text { @is_standard_name(name) == names.is_standard(name) }
 }
 
-internal proof fn same_word_same_field(schema: Shape, a: [u8], b: [u8]) {
-  claim if schema.is_same_name(a, b) { identical(schema.rule_of(a), schema.rule_of(b)) }
+internal proof fn same_word_same_field(shape: Shape, a: [u8], b: [u8]) {
+  claim if shape.is_same_name(a, b) { identical(shape.rule_of(a), shape.rule_of(b)) }
 }

@@ -2,15 +2,15 @@
 
 part of defaults
 
-spec fn is_standard_form_of(schema: Shape, source: [u8], standard: Value) -> Bool {
-  form.is_canonical(schema, standard) and any written: Value {
-    syntax.stands_for(source, written) and means_same(schema, written, standard)
+spec fn is_standard_form_of(shape: Shape, source: [u8], standard: Value) -> Bool {
+  form.is_canonical(shape, standard) and any written: Value {
+    syntax.stands_for(source, written) and means_same(shape, written, standard)
   }
 }
 
-proof fn standard_form_matches_alike(schema: Shape, source: [u8], standard: Value, value: Value) {
-  require is_standard_form_of(schema, source, standard)
-  claim means_same(schema, value, standard) == matches(schema, value, source)
+proof fn standard_form_matches_alike(shape: Shape, source: [u8], standard: Value, value: Value) {
+  require is_standard_form_of(shape, source, standard)
+  claim means_same(shape, value, standard) == matches(shape, value, source)
 
   spec text = json.without_bom(source)
   prove every a: Value, b: Value {
@@ -20,26 +20,26 @@ proof fn standard_form_matches_alike(schema: Shape, source: [u8], standard: Valu
   }
 
   prove every written: Value {
-    if means_same(schema, written, standard) {
-      means_same(schema, value, standard) == means_same(schema, value, written)
+    if means_same(shape, written, standard) {
+      means_same(shape, value, standard) == means_same(shape, value, written)
     }
   } by {
-    meaning.symmetric(schema, written, standard)
-    meaning.transitive(schema, value, written, standard)
+    meaning.symmetric(shape, written, standard)
+    meaning.transitive(shape, value, written, standard)
   }
 }
 
-proof fn standard_forms_match_alike(schema: Shape, sources: [Text], defaults: [Value]) {
+proof fn standard_forms_match_alike(shape: Shape, sources: [Text], defaults: [Value]) {
   require defaults.size == sources.size
-  require every at in 0..sources.size { is_standard_form_of(schema, sources[at], defaults[at]) }
+  require every at in 0..sources.size { is_standard_form_of(shape, sources[at], defaults[at]) }
   claim every value: Value {
-    (any default in defaults { means_same(schema, value, default) })
-      == any source in sources { matches(schema, value, source) }
+    (any default in defaults { means_same(shape, value, default) })
+      == any source in sources { matches(shape, value, source) }
   } by {
     prove every at in 0..sources.size {
-      means_same(schema, value, defaults[at]) == matches(schema, value, sources[at])
+      means_same(shape, value, defaults[at]) == matches(shape, value, sources[at])
     } by {
-      standard_form_matches_alike(schema, sources[at], defaults[at], value)
+      standard_form_matches_alike(shape, sources[at], defaults[at], value)
     }
   }
 }

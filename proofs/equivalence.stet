@@ -2,51 +2,51 @@
 
 part of meaning
 
-pub proof fn occurrences_are_a_count(schema: Shape, value: Value, items: [Value]) {
-  about occurrences(schema, value, items)
-  claim occurrences(schema, value, items) == items.count(item => means_same(schema, value, item))
+pub proof fn occurrences_are_a_count(shape: Shape, value: Value, items: [Value]) {
+  about occurrences(shape, value, items)
+  claim occurrences(shape, value, items) == items.count(item => means_same(shape, value, item))
 }
 
-pub proof fn reflexive(schema: Shape, a: Value) {
-  decreases (a.weight(), schema.weight())
-  claim means_same(schema, a, a)
+pub proof fn reflexive(shape: Shape, a: Value) {
+  decreases (a.weight(), shape.weight())
+  claim means_same(shape, a, a)
 
-  if as_list(schema, a) is :list(items) {
-    prove every item in items { means_same(schema.items(), item, item) } by {
-      reflexive(schema.items(), item)
+  if as_list(shape, a) is :list(items) {
+    prove every item in items { means_same(shape.items(), item, item) } by {
+      reflexive(shape.items(), item)
     }
   }
 
   if a is :object(members) {
-    prove every member in members { is_among(schema, member, members) } by {
-      reflexive(schema.of_member(member.name), member.value)
+    prove every member in members { is_among(shape, member, members) } by {
+      reflexive(shape.of_member(member.name), member.value)
     }
   }
 }
 
-pub proof fn symmetric(schema: Shape, a: Value, b: Value) {
-  decreases (a.weight(), schema.weight())
-  claim means_same(schema, a, b) == means_same(schema, b, a)
+pub proof fn symmetric(shape: Shape, a: Value, b: Value) {
+  decreases (a.weight(), shape.weight())
+  claim means_same(shape, a, b) == means_same(shape, b, a)
 
-  if as_list(schema, a) is :list(xs) and as_list(schema, b) is :list(ys) and xs.size == ys.size {
+  if as_list(shape, a) is :list(xs) and as_list(shape, b) is :list(ys) and xs.size == ys.size {
     prove every at in 0..xs.size {
-      means_same(schema.items(), xs[at], ys[at]) == means_same(schema.items(), ys[at], xs[at])
+      means_same(shape.items(), xs[at], ys[at]) == means_same(shape.items(), ys[at], xs[at])
     } by {
-      symmetric(schema.items(), xs[at], ys[at])
+      symmetric(shape.items(), xs[at], ys[at])
     }
   }
 }
 
-pub proof fn transitive(schema: Shape, a: Value, b: Value, c: Value) {
-  decreases (schema.weight(), max(a.weight(), max(b.weight(), c.weight())), 0)
-  claim if means_same(schema, a, b) and means_same(schema, b, c) { means_same(schema, a, c) }
+pub proof fn transitive(shape: Shape, a: Value, b: Value, c: Value) {
+  decreases (shape.weight(), max(a.weight(), max(b.weight(), c.weight())), 0)
+  claim if means_same(shape, a, b) and means_same(shape, b, c) { means_same(shape, a, c) }
 
-  if schema.is_ignored() or not means_same(schema, a, b) or not means_same(schema, b, c) { return }
-  if as_list(schema, a) is :list(xs)
-      and as_list(schema, b) is :list(ys)
-      and as_list(schema, c) is :list(zs) {
-    item = schema.items()
-    match schema.list_kind() {
+  if shape.is_ignored() or not means_same(shape, a, b) or not means_same(shape, b, c) { return }
+  if as_list(shape, a) is :list(xs)
+      and as_list(shape, b) is :list(ys)
+      and as_list(shape, c) is :list(zs) {
+    item = shape.items()
+    match shape.list_kind() {
       :sequence => prove every at in 0..xs.size { means_same(item, xs[at], zs[at]) } by {
         transitive(item, xs[at], ys[at], zs[at])
       }
@@ -71,10 +71,10 @@ pub proof fn transitive(schema: Shape, a: Value, b: Value, c: Value) {
     }
   }
 
-  if as_list(schema, a) is :object(xs) and b is :object(ys) and c is :object(zs) {
+  if as_list(shape, a) is :object(xs) and b is :object(ys) and c is :object(zs) {
     // Each side's members are found on the other side, by way of their matches in `ys`.
-    prove every x in xs { is_among(schema, x, zs) } by { among_through(schema, x, ys, zs) }
-    prove every z in zs { is_among(schema, z, xs) } by { among_through(schema, z, ys, xs) }
+    prove every x in xs { is_among(shape, x, zs) } by { among_through(shape, x, ys, zs) }
+    prove every z in zs { is_among(shape, z, xs) } by { among_through(shape, z, ys, xs) }
   }
 }
 
@@ -83,91 +83,89 @@ spec fn heaviest(value: Value, xs: [Value], ys: [Value]) -> Int {
 }
 
 // Two bags that agree on how often their own items occur agree on any other value too.
-proof fn bags_agree_on(schema: Shape, value: Value, xs: [Value], ys: [Value]) {
-  decreases (schema.weight(), heaviest(value, xs, ys), 1)
-  require every z in xs + ys { occurrences(schema, z, xs) == occurrences(schema, z, ys) }
-  claim occurrences(schema, value, xs) == occurrences(schema, value, ys)
+proof fn bags_agree_on(shape: Shape, value: Value, xs: [Value], ys: [Value]) {
+  decreases (shape.weight(), heaviest(value, xs, ys), 1)
+  require every z in xs + ys { occurrences(shape, z, xs) == occurrences(shape, z, ys) }
+  claim occurrences(shape, value, xs) == occurrences(shape, value, ys)
 
-  twin = (xs + ys).first_where(z => means_same(schema, value, z)) else return
-  symmetric(schema, value, twin)
-  prove every z in xs + ys { means_same(schema, value, z) == means_same(schema, twin, z) } by {
-    transitive(schema, value, twin, z)
+  twin = (xs + ys).first_where(z => means_same(shape, value, z)) else return
+  symmetric(shape, value, twin)
+  prove every z in xs + ys { means_same(shape, value, z) == means_same(shape, twin, z) } by {
+    transitive(shape, value, twin, z)
   }
 }
 
-proof fn found_through(schema: Shape, x: Value, ys: [Value], zs: [Value]) {
-  decreases (schema.weight(), heaviest(x, ys, zs), 1)
-  require any y in ys { means_same(schema, x, y) }
+proof fn found_through(shape: Shape, x: Value, ys: [Value], zs: [Value]) {
+  decreases (shape.weight(), heaviest(x, ys, zs), 1)
+  require any y in ys { means_same(shape, x, y) }
   require every y in ys {
-    any z in zs { means_same(schema, y, z) }
+    any z in zs { means_same(shape, y, z) }
   }
 
-  claim any z in zs { means_same(schema, x, z) }
+  claim any z in zs { means_same(shape, x, z) }
 
-  y = ys.first_where(y => means_same(schema, x, y)) else return
-  z = zs.first_where(z => means_same(schema, y, z)) else return
-  transitive(schema, x, y, z)
+  y = ys.first_where(y => means_same(shape, x, y)) else return
+  z = zs.first_where(z => means_same(shape, y, z)) else return
+  transitive(shape, x, y, z)
 }
 
-proof fn among_through(schema: Shape, x: Member, ys: [Member], zs: [Member]) {
+proof fn among_through(shape: Shape, x: Member, ys: [Member], zs: [Member]) {
   decreases (
-    schema.weight(),
+    shape.weight(),
     max(x.value.weight(), max(ys.sum(y => y.value.weight()), zs.sum(z => z.value.weight()))),
     1,
   )
-  require is_among(schema, x, ys), every y in ys { is_among(schema, y, zs) }
-  claim is_among(schema, x, zs)
+  require is_among(shape, x, ys), every y in ys { is_among(shape, y, zs) }
+  claim is_among(shape, x, zs)
 
-  field = schema.of_member(x.name)
-  if schema.leaves_out(x.name) or holds_default(schema, x) { return }
+  field = shape.of_member(x.name)
+  if shape.leaves_out(x.name) or holds_default(shape, x) { return }
   y = ys.first_where(
-    y => schema.is_same_name(x.name, y.name) and means_same(field, x.value, y.value)
+    y => shape.is_same_name(x.name, y.name) and means_same(field, x.value, y.value)
   ) else return
-  default_is_passed_on(schema, x, y)
+  default_is_passed_on(shape, x, y)
   z = zs.first_where(
-    z => schema.is_same_name(y.name, z.name) and means_same(field, y.value, z.value)
+    z => shape.is_same_name(y.name, z.name) and means_same(field, y.value, z.value)
   ) else return
   transitive(field, x.value, y.value, z.value)
 }
 
-proof fn default_is_passed_on(schema: Shape, a: Member, b: Member) {
-  decreases (schema.weight(), 0, 0)
-  require schema.is_same_name(a.name, b.name),
-    means_same(schema.of_member(a.name), a.value, b.value)
-  claim if holds_default(schema, b) { holds_default(schema, a) }
+proof fn default_is_passed_on(shape: Shape, a: Member, b: Member) {
+  decreases (shape.weight(), 0, 0)
+  require shape.is_same_name(a.name, b.name), means_same(shape.of_member(a.name), a.value, b.value)
+  claim if holds_default(shape, b) { holds_default(shape, a) }
 
-  field = schema.of_member(a.name)
+  field = shape.of_member(a.name)
   default =
-    schema.rule_of(a.name).defaults.first_where(d => means_same(field, b.value, d)) else return
+    shape.rule_of(a.name).defaults.first_where(d => means_same(field, b.value, d)) else return
   transitive(field, a.value, b.value, default)
 }
 
-pub proof fn same_members_hold_alike(schema: Shape, a: Member, b: Member) {
-  require schema.is_same_name(a.name, b.name),
-    means_same(schema.of_member(a.name), a.value, b.value)
-  claim holds_default(schema, a) == holds_default(schema, b)
+pub proof fn same_members_hold_alike(shape: Shape, a: Member, b: Member) {
+  require shape.is_same_name(a.name, b.name), means_same(shape.of_member(a.name), a.value, b.value)
+  claim holds_default(shape, a) == holds_default(shape, b)
 
-  symmetric(schema.of_member(a.name), a.value, b.value)
-  default_is_passed_on(schema, b, a)
+  symmetric(shape.of_member(a.name), a.value, b.value)
+  default_is_passed_on(shape, b, a)
 }
 
-pub proof fn same_items_occur_alike(schema: Shape, value: Value, xs: [Value], ys: [Value]) {
+pub proof fn same_items_occur_alike(shape: Shape, value: Value, xs: [Value], ys: [Value]) {
   decreases xs.size
-  require xs.size == ys.size, every at in 0..xs.size { means_same(schema, xs[at], ys[at]) }
-  claim occurrences(schema, value, xs) == occurrences(schema, value, ys)
+  require xs.size == ys.size, every at in 0..xs.size { means_same(shape, xs[at], ys[at]) }
+  claim occurrences(shape, value, xs) == occurrences(shape, value, ys)
 
   if xs.is_empty() { return }
   last = xs.size - 1
-  symmetric(schema, xs[last], ys[last])
-  transitive(schema, value, xs[last], ys[last])
-  same_items_occur_alike(schema, value, xs[..last], ys[..last])
+  symmetric(shape, xs[last], ys[last])
+  transitive(shape, value, xs[last], ys[last])
+  same_items_occur_alike(shape, value, xs[..last], ys[..last])
 }
 
-pub proof fn lone_value_means_its_item(schema: Shape, lone: Value, item: Value) {
-  require is_lone(schema, lone), means_same(schema.items(), lone, item)
-  claim means_same(schema, lone, :list([item]))
+pub proof fn lone_value_means_its_item(shape: Shape, lone: Value, item: Value) {
+  require is_lone(shape, lone), means_same(shape.items(), lone, item)
+  claim means_same(shape, lone, :list([item]))
 
-  inner = schema.items()
+  inner = shape.items()
   symmetric(inner, lone, item)
   prove every z in [lone, item] {
     occurrences(inner, z, [lone]) == occurrences(inner, z, [item])
@@ -176,11 +174,11 @@ pub proof fn lone_value_means_its_item(schema: Shape, lone: Value, item: Value) 
   }
 }
 
-pub proof fn lone_values_compare_as_items(schema: Shape, a: Value, b: Value) {
-  require is_lone(schema, a), is_lone(schema, b)
-  claim means_same(schema, a, b) == means_same(schema.items(), a, b)
+pub proof fn lone_values_compare_as_items(shape: Shape, a: Value, b: Value) {
+  require is_lone(shape, a), is_lone(shape, b)
+  claim means_same(shape, a, b) == means_same(shape.items(), a, b)
 
-  item = schema.items()
+  item = shape.items()
   reflexive(item, a)
-  if means_same(item, a, b) { lone_value_means_its_item(schema, a, b) }
+  if means_same(item, a, b) { lone_value_means_its_item(shape, a, b) }
 }

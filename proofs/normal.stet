@@ -2,9 +2,9 @@
 
 part of normal
 
-spec fn are_standard_items(schema: Shape, items: [Value], normalized: [Value]) -> Bool {
+spec fn are_standard_items(shape: Shape, items: [Value], normalized: [Value]) -> Bool {
   normalized.size == items.size and every at in 0..items.size {
-    is_canonical(schema, normalized[at]) and means_same(schema, items[at], normalized[at])
+    is_canonical(shape, normalized[at]) and means_same(shape, items[at], normalized[at])
   }
 }
 
@@ -50,23 +50,23 @@ proof fn deduping_adds_nothing<T: Exact>(items: [T], size_of: fn(T) -> Int) {
 }
 
 proof fn list_keeps_meaning(
-  schema: Shape,
+  shape: Shape,
   items: List<Value>,
   normalized: [Value],
   arranged: List<Value>,
 ) {
   require items.size <= Size.max_items(), arranged.size <= Size.max_items()
-  require are_standard_items(schema.items(), items, normalized)
-  require has_items_of(schema.list_kind(), normalized, arranged)
-  claim every item in arranged { is_canonical(schema.items(), item) }
-  claim means_same(schema, :list(items), :list(arranged))
+  require are_standard_items(shape.items(), items, normalized)
+  require has_items_of(shape.list_kind(), normalized, arranged)
+  claim every item in arranged { is_canonical(shape.items(), item) }
+  claim means_same(shape, :list(items), :list(arranged))
 
-  inner = schema.items()
+  inner = shape.items()
   prove every at in 0..items.size { means_same(inner, normalized[at], items[at]) } by {
     meaning.symmetric(inner, items[at], normalized[at])
   }
 
-  if schema.list_kind() is :bag {
+  if shape.list_kind() is :bag {
     prove every z in items + arranged {
       meaning.occurrences(inner, z, items) == meaning.occurrences(inner, z, arranged)
     } by {
@@ -75,52 +75,51 @@ proof fn list_keeps_meaning(
   }
 }
 
-proof fn lists_keep_meaning(schema: Shape, lone: Value, item: Value) {
-  spec innermost = meaning.innermost(schema, lone)
-  spec lists = size.lists_around(schema, lone)
+proof fn lists_keep_meaning(shape: Shape, lone: Value, item: Value) {
+  spec innermost = meaning.innermost(shape, lone)
+  spec lists = size.lists_around(shape, lone)
 
-  decreases schema.weight()
+  decreases shape.weight()
   require is_canonical(innermost, item), means_same(innermost, lone, item)
 
-  claim is_canonical(schema, item.wrapped(lists)) and means_same(schema, lone, item.wrapped(lists))
+  claim is_canonical(shape, item.wrapped(lists)) and means_same(shape, lone, item.wrapped(lists))
   claim item.wrapped(lists).json_text().size == "[]".size * lists + item.json_text().size
-  claim has_conflict(schema, lone) == has_conflict(innermost, lone)
+  claim has_conflict(shape, lone) == has_conflict(innermost, lone)
 
-  if not meaning.is_lone(schema, lone) { return }
-  lists_keep_meaning(schema.items(), lone, item)
-  meaning.lone_value_means_its_item(schema, lone, item.wrapped(lists - 1))
+  if not meaning.is_lone(shape, lone) { return }
+  lists_keep_meaning(shape.items(), lone, item)
+  meaning.lone_value_means_its_item(shape, lone, item.wrapped(lists - 1))
 }
 
-proof fn clash_is_inside_the_lists(schema: Shape, lone: Value, clash: Clash) {
-  spec innermost = meaning.innermost(schema, lone)
+proof fn clash_is_inside_the_lists(shape: Shape, lone: Value, clash: Clash) {
+  spec innermost = meaning.innermost(shape, lone)
 
-  decreases schema.weight()
+  decreases shape.weight()
 
-  claim has_conflict(schema, lone) == has_conflict(innermost, lone)
-  claim clash.is_in(schema, lone) == clash.is_in(innermost, lone)
+  claim has_conflict(shape, lone) == has_conflict(innermost, lone)
+  claim clash.is_in(shape, lone) == clash.is_in(innermost, lone)
 
-  if meaning.is_lone(schema, lone) { clash_is_inside_the_lists(schema.items(), lone, clash) }
+  if meaning.is_lone(shape, lone) { clash_is_inside_the_lists(shape.items(), lone, clash) }
 }
 
-spec fn became(schema: Shape, member: Member, standard: Member) -> Bool {
-  schema.is_same_name(member.name, standard.name)
-    and means_same(schema.of_member(member.name), member.value, standard.value)
+spec fn became(shape: Shape, member: Member, standard: Member) -> Bool {
+  shape.is_same_name(member.name, standard.name)
+    and means_same(shape.of_member(member.name), member.value, standard.value)
 }
 
-spec fn is_standard_entry(schema: Shape, entry: Renamed) -> Bool {
-  is_canonical_member(schema, entry.member)
-    and entry.holds_default == meaning.holds_default(schema, entry.member)
+spec fn is_standard_entry(shape: Shape, entry: Renamed) -> Bool {
+  is_canonical_member(shape, entry.member)
+    and entry.holds_default == meaning.holds_default(shape, entry.member)
 }
 
-spec fn are_standard_members(schema: Shape, members: [Member], entries: [Renamed]) -> Bool {
+spec fn are_standard_members(shape: Shape, members: [Member], entries: [Renamed]) -> Bool {
   (every entry in entries {
-    is_standard_entry(schema, entry) and any member in members {
-      member.name == entry.written and became(schema, member, entry.member)
+    is_standard_entry(shape, entry) and any member in members {
+      member.name == entry.written and became(shape, member, entry.member)
     }
   })
     and every member in members {
-      schema.leaves_out(member.name)
-        or any entry in entries { became(schema, member, entry.member) }
+      shape.leaves_out(member.name) or any entry in entries { became(shape, member, entry.member) }
     }
 }
 
@@ -138,50 +137,50 @@ spec fn has_members_of(entries: [Renamed], merged: [Member]) -> Bool {
 }
 
 proof fn object_keeps_meaning(
-  schema: Shape,
+  shape: Shape,
   members: List<Member>,
   entries: [Renamed],
   merged: List<Member>,
 ) {
   require members.size <= Size.max_items(), merged.size <= Size.max_items()
-  require are_standard_members(schema, members, entries), has_members_of(entries, merged)
-  require not schema.accepts_lone_value()
-  claim means_same(schema, :object(members), :object(merged))
+  require are_standard_members(shape, members, entries), has_members_of(entries, merged)
+  require not shape.accepts_lone_value()
+  claim means_same(shape, :object(members), :object(merged))
 
-  prove every member in members { meaning.is_among(schema, member, merged) } by {
-    if entries.first_where(entry => became(schema, member, entry.member)) is some(entry) {
-      meaning.same_members_hold_alike(schema, member, entry.member)
+  prove every member in members { meaning.is_among(shape, member, merged) } by {
+    if entries.first_where(entry => became(shape, member, entry.member)) is some(entry) {
+      meaning.same_members_hold_alike(shape, member, entry.member)
     }
   }
 
-  prove every standard in merged { meaning.is_among(schema, standard, members) } by {
-    if members.first_where(member => became(schema, member, standard)) is some(member) {
-      schemas.same_word_same_field(schema, member.name, standard.name)
-      meaning.symmetric(schema.of_member(member.name), member.value, standard.value)
+  prove every standard in merged { meaning.is_among(shape, standard, members) } by {
+    if members.first_where(member => became(shape, member, standard)) is some(member) {
+      schema.same_word_same_field(shape, member.name, standard.name)
+      meaning.symmetric(shape.of_member(member.name), member.value, standard.value)
     }
   }
 }
 
 proof fn standard_members_compare_alike(
-  schema: Shape,
+  shape: Shape,
   a: Member,
   b: Member,
   x: Renamed,
   y: Renamed,
 ) {
-  require became(schema, a, x.member), is_standard_entry(schema, x)
-  require became(schema, b, y.member), is_standard_entry(schema, y)
-  claim schema.is_same_name(a.name, b.name) == (x.member.name == y.member.name)
-  claim if x.member.name == y.member.name { meaning.agree(schema, a, b) == x.agrees_with(y) }
+  require became(shape, a, x.member), is_standard_entry(shape, x)
+  require became(shape, b, y.member), is_standard_entry(shape, y)
+  claim shape.is_same_name(a.name, b.name) == (x.member.name == y.member.name)
+  claim if x.member.name == y.member.name { meaning.agree(shape, a, b) == x.agrees_with(y) }
 
   if x.member.name != y.member.name { return }
-  schemas.same_word_same_field(schema, a.name, x.member.name)
+  schema.same_word_same_field(shape, a.name, x.member.name)
 
   // Each member holds a default just if its standard form does.
-  meaning.same_members_hold_alike(schema, a, x.member)
-  meaning.same_members_hold_alike(schema, b, y.member)
+  meaning.same_members_hold_alike(shape, a, x.member)
+  meaning.same_members_hold_alike(shape, b, y.member)
   form.standard_forms_compare_alike(
-    schema.of_member(a.name),
+    shape.of_member(a.name),
     a.value,
     b.value,
     x.member.value,
@@ -189,55 +188,55 @@ proof fn standard_members_compare_alike(
   )
 }
 
-proof fn clashes_become_visible(schema: Shape, members: [Member], entries: [Renamed]) {
-  require are_standard_members(schema, members, entries)
-  claim meaning.names_clash(schema, members) == have_visible_clash(entries)
+proof fn clashes_become_visible(shape: Shape, members: [Member], entries: [Renamed]) {
+  require are_standard_members(shape, members, entries)
+  claim meaning.names_clash(shape, members) == have_visible_clash(entries)
 
   prove every x in entries {
     every y in entries {
       if x.member.name == y.member.name and not x.agrees_with(y) {
-        meaning.names_clash(schema, members)
+        meaning.names_clash(shape, members)
       }
     }
   } by {
-    if members.first_where(a => became(schema, a, x.member)) is some(a)
-        and members.first_where(b => became(schema, b, y.member)) is some(b) {
-      standard_members_compare_alike(schema, a, b, x, y)
+    if members.first_where(a => became(shape, a, x.member)) is some(a)
+        and members.first_where(b => became(shape, b, y.member)) is some(b) {
+      standard_members_compare_alike(shape, a, b, x, y)
     }
   }
 
   prove every a in members {
     every b in members {
-      if schema.is_same_name(a.name, b.name) and not meaning.agree(schema, a, b) {
+      if shape.is_same_name(a.name, b.name) and not meaning.agree(shape, a, b) {
         have_visible_clash(entries)
       }
     }
   } by {
-    schemas.same_word_same_field(schema, a.name, b.name)
-    if entries.first_where(x => became(schema, a, x.member)) is some(x)
-        and entries.first_where(y => became(schema, b, y.member)) is some(y) {
-      standard_members_compare_alike(schema, a, b, x, y)
+    schema.same_word_same_field(shape, a.name, b.name)
+    if entries.first_where(x => became(shape, a, x.member)) is some(x)
+        and entries.first_where(y => became(shape, b, y.member)) is some(y) {
+      standard_members_compare_alike(shape, a, b, x, y)
     }
   }
 }
 
-spec fn Clash.is_in(self, schema: Shape, value: Value) -> Bool {
-  meaning.is_conflict_at(schema, value, pointer.of_steps(@steps), @first, @second)
+spec fn Clash.is_in(self, shape: Shape, value: Value) -> Bool {
+  meaning.is_conflict_at(shape, value, pointer.of_steps(@steps), @first, @second)
 }
 
-spec fn Clash.is_under(self, step: [u8], schema: Shape, value: Value) -> Bool {
+spec fn Clash.is_under(self, step: [u8], shape: Shape, value: Value) -> Bool {
   path = pointer.of_steps(@steps)
   step.is_prefix_of(path)
-    and meaning.is_conflict_at(schema, value, path[step.size..], @first, @second)
+    and meaning.is_conflict_at(shape, value, path[step.size..], @first, @second)
 }
 
-spec fn Clash.is_in_an_item(self, schema: Shape, items: [Value]) -> Bool {
-  any at in 0..items.size { @is_under(pointer.to_item(at), schema, items[at]) }
+spec fn Clash.is_in_an_item(self, shape: Shape, items: [Value]) -> Bool {
+  any at in 0..items.size { @is_under(pointer.to_item(at), shape, items[at]) }
 }
 
-spec fn Clash.is_in_a_member(self, schema: Shape, members: [Member]) -> Bool {
+spec fn Clash.is_in_a_member(self, shape: Shape, members: [Member]) -> Bool {
   any member in members {
-    @is_under(pointer.to_member(member.name), schema.of_member(member.name), member.value)
+    @is_under(pointer.to_member(member.name), shape.of_member(member.name), member.value)
   }
 }
 
@@ -255,25 +254,25 @@ spec fn Clash.is_between(self, entries: [Renamed]) -> Bool {
 }
 
 proof fn visible_clash_was_written(
-  schema: Shape,
+  shape: Shape,
   members: [Member],
   entries: [Renamed],
   clash: Clash,
 ) {
-  require are_standard_members(schema, members, entries), clash.is_between(entries)
-  claim meaning.are_clashing(schema, members, clash.first, clash.second)
+  require are_standard_members(shape, members, entries), clash.is_between(entries)
+  claim meaning.are_clashing(shape, members, clash.first, clash.second)
 
   prove every x in entries {
     every y in entries {
       if clash.is_of(x, y) {
-        meaning.are_clashing(schema, members, clash.first, clash.second)
+        meaning.are_clashing(shape, members, clash.first, clash.second)
       }
     }
   } by {
-    if members.first_where(a => a.name == x.written and became(schema, a, x.member)) is some(a)
-        and members.first_where(b => b.name == y.written and became(schema, b, y.member))
+    if members.first_where(a => a.name == x.written and became(shape, a, x.member)) is some(a)
+        and members.first_where(b => b.name == y.written and became(shape, b, y.member))
           is some(b) {
-      standard_members_compare_alike(schema, a, b, x, y)
+      standard_members_compare_alike(shape, a, b, x, y)
     }
   }
 }

@@ -2,43 +2,43 @@
 
 part of size
 
-pub proof fn is_never_negative(schema: Shape, value: Value) {
-  about rewritten(schema, value)
+pub proof fn is_never_negative(shape: Shape, value: Value) {
+  about rewritten(shape, value)
 
-  decreases (value.weight(), schema.weight())
+  decreases (value.weight(), shape.weight())
 
-  claim rewritten(schema, value) >= 0
+  claim rewritten(shape, value) >= 0
 
-  if is_lone(schema, value) { is_never_negative(schema.items(), value) }
+  if is_lone(shape, value) { is_never_negative(shape.items(), value) }
   if value is :list(items) {
-    prove every item in items { rewritten(schema.items(), item) >= 0 } by {
-      is_never_negative(schema.items(), item)
+    prove every item in items { rewritten(shape.items(), item) >= 0 } by {
+      is_never_negative(shape.items(), item)
     }
   }
 
   if value is :object(members) {
-    prove every member in members { of_member(schema, member) >= 0 } by {
-      is_never_negative(schema.of_member(member.name), member.value)
+    prove every member in members { of_member(shape, member) >= 0 } by {
+      is_never_negative(shape.of_member(member.name), member.value)
     }
   }
 }
 
-pub proof fn standard_form_keeps_its_size(schema: Shape, value: Value) {
-  require is_canonical(schema, value)
-  claim rewritten(schema, value) == value.json_text().size
+pub proof fn standard_form_keeps_its_size(shape: Shape, value: Value) {
+  require is_canonical(shape, value)
+  claim rewritten(shape, value) == value.json_text().size
 
-  if schema.is_ignored() { return }
+  if shape.is_ignored() { return }
   if value is :list(items) {
-    prove every item in items { rewritten(schema.items(), item) == item.json_text().size } by {
-      standard_form_keeps_its_size(schema.items(), item)
+    prove every item in items { rewritten(shape.items(), item) == item.json_text().size } by {
+      standard_form_keeps_its_size(shape.items(), item)
     }
 
     values.size_of_a_list(items)
   }
 
   if value is :object(members) {
-    prove every member in members { of_member(schema, member) == member.json_size() } by {
-      standard_form_keeps_its_size(schema.of_member(member.name), member.value)
+    prove every member in members { of_member(shape, member) == member.json_size() } by {
+      standard_form_keeps_its_size(shape.of_member(member.name), member.value)
     }
 
     values.size_of_an_object(members)
