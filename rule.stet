@@ -31,11 +31,11 @@ spec fn Rule.shape(self) -> Shape {
     :exact => :exact
     :ignored => :ignored
     :number => :number
-    :text(spelling) => :text(spelling.words())
+    :text(spelling) => :text(spelling.shape())
     :list(kind, items, accepts_lone_value) => :list(kind, items, accepts_lone_value)
     :object(object) => :object(Box.of(ObjectShape {
       kind: object.kind,
-      names: object.names.words(),
+      names: object.names.shape(),
       fields: object.fields.entry_list(),
       others: object.others,
     }))
@@ -46,11 +46,11 @@ internal fn Rule.is_ignored(self) -> Bool { self is :ignored }
 
 internal fn Rule.compares_by_value(self) -> Bool { self is :number }
 
-internal fn Rule.standard_text(self, text: Str) -> Word {
+internal fn Rule.standard_text(self, text: Str) -> StandardText {
   claim result.text() == @shape().rewritten_text(text)
   claim @shape().is_standard_text(result.text()) and @shape().is_same_text(text, result.text())
 
-  if self is :text(spelling) { spelling.word(text) } else { :borrowed(text) }
+  if self is :text(spelling) { spelling.standard_text(text) } else { :borrowed(text) }
 }
 
 internal fn Rule.list_kind(self) -> ListKind {
@@ -61,11 +61,11 @@ internal fn Rule.accepts_lone_value(self) -> Bool { self is :list(_, _, true) }
 
 internal fn Rule.is_record(self) -> Bool { self is :object(object) and object.kind is :record }
 
-internal fn Rule.standard_name(self, name: Str) -> Word {
+internal fn Rule.standard_name(self, name: Str) -> StandardText {
   claim result.text() == @shape().rewritten_name(name)
   claim @shape().is_standard_name(result.text()) and @shape().is_same_name(name, result.text())
 
-  if self is :object(object) { object.names.word(name) } else { :borrowed(name) }
+  if self is :object(object) { object.names.standard_text(name) } else { :borrowed(name) }
 }
 
 // True if the two rules can only differ in the shapes inside them.

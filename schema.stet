@@ -9,7 +9,7 @@ import fnv
 import json
 import splitmix
 import ./defaults { BadDefault, MemberRule, all_get_keys }
-import ./spelling { Spelling, Word, Words }
+import ./spelling { Spelling, StandardText, SpellingShape }
 
 // `rule` is for the top of a document, and `links` lead from it to the other rules, in `parts`.
 pub type Schema { rule: Rule, links: List<Size>, parts: Parts }

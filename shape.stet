@@ -7,13 +7,13 @@ internal spec type Shape =
   | exact
   | ignored
   | number
-  | text(Words)
+  | text(SpellingShape)
   | list(kind: ListKind, items: Shape, accepts_lone_value: Bool)
   | object(Box<ObjectShape>)
 
 internal spec data ObjectShape {
   kind: ObjectKind,
-  names: Words,
+  names: SpellingShape,
   fields: List<MapEntry<Text, MemberRule>>,
   others: MemberRule,
 }
@@ -52,15 +52,15 @@ spec fn Shape.inner(self, at: Int) -> Shape {
 }
 
 internal spec fn Shape.is_same_text(self, a: [u8], b: [u8]) -> Bool {
-  if self is :text(words) { words.is_same_word(a, b) } else { a == b }
+  if self is :text(spelling) { spelling.is_same_word(a, b) } else { a == b }
 }
 
 internal spec fn Shape.is_standard_text(self, text: [u8]) -> Bool {
-  if self is :text(words) { words.is_standard(text) } else { true }
+  if self is :text(spelling) { spelling.is_standard(text) } else { true }
 }
 
 internal spec fn Shape.rewritten_text(self, text: [u8]) -> [u8] {
-  if self is :text(words) { words.rewritten(text) } else { text }
+  if self is :text(spelling) { spelling.rewritten(text) } else { text }
 }
 
 internal spec fn Shape.is_same_name(self, a: [u8], b: [u8]) -> Bool {

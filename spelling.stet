@@ -1,4 +1,4 @@
-// Declares which texts are the same word, and picks one way to write each.
+// Declares which texts are the same word, and picks one of them as its standard text.
 
 import fnv
 import json
@@ -10,7 +10,7 @@ import ./decimal
 pub type Spelling { folding: Folding, standards: Map<Text, Text> }
   // A group's first spelling is in that group.
   claim every _, standard in @standards {
-    look_up(@standards, @folding.folded(standard)) == standard
+    look_up(@standards.entry_list(), @folding.folded(standard)) == standard
   }
 
 // The differences that are ignored by rule, and not by a list of aliases.
@@ -65,7 +65,9 @@ pub fn Spelling.new(
 
     standard = group.first() else continue
     for at, alias in group {
-      invariant every i in 0..at { look_up(standards, folding.folded(group[i])) is none }
+      invariant every i in 0..at {
+        look_up(standards.entry_list(), folding.folded(group[i])) is none
+      }
 
       if standards.get(folding.fold(alias)) is some(earlier) {
         fail AmbiguousAlias { alias, first: earlier, second: standard }
@@ -79,7 +81,9 @@ pub fn Spelling.new(
         earlier.get(key) == first or (first == standard and folding.has(group, key))
       }
 
-      invariant every i in 0..at { look_up(standards, folding.folded(group[i])) == standard }
+      invariant every i in 0..at {
+        look_up(standards.entry_list(), folding.folded(group[i])) == standard
+      }
 
       standards[folding.fold(alias)] = standard
     }
@@ -92,12 +96,12 @@ pub fn Spelling.new(
 pub fn Spelling.standard(self, text: Str) -> Text {
   claim @is_standard(result) and @is_same_word(text, result)
 
-  @word(text).into_text()
+  @standard_text(text).into_text()
 }
 
 // True if the two have the same rules, and the same aliases in the same order.
 internal fn Spelling.is_alike(self, other: Spelling) -> Bool {
-  claim result == identical(@words(), other.words())
+  claim result == identical(@shape(), other.shape())
 
   if @folding != other.folding or @standards.size != other.standards.size { return false }
   for at in 0..@standards.size {
@@ -116,24 +120,24 @@ internal fn Spelling.hash(self) -> u64 {
 
 // A text in its standard spelling. A group's first spelling can be far longer than any document, so
 // it's borrowed until there's known to be room for a copy.
-internal type Word = borrowed(Str) | folded(Text)
+internal type StandardText = borrowed(Str) | folded(Text)
 
-internal fn Word.text(self) -> Str {
+internal fn StandardText.text(self) -> Str {
   match self {
     :borrowed(text) => text
     :folded(text) => text
   }
 }
 
-internal fn Word.into_text(take self) -> Text {
+internal fn StandardText.into_text(take self) -> Text {
   match take self {
     :borrowed(text) => text
     :folded(text) => text
   }
 }
 
-internal fn Spelling.word(self, text: Str) -> Word {
-  claim result.text() == @words().rewritten(text)
+internal fn Spelling.standard_text(self, text: Str) -> StandardText {
+  claim result.text() == @shape().rewritten(text)
   claim @is_standard(result.text()) and @is_same_word(text, result.text())
 
   folded = @folding.fold(text)
@@ -153,57 +157,46 @@ spec fn Folding.folded(self, text: [u8]) -> [u8] {
   if @ignores_trailing_zeros { decimal.trimmed(cased) } else { cased }
 }
 
-// This is `get`, for a key that only a proof has.
-spec fn look_up(standards: Map<Text, Text>, wanted: [u8]) -> Text? {
+// This is a Map's `get`, for a key that only a proof has.
+spec fn look_up(standards: [MapEntry<Text, Text>], wanted: [u8]) -> Text? {
   opaque
 
-  claim every key, standard in standards {
-    if key == wanted { result == standard }
-  }
-
-  claim result is none or any key, _ in standards { key == wanted }
-
-  claim result == find_in(standards.entry_list(), wanted)
-
-  find_in(standards.entry_list(), wanted)
-}
-
-spec fn find_in(standards: [MapEntry<Text, Text>], wanted: [u8]) -> Text? {
-  opaque
-
+  claim (result is none) == every entry in standards { entry.key != wanted }
   claim result is none or any entry in standards { entry.key == wanted and result == entry.value }
 
   standards.first_where(entry => entry.key == wanted)?.value
 }
 
-// All that a Spelling means. It has a list in place of the Map, since no proof about running code
-// can take two Maps to be identical.
-internal spec type Words { folding: Folding, standards: List<MapEntry<Text, Text>> }
+// All that a Spelling means, as a Shape is of a Schema. It has a list in place of the Map, since no
+// proof about running code can take two Maps to be identical.
+internal spec type SpellingShape { folding: Folding, standards: List<MapEntry<Text, Text>> }
   claim every entry in @standards { @group_of(entry.value) == entry.value }
 
-internal spec fn Spelling.words(self) -> Words {
-  Words { folding: @folding, standards: @standards.entry_list() }
+internal spec fn Spelling.shape(self) -> SpellingShape {
+  SpellingShape { folding: @folding, standards: @standards.entry_list() }
 }
 
-pub spec fn Spelling.is_same_word(self, a: [u8], b: [u8]) -> Bool { @words().is_same_word(a, b) }
+pub spec fn Spelling.is_same_word(self, a: [u8], b: [u8]) -> Bool { @shape().is_same_word(a, b) }
 
-pub spec fn Spelling.is_standard(self, text: [u8]) -> Bool { @words().is_standard(text) }
+pub spec fn Spelling.is_standard(self, text: [u8]) -> Bool { @shape().is_standard(text) }
 
 // The first spelling of the group that `text` is in, if it's in one.
-spec fn Words.group_of(self, text: [u8]) -> Text? { find_in(@standards, @folding.folded(text)) }
+spec fn SpellingShape.group_of(self, text: [u8]) -> Text? {
+  look_up(@standards, @folding.folded(text))
+}
 
 // Two texts are the same word if they fold alike, or are in one group of aliases.
-internal spec fn Words.is_same_word(self, a: [u8], b: [u8]) -> Bool {
+internal spec fn SpellingShape.is_same_word(self, a: [u8], b: [u8]) -> Bool {
   @folding.folded(a) == @folding.folded(b)
     or (@group_of(a) is not none and @group_of(a) == @group_of(b))
 }
 
-internal spec fn Words.is_standard(self, text: [u8]) -> Bool {
+internal spec fn SpellingShape.is_standard(self, text: [u8]) -> Bool {
   if @group_of(text) is some(standard) { text == standard } else { text == @folding.folded(text) }
 }
 
 // The first spelling of the text's group, or else the text as it's folded.
-internal spec fn Words.rewritten(self, text: [u8]) -> [u8] {
+internal spec fn SpellingShape.rewritten(self, text: [u8]) -> [u8] {
   if @group_of(text) is some(standard) { standard.bytes } else { @folding.folded(text) }
 }
 
@@ -226,7 +219,9 @@ spec fn Folding.keeps_apart(self, groups: [List<Text>]) -> Bool {
 
 spec fn Folding.is_table_of(self, groups: [List<Text>], standards: Map<Text, Text>) -> Bool {
   (every group in groups {
-    every alias in group { look_up(standards, @folded(alias)) == group.first() }
+    every alias in group {
+      look_up(standards.entry_list(), @folded(alias)) == group.first()
+    }
   })
     and every key, _ in standards {
       any group in groups { @has(group, key) }
