@@ -4,9 +4,16 @@
 
 part of schema
 
-// `links` has the index of the part for each of the rule's inner shapes. The rule's hash is kept,
-// since a part is added again to each record that's made of its schema.
-type Part { rule: Rule, links: List<Size>, rule_hash: u64 }
+// The indexes of the parts that are right inside a rule. A list has one link, for its items. An
+// object has one for each field, in the order of `ObjectRule.fields`, and then one for its other
+// members, which in a map are all of them. Any other rule has none.
+//
+// `Schema.around` writes links in that order, and `Place.items` and `Place.member` read them.
+// `are_links` holds all three to it.
+type Links = List<Size>
+
+// The rule's hash is kept, since a part is added again to each record that's made of its schema.
+type Part { rule: Rule, links: Links, rule_hash: u64 }
 
 // A part only links to those before it. `by_hash` only proposes which parts to compare.
 type Parts { list: List<Part> = [], by_hash: Map<u64, List<Size>> = Map() }
@@ -35,7 +42,7 @@ spec fn Parts.extends(self, earlier: Parts) -> Bool {
 }
 
 // Returns the index of a rule whose inner shapes are already here, and adds it if it's new.
-fn Parts.add(edit self, rule: Rule, take links: List<Size>, rule_hash: u64) -> Size {
+fn Parts.add(edit self, rule: Rule, take links: Links, rule_hash: u64) -> Size {
   proved require are_links(links, rule.shape(), @list, @list.size)
   claim @extends(old self) and @has_at(result, rule.shape())
 
@@ -76,34 +83,39 @@ fn Schema.leaf(take rule: Rule) -> Schema {
   Schema { rule, links: [], parts: Parts {} }
 }
 
-// The inner shapes of `rule` are those of `first`, and then that of `last`, whose parts are moved.
-fn Schema.around(take rule: Rule, first: [read Schema], take last: Schema) -> Schema {
-  proved require rule.shape().inner_count() == first.size + 1
-  proved require every at in 0..first.size { identical(rule.shape().inner(at), first[at].shape()) }
-  proved require identical(rule.shape().inner(first.size), last.shape())
+// Links a list's or an object's rule to the schemas inside it, in the order that Links gives.
+// `fields` has those of its fields, if any, and `rest` is that of its items or its other members.
+fn Schema.around(take rule: Rule, fields: [read Schema], take rest: Schema) -> Schema {
+  proved require rule.shape().inner_count() == fields.size + 1
+  proved require every at in 0..fields.size {
+    identical(rule.shape().inner(at), fields[at].shape())
+  }
+
+  proved require identical(rule.shape().inner(fields.size), rest.shape())
   claim identical(result.shape(), (old rule).shape())
 
-  Schema { rule: last_rule, links: last_links, parts: last_parts } = take last
-  var parts = last_parts, links = List<Size>()
-  last_link = parts.add(last_rule, last_links, last_rule.hash())
-  for done, inner in first {
+  // The parts of `rest` are moved and not copied, so it's added first, though its link is last.
+  Schema { rule: rest_rule, links: rest_links, parts: rest_parts } = take rest
+  var parts = rest_parts, links: Links = []
+  rest_link = parts.add(rest_rule, rest_links, rest_rule.hash())
+  for done, field in fields {
     invariant links.size == done
       and every at in 0..done { parts.has_at(links[at], rule.shape().inner(at)) }
 
-    links.push(parts.add_schema(inner))
+    links.push(parts.add_schema(field))
   }
 
-  links.push(last_link)
+  links.push(rest_link)
   Schema { rule, links, parts }
 }
 
 // A rule, and the way from it to the rules inside it. This is what the normalizer walks.
-internal type Place { internal readonly rule: read Rule, links: read List<Size>, parts: read Parts }
+internal type Place { internal readonly rule: read Rule, links: read Links, parts: read Parts }
   claim are_links(@links, @rule.shape(), @parts.list, @parts.list.size)
 
 internal spec fn Place.shape(self) -> Shape { @rule.shape() }
 
-const no_links = List<Size>()
+const no_links: Links = []
 
 internal fn Schema.top(self) -> Place {
   claim identical(result.shape(), @shape())
@@ -135,6 +147,8 @@ internal fn Place.member(self, name: Str) -> (read MemberRule, Place) {
   claim identical(result.1.shape(), @shape().of_member(name))
 
   :object(object) = @rule else return (exact_member, @exact())
+
+  // A field's position is that of its link, and the other members' link comes after them all.
   at = object.fields.position(name) else return (object.others, @inner(object.fields.size))
   (object.fields.value_at(at), @inner(at))
 }

@@ -1,7 +1,19 @@
 // Declares which differences don't matter at each place in a document.
 //
 // A schema doesn't validate. A value of another kind than its schema speaks of, such as a null
-// where a set was declared, is compared exactly.
+// where a set was declared, is compared exactly, unless a list accepts it as a lone value.
+//
+// Five types stand for what's declared:
+// - A Rule (rule.stet) is what's declared at one place, such as "a set". It doesn't hold the rules
+//   for the values inside that place, so it always comes with Links to them.
+// - A Part (parts.stet) is a rule and its links, kept in a schema's list of parts. A link is an
+//   index in that list.
+// - A Schema is what a user builds. It owns the rule and the links for the top of a document, and
+//   all of the parts that they lead to.
+// - A Place (parts.stet) borrows a schema's top or one of its parts, along with the list. The
+//   normalizer steps from place to place as it walks a document.
+// - A Shape (shape.stet) is the whole tree that a rule and its links stand for, and only exists in
+//   proofs. A Schema, a Place and a Rule each have a `shape()`, which is what the claims speak of.
 
 part parts, rule, shape
 
@@ -11,11 +23,10 @@ import splitmix
 import ./defaults { BadDefault, MemberRule, all_get_keys }
 import ./spelling { Spelling, StandardText, SpellingShape }
 
-// `rule` is for the top of a document, and `links` lead from it to the other rules, in `parts`.
-pub type Schema { rule: Rule, links: List<Size>, parts: Parts }
+// Says which differences don't matter, at each place in a document.
+pub type Schema { rule: Rule, links: Links, parts: Parts }
   claim are_links(@links, @rule.shape(), @parts.list, @parts.list.size)
 
-// This is what the definitions and the laws speak of.
 internal spec fn Schema.shape(self) -> Shape { @rule.shape() }
 
 // A record declares two fields whose names mean the same, so it isn't clear which schema applies.
@@ -174,6 +185,7 @@ pub fn Schema.record_with_defaults(
   Schema.around(record_of(rules, undeclared, names), fields.map(field => field.1), others)
 }
 
+// Keeps `fields` in their order, since `Schema.around` is then given their schemas in that order.
 fn record_of(
   take fields: List<(Str, MemberRule)>,
   take others: MemberRule,

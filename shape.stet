@@ -36,8 +36,7 @@ internal spec fn Shape.items(self) -> Shape {
   if self is :list(_, items, _) { items } else { :exact }
 }
 
-// The shapes right inside this one are its items', or else each field's and then the other
-// members'.
+// The shapes right inside this one are numbered in the order of its rule's Links.
 spec fn Shape.inner_count(self) -> Int {
   match self {
     :exact | :ignored | :number | :text(_) => 0
