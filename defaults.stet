@@ -85,6 +85,8 @@ pub fn MemberRule.is_default(self, standard: Value) -> Bool {
     form.is_unique(@shape, standard, default)
   }
 
+  // `==` is safe here without `Value.equals`. It goes no deeper than the shallower value, and a
+  // default has at most 100 levels, counting its lone values' lists.
   @defaults.has(standard)
 }
 

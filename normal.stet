@@ -9,8 +9,9 @@ import ./form { is_canonical, is_canonical_member }
 import ./meaning { has_conflict, means_same }
 import ./number as numbers
 import ./pointer
-import ./schema { ListKind, Place, Rule, Shape }
+import ./schema { Place, Rule, Shape }
 import ./size
+import ./sorting
 import ./value as values { Member, Value }
 
 // Two names in one object mean the same, but their values don't, and at most one holds a default.
@@ -125,7 +126,7 @@ fn normalize_value(place: Place, value: Value, edit budget: Budget) -> Value
       normalized = normalize_items(place.items(), items, edit budget)
       budget.spend_on_punctuation(normalized.size)
       spec unarranged = normalized
-      arranged = arrange(place.rule.list_kind(), normalized)
+      arranged = sorting.arrange(place.rule.list_kind(), normalized)
       proof list_keeps_meaning(shape, items, unarranged, arranged)
       proof values.size_of_a_list(arranged)
       :list(arranged)
@@ -208,54 +209,6 @@ fn normalize_items(place: Place, items: [Value], edit budget: Budget) -> List<Va
   }
 
   normalized
-}
-
-// The items are already in their standard forms, so those that mean the same are now equal.
-fn arrange(kind: ListKind, take items: List<Value>) -> List<Value> {
-  claim form.is_arranged(kind, result) and has_items_of(kind, old items, result)
-  claim result.size <= old items.size
-  claim result.sum(item => item.json_text().size) <= (old items).sum(item => item.json_text().size)
-
-  if kind is :sequence { return items }
-  sort_by_text(edit items)
-  proof deduped_bag_is_a_set(items)
-  proof deduping_adds_nothing(items, item => item.json_text().size)
-  if kind is :set { drop_repeats(edit items, (a, b) => a.equals(b)) }
-  items
-}
-
-// Writes each item just once, since one of them may hold nearly all of the document.
-fn sort_by_text(edit items: List<Value>) {
-  claim form.is_arranged(:bag, items) and is_permutation(items, old items)
-
-  // `sort_by` keeps the keys of over 20 items, in less memory than the list below would take. With
-  // fewer, it makes two keys for each comparison.
-  if items.size is not 3..=20 {
-    items.sort_by(item => item.json())
-    return
-  }
-
-  var entries = List<(Text, Value)>()
-  entries.reserve(items.size)
-  for at, item in items.take() {
-    invariant entries.size == at and every i in 0..at {
-      entries[i].1 == (old items)[i] and entries[i].0 == entries[i].1.json_text()
-    }
-
-    entries.push((item.json(), item))
-  }
-
-  spec unsorted = entries
-  entries.sort_by(entry => entry.0[..])
-  spec sorted = entries
-  items.reserve_exact(entries.size)
-  for at, entry in take entries {
-    invariant items.size == at and every i in 0..at { items[i] == sorted[i].1 }
-
-    items.push(entry.1)
-  }
-
-  prove old items == unsorted.map(entry => entry.1) and items == sorted.map(entry => entry.1)
 }
 
 // A member in its standard form, and the name that it was written with. One that holds a default is
@@ -353,7 +306,7 @@ fn merge(take entries: List<Renamed>) -> List<Member> fails Clash {
   }
 
   prove members == sorted.map(entry => entry.member)
-  proof deduping_adds_nothing(members, member => member.json_size())
+  proof sorting.deduping_adds_nothing(members, member => member.json_size())
   prove every i in 0..members.size {
     every j in 0..members.size {
       members[i].name != members[j].name or members[i] == members[j]
@@ -362,30 +315,7 @@ fn merge(take entries: List<Renamed>) -> List<Member> fails Clash {
 
   proof deduped_names_ascend(members)
   spec with_repeats = members
-  drop_repeats(edit members, (a, b) => a.name == b.name)
+  sorting.drop_repeats(edit members, (a, b) => a.name == b.name)
   prove members == with_repeats.deduped()
   members
-}
-
-// This is `dedup` with another test than `==`, which could run out of stack on a lone value's
-// lists.
-fn drop_repeats<T: Equal>(edit items: List<T>, are_equal: fn(T, T) -> Bool) {
-  spec is_equality = every a in old items {
-    every b in old items { are_equal(a, b) == (a == b) }
-  }
-
-  claim if is_equality { identical(items, (old items).deduped()) }
-
-  var kept = 0
-  for at in 0..items.size {
-    // The first `kept` items are the result so far, and those from `at` on haven't moved.
-    invariant if is_equality { identical(items[..kept], (old items)[..at].deduped()) }
-    invariant every i in at..items.size { identical(items[i], (old items)[i]) }
-
-    if kept > 0 and are_equal(items[kept - 1], items[at]) { continue }
-    items.swap(kept, at)
-    kept += 1
-  }
-
-  items.truncate(kept)
 }

@@ -86,6 +86,7 @@ fn Rule.is_alike(self, other: Rule) -> Bool {
   }
 }
 
+// Defaults have at most 100 levels, so `!=` can't run out of stack on them.
 fn ObjectRule.is_alike(self, other: ObjectRule) -> Bool {
   if @kind != other.kind or @fields.size != other.fields.size { return false }
   for at in 0..@fields.size {

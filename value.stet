@@ -37,6 +37,8 @@ pub fn Value.is_deeper_than(self, levels: Size) -> Bool {
   }
 }
 
+// This is `==` for two values that may both be of any depth, where `==` could run out of stack.
+//
 // Only the schema limits how many lists of one item are put around a lone value, and such a value
 // is sorted and compared before it's refused as too deep. So `equals` and `write` loop through
 // those lists.

@@ -8,25 +8,6 @@ spec fn are_standard_items(shape: Shape, items: [Value], normalized: [Value]) ->
   }
 }
 
-spec fn has_items_of(kind: ListKind, items: [Value], arranged: [Value]) -> Bool {
-  match kind {
-    :sequence => arranged == items
-    :bag => is_permutation(arranged, items)
-    :set => (every item in items { arranged.has(item) })
-      and every item in arranged { items.has(item) }
-  }
-}
-
-proof fn deduped_bag_is_a_set(items: [Value]) {
-  decreases items.size
-  require form.is_arranged(:bag, items)
-  claim form.is_arranged(:set, items.deduped())
-
-  last = items.last() else return
-  deduped_bag_is_a_set(items[..items.size - 1])
-  if items.size > 1 { values.text_tells_values_apart(items[items.size - 2], last) }
-}
-
 proof fn deduped_names_ascend(members: [Member]) {
   decreases members.size
   require every j in 0..members.size {
@@ -41,14 +22,6 @@ proof fn deduped_names_ascend(members: [Member]) {
   if members.size > 0 { deduped_names_ascend(members[..members.size - 1]) }
 }
 
-proof fn deduping_adds_nothing<T: Exact>(items: [T], size_of: fn(T) -> Int) {
-  decreases items.size
-  require every item in items { size_of(item) >= 0 }
-  claim items.deduped().sum(size_of) <= items.sum(size_of)
-
-  if items.size > 0 { deduping_adds_nothing(items[..items.size - 1], size_of) }
-}
-
 proof fn list_keeps_meaning(
   shape: Shape,
   items: List<Value>,
@@ -57,7 +30,7 @@ proof fn list_keeps_meaning(
 ) {
   require items.size <= Size.max_items(), arranged.size <= Size.max_items()
   require are_standard_items(shape.items(), items, normalized)
-  require has_items_of(shape.list_kind(), normalized, arranged)
+  require sorting.has_items_of(shape.list_kind(), normalized, arranged)
   claim every item in arranged { is_canonical(shape.items(), item) }
   claim means_same(shape, :list(items), :list(arranged))
 
