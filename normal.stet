@@ -1,6 +1,6 @@
 // Puts a value in its standard form, from the inside out.
 
-part proofs/normal
+part conflict, merging, proofs/normal
 
 import json
 import ./amount
@@ -13,33 +13,6 @@ import ./schema { Place, Rule, Shape }
 import ./size
 import ./sorting
 import ./value as values { Member, Value }
-
-// Two names in one object mean the same, but their values don't, and at most one holds a default.
-//
-// `path` is the JSON Pointer (RFC 6901) of that object in the document as it was written, and is
-// empty for the document itself. `first` and `second` are the two names as they were written.
-pub data Conflict { path: Text, first: Text, second: Text }
-
-pub Conflict is Shown {
-  fn text(self) -> Text {
-    place = if @path.is_empty() { "the top level" } else { json.quote(@path) }
-    "the keys {json.quote(@first)} and {json.quote(@second)} at {place} mean the same, but hold different values"
-  }
-}
-
-// A Conflict on its way out of the document. `steps` has the name or the index that it passed at
-// each level, innermost first. Writing the path at each level instead would copy it once for each.
-type Clash { steps: List<Text>, first: Text, second: Text }
-
-// Returns the clash as the list or object that holds it under `step` sees it.
-fn Clash.under(take self, take step: Text) -> Clash {
-  claim pointer.of_steps(result.steps) == pointer.to_member(old step) + pointer.of_steps(old @steps)
-  claim result.first == old @first and result.second == old @second
-
-  var outer = self
-  outer.steps.push(step)
-  outer
-}
 
 // Fails with OverBudget as soon as the rewritten size passes `max_size`.
 pub fn normalize(place: Place, document: Value, max_size: Size) -> Value
@@ -211,15 +184,6 @@ fn normalize_items(place: Place, items: [Value], edit budget: Budget) -> List<Va
   normalized
 }
 
-// A member in its standard form, and the name that it was written with. One that holds a default is
-// kept until it's been compared with the others of its name.
-type Renamed { member: Member, written: Str, holds_default: Bool }
-
-fn Renamed.agrees_with(self, other: Renamed) -> Bool {
-  @holds_default == other.holds_default
-    and (@holds_default or @member.value.equals(other.member.value))
-}
-
 fn normalize_members(place: Place, members: [Member], edit budget: Budget) -> List<Renamed>
     fails Clash | OverBudget {
   from members
@@ -261,61 +225,4 @@ fn normalize_members(place: Place, members: [Member], edit budget: Budget) -> Li
   }
 
   normalized
-}
-
-// Sorts the members by name, and keeps one for each name that doesn't hold a default.
-fn merge(take entries: List<Renamed>) -> List<Member> fails Clash {
-  claim fails == have_visible_clash(old entries)
-  claim if fails clash { clash.is_between(old entries) }
-  claim if succeeds {
-    form.names_ascend(result) and has_members_of(old entries, result)
-  }
-
-  claim if succeeds {
-    result.size <= old entries.size
-      and result.sum(member => member.json_size())
-        <= (old entries).sum(entry => entry.member.json_size())
-  }
-
-  entries.sort_by(entry => entry.member.name[..])
-  for index in 1..entries.size {
-    invariant every j in 0..min(index, entries.size) {
-      every i in 0..j {
-        entries[i].member.name < entries[j].member.name
-          or (entries[i].member.name == entries[j].member.name
-            and entries[i].agrees_with(entries[j]))
-      }
-    }
-
-    earlier = entries[index - 1]
-    later = entries[index]
-    if earlier.member.name == later.member.name and not earlier.agrees_with(later) {
-      fail Clash { steps: [], first: earlier.written, second: later.written }
-    }
-  }
-
-  entries.retain(entry => not entry.holds_default)
-
-  var members = List<Member>()
-  members.reserve_exact(entries.size)
-  spec sorted = entries
-  for at, entry in take entries {
-    invariant members.size == at and every i in 0..at { members[i] == sorted[i].member }
-
-    members.push(entry.member)
-  }
-
-  prove members == sorted.map(entry => entry.member)
-  proof sorting.deduping_adds_nothing(members, member => member.json_size())
-  prove every i in 0..members.size {
-    every j in 0..members.size {
-      members[i].name != members[j].name or members[i] == members[j]
-    }
-  }
-
-  proof deduped_names_ascend(members)
-  spec with_repeats = members
-  sorting.drop_repeats(edit members, (a, b) => a.name == b.name)
-  prove members == with_repeats.deduped()
-  members
 }

@@ -96,6 +96,15 @@ spec fn are_standard_members(shape: Shape, members: [Member], entries: [Renamed]
     }
 }
 
+spec fn are_sorted_and_agree(entries: [Renamed]) -> Bool {
+  every j in 0..entries.size {
+    every i in 0..j {
+      entries[i].member.name < entries[j].member.name
+        or (entries[i].member.name == entries[j].member.name and entries[i].agrees_with(entries[j]))
+    }
+  }
+}
+
 spec fn have_visible_clash(entries: [Renamed]) -> Bool {
   any a in entries {
     any b in entries { a.member.name == b.member.name and not a.agrees_with(b) }
