@@ -1,7 +1,12 @@
 // Puts a value in its standard form, from the inside out.
+//
+// The walk recurses, and README.md allows it 1 KB of stack for each level. So the steps on the way
+// down are `inline`, which saves their frames, and those that don't recurse say `hint.no_inline()`
+// if their variables would otherwise end up in every frame. test/depth.sh checks the result.
 
 part conflict, merging, proofs/normal
 
+import hint
 import json
 import ./amount
 import ./budget as budgets { Budget, OverBudget }
@@ -45,7 +50,7 @@ fn normalize_value(place: Place, value: Value, edit budget: Budget) -> Value
   spec shape = place.shape()
   spec cost = size.rewritten(shape, value)
 
-  decreases (value.weight(), 0, shape.weight())
+  decreases (value.weight(), 0, 2 * shape.weight() + 1)
   claim terminates
   claim if fails OverBudget(_) { cost > old budget.left }
   claim if fails Clash(clash) { has_conflict(shape, value) and clash.is_in(shape, value) }
@@ -62,20 +67,7 @@ fn normalize_value(place: Place, value: Value, edit budget: Budget) -> Value
     return :null
   }
 
-  // The schema may put any number of lists around a lone value, so they aren't made by recursion.
-  if place.rule.accepts_lone_value() and value is not :null | :list(_) {
-    (innermost, lists) = inside_lone_lists(place, value, edit budget)
-
-    // A clash passes through as it is, since the document has no index here for its path.
-    item = normalize_value(innermost, value, edit budget) catch Clash(clash) {
-      proof clash_is_inside_the_lists(shape, value, clash)
-      fail clash
-    }
-
-    proof lists_keep_meaning(shape, value, item)
-    return item.in_lists(lists)
-  }
-
+  if is_lone(place.rule, value) { return normalize_lone(place, value, edit budget) }
   match value {
     :null => {
       budget.spend("null".size)
@@ -95,30 +87,37 @@ fn normalize_value(place: Place, value: Value, edit budget: Budget) -> Value
       budget.spend_on_string(standard.text())
       :text(standard.into_text())
     }
-    :list(items) => {
-      normalized = normalize_items(place.items(), items, edit budget)
-      budget.spend_on_punctuation(normalized.size)
-      spec unarranged = normalized
-      arranged = sorting.arrange(place.rule.list_kind(), normalized)
-      proof list_keeps_meaning(shape, items, unarranged, arranged)
-      proof values.size_of_a_list(arranged)
-      :list(arranged)
-    }
-    :object(members) => {
-      normalized = normalize_members(place, members, edit budget)
-      budget.spend_on_punctuation(normalized.size)
-      proof clashes_become_visible(shape, members, normalized)
-      spec entries = normalized
-      merged = merge(normalized) catch clash {
-        proof visible_clash_was_written(shape, members, entries, clash)
-        fail clash
-      }
-
-      proof object_keeps_meaning(shape, members, entries, merged)
-      proof values.size_of_an_object(merged)
-      :object(merged)
-    }
+    :list(items) => normalize_list(place, items, edit budget)
+    :object(members) => normalize_object(place, members, edit budget)
   }
+}
+
+fn normalize_number(rule: Rule, number: json.Number) -> json.Number {
+  proof amount.standard_is_final(number.source)
+  if rule.compares_by_value() { numbers.by_value(number) } else { number }
+}
+
+inline fn is_lone(rule: Rule, value: Value) -> Bool {
+  rule.accepts_lone_value() and value is not :null | :list(_)
+}
+
+// The schema may put any number of lists around a lone value, so they aren't made by recursion.
+// allow(deep-input): the value isn't lone inside those lists, so this is called once for a level.
+inline fn normalize_lone(place: Place, value: Value, edit budget: Budget) -> Value
+    fails Clash | OverBudget {
+  spec shape = place.shape()
+
+  decreases (value.weight(), 0, 2 * shape.weight())
+  proved require is_lone(place.rule, value)
+  claim terminates
+
+  (innermost, lists) = inside_lone_lists(place, value, edit budget)
+
+  // A clash passes through as it is, since the document has no index here for its path.
+  proof clashes_are_inside_the_lists(shape, value)
+  item = normalize_value(innermost, value, edit budget)
+  proof lists_keep_meaning(shape, value, item)
+  item.in_lists(lists)
 }
 
 // Pays for the lists that go around `value`, and returns the place inside them, and their number.
@@ -133,8 +132,9 @@ fn inside_lone_lists(place: Place, value: Value, edit budget: Budget) -> (Place,
     identical(result.0.shape(), meaning.innermost(place.shape(), value)) and result.1 == lists
   }
 
+  hint.no_inline()
   var inner = place, count: Size = 0
-  while inner.rule.accepts_lone_value() and value is not :null | :list(_) {
+  while is_lone(inner.rule, value) {
     decreases inner.shape().weight()
     invariant count + size.lists_around(inner.shape(), value) == lists
     invariant identical(
@@ -151,9 +151,17 @@ fn inside_lone_lists(place: Place, value: Value, edit budget: Budget) -> (Place,
   (inner, count)
 }
 
-fn normalize_number(rule: Rule, number: json.Number) -> json.Number {
-  proof amount.standard_is_final(number.source)
-  if rule.compares_by_value() { numbers.by_value(number) } else { number }
+inline fn normalize_list(place: Place, items: List<Value>, edit budget: Budget) -> Value
+    fails Clash | OverBudget {
+  decreases (items.sum(item => item.weight()), 2, 0)
+
+  normalized = normalize_items(place.items(), items, edit budget)
+  budget.spend_on_punctuation(normalized.size)
+  spec unarranged = normalized
+  arranged = sorting.arrange(place.rule.list_kind(), normalized)
+  proof list_keeps_meaning(place.shape(), items, unarranged, arranged)
+  proof values.size_of_a_list(arranged)
+  :list(arranged)
 }
 
 fn normalize_items(place: Place, items: [Value], edit budget: Budget) -> List<Value>
@@ -182,6 +190,27 @@ fn normalize_items(place: Place, items: [Value], edit budget: Budget) -> List<Va
   }
 
   normalized
+}
+
+inline fn normalize_object(place: Place, members: List<Member>, edit budget: Budget) -> Value
+    fails Clash | OverBudget {
+  spec shape = place.shape()
+
+  decreases (members.sum(member => member.value.weight()), 2, 0)
+  proved require not shape.accepts_lone_value()
+
+  normalized = normalize_members(place, members, edit budget)
+  budget.spend_on_punctuation(normalized.size)
+  proof clashes_become_visible(shape, members, normalized)
+  spec entries = normalized
+  merged = merge(normalized) catch clash {
+    proof visible_clash_was_written(shape, members, entries, clash)
+    fail clash
+  }
+
+  proof object_keeps_meaning(shape, members, entries, merged)
+  proof values.size_of_an_object(merged)
+  :object(merged)
 }
 
 fn normalize_members(place: Place, members: [Member], edit budget: Budget) -> List<Renamed>

@@ -2,6 +2,7 @@
 
 part proofs/sorting
 
+import hint
 import ./form
 import ./schema { ListKind }
 import ./value as values { Value }
@@ -13,6 +14,7 @@ pub fn arrange(kind: ListKind, take items: List<Value>) -> List<Value> {
   claim result.size <= old items.size
   claim result.sum(item => item.json_text().size) <= (old items).sum(item => item.json_text().size)
 
+  hint.no_inline()  // This keeps its variables out of the walk's stack frames.
   if kind is :sequence { return items }
   sort_by_text(edit items)
   proof deduped_bag_is_a_set(items)

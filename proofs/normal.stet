@@ -64,15 +64,15 @@ proof fn lists_keep_meaning(shape: Shape, lone: Value, item: Value) {
   meaning.lone_value_means_its_item(shape, lone, item.wrapped(lists - 1))
 }
 
-proof fn clash_is_inside_the_lists(shape: Shape, lone: Value, clash: Clash) {
+proof fn clashes_are_inside_the_lists(shape: Shape, lone: Value) {
   spec innermost = meaning.innermost(shape, lone)
 
   decreases shape.weight()
 
   claim has_conflict(shape, lone) == has_conflict(innermost, lone)
-  claim clash.is_in(shape, lone) == clash.is_in(innermost, lone)
+  claim every clash: Clash { clash.is_in(shape, lone) == clash.is_in(innermost, lone) }
 
-  if meaning.is_lone(shape, lone) { clash_is_inside_the_lists(shape.items(), lone, clash) }
+  if meaning.is_lone(shape, lone) { clashes_are_inside_the_lists(shape.items(), lone) }
 }
 
 spec fn became(shape: Shape, member: Member, standard: Member) -> Bool {
