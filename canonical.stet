@@ -5,8 +5,8 @@ pub module
 must only panic explicitly
 
 import json
-import ./budget { OverBudget }
 import ./defaults
+import ./document as documents { usual_depth, usual_size }
 import ./form
 import ./meaning
 import ./normal
@@ -31,10 +31,7 @@ pub data Canonical { document: json.Tree, key: Text }
 pub type Depth = reading.Depth
 
 // How many bytes a document may have, as text and once it's rewritten, up to 1 GiB.
-pub type SizeLimit = Int where 0 <= it <= 1 << 30
-
-const usual_depth = 100
-const usual_size = 4 << 20
+pub type SizeLimit = documents.SizeLimit
 
 // Returns the standard form of the JSON text `source`. Pass the original text wherever there is
 // one, since parsing it and writing it again can make two documents the same.
@@ -91,51 +88,19 @@ pub fn normalize(
   claim if succeeds { result.key == result.document.json_text() }
   claim if reading.parse(source, max_depth) fails _ { fails json.Error(_) }
 
-  standard = standard_form(schema.top(), source, max_depth, max_size)
+  standard = documents.standard_form(schema.top(), source, max_depth, max_size)
 
   // std's parser stops one byte short of the largest limit, so a key of just that size couldn't be
   // normalized again.
   key = standard.json()
   if key.size > json.max_size {
-    fail too_large("its key would be over the {json.max_size} bytes that can be read back")
+    fail documents.too_large(
+      "its key would be over the {json.max_size} bytes that can be read back"
+    )
   }
 
   tree = standard.tree()
   proof form.has_distinct_names(shape, standard)
   proof value.tree_is_written_alike(standard, tree)
   Canonical { document: tree, key }
-}
-
-// Reads and normalizes a document, or a default.
-internal fn standard_form(
-  place: schemas.Place,
-  source: [u8],
-  max_depth: Depth = usual_depth,
-  max_size: SizeLimit = usual_size,
-) -> value.Value fails json.Error | Conflict {
-  if source.size > max_size {
-    fail too_large("its text is over the limit of {max_size} bytes")
-  }
-
-  document = reading.parse(source, max_depth)
-  standard = normal.normalize(place, document, max_size) catch OverBudget(_) {
-    fail too_large("its rewritten size is over the limit of {max_size} bytes")
-  }
-
-  // The list around a lone value adds a level, and a key that's too deep couldn't be normalized
-  // again.
-  proof form.key_is_as_deep(place.shape(), document, standard, max_depth)
-  if standard.is_deeper_than(max_depth) {
-    fail json.Error {
-      path: "",
-      reason: "is nested too deeply: its key would be over the limit of {max_depth} levels",
-      cause: :too_deep,
-    }
-  }
-
-  standard
-}
-
-fn too_large(why: LogLine) -> json.Error {
-  json.Error { path: "", reason: "is too large: {why}", cause: :too_large }
 }

@@ -4,7 +4,7 @@ part proofs/defaults
 
 import fnv
 import json
-import ./canonical
+import ./document
 import ./form
 import ./meaning { means_same }
 import ./normal { Conflict }
@@ -55,7 +55,7 @@ pub fn MemberRule.new(place: Place, sources: [Text], field: Str? = none) -> Memb
       gets_key(shape, sources[at]) and is_standard_form_of(shape, sources[at], defaults[at])
     }
 
-    defaults.push(canonical.standard_form(place, source) catch problem {
+    defaults.push(document.standard_form(place, source) catch problem {
       reason = match problem {
         json.Error(error) => "{error}"
         Conflict(conflict) => "has a conflict: {conflict}"
