@@ -1,21 +1,16 @@
-// Defaults are the values that mean the same as leaving a member out.
+// Reads defaults, which are the values that mean the same as leaving a member out.
 
 part proofs/defaults
 
-import fnv
 import json
 import ./document
 import ./form
 import ./meaning { means_same }
 import ./normal { Conflict }
-import ./schema as schemas { Place, Schema, Shape }
+import ./schema { Place, Shape }
 import ./size
 import ./syntax
 import ./value { Value }
-
-// What an object declares of a member. The defaults are kept in their standard forms.
-pub type MemberRule { pub readonly shape: ProofOnly<Shape>, pub readonly defaults: List<Value> }
-  claim every default in @defaults { form.is_canonical(@shape, default) }
 
 // A default can't be used. `source` is its JSON text, and `reason` says what's wrong with it.
 // `field` is the declared field that it was tried for, and is none for any other member.
@@ -32,21 +27,16 @@ pub BadDefault is Shown {
   }
 }
 
-pub fn MemberRule.exact() -> MemberRule { MemberRule { shape: proof_only(:exact), defaults: [] } }
-
-pub fn MemberRule.without_defaults(schema: Schema) -> MemberRule {
-  MemberRule { shape: proof_only(schema.shape()), defaults: [] }
-}
-
-// `sources` has the JSON text of each default. `field` is only for the failure.
-pub fn MemberRule.new(place: Place, sources: [Text], field: Str? = none) -> MemberRule
-    fails BadDefault {
+// Returns the standard form of each JSON text in `sources`. `field` is only for the failure.
+pub fn standard_forms(place: Place, sources: [Text], field: Str?) -> List<Value> fails BadDefault {
   spec shape = place.shape()
 
   claim succeeds == all_get_keys(shape, sources)
   claim if fails bad { sources.has(bad.source) and not gets_key(shape, bad.source) }
-
-  claim if succeeds { result.declares(shape, sources) }
+  claim if succeeds {
+    stand_for(shape, result, sources)
+      and every default in result { form.is_canonical(shape, default) }
+  }
 
   var defaults = List<Value>()
   for done, source in sources {
@@ -66,35 +56,7 @@ pub fn MemberRule.new(place: Place, sources: [Text], field: Str? = none) -> Memb
   }
 
   proof standard_forms_match_alike(shape, sources, defaults)
-  MemberRule { shape: proof_only(shape), defaults }
-}
-
-// `standard` is in its standard form, so it means the same as a default only if it's equal to one.
-// Nothing is copied, since a default can be far larger than the limit on a document.
-pub fn MemberRule.is_default(self, standard: Value) -> Bool {
-  // As a `proved require`, this condition would make each user's release prove all of normal.stet.
-  claim if form.is_canonical(@shape, standard) {
-    result == any default in @defaults { means_same(@shape, standard, default) }
-  }
-
-  prove every default in @defaults {
-    if form.is_canonical(@shape, standard) {
-      means_same(@shape, standard, default) == (standard == default)
-    }
-  } by {
-    form.is_unique(@shape, standard, default)
-  }
-
-  // `==` is safe here without `Value.equals`. It goes no deeper than the shallower value, and a
-  // default has at most 100 levels, counting its lone values' lists.
-  @defaults.has(standard)
-}
-
-// Adds the defaults to the hash `earlier`.
-pub fn MemberRule.hash(self, earlier: u64) -> u64 {
-  var hash = earlier
-  for default in @defaults { hash = fnv.hash_64(default.json(), hash) }
-  hash
+  defaults
 }
 
 // True if `source` would get a key as a document, under the usual limits.
@@ -119,10 +81,10 @@ pub spec fn matches(shape: Shape, value: Value, source: [u8]) -> Bool {
   }
 }
 
-// True if the rule has this shape, and its defaults are just the values that match `sources`.
-pub spec fn MemberRule.declares(self, shape: Shape, sources: [Text]) -> Bool {
-  identical(@shape, shape) and every value: Value {
-    (any default in @defaults { means_same(shape, value, default) })
+// True if the values that mean the same as one of `defaults` are just those that match `sources`.
+pub spec fn stand_for(shape: Shape, defaults: [Value], sources: [Text]) -> Bool {
+  every value: Value {
+    (any default in defaults { means_same(shape, value, default) })
       == any source in sources { matches(shape, value, source) }
   }
 }

@@ -108,7 +108,7 @@ inline fn normalize_lone(place: Place, value: Value, edit budget: Budget) -> Val
   spec shape = place.shape()
 
   decreases (value.weight(), 0, 2 * shape.weight())
-  proved require is_lone(place.rule, value)
+  proved require meaning.is_lone(shape, value)
   claim terminates
 
   (innermost, lists) = inside_lone_lists(place, value, edit budget)

@@ -23,6 +23,13 @@ internal type ObjectRule {
 }
   claim every name, _ in @fields { @names.is_standard(name) }
 
+// What an object declares of a member. The defaults are kept in their standard forms.
+internal type MemberRule {
+  internal readonly shape: ProofOnly<Shape>,
+  internal readonly defaults: List<Value>,
+}
+  claim every default in @defaults { form.is_canonical(@shape, default) }
+
 const exact_rule = Rule.exact
 const exact_member = MemberRule.exact()
 
@@ -111,4 +118,55 @@ fn Rule.hash(self) -> u64 {
       hash
     }
   }
+}
+
+fn MemberRule.exact() -> MemberRule { MemberRule { shape: proof_only(:exact), defaults: [] } }
+
+fn MemberRule.without_defaults(schema: Schema) -> MemberRule {
+  MemberRule { shape: proof_only(schema.shape()), defaults: [] }
+}
+
+// `sources` has the JSON text of each default. `field` is only for the failure.
+fn MemberRule.new(place: Place, sources: [Text], field: Str? = none) -> MemberRule
+    fails BadDefault {
+  spec shape = place.shape()
+
+  claim succeeds == all_get_keys(shape, sources)
+  claim if fails bad { sources.has(bad.source) and not gets_key(shape, bad.source) }
+  claim if succeeds { result.declares(shape, sources) }
+
+  MemberRule { shape: proof_only(shape), defaults: standard_forms(place, sources, field) }
+}
+
+// `standard` is in its standard form, so it means the same as a default only if it's equal to one.
+// Nothing is copied, since a default can be far larger than the limit on a document.
+internal fn MemberRule.is_default(self, standard: Value) -> Bool {
+  // As a `proved require`, this condition would make each user's release prove all of normal.stet.
+  claim if form.is_canonical(@shape, standard) {
+    result == any default in @defaults { means_same(@shape, standard, default) }
+  }
+
+  prove every default in @defaults {
+    if form.is_canonical(@shape, standard) {
+      means_same(@shape, standard, default) == (standard == default)
+    }
+  } by {
+    form.is_unique(@shape, standard, default)
+  }
+
+  // `==` is safe here without `Value.equals`. It goes no deeper than the shallower value, and a
+  // default has at most 100 levels, counting its lone values' lists.
+  @defaults.has(standard)
+}
+
+// Adds the defaults to the hash `earlier`.
+fn MemberRule.hash(self, earlier: u64) -> u64 {
+  var hash = earlier
+  for default in @defaults { hash = fnv.hash_64(default.json(), hash) }
+  hash
+}
+
+// True if the rule has this shape, and its defaults are just the values that match `sources`.
+spec fn MemberRule.declares(self, shape: Shape, sources: [Text]) -> Bool {
+  identical(@shape, shape) and stand_for(shape, @defaults, sources)
 }

@@ -5,7 +5,8 @@
 //
 // Five types stand for what's declared:
 // - A Rule (rule.stet) is what's declared at one place, such as "a set". It doesn't hold the rules
-//   for the values inside that place, so it always comes with Links to them.
+//   for the values inside that place, so it always comes with Links to them. An object's rule
+//   has a MemberRule, with the defaults, for each field and for the other members.
 // - A Part (parts.stet) is a rule and its links, kept in a schema's list of parts. A link is an
 //   index in that list.
 // - A Schema is what a user builds. It owns the rule and the links for the top of a document, and
@@ -20,8 +21,11 @@ part parts, rule, shape
 import fnv
 import json
 import splitmix
-import ./defaults { BadDefault, MemberRule, all_get_keys }
-import ./spelling { Spelling, StandardText, SpellingShape }
+import ./defaults { BadDefault, all_get_keys, gets_key, stand_for, standard_forms }
+import ./form
+import ./meaning { means_same }
+import ./spelling { Spelling, SpellingShape, StandardText }
+import ./value { Value }
 
 // Says which differences don't matter, at each place in a document.
 pub type Schema { rule: Rule, links: Links, parts: Parts }
