@@ -1,4 +1,7 @@
 // The laws that hold of whole calls, and of every schema.
+//
+// A release proves this file and what it imports. No other file imports declared.stet, so its laws
+// would be left out if it weren't imported here, though nothing below uses it.
 
 import json
 import ./canonical { Depth, Schema, SizeLimit }
