@@ -2,16 +2,12 @@
 
 import canonical { BadDefault, Conflict, Schema, Spelling }
 import json
-
-const any_case = Spelling(ignore_case: true)
-
-fn key(schema: Schema, source: Str) -> Text { canonical.normalize(schema, source).key }
+import ./support/keys { key }
+import ./support/samples { any_case, in_lists, text_spelled_with }
 
 fn map_of(values: Schema, defaults: [Text]) -> Schema {
   Schema.map_with_defaults(any_case, values, defaults)
 }
-
-fn nested(levels: Size) -> Text { "[".repeat(levels) + "]".repeat(levels) }
 
 test "a map leaves out the members whose values mean the same as a default" {
   stock = Schema.map_with_defaults(Spelling.exact(), Schema.number(), ["0"])
@@ -38,8 +34,8 @@ test "members of one name agree if all hold a default, and conflict if only some
 }
 
 test "a member that holds a default still counts toward the depth" {
-  schema = map_of(Schema.exact(), [nested(100)])
-  source = "\{\"a\":{nested(100)}}"
+  schema = map_of(Schema.exact(), [in_lists(100)])
+  source = "\{\"a\":{in_lists(100)}}"
   expect key(schema, source) fails json.Error { cause: :too_deep, .. }
   expect canonical.normalize(schema, source, max_depth: 101).key == `{}`
 }
@@ -62,8 +58,8 @@ test "a default that would get no key is refused, with the reason" {
 }
 
 test "a default may be 100 levels deep, and 4 MiB as text and once it's rewritten" {
-  expect refusal(Schema.exact(), [nested(101)])
-    == "the default `{nested(101)[..200]}`... (202 bytes) is nested too deeply: the limit is 100 levels"
+  expect refusal(Schema.exact(), [in_lists(101)])
+    == "the default `{in_lists(101)[..200]}`... (202 bytes) is nested too deeply: the limit is 100 levels"
 
   largest = json.quote("a".repeat((4 << 20) - 2))
   expect refusal(Schema.exact(), [largest]) is none
@@ -72,7 +68,7 @@ test "a default may be 100 levels deep, and 4 MiB as text and once it's rewritte
       "(4194305 bytes) is too large: its text is over the limit of 4194304 bytes"
     )
 
-  aliased = Schema.list(Schema.text(Spelling(aliases: [["x".repeat((4 << 20) - 4), "a"]])))
+  aliased = Schema.list(text_spelled_with((4 << 20) - 4))
   expect refusal(aliased, [`["a"]`]) is none
   expect refusal(aliased, [`["a",1]`])
     == "the default `[\"a\",1]` is too large: its rewritten size is over the limit of 4194304 bytes"

@@ -1,12 +1,11 @@
 // Lets lists accept a lone value as a user would, and checks the keys and failures that follow.
 
-import canonical { BadDefault, Conflict, Schema, Spelling }
+import canonical { BadDefault, Conflict, Schema }
 import json
+import ./support/keys { key }
+import ./support/samples { any_case, in_objects }
 
-const any_case = Spelling(ignore_case: true)
 const tags = Schema.set(Schema.text(any_case), accept_lone_value: true)
-
-fn key(schema: Schema, source: Str) -> Text { canonical.normalize(schema, source).key }
 
 fn lone_or_list(items: Schema) -> Schema { Schema.list(items, accept_lone_value: true) }
 
@@ -126,7 +125,7 @@ test "the brackets count toward the rewritten size, even if they're dropped" {
   expect canonical.normalize(sets, "[1,1]", max_size: 8) fails json.Error { cause: :too_large, .. }
 }
 
-fn key_within(max_depth: canonical.Depth, schema: Schema, source: Str) -> Text {
+fn key_within_depth(schema: Schema, source: Str, max_depth: canonical.Depth) -> Text {
   canonical.normalize(schema, source, max_depth).key catch json.Error(error) {
     expect error.cause is :too_deep
     "{error}"
@@ -137,34 +136,31 @@ fn key_is_over(levels: Int) -> Text {
   "is nested too deeply: its key would be over the limit of {levels} levels"
 }
 
-// An object that's `levels` deep.
-fn nested(levels: Size) -> Text { `{"a":`.repeat(levels) + "1" + "}".repeat(levels) }
-
 test "a document is refused if its key would be too deep to give back" {
-  expect key_within(0, tags, `"red"`) == key_is_over(0)
-  expect key_within(0, tags, "null") == "null"
-  expect key_within(1, tags, `"red"`) == `["red"]`
-  expect key_within(2, lone_or_list(order), `{"lines":1}`) == key_is_over(2)
-  expect key_within(3, lone_or_list(order), `{"lines":1}`) == `[{"lines":[1]}]`
+  expect key_within_depth(tags, `"red"`, 0) == key_is_over(0)
+  expect key_within_depth(tags, "null", 0) == "null"
+  expect key_within_depth(tags, `"red"`, 1) == `["red"]`
+  expect key_within_depth(lone_or_list(order), `{"lines":1}`, 2) == key_is_over(2)
+  expect key_within_depth(lone_or_list(order), `{"lines":1}`, 3) == `[{"lines":[1]}]`
 
-  expect key(tags, key(tags, nested(99))) == "[{nested(99)}]"
-  expect key(tags, nested(100)) fails json.Error { cause: :too_deep, .. }
+  expect key(tags, key(tags, in_objects(99))) == "[{in_objects(99)}]"
+  expect key(tags, in_objects(100)) fails json.Error { cause: :too_deep, .. }
 }
 
 test "a list that isn't in the key adds no depth" {
   defaulted = Schema.map_with_defaults(any_case, tags, [`"none"`])
-  expect key_within(1, defaulted, `{"a":"None"}`) == `{}`
-  expect key_within(1, defaulted, `{"a":"x"}`) == key_is_over(1)
-  expect key_within(1, lone_or_list(Schema.ignored()), `{"a":1}`) == "[null]"
+  expect key_within_depth(defaulted, `{"a":"None"}`, 1) == `{}`
+  expect key_within_depth(defaulted, `{"a":"x"}`, 1) == key_is_over(1)
+  expect key_within_depth(lone_or_list(Schema.ignored()), `{"a":1}`, 1) == "[null]"
 }
 
 test "a conflict is reported before a key that would be too deep" {
-  expect key_within(1, tags, `{"a":1,"a":2}`) fails Conflict { path: "", .. }
+  expect key_within_depth(tags, `{"a":1,"a":2}`, 1) fails Conflict { path: "", .. }
 }
 
 test "a default is refused if its own key would be too deep" {
-  expect Schema.map_with_defaults(any_case, tags, [nested(99)]) succeeds
-  expect Schema.map_with_defaults(any_case, tags, [nested(100)]) fails BadDefault {
+  expect Schema.map_with_defaults(any_case, tags, [in_objects(99)]) succeeds
+  expect Schema.map_with_defaults(any_case, tags, [in_objects(100)]) fails BadDefault {
     reason: "is nested too deeply: its key would be over the limit of 100 levels",
     ..,
   }

@@ -3,6 +3,7 @@
 import canonical { Schema, Spelling }
 import json
 import tasks
+import ./support/samples { list_of, long_spelling, text_spelled_with }
 
 const default_limit = 4 << 20
 
@@ -11,12 +12,6 @@ fn key_within_memory(schema: Schema, source: Str, max_size: Int) -> Text {
   limits = tasks.Limits { memory: 100 * max_size }
   tasks.isolated(limits, f: () => canonical.normalize(schema, source, max_size: max_size).key)
 }
-
-fn text_spelled_with(bytes: Size) -> Schema {
-  Schema.text(Spelling(aliases: [["x".repeat(bytes), "a"]]))
-}
-
-fn list_of(count: Size, item: Str) -> Text { "[{List.filled(count, item).join(",")}]" }
 
 test "a set of 250,000 aliases for 4,000 bytes is refused before it fills the memory" {
   schema = Schema.set(text_spelled_with(4_000))
@@ -77,7 +72,7 @@ test "no alias, however long and wherever it's used, takes more memory than the 
 
   // The longest spelling is itself several times the memory, so not even one copy of it fits.
   (bytes, count) = each((10, 500), (15_000, 1), (15_000, 500), (5_000_000, 1))
-  place = each_place(Spelling(aliases: [["x".repeat(bytes), "a"]]))
+  place = each_place(long_spelling(bytes))
   (schema, source) = each_holder(place, count)
   if place.grows and source.size + count * (bytes - 1) > limit {
     expect key_within_memory(schema, source, limit) fails json.Error { cause: :too_large, .. }

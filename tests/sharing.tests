@@ -3,38 +3,15 @@
 import canonical { Schema, Spelling }
 import random { Rng }
 import tasks
+import ./support/keys { key }
+import ./support/samples { in_objects, search_filter }
 
-fn key(schema: Schema, source: Str) -> Text { canonical.normalize(schema, source).key }
-
-fn filter(levels: Size) -> Schema {
-  var below = Schema.exact()
-  for _ in 0..levels {
-    below = Schema.record([("and", Schema.set(below)), ("or", Schema.set(below)), ("not", below)])
-  }
-
-  below
-}
-
-fn filter_with_defaults(levels: Size) -> Schema {
-  var below = Schema.exact()
-  for _ in 0..levels {
-    below = Schema.record_with_defaults(
-      [("and", Schema.set(below), []), ("or", Schema.set(below), []), ("not", below, [])],
-      defaults: ["null"],
-    )
-  }
-
-  below
-}
-
-fn negated(times: Size, source: Str) -> Text {
-  `{"not":`.repeat(times) + source + "}".repeat(times)
-}
+fn negated(times: Size, source: Str) -> Text { in_objects(times, source, "not") }
 
 test "a filter of 40 levels is built in under 50 MiB, and covers just those levels" {
   has_defaults = each(false, true)
   schema = tasks.isolated(limits: tasks.Limits { memory: 50 << 20 }, f: () => {
-    if has_defaults { filter_with_defaults(40) } else { filter(40) }
+    if has_defaults { search_filter(40, ["null"]) } else { search_filter(40) }
   })
 
   expect key(schema, `{"or":[{"not":{"and":[2,1,2]}},{"not":{"and":[1,2]}}]}`)
@@ -44,10 +21,10 @@ test "a filter of 40 levels is built in under 50 MiB, and covers just those leve
   expect (key(schema, negated(39, `{"or":null}`)) == negated(39, `{}`)) == has_defaults
 }
 
-const constant_filter = filter_with_defaults(40)
+const constant_filter = search_filter(40, ["null"])
 
 test "a filter can be a constant, and tasks can share one" {
-  built = filter(40)
+  built = search_filter(40)
   keys = tasks.map_index(8, at => {
     source = negated(at, `{"or":[2,1,2]}`)
     _ = tasks.yield_now()

@@ -1,0 +1,39 @@
+// The documents and schemas that several tests use. This isn't a .tests file, so that the programs
+// in test/ can import it too.
+
+import canonical { Schema, Spelling }
+
+pub const exact = Schema.exact()
+pub const any_case = Spelling(ignore_case: true)
+
+pub fn in_lists(levels: Size, bottom: Str = "") -> Text {
+  "[".repeat(levels) + bottom + "]".repeat(levels)
+}
+
+pub fn in_objects(levels: Size, bottom: Str = "1", name: Str = "a") -> Text {
+  "\{\"{name}\":".repeat(levels) + bottom + "}".repeat(levels)
+}
+
+pub fn list_of(count: Size, item: Str) -> Text { "[{"{item},".repeat(count - 1)}{item}]" }
+
+// A string in which "a" is an alias for a spelling of `bytes` bytes.
+pub fn text_spelled_with(bytes: Size) -> Schema { Schema.text(long_spelling(bytes)) }
+
+pub fn long_spelling(bytes: Size) -> Spelling { Spelling(aliases: [["x".repeat(bytes), "a"]]) }
+
+// A search filter, each of whose levels uses the one below it three times. It's made of plain
+// records unless it's given a list of defaults.
+pub fn search_filter(levels: Size, defaults: List<Text>? = none) -> Schema {
+  var below = exact
+  for _ in 0..levels {
+    fields = [("and"[..], Schema.set(below)), ("or"[..], Schema.set(below)), ("not"[..], below)]
+    below = if defaults is some(given) {
+      with_no_own = fields.map(((name, schema)) => (name, schema, List<Text>()))
+      Schema.record_with_defaults(with_no_own, defaults: given)
+    } else {
+      Schema.record(fields)
+    }
+  }
+
+  below
+}
