@@ -2,15 +2,12 @@
 
 import canonical { Conflict, Schema, Spelling }
 import json
+import /tests/support/check { check }
+import /tests/support/samples { any_case, in_lists, in_objects, list_of, text_spelled_with }
 
-const any_case = Spelling(ignore_case: true)
 const width = 200_000
 const deepest = 10_000
 const largest = 1 << 30
-
-fn check(is_right: Bool, what: Str) {
-  if not is_right { panic("wrong result for {what}") }
-}
 
 fn wide_set() {
   line = Schema.record([
@@ -70,8 +67,7 @@ fn long_numbers() {
 }
 
 fn deep_documents() {
-  for (open, close) in [("[", "]"), (`{"a":`, "}")] {
-    inner = open.repeat(deepest - 1) + "1" + close.repeat(deepest - 1)
+  for inner in [in_lists(deepest - 1, "1"), in_objects(deepest - 1)] {
     result = canonical.normalize(Schema.set(Schema.exact()), "[{inner},{inner}]", deepest)
     check(result.key == "[{inner}]", "a deep document")
   }
@@ -87,8 +83,8 @@ fn is_too_deep(source: Str, schema: Schema = Schema.exact()) -> Bool {
 
 fn too_deep_documents() {
   for levels in [deepest + 1, 1_000_000] {
-    check(is_too_deep("[".repeat(levels) + "]".repeat(levels)), "too many lists")
-    check(is_too_deep(`{"a":`.repeat(levels) + "1" + "}".repeat(levels)), "too many objects")
+    check(is_too_deep(in_lists(levels)), "too many lists")
+    check(is_too_deep(in_objects(levels)), "too many objects")
   }
 }
 
@@ -100,12 +96,11 @@ fn deep_lone_values() {
   }
 
   half = deepest / 2
-  result = canonical.normalize(schema, `{"a":`.repeat(half) + "null" + "}".repeat(half), deepest)
+  result = canonical.normalize(schema, in_objects(half, "null"), deepest)
   check(result.key == `[{"a":`.repeat(half) + "null" + "}]".repeat(half), "deep lone values")
   check(canonical.normalize(schema, result.key, deepest).key == result.key, "their key")
   for levels in [half, deepest] {
-    source = `{"a":`.repeat(levels) + "1" + "}".repeat(levels)
-    check(is_too_deep(source, schema), "too many lone values")
+    check(is_too_deep(in_objects(levels), schema), "too many lone values")
   }
 }
 
@@ -118,14 +113,14 @@ fn conflict_path(source: Str) -> Text? {
 }
 
 fn deep_conflict() {
-  source = "[".repeat(deepest - 1) + `{"a":1,"a":2}` + "]".repeat(deepest - 1)
+  source = in_lists(deepest - 1, `{"a":1,"a":2}`)
   check(conflict_path(source) == "/0".repeat(deepest - 1), "a deep conflict's path")
 }
 
 // This takes a few hundredths of a second. Copying the path at each level takes over ten seconds.
 fn conflict_under_long_names() {
   name = "n".repeat(1_000)
-  source = "\{\"{name}\":".repeat(deepest - 1) + `{"x":1,"x":2}` + "}".repeat(deepest - 1)
+  source = in_objects(deepest - 1, `{"x":1,"x":2}`, name)
   start = Clock.monotonic()
   path = conflict_path(source)
   if Clock.monotonic() - start > 3s { panic("a conflict with a long path was slow to report") }
@@ -134,15 +129,14 @@ fn conflict_under_long_names() {
 
 // This document of 1 MB is rewritten to 1 GB, which is within the largest limit.
 fn long_aliases() {
-  spelling = "x".repeat(4_000)
-  schema = Schema.set(Schema.text(Spelling(aliases: [[spelling, "a"]])))
-  result = canonical.normalize(schema, "[{`"a",`.repeat(249_999)}\"a\"]", max_size: largest)
-  check(result.key == "[\"{spelling}\"]", "a set of long aliases")
+  schema = Schema.set(text_spelled_with(4_000))
+  result = canonical.normalize(schema, list_of(250_000, `"a"`), max_size: largest)
+  check(result.key == "[\"{"x".repeat(4_000)}\"]", "a set of long aliases")
 }
 
 // An alias makes this document of 1 MB into a key of exactly 1 GiB, which couldn't be read back.
 fn unreadable_key() {
-  schema = Schema.list(Schema.text(Spelling(aliases: [["a".repeat((1 << 20) - 3), "a"]])))
+  schema = Schema.list(text_spelled_with((1 << 20) - 3))
   source = "[{`"a",`.repeat(1_023)}\"{"b".repeat((1 << 20) - 4)}\"]"
   _ = canonical.normalize(schema, source, max_size: largest) catch json.Error(error) {
     return check(

@@ -7,32 +7,34 @@ import json
 import random
 import tasks
 import unix { Process }
+import /tests/support/check { check }
+import /tests/support/samples {
+  full_list, in_lists, in_objects, list_of, lone_sets, text_spelled_with,
+}
 
 const limit = 4 << 20
 const deepest = 10_000
 const allowed = 100 * limit
 
+type Outcome = accepted | too_large
+
 // A task's cap counts the room that a list hasn't filled, which the process's peak doesn't.
-fn is_accepted(schema: Schema, source: Str) -> Bool {
+fn outcome_of(schema: Schema, source: Str) -> Outcome {
   tasks.isolated(limits: tasks.Limits { memory: allowed }, f: () => {
     _ = canonical.normalize(schema, source, deepest) catch json.Error(error) {
       if error.cause is not :too_large { fail error }
-      return false
+      return Outcome.too_large
     }
 
-    true
+    Outcome.accepted
   })
 }
 
-fn check(is_right: Bool, what: Str) {
-  if not is_right { panic("wrong result for {what}") }
+fn try_document(what: Str, schema: Schema, source: Str, wanted: Outcome) {
+  check(outcome_of(schema, source) == wanted, what)
   :ok(_, _, peak) = Process.resource_usage() else panic("the peak memory can't be read")
   if peak > allowed { panic("{what} took {peak / limit} times the limit") }
 }
-
-fn list_of(count: Size, item: Str) -> Text { "[{"{item},".repeat(count - 1)}{item}]" }
-
-fn full_list_of(item: Str) -> Text { list_of((limit - 1) / (item.size + 1), item) }
 
 // This is the worst that's known. Each item has two bytes, and is written out to be sorted.
 fn shuffled_digits() -> Text {
@@ -42,37 +44,33 @@ fn shuffled_digits() -> Text {
   source + "]"
 }
 
-fn aliased(bytes: Size) -> Schema { Schema.text(Spelling(aliases: [["x".repeat(bytes), "a"]])) }
-
-fn lone_lists(levels: Size) -> Schema {
-  var schema = Schema.exact()
-  for _ in 0..levels { schema = Schema.set(schema, accept_lone_value: true) }
-  schema
-}
-
 fn main() {
   bag = Schema.bag(Schema.exact())
-  check(is_accepted(bag, shuffled_digits()), "shuffled digits")
-  check(is_accepted(bag, full_list_of(list_of(33, "1"))), "short lists")
+  try_document("shuffled digits", bag, shuffled_digits(), :accepted)
+  try_document("short lists", bag, full_list(limit, list_of(33, "1")), :accepted)
 
-  for (open, close) in [("[", "]"), (`{"":`, "}")] {
-    nested = open.repeat(deepest - 1) + "1" + close.repeat(deepest - 1)
-    check(is_accepted(bag, full_list_of(nested)), "deep items")
+  for nested in [in_lists(deepest - 1, "1"), in_objects(deepest - 1, name: "")] {
+    try_document("deep items", bag, full_list(limit, nested), :accepted)
   }
 
   // Each of these members is kept until it's been compared with the rest.
   zeros = Schema.map_with_defaults(Spelling.exact(), Schema.number(), ["0"])
-  check(is_accepted(zeros, "\{{`"":0,`.repeat(limit / 5 - 1)}\"\":0}"), "many defaults")
-  check(is_accepted(Schema.bag(zeros), full_list_of(`{"":0}`)), "objects that end up empty")
+  try_document("many defaults", zeros, "\{{`"":0,`.repeat(limit / 5 - 1)}\"\":0}", :accepted)
+  try_document("emptied objects", Schema.bag(zeros), full_list(limit, `{"":0}`), :accepted)
 
   // Each of these digits is put in as many lists, which take none of the text's bytes.
   for levels in [1, 10, deepest - 1] {
-    lone = Schema.bag(lone_lists(levels))
-    check(is_accepted(lone, list_of((limit - 1) / (2 * levels + 2), "1")), "lone values")
-    check(not is_accepted(lone, full_list_of("1")), "too many lone values")
+    lone = Schema.bag(lone_sets(levels))
+    try_document("lone values", lone, full_list(limit, "1", counted_as: 2 * levels + 1), :accepted)
+    try_document("too many lone values", lone, full_list(limit, "1"), :too_large)
   }
 
-  check(not is_accepted(Schema.list(Schema.number()), full_list_of("1e20")), "numbers that grow")
-  check(not is_accepted(Schema.set(aliased(4_000)), list_of(250_000, `"a"`)), "many aliases")
-  check(not is_accepted(Schema.list(aliased(1_000_000)), list_of(3_000, `"a"`)), "long aliases")
+  numbers = Schema.list(Schema.number())
+  try_document("numbers that grow", numbers, full_list(limit, "1e20"), :too_large)
+
+  set = Schema.set(text_spelled_with(4_000))
+  try_document("many aliases", set, list_of(250_000, `"a"`), :too_large)
+
+  list = Schema.list(text_spelled_with(1_000_000))
+  try_document("long aliases", list, list_of(3_000, `"a"`), :too_large)
 }

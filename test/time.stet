@@ -4,6 +4,7 @@
 
 import canonical { Schema, Spelling }
 import unix { Process }
+import /tests/support/samples { list_of, search_filter }
 
 type Kind = set | bag
 
@@ -28,7 +29,7 @@ fn Tree.json(self) -> Text {
   names = List.filled_by(@small, at => "\{\"name\":\"f{at.zero_pad(2)}\"}")
   before = `{"children":[` + names[..@place].map(name => "{name},").join("")
   after = names[@place..].map(name => ",{name}").join("") + "]}"
-  bottom = "\{\"data\":[{"1,".repeat(@ones - 1)}1]}"
+  bottom = "\{\"data\":{list_of(@ones, "1")}}"
   before.repeat(@levels) + bottom + after.repeat(@levels)
 }
 
@@ -97,19 +98,6 @@ fn time_to_build<E>(build: fn() -> Schema fails E) -> Duration fails E {
   processor_time() - start
 }
 
-fn filter(levels: Size, defaults: [Text]) -> Schema {
-  var below = Schema.exact()
-  for _ in 0..levels {
-    many = Schema.set(below)
-    below = Schema.record_with_defaults(
-      [("and", many, []), ("or", many, []), ("not", below, [])],
-      defaults: defaults,
-    )
-  }
-
-  below
-}
-
 // No two of these fields can share a part, and none should have to be compared with all the rest.
 fn wide_record(width: Size) -> Schema {
   names = List.filled_by(width, at => "field{at}")
@@ -119,8 +107,9 @@ fn wide_record(width: Size) -> Schema {
 }
 
 fn schemas_are_built_quickly() {
-  if time_to_build(() => filter(40, [])) > 1s { panic("a filter was slow to build") }
-  if time_to_build(() => filter(40, ["null"])) > 1s { panic("one with defaults was slow to build") }
+  for defaults in [none, some(List<Text>()), some(["null"])] {
+    if time_to_build(() => search_filter(40, defaults)) > 1s { panic("a filter was slow to build") }
+  }
 
   narrow = least_time(() => time_to_build(() => wide_record(4_000)))
   if least_time(() => time_to_build(() => wide_record(40_000))) > narrow * 30 {

@@ -1,14 +1,10 @@
 // Runs the documents and schemas that take the most stack, under the `max_depth` that's given as an
 // argument. test/depth.sh runs it on each target.
 
-import canonical { Schema, Spelling }
+import canonical { Schema }
 import json
-
-const any_case = Spelling(ignore_case: true)
-
-fn objects(levels: Size, bottom: Str = "1") -> Text {
-  `{"a":`.repeat(levels) + bottom + "}".repeat(levels)
-}
+import /tests/support/check { check }
+import /tests/support/samples { any_case, exact, in_objects, list_of, lone_sets }
 
 // Returns the document's key, or the kind of failure that it gets.
 fn outcome(schema: Schema, source: Str, depth: Int) -> Text {
@@ -23,15 +19,10 @@ fn outcome(schema: Schema, source: Str, depth: Int) -> Text {
   result.key
 }
 
-fn check(what: Str, found: Str, wanted: Str) {
-  if found != wanted { panic("{what} gave {found.first_bytes(100)}") }
-}
-
 fn objects_are_read_up_to_the_limit(depth: Int) {
-  exact = Schema.exact()
-  check("objects at the limit", outcome(exact, objects(depth), depth), objects(depth))
+  check(outcome(exact, in_objects(depth), depth) == in_objects(depth), "objects at the limit")
   for more in [1, 3_000] {
-    check("objects past the limit", outcome(exact, objects(depth + more), depth), "too_deep")
+    check(outcome(exact, in_objects(depth + more), depth) == "too_deep", "objects past the limit")
   }
 }
 
@@ -68,62 +59,63 @@ fn every_walk_fits(level: Level, depth: Int) {
   key = level.nested(levels, `["é"]`)
   pair = Schema.map(any_case, schema)
 
-  check("{level}", outcome(Schema.list(schema), "[{key}]", depth), "[{key}]")
+  check(outcome(Schema.list(schema), "[{key}]", depth) == "[{key}]", "{level}")
   for repeats in [2, 3, 21] {
-    source = "[{List.filled(repeats, key).join(",")}]"
-    check("a repeated {level}", outcome(Schema.set(Schema.exact()), source, depth), "[{key}]")
+    source = list_of(repeats, key)
+    check(outcome(Schema.set(exact), source, depth) == "[{key}]", "a repeated {level}")
   }
 
-  check("{level} twice", outcome(pair, "\{\"a\":{key},\"A\":{key}}", depth), "\{\"a\":{key}}")
+  check(outcome(pair, "\{\"a\":{key},\"A\":{key}}", depth) == "\{\"a\":{key}}", "{level} twice")
   other = level.nested(levels, `["e"]`)
-  check("{level} in conflict", outcome(pair, "\{\"a\":{key},\"A\":{other}}", depth), "conflict")
+  check(outcome(pair, "\{\"a\":{key},\"A\":{other}}", depth) == "conflict", "{level} in conflict")
   clash = level.nested(levels, `{"x":1,"x":2}`)
-  check("a conflict in {level}", outcome(schema, clash, depth), "conflict")
-  check("an ignored {level}", outcome(Schema.ignored(), "[{key}]", depth), "null")
-  check("too many of {level}", outcome(schema, "[[{key}]]", depth), "too_deep")
-  check("a cut {level}", outcome(schema, level.open.repeat(levels), depth), "not_json")
+  check(outcome(schema, clash, depth) == "conflict", "a conflict in {level}")
+  check(outcome(Schema.ignored(), "[{key}]", depth) == "null", "an ignored {level}")
+  check(outcome(schema, "[[{key}]]", depth) == "too_deep", "too many of {level}")
+  check(outcome(schema, level.open.repeat(levels), depth) == "not_json", "a cut {level}")
 }
 
 // A default is compared with a member at the deepest place.
 fn a_deep_default_fits(depth: Int) {
-  default = objects(min(100, depth - 1))
+  default = in_objects(min(100, depth - 1))
   levels = depth - min(100, depth - 1) - 1
-  var schema = Schema.map_with_defaults(any_case, Schema.exact(), [default])
+  var schema = Schema.map_with_defaults(any_case, exact, [default])
   for _ in 0..levels { schema = Schema.map(any_case, schema) }
   check(
+    outcome(schema, in_objects(levels + 1, default), depth) == in_objects(levels, `{}`),
     "a deep default",
-    outcome(schema, objects(levels + 1, default), depth),
-    objects(levels, `{}`),
   )
 }
 
 // The lists around a lone value aren't in the document, so only the schema limits how deep a value
 // gets before it's refused. It still has to be sorted and compared, in case there's a conflict.
 fn lone_values_fit(lists: Size, levels: Size, depth: Int) {
-  var schema = Schema.exact()
-  for _ in 0..levels {
-    for _ in 0..lists { schema = Schema.set(schema, accept_lone_value: true) }
-    schema = Schema.map(any_case, schema)
-  }
+  var schema = exact
+  for _ in 0..levels { schema = Schema.map(any_case, lone_sets(lists, schema)) }
 
   what = "{lists} lists at each of {levels} levels"
-  source = objects(levels)
+  source = in_objects(levels)
   key = (`{"a":` + "[".repeat(lists)).repeat(levels)
     + "1"
     + ("]".repeat(lists) + "}").repeat(levels)
   fits = 1 + (lists + 1) * levels <= depth
   repeats = "[{source},{source},{source}]"
   check(
+    outcome(Schema.set(schema), repeats, depth) == if fits { "[{key}]" } else { "too_deep" },
     what,
-    outcome(Schema.set(schema), repeats, depth),
-    if fits { "[{key}]" } else { "too_deep" },
   )
 
   pair = Schema.map(any_case, schema)
-  merged = outcome(pair, "\{\"a\":{source},\"A\":{source}}", depth)
-  check("twice {what}", merged, if fits { "\{\"a\":{key}}" } else { "too_deep" })
-  other = objects(levels, "2")
-  check("a conflict of {what}", outcome(pair, "\{\"a\":{source},\"A\":{other}}", depth), "conflict")
+  check(
+    outcome(pair, "\{\"a\":{source},\"A\":{source}}", depth)
+      == if fits { "\{\"a\":{key}}" } else { "too_deep" },
+    "twice {what}",
+  )
+  other = in_objects(levels, "2")
+  check(
+    outcome(pair, "\{\"a\":{source},\"A\":{other}}", depth) == "conflict",
+    "a conflict of {what}",
+  )
 }
 
 fn main() {

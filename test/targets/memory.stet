@@ -2,39 +2,28 @@
 // that are known, or are `drawn`. test/heap.sh and test/wasm_memory.sh hold it to the memory that
 // README.md gives.
 
-import canonical { Schema, Spelling }
+import canonical { Schema }
 import json
 import random { Rng }
+import /tests/support/check { check }
+import /tests/support/samples { any_case, full_list, in_lists, lone_sets }
 
-const any_case = Spelling(ignore_case: true)
-
-// Returns as long a list as fits, if each item is rewritten to `size` bytes.
-fn full_list(limit: Int, item: Str, size: Size) -> Text {
-  "[{"{item},".repeat((limit - 1) / (size + 1) - 1)}{item}]"
-}
-
-fn check_key(schema: Schema, limit: Int, item: Str, rewritten: Str) {
+fn try_a_full_list(schema: Schema, limit: Int, item: Str, rewritten: Str) {
   size = max(item.size, rewritten.size)
   result = canonical.normalize(schema, full_list(limit, item, size), max_size: limit)
-  if result.key != full_list(limit, rewritten, size) or result.document is not :list(_) {
-    panic("wrong result for a list of {item}")
-  }
+  check(result.key == full_list(limit, rewritten, size), "the key of a list of {item}")
+  check(result.document is :list(_), "a list of {item}")
 }
-
-fn in_lists(levels: Size, item: Str) -> Text { "[".repeat(levels) + item + "]".repeat(levels) }
 
 // At 4 MiB, the first three have 699,050, 20,971 and 2,097,151 items. A list of one item is the
 // worst, since it has only two bytes, and an engine leaves it room for many more items.
 fn run_the_worst(limit: Int) {
   nested = in_lists(99, "1")
-  check_key(Schema.exact(), limit, "[1,2]", "[1,2]")
-  check_key(Schema.exact(), limit, nested, nested)
-  check_key(Schema.bag(Schema.number()), limit, "1", "1")
-  check_key(Schema.bag(Schema.exact()), limit, in_lists(99, ""), in_lists(99, ""))
-
-  var lone = Schema.exact()
-  for _ in 0..99 { lone = Schema.set(lone, accept_lone_value: true) }
-  check_key(Schema.bag(lone), limit, "1", nested)
+  try_a_full_list(Schema.exact(), limit, "[1,2]", "[1,2]")
+  try_a_full_list(Schema.exact(), limit, nested, nested)
+  try_a_full_list(Schema.bag(Schema.number()), limit, "1", "1")
+  try_a_full_list(Schema.bag(Schema.exact()), limit, in_lists(99, ""), in_lists(99, ""))
+  try_a_full_list(Schema.bag(lone_sets(99)), limit, "1", nested)
 }
 
 // An item is a small value inside many levels, of one or two kinds.
@@ -60,7 +49,7 @@ fn run_a_drawn_one(edit rng: Rng, limit: Int) {
   while not fits(schema, item, size) { size += 1 }
   source = full_list(limit, item, size)
   result = canonical.normalize(Schema.bag(schema), source, max_size: limit)
-  if result.document is not :list(_) { panic("wrong result for a list of {item}") }
+  check(result.document is :list(_), "a list of {item}")
 }
 
 fn fits(schema: Schema, item: Str, size: Int) -> Bool {
