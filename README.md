@@ -222,9 +222,9 @@ The proofs rely on the claims of std's `json`, which include what JSON's grammar
 - What a BadDefault holds, and so which default it blames, is only tested.
 - That `max_depth` is 100 and `max_size` is 4 MiB if you leave them out is only tested.
 - No index or sum can crash the package, which is proved. That std's parser hands it no malformed number and no missing value is checked on every call, and a failure would be a panic.
-- Time, memory and the stack are only tested, and so is that a refusal comes before the memory is spent. tests/memory.tests tries long aliases in each place, and a large default, under a cap on memory, and test/memory.stet runs the worst documents that are known. test/large.stet runs 400,000 items, 10,000 levels with and without lone values, numbers with millions of digits, a conflict whose path is 10 MB long, and documents that are rewritten to 1 GB.
+- Time, memory and the stack are only tested, and so is that a refusal comes before the memory is spent. tests/growth.tests tries long aliases in each place, and a large default, under a cap on memory, and test/memory_native.stet runs the worst documents that are known. test/large.stet runs 400,000 items, 10,000 levels with and without lone values, numbers with millions of digits, a conflict whose path is 10 MB long, and documents that are rewritten to 1 GB.
 - That equal parts of a schema are kept just once is only tested, by tests/sharing.tests. test/time.stet times the building of schemas, and nested sets and bags of many widths and orders, in a native build.
-- test/heap.sh and test/wasm_memory.sh run the worst documents that are known, and drawn ones, as JavaScript and as Wasm, in the memory that they read from this page. slow/largest.sh does so for the worst at 32 MiB, and isn't part of the gate. Only node was tried.
+- test/memory_js.sh and test/memory_wasm.sh run the worst documents that are known, and drawn ones, as JavaScript and as Wasm, in the memory that they read from this page. slow/largest.sh does so for the worst at 32 MiB, and isn't part of the gate. Only node was tried.
 - test/depth.sh runs the documents and schemas that take the most stack on each target, at the default depth and at the safe one, which it reads from this page.
 - test/user.sh adds the package to a new project, and proves a program with defaults and one without.
 - Generated schemas and documents go through the whole package, and are compared with a model that shares none of its code (tests/model.tests). Generated numbers are compared with std's `json.normalize`.

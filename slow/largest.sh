@@ -3,5 +3,5 @@
 # It takes a few minutes and 13 GiB. Run it from the top of the project.
 set -eu
 
-test/heap.sh 32
-test/wasm_memory.sh 32
+test/memory_js.sh 32
+test/memory_wasm.sh 32

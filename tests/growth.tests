@@ -3,13 +3,14 @@
 import canonical { Schema, Spelling }
 import json
 import tasks
+import ./support/readme { native_memory_multiple }
 import ./support/samples { list_of, long_spelling, text_spelled_with }
 
 const default_limit = 4 << 20
 
 // The test fails if the call needs more memory than README.md gives for `max_size`.
 fn key_within_memory(schema: Schema, source: Str, max_size: Int) -> Text {
-  limits = tasks.Limits { memory: 100 * max_size }
+  limits = tasks.Limits { memory: native_memory_multiple * max_size }
   tasks.isolated(limits, f: () => canonical.normalize(schema, source, max_size: max_size).key)
 }
 

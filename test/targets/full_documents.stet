@@ -1,6 +1,6 @@
 // Runs documents that are as large as the limit, which is given in MiB. They're either the `worst`
-// that are known, or are `drawn`. test/heap.sh and test/wasm_memory.sh hold it to the memory that
-// README.md gives.
+// that are known, or are `drawn`. test/memory_js.sh and test/memory_wasm.sh hold it to the memory
+// that README.md gives.
 
 import canonical { Schema }
 import json

@@ -8,13 +8,14 @@ import random
 import tasks
 import unix { Process }
 import /tests/support/check { check }
+import /tests/support/readme { native_memory_multiple }
 import /tests/support/samples {
   full_list, in_lists, in_objects, list_of, lone_sets, text_spelled_with,
 }
 
 const limit = 4 << 20
 const deepest = 10_000
-const allowed = 100 * limit
+const allowed = native_memory_multiple * limit
 
 type Outcome = accepted | too_large
 
