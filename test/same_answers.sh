@@ -3,6 +3,5 @@
 # give the same answers. `stet test` by itself only runs them natively.
 set -eu
 
-for target in --js --wasm; do
-  stet test "$target" canonical.tests tests/defaults.tests tests/lone.tests
-done
+stet test --js tests/*.tests
+stet test --wasm tests/*.tests
