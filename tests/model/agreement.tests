@@ -2,39 +2,29 @@
 
 import canonical { AmbiguousAlias, BadDefault, RepeatedField }
 import random
-import ./checks { compare_a_pair, try_the_depth, try_the_limit }
+import ./checks { run_every_check }
 import ./drawing {
   draw_fields, draw_group, draw_object_schema, draw_schema, draw_schema_with_defaults,
   draw_schema_with_lone_values, draw_spelling, pick, with_any_defaults,
 }
 import ./model { Declared, Field, can_add_field, can_add_group, has_bad_default, words }
 
-test "keys, conflicts and canonical documents agree with the model" (seed: u32) {
+test "keys, conflicts and limits agree with the model under plain schemas" (seed: u32) {
   var rng = random.new(seed)
-  for _ in 0..20 { _ = compare_a_pair(edit rng, draw_schema(edit rng, 3)) }
-}
-
-test "a document is refused exactly when the model finds it over the limit" (seed: u32) {
-  var rng = random.new(seed)
-  for _ in 0..20 { _ = try_the_limit(edit rng, draw_schema(edit rng, 3)) }
+  for _ in 0..20 { run_every_check(edit rng, draw_schema(edit rng, 3)) }
 }
 
 test "keys, conflicts and limits agree with the model when there are defaults" (seed: u32) {
   var rng = random.new(seed)
   for _ in 0..20 {
-    declared = draw_schema_with_defaults(edit rng)
-    _ = compare_a_pair(edit rng, declared)
-    _ = try_the_limit(edit rng, declared)
+    run_every_check(edit rng, draw_schema_with_defaults(edit rng))
   }
 }
 
 test "keys, conflicts and limits agree with the model when lists accept lone values" (seed: u32) {
   var rng = random.new(seed)
   for _ in 0..20 {
-    declared = draw_schema_with_lone_values(edit rng)
-    _ = compare_a_pair(edit rng, declared)
-    _ = try_the_limit(edit rng, declared)
-    _ = try_the_depth(edit rng, declared)
+    run_every_check(edit rng, draw_schema_with_lone_values(edit rng))
   }
 }
 

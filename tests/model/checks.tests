@@ -1,4 +1,5 @@
 // Each check draws documents for a schema, and expects the package to treat them as the model does.
+// It returns which case it met, for coverage.tests to count.
 
 import canonical { Conflict, Schema }
 import json
@@ -6,6 +7,12 @@ import random { Rng }
 import ./drawing { draw_doc, near_copy }
 import ./model {
   Declared, Doc, conflicts, depth_of, from_tree, is_same, rewritten, without_one_default,
+}
+
+pub fn run_every_check(edit rng: Rng, declared: Declared) {
+  _ = compare_a_pair(edit rng, declared)
+  _ = try_the_limit(edit rng, declared)
+  _ = try_the_depth(edit rng, declared)
 }
 
 // Returns the document's key, or none if it has a conflict.
