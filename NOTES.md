@@ -14,9 +14,11 @@
 11. Fewer items in a set or a bag never cost several times more. A call's time grows no faster with nested sets and bags than README.md says.
 
 ## Other rules
-### Spellings and numbers
+### Declarations
 - Where case is ignored, a string or a name that has no alias is written in its folded form, which is nearly always lower case. So a field that's declared as "userId" is "userid" in the canonical document, unless a group of aliases starts with "userId".
 - An empty group of aliases is allowed, and has no effect.
+- A default may be given twice. One for a record's ignored field has to be readable, and has no effect.
+- A default for all of a record's members has to get a key under `others` too, even if no document has such a member.
 - In a decimal that's written as a string, only the trailing zeros can be ignored, so "-0", "00" and "0" differ.
 - `Schema.number()` lays a number out as JavaScript does, so 1000000000000000000000 becomes 1e+21 and 0.0000001 becomes 1e-7.
 
@@ -29,5 +31,5 @@
 - A name that's repeated letter for letter in the JSON text is treated like any two keys that mean the same: it's merged, or it's a conflict.
 - If a document has several faults, one is reported. A conflict inside an object's values comes before the object's own, and any conflict comes before a key that would be too deep. A document that's also too large may get either failure.
 - If a record has several bad defaults, or one and a repeated field, one of those faults is reported.
-- A default for all of a record's members has to get a key under `others` too, even if no document has such a member.
+- A document that's too large gets a message that says whether its text or its rewritten size was over the limit.
 - BadDefault's message shows the first 200 bytes of a longer default, and its size.
