@@ -1,12 +1,11 @@
 // Puts a value in its standard form, from the inside out.
 //
-// The walk recurses, and README.md allows it 1 KB of stack for each level. So the steps on the way
-// down are `inline`, which saves their frames, and those that don't recurse say `hint.no_inline()`
-// if their variables would otherwise end up in every frame. test/depth.sh checks the result.
+// The walk recurses, and README.md allows it 1 KB of stack for each level. It takes about 900
+// bytes, and only with the steps for lone values, lists and objects `inline`. A small edit here can
+// change what the compiler inlines, so run test/depth.sh after one.
 
 part conflict, merging, proofs/normal
 
-import hint
 import json
 import ./amount
 import ./budget as budgets { Budget, OverBudget }
@@ -44,7 +43,7 @@ pub fn normalize(place: Place, document: Value, max_size: Size) -> Value
   }
 }
 
-// allow(deep-input): it goes at most two calls deeper for each of the document's levels.
+// allow(deep-input): it goes only a few calls deeper for each of the document's levels.
 fn normalize_value(place: Place, value: Value, edit budget: Budget) -> Value
     fails Clash | OverBudget {
   spec shape = place.shape()
@@ -97,7 +96,7 @@ fn normalize_number(rule: Rule, number: json.Number) -> json.Number {
   if rule.compares_by_value() { numbers.by_value(number) } else { number }
 }
 
-inline fn is_lone(rule: Rule, value: Value) -> Bool {
+fn is_lone(rule: Rule, value: Value) -> Bool {
   rule.accepts_lone_value() and value is not :null | :list(_)
 }
 
@@ -132,7 +131,6 @@ fn inside_lone_lists(place: Place, value: Value, edit budget: Budget) -> (Place,
     identical(result.0.shape(), meaning.innermost(place.shape(), value)) and result.1 == lists
   }
 
-  hint.no_inline()
   var inner = place, count: Size = 0
   while is_lone(inner.rule, value) {
     decreases inner.shape().weight()

@@ -2,7 +2,6 @@
 
 part proofs/sorting
 
-import hint
 import ./form
 import ./schema { ListKind }
 import ./value as values { Value }
@@ -14,7 +13,6 @@ pub fn arrange(kind: ListKind, take items: List<Value>) -> List<Value> {
   claim result.size <= old items.size
   claim result.sum(item => item.json_text().size) <= (old items).sum(item => item.json_text().size)
 
-  hint.no_inline()  // This keeps its variables out of the walk's stack frames.
   if kind is :sequence { return items }
   sort_by_text(edit items)
   proof deduped_bag_is_a_set(items)
@@ -38,7 +36,7 @@ pub spec fn has_items_of(kind: ListKind, items: [Value], arranged: [Value]) -> B
 const std_short_list = 20
 
 // Writes each item just once, since one of them may hold nearly all of the document.
-fn sort_by_text(edit items: List<Value>) {
+inline fn sort_by_text(edit items: List<Value>) {
   claim form.is_arranged(:bag, items) and is_permutation(items, old items)
 
   // Two items take only one comparison. For a long list, std keeps the keys in less memory than

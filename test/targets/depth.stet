@@ -62,7 +62,7 @@ fn every_walk_fits(level: Level, depth: Int) {
   check(outcome(Schema.list(schema), "[{key}]", depth) == "[{key}]", "{level}")
   for repeats in [2, 3, 21] {
     source = list_of(repeats, key)
-    check(outcome(Schema.set(exact), source, depth) == "[{key}]", "a repeated {level}")
+    check(outcome(Schema.set(Schema.exact()), source, depth) == "[{key}]", "a repeated {level}")
   }
 
   check(outcome(pair, "\{\"a\":{key},\"A\":{key}}", depth) == "\{\"a\":{key}}", "{level} twice")
