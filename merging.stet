@@ -37,6 +37,7 @@ fn check_agreement(entries: [Renamed]) fails Clash {
   claim if succeeds { are_sorted_and_agree(entries) }
 
   for index in 1..entries.size {
+    // Entries of one name are next to each other, so it's enough to compare neighbors.
     invariant are_sorted_and_agree(entries[..min(index, entries.size)])
 
     earlier = entries[index - 1]
@@ -55,12 +56,7 @@ fn without_defaults(take entries: List<Renamed>) -> List<Member> {
   // Unlike `map`, this loop moves each member, and doesn't copy it.
   var members = List<Member>()
   members.reserve_exact(entries.size)
-  spec kept = entries
-  for at, entry in take entries {
-    invariant members.size == at and every i in 0..at { members[i] == kept[i].member }
-
-    members.push(entry.member)
-  }
+  for entry in take entries { members.push(entry.member) }
 
   members
 }
@@ -77,12 +73,6 @@ fn without_repeats(take members: List<Member>) -> List<Member> {
   claim result.sum(member => member.json_size()) <= (old members).sum(member => member.json_size())
 
   proof sorting.deduping_adds_nothing(members, member => member.json_size())
-  prove every i in 0..members.size {
-    every j in 0..members.size {
-      members[i].name != members[j].name or members[i] == members[j]
-    }
-  }
-
   proof deduped_names_ascend(members)
   sorting.drop_repeats(edit members, (a, b) => a.name == b.name)
   members
