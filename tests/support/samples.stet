@@ -39,12 +39,14 @@ pub fn lone_sets(levels: Size, take items: Schema = exact) -> Schema {
 pub fn search_filter(levels: Size, defaults: List<Text>? = none) -> Schema {
   var below = exact
   for _ in 0..levels {
-    fields = [("and"[..], Schema.set(below)), ("or"[..], Schema.set(below)), ("not"[..], below)]
+    many = Schema.set(below)
     below = if defaults is some(given) {
-      with_no_own = fields.map(((name, schema)) => (name, schema, List<Text>()))
-      Schema.record_with_defaults(with_no_own, defaults: given)
+      Schema.record_with_defaults(
+        [("and", many, []), ("or", many, []), ("not", below, [])],
+        defaults: given,
+      )
     } else {
-      Schema.record(fields)
+      Schema.record([("and", many), ("or", many), ("not", below)])
     }
   }
 
