@@ -36,6 +36,7 @@ pub spec fn has_items_of(kind: ListKind, items: [Value], arranged: [Value]) -> B
 const std_short_list = 20
 
 // Writes each item just once, since one of them may hold nearly all of the document.
+// Being `inline` keeps `arrange` out of line, which makes the walk a little faster.
 inline fn sort_by_text(edit items: List<Value>) {
   claim form.is_arranged(:bag, items) and is_permutation(items, old items)
 
